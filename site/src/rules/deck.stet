@@ -1,0 +1,49 @@
+// The ferries. Their decks are all one size, and differ in their ramps and in what's in the way.
+import json { Json }
+import ./geometry { Heading, Square }
+
+pub const columns = 8
+pub const rows = 6
+
+// A ramp's lanes are columns if it's on a side of the ship, and rows if it's at an end.
+pub data Ramp { side: Heading, first_lane: Int, last_lane: Int }
+
+pub const stern_ramp = Ramp { side: :west, first_lane: 1, last_lane: 4 }
+
+pub type Deck = puffin | selkie | fulmar
+pub Deck is Json
+
+pub table Deck.exit_ramp(self) -> Ramp {
+  :puffin => Ramp { side: :north, first_lane: 5, last_lane: 6 }
+  :selkie => Ramp { side: :south, first_lane: 2, last_lane: 3 }
+  :fulmar => Ramp { side: :north, first_lane: 3, last_lane: 4 }
+}
+
+// Whether a funnel or a stairwell stands on this square.
+pub fn Deck.is_fixture(self, square: Square) -> Bool {
+  match self {
+    :puffin => false
+    :selkie => square.x == 5 and square.y == 2
+    :fulmar => square.y == 3 and 3 <= square.x <= 4
+  }
+}
+
+pub fn is_aboard(square: Square) -> Bool { 0 <= square.x < columns and 0 <= square.y < rows }
+
+// Whether a vehicle could park on this square, if nobody else had.
+pub fn Deck.is_floor(self, square: Square) -> Bool { is_aboard(square) and not @is_fixture(square) }
+
+// A ramp's lanes run on from the edge of the deck, across the quay.
+pub fn Ramp.has(self, square: Square) -> Bool {
+  (is_outside, lane) = match @side {
+    :east => (square.x >= columns, square.y)
+    :south => (square.y >= rows, square.x)
+    :west => (square.x < 0, square.y)
+    :north => (square.y < 0, square.x)
+  }
+
+  is_outside and @first_lane <= lane <= @last_lane
+}
+
+// Vehicles leave by another side than the one that they came in at.
+claim every deck: Deck { deck.exit_ramp().side != stern_ramp.side }
