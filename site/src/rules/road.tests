@@ -1,8 +1,4 @@
-import ./geometry { Heading, Length }
-
-fn pose(x: Int, y: Int, heading: Heading, length: Length) -> Pose {
-  Pose { front: Square { x, y }, heading, length }
-}
+import ./poses { pose }
 
 fn road_with(others: List<Pose>, deck: Deck = :puffin) -> Road {
   Road { deck, ramp: deck.exit_ramp(), others }
