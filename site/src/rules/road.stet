@@ -55,6 +55,8 @@ pub fn passes_over(route: Route, square: Square) -> Bool {
 
 // The route that a vehicle takes if it's steered in this way at each step.
 pub fn steered_route(start: Pose, steers: [Steer]) -> Route {
+  claim result[0] == start and result.size == steers.size + 1
+
   var route: Route = [start]
   for steer in steers { route.push(end_of(route).stepped(steer)) }
   route

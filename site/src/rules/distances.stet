@@ -1,0 +1,65 @@
+// How far each place is from the exit, which decides whether a maneuver is a detour.
+import ./deck { Deck, columns, is_aboard, rows }
+import ./geometry { Heading, Length, Pose, Square, Steer }
+import ./road { Road, Route, end_of }
+
+// The fewest squares that a vehicle would have to drive to reach the ramp, if it had the deck to
+// itself.
+pub type Distances { to_ramp: Frozen<Map<Pose, Int>> }
+
+// This is further than any real drive.
+const unreachable = 999
+
+pub fn Distances.new(deck: Deck) -> Distances {
+  road = Road { deck, ramp: deck.exit_ramp() }
+  var to_ramp = Map.of(all_places(deck), pose => (pose, unreachable))
+  steps = to_ramp.keys().flat_map(pose => steps_from(road, pose))
+
+  loop {
+    var has_changed = false
+    for (from, to, squares) in steps {
+      through = if is_aboard(to.front) { squares + to_ramp[to] } else { 1 }
+      if through < to_ramp[from] {
+        to_ramp[from] = through
+        has_changed = true
+      }
+    }
+
+    if not has_changed { return Distances { to_ramp: Frozen.of(to_ramp) } }
+  }
+}
+
+pub fn Distances.from(self, pose: Pose) -> Int {
+  if is_aboard(pose.front) { @to_ramp.value[pose] } else { 0 }
+}
+
+// A detour is a maneuver that doesn't leave the vehicle any nearer to the ramp.
+pub fn Distances.is_detour(self, route: Route) -> Bool { @from(end_of(route)) >= @from(route[0]) }
+
+// Every way in which a vehicle of any length can stand on the deck.
+pub fn all_places(deck: Deck) -> List<Pose> {
+  lengths: List<Length> = [2, 3, 4]
+  var places = List<Pose>()
+  for length in lengths {
+    for index in 0..columns * rows {
+      for heading in Heading.all {
+        pose = Pose { front: Square { x: index % columns, y: index / columns }, heading, length }
+        if pose.squares().all(square => deck.is_floor(square)) { places.push(pose) }
+      }
+    }
+  }
+
+  places
+}
+
+// Each step comes with the squares that it takes. Changing direction takes none.
+fn steps_from(road: Road, pose: Pose) -> List<(Pose, Pose, Int)> {
+  var steps: List<(Pose, Pose, Int)> = [(pose, pose.flipped(), 0)]
+  for steer in Steer.all {
+    next = pose.stepped(steer)
+    squares = if steer == :straight { 1 } else { pose.length - 1 }
+    if road.allows_step(pose, next) { steps.push((pose, next, squares)) }
+  }
+
+  steps
+}
