@@ -18,7 +18,7 @@ pub fn Distances.new(deck: Deck) -> Distances {
   loop {
     var has_changed = false
     for (from, to, squares) in steps {
-      through = if is_aboard(to.front) { squares + to_ramp[to] } else { 1 }
+      through = squares + if is_aboard(to.front) { to_ramp[to] } else { 0 }
       if through < to_ramp[from] {
         to_ramp[from] = through
         has_changed = true
@@ -57,9 +57,14 @@ fn steps_from(road: Road, pose: Pose) -> List<(Pose, Pose, Int)> {
   var steps: List<(Pose, Pose, Int)> = [(pose, pose.flipped(), 0)]
   for steer in Steer.all {
     next = pose.stepped(steer)
-    squares = if steer == :straight { 1 } else { pose.length - 1 }
-    if road.allows_step(pose, next) { steps.push((pose, next, squares)) }
+    if road.allows_step(pose, next) { steps.push((pose, next, squares_driven(pose, next))) }
   }
 
   steps
+}
+
+// A step that goes ashore is only counted as far as the foot of the ramp.
+fn squares_driven(from: Pose, to: Pose) -> Int {
+  on_deck = to.squares().count(square => is_aboard(square) and not from.covers(square))
+  if is_aboard(to.front) { on_deck } else { on_deck + 1 }
 }

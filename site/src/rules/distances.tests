@@ -6,6 +6,7 @@ test "distances are counted from whichever end is nearer" {
   expect distances.from(pose(5, 0, :north, 2)) == 1
   expect distances.from(pose(5, 5, :south, 3)) == 4
   expect distances.from(pose(1, 5, :east, 2)) == 4 + 6
+  expect distances.from(pose(5, 1, :east, 3)) == 2
 }
 
 test "driving past the ramp or away from it is a detour" {

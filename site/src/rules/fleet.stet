@@ -18,6 +18,8 @@ pub const vehicle_count = 10
 // Red has the first five, and Blue the rest. Each fleet is in order of length, longest first.
 pub type Vehicle = Int where 0 <= it < vehicle_count
 
+pub const all_vehicles: [Vehicle; vehicle_count] = [0, 1, 2, 3, 4, 5, 6, 7, 8, 9]
+
 pub fn Player.rival(self) -> Player {
   if self == :red { :blue } else { :red }
 }

@@ -81,11 +81,13 @@ pub fn Layout.park(edit self, vehicle: Vehicle, route: Route) {
   @places[vehicle] = :parked(end_of(route))
 }
 
-pub fn Layout.shut_out(edit self, vehicle: Vehicle) {
-  proved require @places[vehicle] == :waiting
-  claim is_moved(old self, self, vehicle, :shut_out)
+pub fn Layout.shut_out(edit self, vehicles: [Vehicle]) {
+  proved require every vehicle in vehicles { @places[vehicle] == :waiting }
+  claim every vehicle: Vehicle {
+    @places[vehicle] == if vehicles.has(vehicle) { :shut_out } else { old @places[vehicle] }
+  }
 
-  @places[vehicle] = :shut_out
+  for vehicle in vehicles { @places[vehicle] = :shut_out }
 }
 
 // A legal maneuver that starts from where the vehicle is, with either end leading.

@@ -1,0 +1,164 @@
+// A game at one moment, and the moves that lead on from it. There's no move that passes.
+import json { Json }
+import ./deck { Deck }
+import ./fares { fare_after, refund, round_after }
+import ./fleet { Player, Vehicle, length_of, owner_of, vehicle_count }
+import ./geometry { Pose }
+import ./layout { is_moved, place_after }
+import ./maneuver { Maneuver, goes_ashore }
+import ./position { Position }
+import ./road { Route, end_of }
+
+pub type Phase = loading | racing | over
+
+pub type Move = park(vehicle: Vehicle, pose: Pose) | drive(vehicle: Vehicle, maneuver: Maneuver)
+pub Move is Json
+
+// The path that a move took, which is what the page draws.
+pub data Drive { vehicle: Vehicle, route: Route, in_reverse: Bool = false }
+
+pub type Game {
+  pub readonly position: Position,
+  pub readonly phase: Phase = :loading,
+  pub readonly turn: Player = :red,
+  pub readonly race_turns: Size = 0,
+  pub readonly earnings: [Int; vehicle_count] = [0; vehicle_count],
+  pub readonly last_drive: Drive? = none,
+}
+  // Whoever has the turn has something to do with it.
+  claim if @phase == :loading { @position.has_queue(@turn) }
+  claim if @phase == :racing { @position.can_maneuver(@turn) }
+  // The game doesn't end while anyone has a maneuver left.
+  claim if @phase == :over {
+    every player: Player { not @position.can_maneuver(player) }
+  }
+
+pub fn Game.new(ferry: Deck) -> Game { Game { position: Position(ferry) } }
+
+pub fn Game.round(self) -> Int { round_after(@race_turns) }
+
+pub fn Game.fare(self) -> Int { fare_after(@race_turns) }
+
+pub fn Game.score(self, player: Player) -> Int { player.fleet().sum(vehicle => @earnings[vehicle]) }
+
+// This is none for a draw, and for a game that isn't over.
+pub fn Game.winner(self) -> Player? {
+  if @phase != :over or @score(:red) == @score(:blue) { return none }
+  if @score(:red) > @score(:blue) { :red } else { :blue }
+}
+
+// Returns none if the move isn't legal.
+pub fn Game.after(self, move: Move) -> Game? {
+  match move {
+    :park(vehicle, pose) => @after_parking(vehicle, pose)
+    :drive(vehicle, maneuver) => @after_maneuver(vehicle, maneuver)
+  }
+}
+
+fn Game.after_parking(self, vehicle: Vehicle, pose: Pose) -> Game? {
+  spec is_due = @phase == :loading and owner_of(vehicle) == @turn and @position.is_waiting(vehicle)
+
+  // A vehicle may park wherever it can reach, and nowhere else.
+  claim every route: Route {
+    if is_due and @position.is_way_to_park(vehicle, route) and end_of(route) == pose {
+      result is not none
+    }
+  }
+
+  claim if result is some(next) {
+    is_due
+      and next.last_drive is some(drive)
+      and @position.is_way_to_park(vehicle, drive.route)
+      and end_of(drive.route) == pose
+      and next.position.layout.places[vehicle] == :parked(pose)
+  }
+
+  // Nothing that's already on the deck moves.
+  claim if result is some(next) {
+    every other: Vehicle {
+      @position.is_waiting(other)
+        or next.position.layout.places[other] == @position.layout.places[other]
+    }
+  }
+
+  // The turn goes to the rival if they have anything left to load.
+  claim if result is some(next) and next.position.has_queue(@turn.rival()) {
+    next.phase == :loading and next.turn == @turn.rival()
+  }
+
+  if @phase != :loading or owner_of(vehicle) != @turn { return none }
+  if not @position.is_waiting(vehicle) { return none }
+  route = try @position.ways_to_park(vehicle).first_where(way => end_of(way) == pose)
+
+  var position = @position, earnings = @earnings
+  position.layout.park(vehicle, route)
+  unfitting = position.unfitting()
+  position.layout.shut_out(unfitting)
+  for other in unfitting { earnings[other] = refund(other, @turn) }
+
+  last_drive = Drive { vehicle, route }
+  for turn in [@turn.rival(), @turn] {
+    if position.has_queue(turn) { return Game { position, turn, earnings, last_drive } }
+  }
+
+  // Last on, first off: whoever parked last starts the race.
+  race_on(position, @turn, 0, earnings, last_drive)
+}
+
+fn Game.after_maneuver(self, vehicle: Vehicle, maneuver: Maneuver) -> Game? {
+  claim (result is not none)
+    == (@phase == :racing and owner_of(vehicle) == @turn and @position.allows(vehicle, maneuver))
+
+  // The vehicle takes a legal path from where it was to where it is, and nothing else moves.
+  claim if result is some(next) {
+    next.last_drive is some(drive)
+      and @position.layout.is_way_on(vehicle, drive.route, drive.in_reverse)
+      and is_moved(
+        @position.layout,
+        next.position.layout,
+        vehicle,
+        place_after(drive.route, drive.in_reverse),
+      )
+  }
+
+  // A rival who has a legal maneuver is never skipped.
+  claim if result is some(next) and next.position.can_maneuver(@turn.rival()) {
+    next.phase == :racing and next.turn == @turn.rival()
+  }
+
+  if @phase != :racing or owner_of(vehicle) != @turn { return none }
+  if not @position.allows(vehicle, maneuver) { return none }
+  route = maneuver.route(try @position.layout.pose_of(vehicle))
+
+  var position = @position, earnings = @earnings
+  position.layout.drive(vehicle, route, maneuver.in_reverse)
+  if position.distances.is_detour(route) { position.detours[Int(@turn)] -= 1 }
+  if goes_ashore(route) { earnings[vehicle] = @fare() * length_of(vehicle) }
+
+  last_drive = Drive { vehicle, route, in_reverse: maneuver.in_reverse }
+  race_on(position, @turn.rival(), @race_turns + 1, earnings, last_drive)
+}
+
+// Gives the turn to the player who's due, or skips them if they can't move.
+fn race_on(
+  position: Position,
+  due: Player,
+  race_turns: Size,
+  earnings: [Int; vehicle_count],
+  last_drive: Drive,
+) -> Game {
+  if position.can_maneuver(due) {
+    Game { position, phase: :racing, turn: due, race_turns, earnings, last_drive }
+  } else if position.can_maneuver(due.rival()) {
+    Game {
+      position,
+      phase: :racing,
+      turn: due.rival(),
+      race_turns: race_turns + 1,
+      earnings,
+      last_drive,
+    }
+  } else {
+    Game { position, phase: :over, turn: due, race_turns, earnings, last_drive }
+  }
+}

@@ -1,0 +1,72 @@
+// All that decides which moves there are, whoever's turn it is.
+import ./boarding { is_way_to_park, ways_to_park }
+import ./deck { Deck }
+import ./distances { Distances }
+import ./fleet { Player, Vehicle, all_vehicles, length_of, owner_of }
+import ./layout { Layout }
+import ./maneuver { Maneuver, all_maneuvers, is_legal_maneuver, maneuvers_on }
+import ./road { Route }
+
+// Without a limit on detours, whoever led could plug the ramp and shuffle about for ever.
+pub const detours_each = 2
+
+// `detours` has the number that each player has left.
+pub data Position { layout: Layout, distances: Distances, detours: [Int; 2] }
+
+pub fn Position.new(ferry: Deck) -> Position {
+  Position { layout: Layout(ferry), distances: Distances(ferry), detours: [detours_each; 2] }
+}
+
+pub fn Position.detours_left(self, player: Player) -> Int { @detours[Int(player)] }
+
+pub fn Position.is_waiting(self, vehicle: Vehicle) -> Bool { @layout.places[vehicle] == :waiting }
+
+pub fn Position.has_queue(self, player: Player) -> Bool {
+  claim result == any vehicle: Vehicle { owner_of(vehicle) == player and @is_waiting(vehicle) }
+
+  player.fleet().any(vehicle => @is_waiting(vehicle))
+}
+
+pub fn Position.ways_to_park(self, vehicle: Vehicle) -> List<Route> {
+  ways_to_park(@layout.road_in(vehicle), length_of(vehicle))
+}
+
+pub spec fn Position.is_way_to_park(self, vehicle: Vehicle, route: Route) -> Bool {
+  is_way_to_park(@layout.road_in(vehicle), length_of(vehicle), route)
+}
+
+// The waiting vehicles that have nowhere left to park.
+pub fn Position.unfitting(self) -> List<Vehicle> {
+  claim every vehicle: Vehicle {
+    result.has(vehicle) == (@is_waiting(vehicle) and not @can_park(vehicle))
+  }
+
+  all_vehicles.filter(vehicle => @is_waiting(vehicle) and not @can_park(vehicle))
+}
+
+pub fn Position.can_park(self, vehicle: Vehicle) -> Bool {
+  claim result == any route: Route { @is_way_to_park(vehicle, route) }
+
+  not @ways_to_park(vehicle).is_empty()
+}
+
+pub fn Position.allows(self, vehicle: Vehicle, maneuver: Maneuver) -> Bool {
+  route = maneuver.route(@layout.pose_of(vehicle) else return false)
+  is_legal_maneuver(@layout.road_out(vehicle), route)
+    and (@detours_left(owner_of(vehicle)) > 0 or not @distances.is_detour(route))
+}
+
+pub fn Position.can_maneuver(self, player: Player) -> Bool {
+  claim result == any vehicle: Vehicle {
+    owner_of(vehicle) == player and any maneuver: Maneuver { @allows(vehicle, maneuver) }
+  }
+
+  maneuvers = all_maneuvers()
+  player.fleet().any(vehicle => maneuvers.any(maneuver => @allows(vehicle, maneuver)))
+}
+
+// The vehicle's legal maneuvers, each spelled in one way.
+pub fn Position.maneuvers_of(self, vehicle: Vehicle) -> List<Maneuver> {
+  parked = @layout.pose_of(vehicle) else return []
+  maneuvers_on(@layout.road_out(vehicle), parked).filter(maneuver => @allows(vehicle, maneuver))
+}
