@@ -1,0 +1,15 @@
+// How the page says things.
+import ./rules/geometry { Pose, Square }
+
+pub fn column_name(x: Int) -> Text { "{Char(u8(65 + x))}" }
+
+pub fn square_name(square: Square) -> Text { "{column_name(square.x)}{square.y + 1}" }
+
+// A place reads the same whichever way its vehicle faces.
+pub fn place_name(pose: Pose) -> Text {
+  aligned = if pose.heading is :east | :south { pose } else { pose.flipped() }
+  "{square_name(aligned.back())}–{square_name(aligned.front)}"
+}
+
+expect place_name(Pose { front: Square { x: 5, y: 0 }, heading: :north, length: 3 }) == "F1–F3"
+expect place_name(Pose { front: Square { x: 7, y: 5 }, heading: :east, length: 2 }) == "G6–H6"
