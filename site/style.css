@@ -23,6 +23,3 @@
   --paint-ink: #0c2a60;
   --player-text: light-dark(#1a5fd0, #8fbdff);
 }
-
-.stage { height: 100dvh; overflow: hidden; background: var(--sea); }
-.stage > svg { width: 100%; height: 100%; overflow: visible; }

@@ -1,22 +1,16 @@
-import ./rules/fleet { Player, length_of }
-import ./rules/geometry { Pose, Square }
-import ./scene/ship { Ship, view_box }
-import ./scene/track { standing_at }
-import ./scene/vehicles { Figure }
+import ./board { Board }
+import ./play/prompt { Prompt }
+import ./play/scoreboard { Scoreboard }
 
 view Page() {
-  <main class="stage">
-    <svg viewBox={view_box(:puffin)} role="img" aria-label="The deck">
-      <Ship ferry={:puffin} has_crossed={false}/>
-      for player in Player.all {
-        for row, vehicle in player.fleet() key row {
-          front = Square { x: 3 + 4 * Int(player), y: row }
-          <Figure
-            vehicle={vehicle}
-            stance={standing_at(Pose { front, heading: :east, length: length_of(vehicle) })}
-          />
-        }
-      }
-    </svg>
+  <main class="game">
+    <header class="masthead">
+      <h1>"Last On, First Off"</h1>
+    </header>
+    <div class="stage"><Board/></div>
+    <div class="panel">
+      <Prompt/>
+      <Scoreboard/>
+    </div>
   </main>
 }

@@ -7,9 +7,15 @@ pub fn square_name(square: Square) -> Text { "{column_name(square.x)}{square.y +
 
 // A place reads the same whichever way its vehicle faces.
 pub fn place_name(pose: Pose) -> Text {
-  aligned = if pose.heading is :east | :south { pose } else { pose.flipped() }
-  "{square_name(aligned.back())}–{square_name(aligned.front)}"
+  "{square_name(pose.aligned().back())}–{square_name(pose.aligned().front)}"
 }
 
 expect place_name(Pose { front: Square { x: 5, y: 0 }, heading: :north, length: 3 }) == "F1–F3"
 expect place_name(Pose { front: Square { x: 7, y: 5 }, heading: :east, length: 2 }) == "G6–H6"
+
+pub fn listed(names: [Text]) -> Text {
+  last = names.last() else return ""
+  if names.size == 1 { last } else { "{names[..names.size - 1].join(", ")} and {last}" }
+}
+
+expect listed(["a"]) == "a" and listed(["a", "b", "c"]) == "a, b and c"

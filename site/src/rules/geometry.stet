@@ -66,6 +66,11 @@ pub fn Pose.flipped(self) -> Pose {
   Pose { front: @back(), heading: @heading.opposite(), length: @length }
 }
 
+// The same squares, facing east or south, for when it doesn't matter which end is which.
+pub fn Pose.aligned(self) -> Pose {
+  if @heading is :east | :south { self } else { @flipped() }
+}
+
 // One step of a drive. Going straight takes a vehicle one square on. In a turn it goes right round
 // the corner, and straightens up with its back on the square where its front was.
 pub fn Pose.stepped(self, steer: Steer) -> Pose {

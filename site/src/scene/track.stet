@@ -38,6 +38,12 @@ pub fn Track.new(route: Route) -> Track {
 
 pub fn Track.end(self) -> F64 { F64(@squares.size - 1) }
 
+// An SVG path along the track, from the square that the front sets off from.
+pub fn path_of(route: Route) -> Text {
+  squares = Track(route).squares
+  "M" + squares[route[0].length - 1..].map(square => center_of(square).text()).join("L")
+}
+
 pub fn Track.point_at(self, along: F64) -> Point {
   index = along.floor().to_int_clamped(-99, 99)
   center_of(@square_at(index)).toward(center_of(@square_at(index + 1)), along - F64(index))

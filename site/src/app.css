@@ -1,0 +1,32 @@
+.game {
+  display: grid;
+  grid-template: "stage masthead" auto "stage panel" minmax(0, 1fr) / minmax(0, 1fr) 26rem;
+  height: 100dvh;
+}
+
+.masthead {
+  grid-area: masthead;
+  display: flex;
+  align-items: center;
+  gap: 0.25rem;
+  padding: 0.6rem 0.6rem 0.6rem 1rem;
+  border-bottom: 1px solid var(--border);
+}
+
+h1 { margin: 0 auto 0 0; font-size: 1.2rem; font-weight: 800; white-space: nowrap; }
+
+.stage { grid-area: stage; position: relative; overflow: hidden; background: var(--sea); }
+
+.panel {
+  grid-area: panel;
+  display: grid;
+  grid-template-columns: minmax(0, 1fr);
+  align-content: start;
+  gap: 0.9rem;
+  padding: 0.9rem 1rem;
+  overflow-y: auto;
+}
+
+@media (max-width: 56rem) {
+  .game { grid-template: "masthead" "stage" "panel" / minmax(0, 1fr); height: auto; }
+}

@@ -1,0 +1,15 @@
+.board {
+  display: block;
+  width: 100%;
+  height: 100%;
+  overflow: visible;
+  user-select: none;
+  touch-action: manipulation;
+  -webkit-tap-highlight-color: transparent;
+}
+
+.traffic { filter: drop-shadow(3px 5px 3px rgb(0 0 0 / 0.45)); }
+.ghost { opacity: 0.72; }
+
+.square { fill: transparent; outline: none; }
+.square.aimed { cursor: pointer; }

@@ -1,0 +1,71 @@
+import test_tabs { css, open_blank_tab, open_tab, wait }
+import ./steps { advice, fleet, heading, load_fully, park, scores }
+
+with test_tabs
+
+test "the players take turns to park, and each vehicle is drawn where it was put" {
+  tab = open_tab("/")
+  expect heading(tab) == "Red to load"
+  park(tab, "Red van 2", "G2")
+  expect heading(tab) == "Blue to load" and tab.is_disabled("Red car 4")
+  expect fleet(tab, "red") == "quay, F2–H2, quay, quay, quay"
+  expect tab.attribute(css(`[data-vehicle="Red van 2"] > g`), "transform")
+    == "translate(650 150) rotate(0)"
+}
+
+test "a whole deck can be loaded" {
+  tab = open_tab("/")
+  load_fully(tab)
+  expect fleet(tab, "red") == "C3–F3, F5–H5, C6–E6, G1–G2, G4–H4"
+  expect fleet(tab, "blue") == "C4–F4, F6–H6, C5–E5, F1–F2, G3–H3"
+}
+
+test "pointing shows the place and the way to it, and rotating changes both" {
+  tab = open_tab("/")
+  tab.hover("D3")
+  expect tab.is_visible("Park at C3–F3")
+  expect tab.attribute(css(".route"), "d")
+    == "M-50 250L50 250L150 250L250 250L350 250L450 250L550 250"
+  tab.click("Lengthwise")
+  tab.hover("D3")
+  expect tab.is_visible("Park at D2–D5")
+  expect tab.attribute(css(".route"), "d")
+    == "M-50 150L50 150L150 150L250 150L350 150L350 250L350 350L350 450"
+}
+
+test "clicking a square that's taken or out of reach does nothing" {
+  tab = open_tab("/")
+  tab.click("Lengthwise")
+  park(tab, "Red trailer 1", "G2")
+  tab.click("Crosswise")
+  park(tab, "Blue van 2", "G5")
+  tab.click(each("G2", "H1"))
+  wait(2s)
+  expect heading(tab) == "Red to load" and fleet(tab, "red") == "G1–G4, quay, quay, quay, quay"
+}
+
+test "a parking that shuts vehicles out is warned of, and then paid for" {
+  tab = open_tab("/")
+  park(tab, "Red car 4", "A2")
+  park(tab, "Blue car 4", "A3")
+  tab.click("Lengthwise")
+  tab.click("Red car 5")
+  tab.hover("A4")
+  expect advice(tab) == "Parking here shuts out 7 vehicles, and pays Blue 240."
+  tab.click("A4")
+  wait(2s)
+  expect scores(tab) == ["0", "240"]
+  expect fleet(tab, "blue") == "out +80, out +60, out +60, A3–B3, out +40"
+}
+
+test "a finger's first tap shows the place, and its second parks there" {
+  tab = open_blank_tab()
+  tab.add_touch_screen()
+  tab.visit("/")
+  tab.tap("D3")
+  tab.tap("D4")
+  expect heading(tab) == "Red to load" and tab.is_visible("Park at C4–F4")
+  tab.tap("D4")
+  wait(2s)
+  expect fleet(tab, "red") == "C4–F4, quay, quay, quay, quay"
+}

@@ -1,0 +1,18 @@
+import ../rules/samples { full_load, played }
+import ../words { place_name }
+
+test "every place that a vehicle can reach can be pointed at" {
+  choices = parking_choices(played(full_load()[..4]), each(0, 1, 4))
+  for choice in choices {
+    found = parking_at(choices, choice.square, choice.end().heading.is_lengthwise())
+    expect found?.end().aligned() == choice.end().aligned()
+  }
+}
+
+test "a vehicle is nudged or turned to fit the square that's pointed at" {
+  choices = parking_choices(played(full_load()[..4]), 1)
+  expect parking_at(choices, Square { x: 0, y: 2 }, true).map(it => place_name(it.end())) == "A3–C3"
+  expect parking_at(choices, Square { x: 7, y: 4 }, false).map(it => place_name(it.end()))
+    == "F5–H5"
+  expect parking_at(choices, Square { x: 7, y: 0 }, true) is none
+}

@@ -1,0 +1,60 @@
+// Each dispatcher's score and fleet. A vehicle here is a button that picks it.
+import ../rules/fleet { Player, Vehicle, length_of, name_of }
+import ../rules/game { Game }
+import ../rules/geometry { Pose, Square }
+import ../scene/track { standing_at }
+import ../scene/vehicles { Figure }
+import ../session
+import ../words { place_name }
+import ./controls
+
+pub view Scoreboard() {
+  <div class="scoreboard">
+    for player in Player.all { <Dispatcher player={player}/> }
+  </div>
+}
+
+view Dispatcher(player: Player) {
+  <section
+    class="dispatcher {player.name}"
+    class.to-move={session.game.phase != :over and session.game.turn == player}
+    aria-label={player.title}
+  >
+    <header>
+      <h2>{player.title}</h2>
+      <strong class="score">"{session.game.score(player)}"</strong>
+    </header>
+    <div class="fleet">
+      for vehicle in player.fleet() { <FleetButton vehicle={vehicle}/> }
+    </div>
+  </section>
+}
+
+view FleetButton(vehicle: Vehicle) {
+  length = length_of(vehicle)
+  pose = Pose { front: Square { x: length - 1, y: 0 }, heading: :east, length }
+
+  <button
+    class="plain"
+    class.gone={session.game.position.layout.places[vehicle] is :ashore | :shut_out}
+    style.flex-grow={length}
+    aria-label={name_of(vehicle)}
+    aria-pressed={controls.vehicle == vehicle}
+    disabled={not controls.can_pick(vehicle)}
+    on.click={controls.pick(vehicle)}
+  >
+    <svg viewBox="0 0 {length * 100} 100" aria-hidden="true">
+      <Figure vehicle={vehicle} stance={standing_at(pose)}/>
+    </svg>
+    <small>{standing(session.game, vehicle)}</small>
+  </button>
+}
+
+fn standing(game: Game, vehicle: Vehicle) -> Text {
+  match game.position.layout.places[vehicle] {
+    :waiting => "quay"
+    :parked(pose) => place_name(pose)
+    :ashore => "+{game.earnings[vehicle]}"
+    :shut_out => "out +{game.earnings[vehicle]}"
+  }
+}

@@ -1,0 +1,22 @@
+// A game from its start: each move, and how things stood before and after it.
+import ./deck { Deck }
+import ./game { Game, Move }
+
+// `moments[i]` is the game after `i` moves.
+pub type History { pub readonly moves: List<Move>, pub readonly moments: List<Game> }
+  claim @moments.size == @moves.size + 1
+
+pub fn History.new(ferry: Deck) -> History { History { moves: [], moments: [Game(ferry)] } }
+
+pub fn History.latest(self) -> read Game { @moments[@moves.size] }
+
+// Returns false, and changes nothing, if the move isn't legal.
+pub fn History.play(edit self, move: Move) -> Bool {
+  claim result == (old @latest().after(move) is not none)
+  claim if result { @moves == old @moves + [move] } else { identical(self, old self) }
+
+  next = @latest().after(move) else return false
+  @moves.push(move)
+  @moments.push(next)
+  true
+}

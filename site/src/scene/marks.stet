@@ -1,0 +1,27 @@
+// What's drawn over the deck to explain a move.
+import ../rules/geometry { Pose, Square }
+import ../rules/road { Route }
+import ./track { center_of, middle_of, path_of }
+
+pub view RouteLine(route: Route, ...path) {<path class="route" d={path_of(route)} .../>}
+
+// A frame round a vehicle's squares.
+pub view Outline(pose: Pose, ...rect) {
+  middle = middle_of(pose)
+  long = F64(pose.length * 100 - 2)
+  (width, height) = if pose.heading.is_lengthwise() { (long, 98.0) } else { (98.0, long) }
+
+  <rect
+    class="outline"
+    x={middle.x - width / 2.0}
+    y={middle.y - height / 2.0}
+    width={width}
+    height={height}
+    rx="20"
+    ...
+  />
+}
+
+pub view Dot(square: Square) {
+  <circle class="dot" cx={center_of(square).x} cy={center_of(square).y} r="7"/>
+}

@@ -1,0 +1,33 @@
+// Steps and questions that the page's tests share.
+import test_tabs { BrowserTab, css, wait }
+
+pub fn park(tab: BrowserTab, vehicle: Str, square: Str) {
+  tab.click(vehicle)
+  tab.click(square)
+  wait(2s)
+}
+
+// Loads the Puffin as `full_load` in rules/samples.tests does.
+pub fn load_fully(tab: BrowserTab) {
+  tab.click("Lengthwise")
+  park(tab, "Red car 4", "G1")
+  park(tab, "Blue car 4", "F1")
+  tab.click("Crosswise")
+  for (vehicle, square) in [
+    ("Red car 5", "G4"), ("Blue car 5", "G3"), ("Red van 2", "G5"), ("Blue van 2", "G6"),
+    ("Red van 3", "D6"), ("Blue van 3", "D5"), ("Red trailer 1", "D3"), ("Blue trailer 1", "D4"),
+  ] {
+    park(tab, vehicle, square)
+  }
+}
+
+// What the scoreboard says under each of a player's vehicles.
+pub fn fleet(tab: BrowserTab, player: Str) -> Text {
+  tab.texts(css(".dispatcher.{player} .fleet small")).join(", ")
+}
+
+pub fn heading(tab: BrowserTab) -> Text { tab.texts(css(".prompt h2")).join("") }
+
+pub fn advice(tab: BrowserTab) -> Text { tab.texts(css(".prompt .advice")).join("") }
+
+pub fn scores(tab: BrowserTab) -> List<Text> { tab.texts(css(".score")) }
