@@ -17,6 +17,23 @@ h1 { margin: 0 auto 0 0; font-size: 1.2rem; font-weight: 800; white-space: nowra
 
 .stage { grid-area: stage; position: relative; overflow: hidden; background: var(--sea); }
 
+.signboard {
+  position: absolute;
+  top: 0.75rem;
+  left: 0.75rem;
+  display: flex;
+  gap: 0.6em;
+  margin: 0;
+  padding: 0.35em 0.8em;
+  border-radius: 0.5em;
+  background: #10262f;
+  box-shadow: 0 2px 8px rgb(0 0 0 / 0.25);
+  color: #fff;
+  font-size: clamp(0.75rem, 1.4vw, 1.1rem);
+}
+
+.signboard strong { color: var(--signal); }
+
 .panel {
   grid-area: panel;
   display: grid;

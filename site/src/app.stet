@@ -1,16 +1,34 @@
 import ./board { Board }
 import ./play/prompt { Prompt }
 import ./play/scoreboard { Scoreboard }
+import ./session
 
 view Page() {
   <main class="game">
     <header class="masthead">
       <h1>"Last On, First Off"</h1>
     </header>
-    <div class="stage"><Board/></div>
+    <div class="stage"><Board/><Signboard/></div>
     <div class="panel">
       <Prompt/>
       <Scoreboard/>
     </div>
   </main>
+}
+
+// Shows how far the game has got, and what an exit pays now.
+view Signboard() {
+  <p class="signboard">
+    match session.game.phase {
+      :loading => {
+        <span>"Loading"</span>
+        <strong>"{session.game.position.layout.places.count(it => it == :waiting)} to go"</strong>
+      }
+      :racing => {
+        <span>"Round {session.game.round()}"</span>
+        <strong>"{session.game.fare()} a square"</strong>
+      }
+      :over => <strong>"Finished"</strong>
+    }
+  </p>
 }

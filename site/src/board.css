@@ -12,4 +12,4 @@
 .ghost { opacity: 0.72; }
 
 .square { fill: transparent; outline: none; }
-.square.aimed { cursor: pointer; }
+.square.pressable { cursor: pointer; }

@@ -1,15 +1,15 @@
 // The picture of the game, with a button over each square.
 import ./play/controls
 import ./rules/boarding { at_stern }
-import ./rules/deck { columns, rows }
+import ./rules/deck { columns, is_aboard, rows }
 import ./rules/fleet { Vehicle, all_vehicles, length_of, name_of }
 import ./rules/geometry { Square }
-import ./scene/marks { Dot, Outline, RouteLine }
+import ./scene/marks { Dot, Outline, RouteLine, Target }
 import ./scene/ship { Ship, view_box }
-import ./scene/track { standing_at }
+import ./scene/track { Stance, standing_at }
 import ./scene/vehicles { Figure }
 import ./session
-import ./words { square_name }
+import ./words { column_name, square_name }
 
 pub view Board() {
   live ferry = session.game.position.layout.deck
@@ -19,12 +19,21 @@ pub view Board() {
       <Ship ferry={@ferry} has_crossed={session.game.phase != :loading}/>
       <Traffic/>
       if controls.vehicle is some(vehicle) {
-        <g class={session.game.turn.name}><ParkingMarks vehicle={vehicle}/></g>
+        <g class={session.game.turn.name}>
+          if session.game.phase == :loading {
+            <ParkingMarks vehicle={vehicle}/>
+          } else {
+            <RaceMarks vehicle={vehicle}/>
+          }
+        </g>
       }
     </g>
     <g on.pointerleave={if not event.touch { controls.point_at(none) }}>
       for y in 0..rows {
         for x in 0..columns { <SquareButton square={Square { x, y }}/> }
+      }
+      if session.game.phase == :racing {
+        for square in @ferry.exit_ramp().foot() key square { <SquareButton square={square}/> }
       }
     </g>
   </svg>
@@ -52,25 +61,52 @@ view ParkingMarks(vehicle: Vehicle) {
   }
 }
 
+view RaceMarks(vehicle: Vehicle) {
+  fare = session.game.fare() * length_of(vehicle)
+
+  if session.game.position.layout.pose_of(vehicle) is some(pose) { <Outline pose={pose}/> }
+  if controls.aim is some(aim) {
+    <RouteLine route={aim.drive.route}/>
+    if not aim.is_exit() {
+      <Figure
+        class="ghost"
+        vehicle={vehicle}
+        stance={Stance { ..standing_at(aim.end()), in_reverse: aim.drive.in_reverse }}
+      />
+    }
+  }
+  for choice in controls.choices key choice.move {
+    <Target
+      square={choice.square}
+      is_detour={choice.is_detour}
+      pay={if choice.is_exit() { fare } else { none }}
+    />
+  }
+}
+
 view SquareButton(square: Square) {
-  // A finger can't hover, so its first tap shows the move and its second makes it.
+  live occupant = session.game.position.layout.vehicle_on(square)
+  live is_pickable = @occupant is some(vehicle) and controls.movable.has(vehicle)
+
+  // A finger can't hover, so its first tap shows a parking place and its second takes it.
   var is_first_tap = false
 
   <rect
     class="square"
-    class.aimed={controls.cursor == square and controls.aim is not none}
+    class.pressable={@is_pickable or (controls.cursor == square and controls.aim is not none)}
     x={square.x * 100}
     y={square.y * 100}
     width="100"
     height="100"
     role="button"
-    aria-label={square_name(square)}
-    on.pointermove={if not event.touch { controls.point_at(square) }}
-    on.pointerdown={@is_first_tap = event.touch and controls.cursor != square}
-    on.click={
-      controls.point_at(square)
-      if not @is_first_tap { controls.confirm() }
+    aria-label={
+      if is_aboard(square) { square_name(square) } else { "Ramp {column_name(square.x)}" }
     }
+    on.pointermove={if not event.touch { controls.point_at(square) }}
+    on.pointerdown={
+      @is_first_tap = event.touch and session.game.phase == :loading and controls.cursor != square
+    }
+    on.click={if @is_first_tap { controls.point_at(square) } else { controls.press(square) }}
     on.contextmenu.prevent={controls.rotate()}
   />
 }

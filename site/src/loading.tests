@@ -1,12 +1,12 @@
 import test_tabs { css, open_blank_tab, open_tab, wait }
-import ./steps { advice, fleet, heading, load_fully, park, scores }
+import ./steps { advice, fleet, heading, load_fully, move, scores }
 
 with test_tabs
 
 test "the players take turns to park, and each vehicle is drawn where it was put" {
   tab = open_tab("/")
   expect heading(tab) == "Red to load"
-  park(tab, "Red van 2", "G2")
+  move(tab, "Red van 2", "G2")
   expect heading(tab) == "Blue to load" and tab.is_disabled("Red car 4")
   expect fleet(tab, "red") == "quay, F2–H2, quay, quay, quay"
   expect tab.attribute(css(`[data-vehicle="Red van 2"] > g`), "transform")
@@ -36,9 +36,9 @@ test "pointing shows the place and the way to it, and rotating changes both" {
 test "clicking a square that's taken or out of reach does nothing" {
   tab = open_tab("/")
   tab.click("Lengthwise")
-  park(tab, "Red trailer 1", "G2")
+  move(tab, "Red trailer 1", "G2")
   tab.click("Crosswise")
-  park(tab, "Blue van 2", "G5")
+  move(tab, "Blue van 2", "G5")
   tab.click(each("G2", "H1"))
   wait(2s)
   expect heading(tab) == "Red to load" and fleet(tab, "red") == "G1–G4, quay, quay, quay, quay"
@@ -46,8 +46,8 @@ test "clicking a square that's taken or out of reach does nothing" {
 
 test "a parking that shuts vehicles out is warned of, and then paid for" {
   tab = open_tab("/")
-  park(tab, "Red car 4", "A2")
-  park(tab, "Blue car 4", "A3")
+  move(tab, "Red car 4", "A2")
+  move(tab, "Blue car 4", "A3")
   tab.click("Lengthwise")
   tab.click("Red car 5")
   tab.hover("A4")

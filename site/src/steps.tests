@@ -1,7 +1,7 @@
 // Steps and questions that the page's tests share.
 import test_tabs { BrowserTab, css, wait }
 
-pub fn park(tab: BrowserTab, vehicle: Str, square: Str) {
+pub fn move(tab: BrowserTab, vehicle: Str, square: Str) {
   tab.click(vehicle)
   tab.click(square)
   wait(2s)
@@ -10,14 +10,14 @@ pub fn park(tab: BrowserTab, vehicle: Str, square: Str) {
 // Loads the Puffin as `full_load` in rules/samples.tests does.
 pub fn load_fully(tab: BrowserTab) {
   tab.click("Lengthwise")
-  park(tab, "Red car 4", "G1")
-  park(tab, "Blue car 4", "F1")
+  move(tab, "Red car 4", "G1")
+  move(tab, "Blue car 4", "F1")
   tab.click("Crosswise")
   for (vehicle, square) in [
     ("Red car 5", "G4"), ("Blue car 5", "G3"), ("Red van 2", "G5"), ("Blue van 2", "G6"),
     ("Red van 3", "D6"), ("Blue van 3", "D5"), ("Red trailer 1", "D3"), ("Blue trailer 1", "D4"),
   ] {
-    park(tab, vehicle, square)
+    move(tab, vehicle, square)
   }
 }
 
@@ -31,3 +31,17 @@ pub fn heading(tab: BrowserTab) -> Text { tab.texts(css(".prompt h2")).join("") 
 pub fn advice(tab: BrowserTab) -> Text { tab.texts(css(".prompt .advice")).join("") }
 
 pub fn scores(tab: BrowserTab) -> List<Text> { tab.texts(css(".score")) }
+
+// Plays out the race that follows `load_fully`.
+pub fn race_to_the_end(tab: BrowserTab) {
+  for (vehicle, square) in [
+    ("Blue car 4", "Ramp F"), ("Red car 4", "Ramp G"),
+    ("Blue car 5", "Ramp G"), ("Red trailer 1", "Ramp F"),
+    ("Blue trailer 1", "Ramp F"), ("Red car 5", "Ramp G"),
+    ("Blue van 3", "E2"), ("Red van 2", "Ramp F"),
+    ("Blue van 2", "Ramp F"), ("Red van 3", "Ramp G"),
+    ("Blue van 3", "G2"), ("Blue van 3", "Ramp G"),
+  ] {
+    move(tab, vehicle, square)
+  }
+}

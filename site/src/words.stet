@@ -1,4 +1,5 @@
 // How the page says things.
+import ./rules/game { Game }
 import ./rules/geometry { Pose, Square }
 
 pub fn column_name(x: Int) -> Text { "{Char(u8(65 + x))}" }
@@ -19,3 +20,8 @@ pub fn listed(names: [Text]) -> Text {
 }
 
 expect listed(["a"]) == "a" and listed(["a", "b", "c"]) == "a, b and c"
+
+pub fn verdict(game: Game) -> Text {
+  winner = game.winner() else return "A draw, at {game.score(:red)} each"
+  "{winner.title} wins, {game.score(winner)} to {game.score(winner.rival())}"
+}

@@ -1,15 +1,41 @@
 // Says whose turn it is, what they can do, and what the move that they're pointing at would do.
 import icons { Icon }
-import ../rules/fleet { Vehicle, all_vehicles, name_of }
+import ../rules/fleet { Vehicle, all_vehicles, length_of, name_of }
 import ../rules/game { Game }
 import ../session
-import ../words { listed, place_name }
+import ../words { listed, place_name, verdict }
 import ./controls
 
 pub view Prompt() {
   <section class="prompt {session.game.turn.name}">
-    if controls.vehicle is some(vehicle) { <ParkingPrompt vehicle={vehicle}/> }
+    if controls.vehicle is some(vehicle) {
+      if session.game.phase == :loading {
+        <ParkingPrompt vehicle={vehicle}/>
+      } else {
+        <RacePrompt vehicle={vehicle}/>
+      }
+    } else {
+      <h2>{verdict(session.game)}</h2>
+    }
   </section>
+}
+
+view RacePrompt(vehicle: Vehicle) {
+  <h2>"{session.game.turn.title} to move"</h2>
+  <p class="advice">
+    if controls.aim is some(aim) and aim.is_detour {
+      "That's a detour, since it gets no nearer to the ramp. It uses up one of yours."
+    } else {
+      "Pick a vehicle, and then a ring to drive it to. You have to move if you can."
+    }
+  </p>
+  <div class="row">
+    if controls.choices.first_where(choice => choice.is_exit()) is some(exit) {
+      <button class="primary" on.click={controls.make(exit)}>
+        "Drive ashore for {session.game.fare() * length_of(vehicle)}"
+      </button>
+    }
+  </div>
 }
 
 view ParkingPrompt(vehicle: Vehicle) {
@@ -27,7 +53,7 @@ view ParkingPrompt(vehicle: Vehicle) {
       if controls.is_lengthwise { "Lengthwise" } else { "Crosswise" }
     </button>
     if controls.aim is some(aim) {
-      <button class="primary" on.click={controls.confirm()}>
+      <button class="primary" on.click={controls.make(aim)}>
         "Park at {place_name(aim.end())}"
       </button>
     }

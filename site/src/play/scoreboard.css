@@ -37,3 +37,4 @@ h2 { margin: 0; color: var(--player-text); font-size: 1.05rem; }
 .fleet small { color: var(--muted-foreground); font-size: 0.68rem; white-space: nowrap; }
 .gone svg { opacity: 0.3; }
 .gone small { color: var(--player-text); font-weight: 700; }
+.detours { color: var(--muted-foreground); }

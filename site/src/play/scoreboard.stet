@@ -22,6 +22,11 @@ view Dispatcher(player: Player) {
   >
     <header>
       <h2>{player.title}</h2>
+      if session.game.phase == :racing {
+        <small class="detours">
+          "{session.game.position.detours_left(player).with_noun("detour", "detours")} left"
+        </small>
+      }
       <strong class="score">"{session.game.score(player)}"</strong>
     </header>
     <div class="fleet">
@@ -40,7 +45,7 @@ view FleetButton(vehicle: Vehicle) {
     style.flex-grow={length}
     aria-label={name_of(vehicle)}
     aria-pressed={controls.vehicle == vehicle}
-    disabled={not controls.can_pick(vehicle)}
+    disabled={not controls.movable.has(vehicle)}
     on.click={controls.pick(vehicle)}
   >
     <svg viewBox="0 0 {length * 100} 100" aria-hidden="true">
@@ -53,6 +58,7 @@ view FleetButton(vehicle: Vehicle) {
 fn standing(game: Game, vehicle: Vehicle) -> Text {
   match game.position.layout.places[vehicle] {
     :waiting => "quay"
+    :parked(_) if game.phase == :over => "stuck"
     :parked(pose) => place_name(pose)
     :ashore => "+{game.earnings[vehicle]}"
     :shut_out => "out +{game.earnings[vehicle]}"

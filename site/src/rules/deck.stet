@@ -45,5 +45,15 @@ pub fn Ramp.has(self, square: Square) -> Bool {
   is_outside and @first_lane <= lane <= @last_lane
 }
 
+// The ramp's squares that touch the deck.
+pub fn Ramp.foot(self) -> List<Square> {
+  List.filled_by(@last_lane - @first_lane + 1, i => match @side {
+    :east => Square { x: columns, y: @first_lane + i }
+    :south => Square { x: @first_lane + i, y: rows }
+    :west => Square { x: -1, y: @first_lane + i }
+    :north => Square { x: @first_lane + i, y: -1 }
+  })
+}
+
 // Vehicles leave by another side than the one that they came in at.
 claim every deck: Deck { deck.exit_ramp().side != stern_ramp.side }

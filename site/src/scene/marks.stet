@@ -25,3 +25,15 @@ pub view Outline(pose: Pose, ...rect) {
 pub view Dot(square: Square) {
   <circle class="dot" cx={center_of(square).x} cy={center_of(square).y} r="7"/>
 }
+
+// Where a maneuver would stop. A detour's ring is dashed, and an exit's shows what it pays.
+pub view Target(square: Square, is_detour: Bool, pay: Int?) {
+  <g class="target" class.detour={is_detour} transform="translate({center_of(square).text()})">
+    if pay is some(points) {
+      <circle class="coin" r="40"/>
+      <text class="pay">"+{points}"</text>
+    } else {
+      <circle class="ring" r={if is_detour { 15 } else { 19 }}/>
+    }
+  </g>
+}

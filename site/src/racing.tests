@@ -1,0 +1,57 @@
+import test_tabs { BrowserTab, css, open_tab, wait }
+import ./steps { advice, fleet, heading, load_fully, move, race_to_the_end, scores }
+
+with test_tabs
+
+fn loaded() -> BrowserTab {
+  tab = open_tab("/")
+  load_fully(tab)
+  tab
+}
+
+test "an exit pays what the page said that it would, and the fare then falls" {
+  tab = loaded()
+  expect heading(tab) == "Blue to move" and tab.is_visible("20 a square")
+  tab.click("F2")
+  expect tab.texts(css(".pay")) == ["+40"]
+  tab.click("Drive ashore for 40")
+  wait(2s)
+  move(tab, "Red trailer 1", "Ramp F")
+  expect scores(tab) == ["80", "40"] and tab.count(css("[data-vehicle]")) == 8
+  expect tab.is_visible("Round 2") and tab.is_visible("19 a square")
+}
+
+test "only the player's own vehicles can be picked, and only if they can move" {
+  tab = loaded()
+  tab.click("Blue van 3")
+  tab.click("G1")
+  tab.click("G6")
+  expect tab.texts(css(`.fleet [aria-pressed="true"] small`)) == ["C5–E5"]
+  expect tab.is_disabled("Blue van 2") and tab.is_disabled("Red car 4")
+}
+
+test "detours are marked and counted, and aren't offered once they've run out" {
+  tab = loaded()
+  tab.click("Blue van 3")
+  tab.hover("B5")
+  expect advice(tab).starts_with("That's a detour")
+  expect tab.count(css(".target.detour")) > 0
+  move(tab, "Blue van 3", "B5")
+  expect tab.texts(css(".detours")) == ["2 detours left", "1 detour left"]
+  move(tab, "Red car 4", "Ramp G")
+  move(tab, "Blue trailer 1", "B4")
+  move(tab, "Red van 2", "E5")
+  tab.click("Blue trailer 1")
+  expect tab.count(css(".target.detour")) == 0 and tab.count(css(".target")) > 0
+  tab.click("A4")
+  wait(2s)
+  expect heading(tab) == "Blue to move"
+}
+
+test "a whole game ends with the right scores" {
+  tab = loaded()
+  race_to_the_end(tab)
+  expect fleet(tab, "red") == "+76, +51, +48, +40, +36"
+  expect fleet(tab, "blue") == "+72, +48, +42, +40, +38"
+  expect heading(tab) == "Red wins, 251 to 240"
+}
