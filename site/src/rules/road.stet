@@ -53,6 +53,19 @@ pub fn passes_over(route: Route, square: Square) -> Bool {
   false
 }
 
+// The squares that it passes over, some of them more than once.
+pub fn squares_of(route: Route) -> List<Square> {
+  claim every square: Square { result.has(square) == passes_over(route, square) }
+
+  var squares = List<Square>()
+  for i in 1..route.size {
+    squares.extend(route[i].squares())
+    if route[i - 1].cut_corner(route[i]) is some(corner) { squares.push(corner) }
+  }
+
+  squares
+}
+
 // The route that a vehicle takes if it's steered in this way at each step.
 pub fn steered_route(start: Pose, steers: [Steer]) -> Route {
   claim result[0] == start and result.size == steers.size + 1
