@@ -15,8 +15,8 @@ pub Deck is Json
 
 pub table Deck.exit_ramp(self) -> Ramp {
   :puffin => Ramp { side: :north, first_lane: 5, last_lane: 6 }
-  :selkie => Ramp { side: :south, first_lane: 2, last_lane: 3 }
-  :fulmar => Ramp { side: :north, first_lane: 3, last_lane: 4 }
+  :selkie => Ramp { side: :south, first_lane: 4, last_lane: 5 }
+  :fulmar => Ramp { side: :north, first_lane: 6, last_lane: 7 }
 }
 
 // Whether a funnel or a stairwell stands on this square.
