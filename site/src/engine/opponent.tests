@@ -1,0 +1,51 @@
+import ../rules/deck { Deck }
+import ../rules/poses { pose }
+import ../rules/samples { full_load, played }
+import ./loader { estimate }
+
+fn duel(chart: Chart, ferry: Deck, red: Skill, blue: Skill, luck: Size) -> Game {
+  var game = Game(ferry)
+  while choose_move(chart, game, if game.turn == :red { red } else { blue }, luck) is some(move) {
+    game = game.after(move) else panic("the computer made an illegal move")
+  }
+
+  game
+}
+
+test "the estimate counts what's aboard by the race, and what's waiting at a late fare" {
+  chart = Chart(:puffin)
+  expect estimate(chart, played([])) == 0
+
+  // The car leaves in the first round for 20 a square, where a waiting one counts 14.
+  expect estimate(chart, played(full_load()[..1])) == 2 * (20 - 14)
+
+  // This van lies across the ship, and needs a second round to get ashore.
+  expect estimate(chart, played([:park(1, pose(1, 4, :south, 3))])) == 3 * (19 - 14)
+}
+
+test "the computer doesn't shut the queue out when it needn't" {
+  game = played([:park(3, pose(1, 1, :east, 2)), :park(8, pose(1, 2, :east, 2))])
+  skill = each(Skill.deckhand, Skill.bosun, Skill.captain)
+  move = choose_move(Chart(:puffin), game, skill, each(0..3)) else panic("no move")
+  next = game.after(move) else panic("an illegal move")
+  expect not next.position.layout.places.has(:shut_out)
+}
+
+test "the computer plays legally to the end, and the bosun outscores the deckhand" {
+  set_time_limit(2m)
+  var bosun_lead = 0
+  for ferry in Deck.all {
+    chart = Chart(ferry)
+    for luck in 0..2 {
+      first = duel(chart, ferry, :bosun, :deckhand, luck)
+      second = duel(chart, ferry, :deckhand, :bosun, luck)
+      expect first.phase == :over and second.phase == :over
+      bosun_lead += first.score(:red)
+        - first.score(:blue)
+        + second.score(:blue)
+        - second.score(:red)
+    }
+  }
+
+  expect bosun_lead > 0
+}
