@@ -1,18 +1,23 @@
 import ./board { Board }
+import ./new_game { NewGameDialog }
 import ./play/prompt { Prompt }
 import ./play/scoreboard { Scoreboard }
 import ./session
 
 view Page() {
+  var is_setting_up = false
+
   <main class="game">
     <header class="masthead">
       <h1>"Last On, First Off"</h1>
+      <button class="small" on.click={@is_setting_up = true}>"New game"</button>
     </header>
     <div class="stage"><Board/><Signboard/></div>
     <div class="panel">
       <Prompt/>
       <Scoreboard/>
     </div>
+    if @is_setting_up { <NewGameDialog on.close={@is_setting_up = false}/> }
   </main>
 }
 

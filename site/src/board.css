@@ -8,8 +8,10 @@
   -webkit-tap-highlight-color: transparent;
 }
 
-.traffic { filter: drop-shadow(3px 5px 3px rgb(0 0 0 / 0.45)); }
-.ghost { opacity: 0.72; }
+.traffic, .moving { filter: drop-shadow(3px 5px 3px rgb(0 0 0 / 0.45)); }
+.ghost { opacity: 0.8; }
+.leaving { opacity: 0.3; }
+.fading { opacity: 0; transition: opacity 0.25s; }
 
 .square { fill: transparent; outline: none; }
 .square.pressable { cursor: pointer; }

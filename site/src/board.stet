@@ -4,7 +4,9 @@ import ./rules/boarding { at_stern }
 import ./rules/deck { columns, is_aboard, rows }
 import ./rules/fleet { Vehicle, all_vehicles, length_of, name_of }
 import ./rules/geometry { Square }
+import ./rules/maneuver { goes_ashore }
 import ./scene/marks { Dot, Outline, RouteLine, Target }
+import ./scene/motion { stance_during }
 import ./scene/ship { Ship, view_box }
 import ./scene/track { Stance, standing_at }
 import ./scene/vehicles { Figure }
@@ -42,10 +44,24 @@ pub view Board() {
 view Traffic() {
   <g class="traffic">
     for vehicle in all_vehicles {
+      if session.driving?.vehicle == vehicle { continue }
       pose = session.game.position.layout.pose_of(vehicle) else continue
-      <Figure vehicle={vehicle} stance={standing_at(pose)} data-vehicle={name_of(vehicle)}/>
+      <Figure
+        class.leaving={controls.aim?.drive.vehicle == vehicle}
+        vehicle={vehicle}
+        stance={standing_at(pose)}
+        data-vehicle={name_of(vehicle)}
+      />
     }
   </g>
+  if session.driving is some(drive) {
+    <Figure
+      class="moving"
+      class.fading={goes_ashore(drive.route) and session.progress > 0.7}
+      vehicle={drive.vehicle}
+      stance={stance_during(drive, session.progress)}
+    />
+  }
 }
 
 view ParkingMarks(vehicle: Vehicle) {

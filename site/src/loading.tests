@@ -1,10 +1,10 @@
-import test_tabs { css, open_blank_tab, open_tab, wait }
-import ./steps { advice, fleet, heading, load_fully, move, scores }
+import test_tabs { css, open_blank_tab, wait }
+import ./steps { advice, fleet, heading, load_fully, move, open_duel, scores }
 
 with test_tabs
 
 test "the players take turns to park, and each vehicle is drawn where it was put" {
-  tab = open_tab("/")
+  tab = open_duel()
   expect heading(tab) == "Red to load"
   move(tab, "Red van 2", "G2")
   expect heading(tab) == "Blue to load" and tab.is_disabled("Red car 4")
@@ -14,14 +14,14 @@ test "the players take turns to park, and each vehicle is drawn where it was put
 }
 
 test "a whole deck can be loaded" {
-  tab = open_tab("/")
+  tab = open_duel()
   load_fully(tab)
   expect fleet(tab, "red") == "C3–F3, F5–H5, C6–E6, G1–G2, G4–H4"
   expect fleet(tab, "blue") == "C4–F4, F6–H6, C5–E5, F1–F2, G3–H3"
 }
 
 test "pointing shows the place and the way to it, and rotating changes both" {
-  tab = open_tab("/")
+  tab = open_duel()
   tab.hover("D3")
   expect tab.is_visible("Park at C3–F3")
   expect tab.attribute(css(".route"), "d")
@@ -34,7 +34,7 @@ test "pointing shows the place and the way to it, and rotating changes both" {
 }
 
 test "clicking a square that's taken or out of reach does nothing" {
-  tab = open_tab("/")
+  tab = open_duel()
   tab.click("Lengthwise")
   move(tab, "Red trailer 1", "G2")
   tab.click("Crosswise")
@@ -45,7 +45,7 @@ test "clicking a square that's taken or out of reach does nothing" {
 }
 
 test "a parking that shuts vehicles out is warned of, and then paid for" {
-  tab = open_tab("/")
+  tab = open_duel()
   move(tab, "Red car 4", "A2")
   move(tab, "Blue car 4", "A3")
   tab.click("Lengthwise")

@@ -1,10 +1,10 @@
-import test_tabs { BrowserTab, css, open_tab, wait }
-import ./steps { advice, fleet, heading, load_fully, move, race_to_the_end, scores }
+import test_tabs { BrowserTab, css, wait }
+import ./steps { advice, fleet, heading, load_fully, move, open_duel, race_to_the_end, scores }
 
 with test_tabs
 
 fn loaded() -> BrowserTab {
-  tab = open_tab("/")
+  tab = open_duel()
   load_fully(tab)
   tab
 }
@@ -54,4 +54,19 @@ test "a whole game ends with the right scores" {
   expect fleet(tab, "red") == "+76, +51, +48, +40, +36"
   expect fleet(tab, "blue") == "+72, +48, +42, +40, +38"
   expect heading(tab) == "Red wins, 251 to 240"
+}
+
+test "a vehicle drives along its route, and clicks are ignored until it stops" {
+  tab = loaded()
+  tab.click("Blue car 4")
+  tab.click("Ramp F")
+  wait(600ms)
+  place = tab.attribute(css(".moving > g"), "transform") else panic("nothing is moving")
+  expect place.starts_with("translate(550 ") and place != "translate(550 100) rotate(-90)"
+  expect scores(tab) == ["0", "0"] and tab.is_disabled("Red car 4")
+  tab.click("G1")
+  tab.click("Ramp G")
+  wait(2s)
+  expect scores(tab) == ["0", "40"] and heading(tab) == "Red to move"
+  expect tab.count(css(".moving")) == 0
 }

@@ -1,9 +1,79 @@
-// The game that's on the page.
-import ./rules/game { Game, Move }
+// The game that's on the page, and the move that's being played out.
+import ./engine/chart { Chart }
+import ./engine/opponent { choose_move }
+import ./rules/game { Drive, Game, Move }
 import ./rules/history { History }
+import ./scene/motion { duration_ms }
+import ./setup { Setup }
 
+// The computer waits this long before a move, and longer while the ferry crosses.
+const thinking_time = 400ms
+const crossing_time = 1800ms
+
+pub var setup = Setup { skill: :deckhand, seed: new_seed() }
 pub var history = History(:puffin)
 
-pub live game: Game = @history.latest()
+live ferry = @setup.deck
+pub live chart = Frozen.of(Chart(@ferry))
 
-pub fn play(move: Move) { _ = @history.play(move) }
+// How much of the latest move has been played out, from 0 to 1.
+pub var progress = 0.0
+
+// The drive that's under way. Its move has already been made, but the page goes on showing the game
+// as it was until the vehicle has stopped.
+pub var driving: Drive? = none
+
+pub live game: Game = @history.moments[@history.moves.size - if @driving is none { 0 } else { 1 }]
+
+live awaits_move = @driving is none and @game.phase != :over
+pub live computer = if @awaits_move { @setup.computer_for(@game.turn) } else { none }
+pub live takes_moves = @awaits_move and @computer is none
+
+fn new_seed() -> u16 { u16(Random.below(65_536)) }
+
+pub fn start(chosen: Setup) {
+  stop_driving()
+  @setup = Setup { ..chosen, seed: new_seed() }
+  @history = History(chosen.deck)
+}
+
+// Makes a person's move.
+pub fn play(move: Move) {
+  if @takes_moves { make(move) }
+}
+
+fn make(move: Move) {
+  if @history.play(move) { show_drive() }
+}
+
+task play_for_computer {
+  run while @computer is not none
+  restart on @setup, @history.moves.size
+
+  is_race_start = @game.phase == :racing and @game.round() == 1
+  await sleep(if is_race_start { crossing_time } else { thinking_time })
+  luck = Size(@setup.seed) * (@history.moves.size + 7) / 7
+  make(choose_move(@chart.value, @game, @computer else return, luck) else return)
+}
+
+fn stop_driving() {
+  show_drive.stop()
+  @driving = none
+}
+
+action show_drive() {
+  restart if running
+
+  drive = @history.latest().last_drive else return
+  if Window.matches_media("(prefers-reduced-motion: reduce)") { return }
+  @driving = drive
+  @progress = 0.0
+
+  start = await Window.next_frame()
+  while @progress < 1.0 {
+    now = await Window.next_frame()
+    @progress = min((now - start) / duration_ms(drive), 1.0)
+  }
+
+  @driving = none
+}

@@ -1,6 +1,27 @@
 // Steps and questions that the page's tests share.
-import test_tabs { BrowserTab, css, wait }
+import test_tabs { BrowserTab, css, open_tab, wait }
 
+// Few frames make for quick tests.
+pub fn open_page() -> BrowserTab {
+  tab = open_tab("/")
+  tab.set_frame_rate(5)
+  tab
+}
+
+pub fn new_game(tab: BrowserTab, choices: [Str]) {
+  tab.click("New game")
+  for choice in choices { tab.click(choice) }
+  tab.click("Start loading")
+}
+
+// A game between two people, on the Puffin.
+pub fn open_duel() -> BrowserTab {
+  tab = open_page()
+  new_game(tab, ["A friend"])
+  tab
+}
+
+// Picks a vehicle and a square, in either half of the game.
 pub fn move(tab: BrowserTab, vehicle: Str, square: Str) {
   tab.click(vehicle)
   tab.click(square)

@@ -12,7 +12,11 @@ pub var is_lengthwise = true
 live is_loading = session.game.phase == :loading
 
 // The vehicles that the player could move this turn.
-pub live movable: List<Vehicle> = session.game.turn.fleet().filter(can_move)
+pub live movable: List<Vehicle> = if session.takes_moves {
+  session.game.turn.fleet().filter(can_move)
+} else {
+  []
+}
 
 // The longest of those is in hand until another is picked.
 pub live vehicle: Vehicle? = match @picked {

@@ -1,4 +1,4 @@
-.prompt { display: grid; gap: 0.4rem; align-content: start; }
+.prompt { display: grid; gap: 0.4rem; align-content: start; min-height: 7.3rem; }
 h2 { margin: 0; color: var(--player-text); font-size: 1.3rem; }
 
 /* It keeps its height, so that the buttons under it stay still as the pointer moves. */

@@ -14,6 +14,10 @@ pub view Prompt() {
       } else {
         <RacePrompt vehicle={vehicle}/>
       }
+    } else if session.driving is some(drive) {
+      <h2>"{name_of(drive.vehicle)} is on its way"</h2>
+    } else if session.computer is some(skill) {
+      <h2>"The {skill.name} is thinking…"</h2>
     } else {
       <h2>{verdict(session.game)}</h2>
     }

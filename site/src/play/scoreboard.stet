@@ -22,6 +22,7 @@ view Dispatcher(player: Player) {
   >
     <header>
       <h2>{player.title}</h2>
+      if session.setup.role_of(player) is some(role) { <span class="badge">{role}</span> }
       if session.game.phase == :racing {
         <small class="detours">
           "{session.game.position.detours_left(player).with_noun("detour", "detours")} left"

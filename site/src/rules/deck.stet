@@ -13,6 +13,12 @@ pub const stern_ramp = Ramp { side: :west, first_lane: 1, last_lane: 4 }
 pub type Deck = puffin | selkie | fulmar
 pub Deck is Json
 
+pub table Deck.title(self) -> Str {
+  :puffin => "Puffin"
+  :selkie => "Selkie"
+  :fulmar => "Fulmar"
+}
+
 pub table Deck.exit_ramp(self) -> Ramp {
   :puffin => Ramp { side: :north, first_lane: 5, last_lane: 6 }
   :selkie => Ramp { side: :south, first_lane: 4, last_lane: 5 }

@@ -1,10 +1,13 @@
 // The two dispatchers, and the five vehicles that each of them has.
+import json { Json }
 import ./geometry { Length }
 
 pub table Player | title: Str {
   red            | "Red"
   blue           | "Blue"
 }
+
+pub Player is Json
 
 pub table Kind | length: Length {
   car          | 2

@@ -30,6 +30,17 @@ pub view Ship(ferry: Deck, has_crossed: Bool) {
   </g>
 }
 
+// A small picture of a ferry by herself.
+pub view Plan(ferry: Deck) {
+  <svg viewBox="-110 -170 1210 940" aria-hidden="true">
+    <Hull name={ferry.name}/>
+    <Floor ferry={ferry}/>
+    <g transform={facing(ferry.exit_ramp())}>
+      <Gangway ramp={ferry.exit_ramp()} is_down={true} is_exit={true}/>
+    </g>
+  </svg>
+}
+
 // Ramps and quays are drawn as if they led north from the origin, and this moves them into place.
 fn facing(ramp: Ramp) -> Text {
   middle = (ramp.first_lane + ramp.last_lane + 1) * 50
