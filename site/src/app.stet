@@ -1,3 +1,5 @@
+import icons { Icon }
+import widgets/tooltips
 import ./board { Board }
 import ./new_game { NewGameDialog }
 import ./play/prompt { Prompt }
@@ -10,6 +12,15 @@ view Page() {
   <main class="game">
     <header class="masthead">
       <h1>"Last On, First Off"</h1>
+      <button
+        class="ghost icon"
+        aria-label="Undo"
+        data-tip="Undo"
+        disabled={not session.can_undo}
+        on.click={session.undo()}
+      >
+        <Icon name={icons.undo_2}/>
+      </button>
       <button class="small" on.click={@is_setting_up = true}>"New game"</button>
     </header>
     <div class="stage"><Board/><Signboard/></div>
@@ -18,6 +29,7 @@ view Page() {
       <Scoreboard/>
     </div>
     if @is_setting_up { <NewGameDialog on.close={@is_setting_up = false}/> }
+    <tooltips.Tooltips/>
   </main>
 }
 

@@ -1,4 +1,6 @@
 // The game that's on the page, and the move that's being played out.
+import json { Json }
+import storage
 import ./engine/chart { Chart }
 import ./engine/opponent { choose_move }
 import ./rules/game { Drive, Game, Move }
@@ -10,8 +12,13 @@ import ./setup { Setup }
 const thinking_time = 400ms
 const crossing_time = 1800ms
 
-pub var setup = Setup { skill: :deckhand, seed: new_seed() }
-pub var history = History(:puffin)
+data Saved is Json { setup: Setup, moves: List<Move> = [] }
+
+live saved =
+  storage.slot("game", Saved { setup: Setup { skill: :deckhand } }, on.outside_change: restore())
+
+pub var setup = @saved.found?.setup else Setup { ..@saved.value.setup, seed: new_seed() }
+pub var history = History.replayed(@setup.deck, @saved.value.moves)
 
 live ferry = @setup.deck
 pub live chart = Frozen.of(Chart(@ferry))
@@ -29,12 +36,37 @@ live awaits_move = @driving is none and @game.phase != :over
 pub live computer = if @awaits_move { @setup.computer_for(@game.turn) } else { none }
 pub live takes_moves = @awaits_move and @computer is none
 
+live latest_own_move = @history.moments[..@history.moves.size].find_last_where(
+  moment => @setup.computer_for(moment.turn) is none
+)
+
+pub live can_undo = @latest_own_move is not none
+
 fn new_seed() -> u16 { u16(Random.below(65_536)) }
 
 pub fn start(chosen: Setup) {
   stop_driving()
   @setup = Setup { ..chosen, seed: new_seed() }
   @history = History(chosen.deck)
+  save()
+}
+
+fn save() { @saved.set(Saved { setup: @setup, moves: @history.moves }) }
+
+// Follows the game if another tab plays it.
+fn restore() {
+  if @saved.value == Saved { setup: @setup, moves: @history.moves } { return }
+  stop_driving()
+  @setup = @saved.value.setup
+  @history = History.replayed(@setup.deck, @saved.value.moves)
+}
+
+// Takes back a person's latest move, and any that the computer has made since.
+pub fn undo() {
+  count = @latest_own_move else return
+  stop_driving()
+  @history.rewind(count)
+  save()
 }
 
 // Makes a person's move.
@@ -43,7 +75,9 @@ pub fn play(move: Move) {
 }
 
 fn make(move: Move) {
-  if @history.play(move) { show_drive() }
+  if not @history.play(move) { return }
+  save()
+  show_drive()
 }
 
 task play_for_computer {

@@ -8,6 +8,16 @@ pub type History { pub readonly moves: List<Move>, pub readonly moments: List<Ga
 
 pub fn History.new(ferry: Deck) -> History { History { moves: [], moments: [Game(ferry)] } }
 
+// Saved moves go through the rules again, and the game stops short of any that they refuse.
+pub fn History.replayed(ferry: Deck, moves: [Move]) -> History {
+  var history = History(ferry)
+  for move in moves {
+    if not history.play(move) { break }
+  }
+
+  history
+}
+
 pub fn History.latest(self) -> read Game { @moments[@moves.size] }
 
 // Returns false, and changes nothing, if the move isn't legal.
@@ -19,4 +29,13 @@ pub fn History.play(edit self, move: Move) -> Bool {
   @moves.push(move)
   @moments.push(next)
   true
+}
+
+// Takes back every move after the first `count`.
+pub fn History.rewind(edit self, count: Size) {
+  require count <= @moves.size
+  claim @moves == old @moves[..count]
+
+  @moves.truncate(count)
+  @moments.truncate(count + 1)
 }

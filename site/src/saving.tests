@@ -1,0 +1,78 @@
+import test_tabs { css, wait }
+import ./steps { fleet, heading, load_fully, move, new_game, open_duel, open_page, scores }
+
+with test_tabs
+
+const empty_fleet = "quay, quay, quay, quay, quay"
+
+test "a game in the middle of its race comes back after a reload" {
+  tab = open_duel()
+  load_fully(tab)
+  move(tab, "Blue car 4", "Ramp F")
+  tab.reload()
+  expect heading(tab) == "Red to move" and scores(tab) == ["0", "40"]
+  expect fleet(tab, "blue") == "C4–F4, F6–H6, C5–E5, +40, G3–H3"
+}
+
+test "the computer still answers after a reload in the middle of a drive" {
+  tab = open_page()
+  tab.click("D3")
+  tab.reload()
+  wait(3s)
+  expect heading(tab) == "Red to load" and tab.count(css("[data-vehicle]")) == 2
+}
+
+test "undo takes back one move between friends, even while it's being driven" {
+  tab = open_duel()
+  expect tab.is_disabled("Undo")
+  move(tab, "Red van 2", "G5")
+  tab.click("D3")
+  tab.click("Undo")
+  wait(2s)
+  expect heading(tab) == "Blue to load" and fleet(tab, "blue") == empty_fleet
+  tab.reload()
+  expect fleet(tab, "red") == "quay, F5–H5, quay, quay, quay" and fleet(tab, "blue") == empty_fleet
+}
+
+test "undo takes back the computer's answer too, but not its opening move" {
+  tab = open_page()
+  new_game(tab, ["Blue, loading last"])
+  wait(3s)
+  opening = fleet(tab, "red")
+  expect tab.is_disabled("Undo")
+  move(tab, "Blue car 4", "A1")
+  wait(3s)
+  expect fleet(tab, "red") != opening
+  tab.click("Undo")
+  wait(3s)
+  expect fleet(tab, "red") == opening and fleet(tab, "blue") == empty_fleet
+}
+
+test "two tabs show one game, and their computers don't both add a move" {
+  first = open_page()
+  second = open_page()
+  move(first, "Red car 4", "A1")
+  wait(3s)
+  move(second, "Red car 5", "A6")
+  wait(3s)
+  expect first.count(css("[data-vehicle]")) == 4
+  expect fleet(first, "red") == "quay, quay, quay, A1–B1, A6–B6"
+  expect fleet(second, "red") == fleet(first, "red")
+    and fleet(second, "blue") == fleet(first, "blue")
+}
+
+test "a saved game is only followed as far as its moves are legal" {
+  tab = open_page()
+  place = `{"front":{"x":7,"y":2},"heading":"east","length":2}`
+  tab.store(
+    :local,
+    "game",
+    `{"setup":{},"moves":[{"park":[3,PLACE]},{"park":[8,PLACE]}]}`.replace("PLACE", place),
+  )
+  tab.reload()
+  expect heading(tab) == "Blue to load" and tab.count(css("[data-vehicle]")) == 1
+
+  tab.store(:local, "game", "not a game")
+  tab.reload()
+  expect heading(tab) == "Red to load" and fleet(tab, "red") == empty_fleet
+}
