@@ -22,3 +22,9 @@ pub fn Mask.toggle(edit self, other: Mask) {
   @low ^= other.low
   @high ^= other.high
 }
+
+pub fn Mask.joined(self, other: Mask) -> Mask {
+  Mask { low: @low | other.low, high: @high | other.high }
+}
+
+pub fn Mask.size(self) -> Int { Int(@low.count_ones()) + Int(@high.count_ones()) }

@@ -52,6 +52,10 @@ spec fn is_explored(road: Road, ways: Map<Pose, Route>, pose: Pose) -> Bool {
   }
 }
 
+spec fn is_seen_to(road: Road, ways: Map<Pose, Route>, pending: [Pose], pose: Pose) -> Bool {
+  pending.has(pose) or is_explored(road, ways, pose)
+}
+
 spec fn are_sound(road: Road, length: Length, ways: Map<Pose, Route>) -> Bool {
   every pose, route in ways { end_of(route) == pose and is_way_in(road, length, route) }
 }
@@ -76,12 +80,15 @@ fn ways_in(road: Road, length: Length) -> Map<Pose, Route> {
   while not pending.is_empty() {
     invariant has_every_lane(ways, length)
     invariant are_sound(road, length, ways)
-    invariant every pose, _ in ways { pending.has(pose) or is_explored(road, ways, pose) }
+    invariant every pose, _ in ways { is_seen_to(road, ways, pending, pose) }
 
     pose = pending.remove(0)
     try_step(road, length, pose, :straight, edit ways, edit pending)
     try_step(road, length, pose, :left, edit ways, edit pending)
     try_step(road, length, pose, :right, edit ways, edit pending)
+
+    // The prover finds its way much sooner when it's told this.
+    prove is_explored(road, ways, pose)
   }
 
   ways
@@ -96,11 +103,11 @@ fn try_step(
   edit pending: List<Pose>,
 ) {
   proved require are_sound(road, length, ways)
+  proved require every pose, _ in ways { pose == from or is_seen_to(road, ways, pending, pose) }
   claim are_sound(road, length, ways)
   claim if can_drive(road, from, from.stepped(steer)) { ways.has(from.stepped(steer)) }
   claim every pose, _ in old ways { ways.has(pose) }
-  claim every pose in old pending { pending.has(pose) }
-  claim every pose, _ in ways { (old ways).has(pose) or pending.has(pose) }
+  claim every pose, _ in ways { pose == from or is_seen_to(road, ways, pending, pose) }
 
   next = from.stepped(steer)
   if ways.has(next) or not can_drive(road, from, next) { return }

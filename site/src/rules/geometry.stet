@@ -12,8 +12,10 @@ pub Steer is Json
 
 pub type Length = Int where 2 <= it <= 4
 
-// A vehicle's front is whichever end leads, so one that's reversing has its tail in front.
+// A vehicle's front is whichever end leads, so one that's reversing has its tail in front. The
+// limits are far beyond the end of any ramp.
 pub data Pose is Json { front: Square, heading: Heading, length: Length }
+  where -99 <= front.x <= 99 and -99 <= front.y <= 99
 
 pub table Heading.steered(self, steer: Steer) -> Heading {
   _      | :straight => self

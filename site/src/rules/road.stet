@@ -41,16 +41,10 @@ pub fn Road.allows(self, route: Route) -> Bool {
 pub fn end_of(route: Route) -> Pose { route[route.size - 1] }
 
 // Whether a vehicle on this route drives onto the square, or cuts across it in a turn.
-pub fn passes_over(route: Route, square: Square) -> Bool {
-  claim result == any i in 1..route.size {
+pub spec fn passes_over(route: Route, square: Square) -> Bool {
+  any i in 1..route.size {
     route[i].covers(square) or route[i - 1].cut_corner(route[i]) == square
   }
-
-  for i in 1..route.size {
-    if route[i].covers(square) or route[i - 1].cut_corner(route[i]) == square { return true }
-  }
-
-  false
 }
 
 // The squares that it passes over, some of them more than once.
@@ -59,6 +53,12 @@ pub fn squares_of(route: Route) -> List<Square> {
 
   var squares = List<Square>()
   for i in 1..route.size {
+    invariant every square: Square {
+      squares.has(square) == any earlier in 1..i {
+        route[earlier].covers(square) or route[earlier - 1].cut_corner(route[earlier]) == square
+      }
+    }
+
     squares.extend(route[i].squares())
     if route[i - 1].cut_corner(route[i]) is some(corner) { squares.push(corner) }
   }

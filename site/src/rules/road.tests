@@ -14,8 +14,8 @@ test "a van needs the square inside the bend, and a car doesn't" {
   road = road_with([pose(3, 3, :east, 2)])
   expect not road.allows(steered_route(pose(4, 4, :east, 3), [:left]))
   expect road.allows(steered_route(pose(4, 4, :east, 2), [:left]))
-  expect passes_over(steered_route(pose(4, 4, :east, 3), [:left]), Square { x: 3, y: 3 })
-  expect not passes_over(steered_route(pose(4, 4, :east, 2), [:left]), Square { x: 3, y: 3 })
+  expect squares_of(steered_route(pose(4, 4, :east, 3), [:left])).has(Square { x: 3, y: 3 })
+  expect not squares_of(steered_route(pose(4, 4, :east, 2), [:left])).has(Square { x: 3, y: 3 })
 }
 
 test "nothing drives through a vehicle or a funnel" {
