@@ -1,5 +1,6 @@
 import icons { Icon }
 import widgets/tooltips
+import ./advice/forecast_panel { ForecastPanel }
 import ./board { Board }
 import ./new_game { NewGameDialog }
 import ./play/prompt { Prompt }
@@ -27,6 +28,7 @@ view Page() {
     <div class="panel">
       <Prompt/>
       <Scoreboard/>
+      <ForecastPanel/>
     </div>
     if @is_setting_up { <NewGameDialog on.close={@is_setting_up = false}/> }
     <tooltips.Tooltips/>

@@ -1,10 +1,12 @@
 // The picture of the game, with a button over each square.
+import ./advice/advisor
 import ./play/controls
 import ./rules/boarding { at_stern }
 import ./rules/deck { columns, is_aboard, rows }
 import ./rules/fleet { Vehicle, all_vehicles, length_of, name_of }
 import ./rules/geometry { Square }
 import ./rules/maneuver { goes_ashore }
+import ./scene/escapes { EscapeFloor, EscapeMarks }
 import ./scene/marks { Dot, Outline, RouteLine, Target }
 import ./scene/motion { stance_during }
 import ./scene/ship { Ship, view_box }
@@ -19,7 +21,9 @@ pub view Board() {
   <svg class="board" viewBox={view_box(@ferry)} role="group" aria-label="The deck">
     <g aria-hidden="true">
       <Ship ferry={@ferry} has_crossed={session.game.phase != :loading}/>
+      if advisor.shown is some(escape) { <EscapeFloor escape={escape}/> }
       <Traffic/>
+      if advisor.shown is some(escape) { <EscapeMarks escape={escape}/> }
       if controls.vehicle is some(vehicle) {
         <g class={session.game.turn.name}>
           if session.game.phase == :loading {

@@ -25,3 +25,7 @@ pub fn verdict(game: Game) -> Text {
   winner = game.winner() else return "A draw, at {game.score(:red)} each"
   "{winner.title} wins, {game.score(winner)} to {game.score(winner.rival())}"
 }
+
+pub fn lead_text(red_lead: Int) -> Text {
+  if red_lead == 0 { "level" } else { "{if red_lead > 0 { "Red" } else { "Blue" }} by {red_lead.abs()}" }
+}

@@ -1,5 +1,7 @@
 // Says whose turn it is, what they can do, and what the move that they're pointing at would do.
 import icons { Icon }
+import ../advice/advisor
+import ../rules/escape { Escape }
 import ../rules/fleet { Vehicle, all_vehicles, length_of, name_of }
 import ../rules/game { Game }
 import ../session
@@ -46,6 +48,8 @@ view ParkingPrompt(vehicle: Vehicle) {
   <h2>"{session.game.turn.title} to load"</h2>
   if controls.preview is some(next) and shut_out_warning(session.game, next) is some(warning) {
     <p class="advice danger">{warning}</p>
+  } else if advisor.escape_of(vehicle) is some(escape) {
+    <p class="advice">{prospects(escape, advisor.blocked_by(vehicle))}</p>
   } else {
     <p class="advice">
       "Choose a place on the deck for {name_of(vehicle)}. Later it has to leave by the yellow ramp."
@@ -62,6 +66,13 @@ view ParkingPrompt(vehicle: Vehicle) {
       </button>
     }
   </div>
+}
+
+fn prospects(escape: Escape, blocked: [Vehicle]) -> Text {
+  distance = escape.legs.size.with_noun("move", "moves")
+  ahead = if escape.blockers.is_empty() { "a clear way" } else { "{escape.blockers.size} in its way" }
+  behind = if blocked.is_empty() { "nobody" } else { blocked.size.with_noun("vehicle", "vehicles") }
+  "Here it's {distance} from the shore, with {ahead}. It would block {behind}."
 }
 
 fn shut_out_warning(game: Game, next: Game) -> Text? {

@@ -1,0 +1,35 @@
+// What the page expects to happen.
+import ../engine/forecast { forecast }
+import ../engine/loader { estimate }
+import ../play/controls
+import ../rules/escape { Escape }
+import ../rules/fleet { Vehicle }
+import ../rules/game { Game }
+import ../session
+
+// The vehicle whose row in the forecast is being pointed at.
+var inspected: Vehicle? = none
+
+// While loading, the forecast takes in the parking that's being pointed at.
+live is_loading = session.game.phase == :loading
+live subject: Game = if @is_loading { controls.preview else session.game } else { session.game }
+
+pub live escapes: List<Escape> = forecast(session.chart.value, @subject.position.layout)
+pub live estimated_red_lead: Int = estimate(session.chart.value, @subject)
+
+// The vehicle that would be parked by a click.
+pub live newcomer: Vehicle? = if @is_loading { controls.aim?.drive.vehicle } else { none }
+
+live pointed_at: Vehicle? = session.game.position.layout.vehicle_on(try controls.cursor)
+
+// The escape that's drawn on the deck.
+pub live shown: Escape? =
+  if session.driving is none { escape_of(try (@inspected else @newcomer else @pointed_at)) } else { none }
+
+pub fn inspect(vehicle: Vehicle?) { @inspected = vehicle }
+
+pub fn escape_of(vehicle: Vehicle) -> Escape? { @escapes.first_where(escape => escape.vehicle == vehicle) }
+
+pub fn blocked_by(vehicle: Vehicle) -> List<Vehicle> {
+  @escapes.filter(escape => escape.blockers.has(vehicle)).map(escape => escape.vehicle)
+}

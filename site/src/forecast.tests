@@ -1,0 +1,48 @@
+import test_tabs { BrowserTab, css }
+import ./steps { advice, load_fully, move, open_duel }
+
+with test_tabs
+
+fn rows(tab: BrowserTab) -> List<Text> { tab.texts(css(".sides li")) }
+
+fn estimate(tab: BrowserTab) -> List<Text> { tab.texts(css(".balance strong")) }
+
+test "the forecast follows the place that's pointed at, and drops it again" {
+  tab = open_duel()
+  expect rows(tab) == [] and estimate(tab) == ["level"]
+  move(tab, "Red van 2", "E5")
+  expect rows(tab) == ["R2 clear in 1 move"] and estimate(tab) == ["Red by 18"]
+
+  // The trailer lies across both lanes to the ramp.
+  tab.hover("F2")
+  expect rows(tab) == ["R2 behind B1", "B1 clear in 2 moves"]
+  expect advice(tab)
+    == "Here it's 2 moves from the shore, with a clear way. It would block 1 vehicle."
+
+  // Now it only covers the F lane, and the van can take the G lane.
+  tab.hover("D2")
+  expect rows(tab) == ["R2 clear in 1 move", "B1 clear in 1 move"]
+  expect estimate(tab) == ["Blue by 6"]
+
+  tab.hover("New game")
+  expect rows(tab) == ["R2 clear in 1 move"]
+}
+
+test "pointing at a vehicle draws its way ashore, and marks who's in it" {
+  tab = open_duel()
+  load_fully(tab)
+  expect rows(tab)[..5] == [
+    "R1 behind B4",
+    "R2 behind R1 R5 B1 B4",
+    "R3 behind R2 R4 R5 B2 B5",
+    "R4 clear in 1 move",
+    "R5 behind R4 B5",
+  ]
+
+  tab.hover(each("H4", css(".sides .red li:last-child button")))
+  expect tab.attribute(css(".way"), "d") == "M650 350L650 250L650 150L650 50L650 -50"
+  expect tab.count(css(".needed")) == 4 and tab.count(css("[data-blocker]")) == 2
+  expect tab.attribute(css(`[data-blocker="Blue car 5"] .clash`), "transform")
+    == "translate(650 250)"
+  expect tab.count(css(`[data-blocker="Red car 4"] .clash`)) == 2
+}
