@@ -1,5 +1,5 @@
-import test_tabs { BrowserTab, css }
-import ./steps { advice, load_fully, move, open_duel }
+import test_tabs { BrowserTab, css, wait }
+import ./steps { advice, fleet, load_fully, move, open_duel, race }
 
 with test_tabs
 
@@ -45,4 +45,31 @@ test "pointing at a vehicle draws its way ashore, and marks who's in it" {
   expect tab.attribute(css(`[data-blocker="Blue car 5"] .clash`), "transform")
     == "translate(650 250)"
   expect tab.count(css(`[data-blocker="Red car 4"] .clash`)) == 2
+}
+
+test "the search says how far it has looked, and the exact result once it can see the end" {
+  tab = open_duel()
+  load_fully(tab)
+  expect tab.texts(css(".balance p"))[0].contains(" turns ahead: ")
+
+  // Only Blue's van is left. It needs two moves, and Red's skipped turn comes between them.
+  race(tab, moves: 10)
+  expect tab.texts(css(".balance p")) == ["Searched to the end, with best play: Red by 11"]
+}
+
+test "a hint points at a move without making it, and hints alone can play a whole game" {
+  set_time_limit(2m)
+  tab = open_duel()
+  tab.click("Hint")
+  expect fleet(tab, "red") == "quay, quay, quay, quay, quay"
+    and tab.count(css(".ghost.vehicle")) == 1
+
+  for _ in 0..80 {
+    if not tab.is_visible("Hint") { break }
+    tab.click("Hint")
+    tab.click(css(".prompt .primary"))
+    wait(2s)
+  }
+
+  expect tab.is_visible("Finished")
 }

@@ -1,5 +1,5 @@
 import test_tabs { BrowserTab, css, wait }
-import ./steps { advice, fleet, heading, load_fully, move, open_duel, race_to_the_end, scores }
+import ./steps { advice, fleet, heading, load_fully, move, open_duel, race, scores }
 
 with test_tabs
 
@@ -50,7 +50,7 @@ test "detours are marked and counted, and aren't offered once they've run out" {
 
 test "a whole game ends with the right scores" {
   tab = loaded()
-  race_to_the_end(tab)
+  race(tab)
   expect fleet(tab, "red") == "+76, +51, +48, +40, +36"
   expect fleet(tab, "blue") == "+72, +48, +42, +40, +38"
   expect heading(tab) == "Red wins, 251 to 240"

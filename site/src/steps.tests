@@ -53,8 +53,8 @@ pub fn advice(tab: BrowserTab) -> Text { tab.texts(css(".prompt .advice")).join(
 
 pub fn scores(tab: BrowserTab) -> List<Text> { tab.texts(css(".score")) }
 
-// Plays out the race that follows `load_fully`.
-pub fn race_to_the_end(tab: BrowserTab) {
+// Plays the race that follows `load_fully`, to its end unless it's given fewer moves.
+pub fn race(tab: BrowserTab, moves: Size = 12) {
   for (vehicle, square) in [
     ("Blue car 4", "Ramp F"), ("Red car 4", "Ramp G"),
     ("Blue car 5", "Ramp G"), ("Red trailer 1", "Ramp F"),
@@ -62,7 +62,7 @@ pub fn race_to_the_end(tab: BrowserTab) {
     ("Blue van 3", "E2"), ("Red van 2", "Ramp F"),
     ("Blue van 2", "Ramp F"), ("Red van 3", "Ramp G"),
     ("Blue van 3", "G2"), ("Blue van 3", "Ramp G"),
-  ] {
+  ][..moves] {
     move(tab, vehicle, square)
   }
 }

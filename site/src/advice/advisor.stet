@@ -1,11 +1,15 @@
 // What the page expects to happen.
 import ../engine/forecast { forecast }
-import ../engine/loader { estimate }
+import ../engine/loader { estimate, shortlist }
+import ../engine/search { Outlook, search }
 import ../play/controls
 import ../rules/escape { Escape }
 import ../rules/fleet { Vehicle }
 import ../rules/game { Game }
 import ../session
+
+// This is few enough positions to search between two moves without a stutter.
+const search_effort = 3000
 
 // The vehicle whose row in the forecast is being pointed at.
 var inspected: Vehicle? = none
@@ -17,6 +21,8 @@ live subject: Game = if @is_loading { controls.preview else session.game } else 
 pub live escapes: List<Escape> = forecast(session.chart.value, @subject.position.layout)
 pub live estimated_red_lead: Int = estimate(session.chart.value, @subject)
 
+pub live outlook: Outlook? = search(session.chart.value, session.game, search_effort)
+
 // The vehicle that would be parked by a click.
 pub live newcomer: Vehicle? = if @is_loading { controls.aim?.drive.vehicle } else { none }
 
@@ -25,6 +31,12 @@ live pointed_at: Vehicle? = session.game.position.layout.vehicle_on(try controls
 // The escape that's drawn on the deck.
 pub live shown: Escape? =
   if session.driving is none { escape_of(try (@inspected else @newcomer else @pointed_at)) } else { none }
+
+// Points at a good move, and leaves the player to make it.
+pub fn hint() {
+  if not session.takes_moves { return }
+  controls.propose(@outlook?.best else shortlist(session.chart.value, session.game, 10, false)[0].move())
+}
 
 pub fn inspect(vehicle: Vehicle?) { @inspected = vehicle }
 

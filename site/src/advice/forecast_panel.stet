@@ -1,4 +1,5 @@
 // Who's likely to win, and who blocks whom.
+import ../engine/search { Outlook }
 import ../rules/escape { Escape }
 import ../rules/fleet { Player, owner_of }
 import ../session
@@ -10,6 +11,8 @@ pub view ForecastPanel() {
   <section class="forecast" aria-label="Forecast">
     if session.game.phase == :loading {
       <Balance red_lead={advisor.estimated_red_lead} source="Rough estimate"/>
+    } else if advisor.outlook is some(outlook) {
+      <Balance red_lead={outlook.red_lead} source={how_far(outlook)}/>
     }
     <h3>"Who blocks whom"</h3>
     if advisor.escapes.is_empty() {
@@ -27,6 +30,11 @@ pub view ForecastPanel() {
       }
     </div>
   </section>
+}
+
+fn how_far(outlook: Outlook) -> Text {
+  if outlook.is_exact { return "Searched to the end, with best play" }
+  "Searched {outlook.turns_ahead.with_noun("turn", "turns")} ahead"
 }
 
 // A bar that's split between the players. A lead of 80 all but fills it.

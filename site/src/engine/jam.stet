@@ -1,6 +1,6 @@
 // The race in a form that's quick to play through. The rules check each move that comes of it.
 import ../rules/fares { fare_after }
-import ../rules/fleet { Player, Vehicle, all_vehicles, owner_of, vehicle_count }
+import ../rules/fleet { Player, Vehicle, all_vehicles, length_of, owner_of, vehicle_count }
 import ../rules/game { Game }
 import ../rules/geometry { Pose }
 import ./chart { Chart, Link, Spot }
@@ -98,6 +98,18 @@ pub fn Jam.play_out(self, chart: Chart) -> Int {
   var jam = self
   while jam.next_steps(chart).max_by(step => step.urge) is some(step) { jam.make(chart, step) }
   jam.red_lead
+}
+
+// The player can't earn more than by driving a vehicle ashore on every turn, longest first.
+pub fn Jam.most_to_earn(self, player: Player) -> Int {
+  var total = 0, turns = @race_turns
+  for vehicle in player.fleet() {
+    if @spots[vehicle] is none { continue }
+    total += fare_after(turns) * length_of(vehicle)
+    turns += 2
+  }
+
+  total
 }
 
 // Multiplying Red's lead by this gives the player's own.

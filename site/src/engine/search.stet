@@ -76,8 +76,14 @@ fn Search.lead_for(
   ceiling: Int,
 ) -> Int {
   @effort -= 1
+  lead = jam.red_lead * sign(player)
+
+  // These end the lines in which a player dawdles, which would otherwise be most of an endgame.
+  if lead + jam.most_to_earn(player) <= floor { return floor }
+  if lead - jam.most_to_earn(player.rival()) >= ceiling { return ceiling }
+
   var steps = jam.next_steps(chart)
-  if steps.is_empty() { return jam.red_lead * sign(player) }
+  if steps.is_empty() { return lead }
   if depth == 0 {
     @has_guessed = true
     return jam.play_out(chart) * sign(player)

@@ -1,6 +1,6 @@
 // The move that a player is in the middle of choosing.
 import ../rules/fleet { Vehicle }
-import ../rules/game { Game }
+import ../rules/game { Game, Move }
 import ../rules/geometry { Square }
 import ../session
 import ./choices { Choice, choices_for, parking_at }
@@ -55,6 +55,14 @@ pub fn pick(candidate: Vehicle) {
 pub fn point_at(square: Square?) { @cursor = square }
 
 pub fn rotate() { @is_lengthwise = not @is_lengthwise }
+
+// Takes up the move's vehicle, and points at the move.
+pub fn propose(move: Move) {
+  pick(move.vehicle())
+  choice = @choices.first_where(it => it.move == move) else return
+  @cursor = choice.square
+  if @is_loading { @is_lengthwise = choice.end().heading.is_lengthwise() }
+}
 
 // Picks the vehicle that's on the square, or makes the move that leads there.
 pub fn press(square: Square) {

@@ -36,7 +36,10 @@ view RacePrompt(vehicle: Vehicle) {
     }
   </p>
   <div class="row">
-    if controls.choices.first_where(choice => choice.is_exit()) is some(exit) {
+    <HintButton/>
+    if controls.aim is some(aim) and not aim.is_exit() {
+      <button class="primary" on.click={controls.make(aim)}>"Drive to {place_name(aim.end())}"</button>
+    } else if (controls.aim else controls.choices.first_where(it => it.is_exit())) is some(exit) {
       <button class="primary" on.click={controls.make(exit)}>
         "Drive ashore for {session.game.fare() * length_of(vehicle)}"
       </button>
@@ -56,6 +59,7 @@ view ParkingPrompt(vehicle: Vehicle) {
     </p>
   }
   <div class="row">
+    <HintButton/>
     <button on.click={controls.rotate()}>
       <Icon name={icons.rotate_cw}/>
       if controls.is_lengthwise { "Lengthwise" } else { "Crosswise" }
@@ -66,6 +70,10 @@ view ParkingPrompt(vehicle: Vehicle) {
       </button>
     }
   </div>
+}
+
+view HintButton() {
+  <button on.click={advisor.hint()}><Icon name={icons.lightbulb}/>"Hint"</button>
 }
 
 fn prospects(escape: Escape, blocked: [Vehicle]) -> Text {

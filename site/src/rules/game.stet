@@ -14,6 +14,12 @@ pub type Phase = loading | racing | over
 pub type Move = park(vehicle: Vehicle, pose: Pose) | drive(vehicle: Vehicle, maneuver: Maneuver)
 pub Move is Json
 
+pub fn Move.vehicle(self) -> Vehicle {
+  match self {
+    :park(vehicle, _) | :drive(vehicle, _) => vehicle
+  }
+}
+
 // The path that a move took, which is what the page draws.
 pub data Drive { vehicle: Vehicle, route: Route, in_reverse: Bool = false }
 
