@@ -34,6 +34,21 @@ h1 { margin: 0 auto 0 0; font-size: 1.2rem; font-weight: 800; white-space: nowra
 
 .signboard strong { color: var(--signal); }
 
+.caption {
+  position: absolute;
+  bottom: 0.75rem;
+  left: 0.75rem;
+  margin: 0;
+  padding: 0.25em 0.8em;
+  border-radius: 0.5em;
+  background: rgb(16 38 47 / 0.85);
+  color: #fff;
+  font-size: clamp(0.72rem, 1.2vw, 0.95rem);
+  pointer-events: none;
+}
+
+.caption:empty { padding: 0; }
+
 .panel {
   grid-area: panel;
   display: grid;

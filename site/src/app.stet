@@ -1,8 +1,10 @@
 import icons { Icon }
+import widgets/toasts
 import widgets/tooltips
 import ./advice/forecast_panel { ForecastPanel }
 import ./board { Board }
 import ./new_game { NewGameDialog }
+import ./news { describe_move }
 import ./play/prompt { Prompt }
 import ./play/scoreboard { Scoreboard }
 import ./session
@@ -24,13 +26,14 @@ view Page() {
       </button>
       <button class="small" on.click={@is_setting_up = true}>"New game"</button>
     </header>
-    <div class="stage"><Board/><Signboard/></div>
+    <div class="stage"><Board/><Signboard/><Caption/></div>
     <div class="panel">
       <Prompt/>
       <Scoreboard/>
       <ForecastPanel/>
     </div>
     if @is_setting_up { <NewGameDialog on.close={@is_setting_up = false}/> }
+    <toasts.ToastList/>
     <tooltips.Tooltips/>
   </main>
 }
@@ -48,6 +51,14 @@ view Signboard() {
         <strong>"{session.game.fare()} a square"</strong>
       }
       :over => <strong>"Finished"</strong>
+    }
+  </p>
+}
+
+view Caption() {
+  <p class="caption" role="status">
+    if session.moment > 0 {
+      {describe_move(session.history.moments[session.moment - 1], session.game)}
     }
   </p>
 }

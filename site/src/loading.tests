@@ -51,9 +51,10 @@ test "a parking that shuts vehicles out is warned of, and then paid for" {
   tab.click("Lengthwise")
   tab.click("Red car 5")
   tab.hover("A4")
-  expect advice(tab) == "Parking here shuts out 7 vehicles, and pays Blue 240."
+  expect advice(tab) == "Parking here shuts out 7 vehicles, which pays Blue 240."
   tab.click("A4")
   wait(2s)
+  expect tab.is_visible("Red shut out 7 vehicles, which pays Blue 240.")
   expect scores(tab) == ["0", "240"]
   expect fleet(tab, "blue") == "out +80, out +60, out +60, A3–B3, out +40"
 }

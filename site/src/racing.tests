@@ -17,6 +17,7 @@ test "an exit pays what the page said that it would, and the fare then falls" {
   tab.click("Drive ashore for 40")
   wait(2s)
   move(tab, "Red trailer 1", "Ramp F")
+  expect tab.texts(css(".caption")) == ["Red trailer 1 went ashore for 80."]
   expect scores(tab) == ["80", "40"] and tab.count(css("[data-vehicle]")) == 8
   expect tab.is_visible("Round 2") and tab.is_visible("19 a square")
 }

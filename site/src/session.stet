@@ -1,8 +1,10 @@
 // The game that's on the page, and the move that's being played out.
 import json { Json }
 import storage
+import widgets/toasts
 import ./engine/chart { Chart }
 import ./engine/opponent { choose_move }
+import ./news { notices }
 import ./rules/game { Drive, Game, Move }
 import ./rules/history { History }
 import ./scene/motion { duration_ms }
@@ -30,7 +32,9 @@ pub var progress = 0.0
 // as it was until the vehicle has stopped.
 pub var driving: Drive? = none
 
-pub live game: Game = @history.moments[@history.moves.size - if @driving is none { 0 } else { 1 }]
+// The number of moves that the page shows as made.
+pub live moment: Size = @history.moves.size - if @driving is none { 0 } else { 1 }
+pub live game: Game = @history.moments[@moment]
 
 live awaits_move = @driving is none and @game.phase != :over
 pub live computer = if @awaits_move { @setup.computer_for(@game.turn) } else { none }
@@ -98,7 +102,11 @@ fn stop_driving() {
 action show_drive() {
   restart if running
 
-  drive = @history.latest().last_drive else return
+  await play_out(@history.latest().last_drive else return)
+  for notice in notices(@history.moments[@moment - 1], @game) { toasts.show(notice) }
+}
+
+fn play_out(drive: Drive) {
   if Window.matches_media("(prefers-reduced-motion: reduce)") { return }
   @driving = drive
   @progress = 0.0

@@ -27,5 +27,9 @@ pub fn verdict(game: Game) -> Text {
 }
 
 pub fn lead_text(red_lead: Int) -> Text {
-  if red_lead == 0 { "level" } else { "{if red_lead > 0 { "Red" } else { "Blue" }} by {red_lead.abs()}" }
+  if red_lead == 0 {
+    "level"
+  } else {
+    "{if red_lead > 0 { "Red" } else { "Blue" }} by {red_lead.abs()}"
+  }
 }

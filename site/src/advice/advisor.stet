@@ -29,18 +29,25 @@ pub live newcomer: Vehicle? = if @is_loading { controls.aim?.drive.vehicle } els
 live pointed_at: Vehicle? = session.game.position.layout.vehicle_on(try controls.cursor)
 
 // The escape that's drawn on the deck.
-pub live shown: Escape? =
-  if session.driving is none { escape_of(try (@inspected else @newcomer else @pointed_at)) } else { none }
+pub live shown: Escape? = if session.driving is none {
+  escape_of(try (@inspected else @newcomer else @pointed_at))
+} else {
+  none
+}
 
 // Points at a good move, and leaves the player to make it.
 pub fn hint() {
   if not session.takes_moves { return }
-  controls.propose(@outlook?.best else shortlist(session.chart.value, session.game, 10, false)[0].move())
+  controls.propose(
+    @outlook?.best else shortlist(session.chart.value, session.game, 10, false)[0].move()
+  )
 }
 
 pub fn inspect(vehicle: Vehicle?) { @inspected = vehicle }
 
-pub fn escape_of(vehicle: Vehicle) -> Escape? { @escapes.first_where(escape => escape.vehicle == vehicle) }
+pub fn escape_of(vehicle: Vehicle) -> Escape? {
+  @escapes.first_where(escape => escape.vehicle == vehicle)
+}
 
 pub fn blocked_by(vehicle: Vehicle) -> List<Vehicle> {
   @escapes.filter(escape => escape.blockers.has(vehicle)).map(escape => escape.vehicle)

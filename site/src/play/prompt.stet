@@ -1,11 +1,11 @@
 // Says whose turn it is, what they can do, and what the move that they're pointing at would do.
 import icons { Icon }
 import ../advice/advisor
+import ../news { shut_out_by }
 import ../rules/escape { Escape }
-import ../rules/fleet { Vehicle, all_vehicles, length_of, name_of }
-import ../rules/game { Game }
+import ../rules/fleet { Vehicle, length_of, name_of }
 import ../session
-import ../words { listed, place_name, verdict }
+import ../words { place_name, verdict }
 import ./controls
 
 pub view Prompt() {
@@ -38,7 +38,9 @@ view RacePrompt(vehicle: Vehicle) {
   <div class="row">
     <HintButton/>
     if controls.aim is some(aim) and not aim.is_exit() {
-      <button class="primary" on.click={controls.make(aim)}>"Drive to {place_name(aim.end())}"</button>
+      <button class="primary" on.click={controls.make(aim)}>
+        "Drive to {place_name(aim.end())}"
+      </button>
     } else if (controls.aim else controls.choices.first_where(it => it.is_exit())) is some(exit) {
       <button class="primary" on.click={controls.make(exit)}>
         "Drive ashore for {session.game.fare() * length_of(vehicle)}"
@@ -49,8 +51,8 @@ view RacePrompt(vehicle: Vehicle) {
 
 view ParkingPrompt(vehicle: Vehicle) {
   <h2>"{session.game.turn.title} to load"</h2>
-  if controls.preview is some(next) and shut_out_warning(session.game, next) is some(warning) {
-    <p class="advice danger">{warning}</p>
+  if controls.preview is some(next) and shut_out_by(session.game, next) is some(outcome) {
+    <p class="advice danger">"Parking here shuts out {outcome}"</p>
   } else if advisor.escape_of(vehicle) is some(escape) {
     <p class="advice">{prospects(escape, advisor.blocked_by(vehicle))}</p>
   } else {
@@ -78,20 +80,12 @@ view HintButton() {
 
 fn prospects(escape: Escape, blocked: [Vehicle]) -> Text {
   distance = escape.legs.size.with_noun("move", "moves")
-  ahead = if escape.blockers.is_empty() { "a clear way" } else { "{escape.blockers.size} in its way" }
+  ahead = if escape.blockers.is_empty() {
+    "a clear way"
+  } else {
+    "{escape.blockers.size} in its way"
+  }
+
   behind = if blocked.is_empty() { "nobody" } else { blocked.size.with_noun("vehicle", "vehicles") }
   "Here it's {distance} from the shore, with {ahead}. It would block {behind}."
-}
-
-fn shut_out_warning(game: Game, next: Game) -> Text? {
-  losers = all_vehicles.filter(vehicle => {
-    game.position.is_waiting(vehicle) and next.position.layout.places[vehicle] == :shut_out
-  })
-
-  if losers.is_empty() { return none }
-  rival = game.turn.rival()
-  refunds = next.score(rival) - game.score(rival)
-  names = if losers.size > 3 { "{losers.size} vehicles" } else { listed(losers.map(name_of)) }
-  "Parking here shuts out {names}"
-    + if refunds > 0 { ", and pays {rival.title} {refunds}." } else { "." }
 }
