@@ -16,6 +16,8 @@ pub fn forecast(chart: Chart, layout: Layout) -> List<Escape> {
 // Of the ways that take the fewest maneuvers, this is the one with the fewest vehicles in it. So if
 // it has a blocker, they all do.
 pub fn quickest_escape(chart: Chart, layout: Layout, vehicle: Vehicle) -> Escape? {
+  claim if result is some(escape) { escape.layout == layout and escape.vehicle == vehicle }
+
   parked = try layout.pose_of(vehicle)
   others = layout.road_out(vehicle).others.map(pose => chart.spots[chart.number_of(pose)].mask)
   best = try quickest_ways(chart, chart.number_of(parked))

@@ -47,6 +47,11 @@ pub fn Game.fare(self) -> Int { fare_after(@race_turns) }
 
 pub fn Game.score(self, player: Player) -> Int { player.fleet().sum(vehicle => @earnings[vehicle]) }
 
+// Nobody can move, though there are vehicles on the deck. Those earn nothing.
+pub fn Game.is_gridlocked(self) -> Bool {
+  @phase == :over and @position.layout.places.any(place => place is :parked(_))
+}
+
 // This is none for a draw, and for a game that isn't over.
 pub fn Game.winner(self) -> Player? {
   if @phase != :over or @score(:red) == @score(:blue) { return none }

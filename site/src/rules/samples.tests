@@ -2,6 +2,7 @@
 import random
 import ./deck { Deck }
 import ./game { Game, Move }
+import ./history { History }
 import ./poses { pose }
 import ./road { end_of }
 
@@ -44,20 +45,20 @@ pub fn legal_moves(game: Game) -> List<Move> {
   })
 }
 
-// Every moment of a game in which both players move at random. They mostly park toward the bow, so
-// that the deck fills up.
-pub fn random_game(ferry: Deck, seed: Int) -> List<Game> {
-  var rng = random.new(seed), game = Game(ferry)
-  var moments: List<Game> = [game]
-  while game.phase != :over {
-    move = rng.sample(legal_moves(game), 6).max_by(move => match move {
-      :park(_, place) => min(place.front.x, place.back().x)
-      :drive(_, _) => 0
-    }) else panic("there's no legal move")
-
-    game = game.after(move) else panic("a listed move was refused")
-    moments.push(game)
+// A game in which both players move at random. They mostly park toward the bow, so that the deck
+// fills up.
+pub fn random_history(ferry: Deck, seed: Int) -> History {
+  var rng = random.new(seed), history = History(ferry)
+  while history.latest().phase != :over {
+    move = rng.sample(legal_moves(history.latest()), 6).max_by(nearness_to_bow) else panic("no move")
+    if not history.play(move) { panic("a listed move was refused") }
   }
 
-  moments
+  history
 }
+
+fn nearness_to_bow(move: Move) -> Int {
+  if move is :park(_, place) { place.aligned().back().x } else { 0 }
+}
+
+pub fn random_game(ferry: Deck, seed: Int) -> List<Game> { random_history(ferry, seed).moments }

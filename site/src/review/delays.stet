@@ -1,0 +1,61 @@
+// Finds the delays in a race, and traces each one back to the moves that caused it.
+import ../engine/chart { Chart }
+import ../engine/forecast { quickest_escape }
+import ../rules/escape { Escape }
+import ../rules/fleet { Vehicle }
+import ../rules/geometry { Square }
+import ../rules/history { History }
+import ../rules/road { passes_over }
+import ./turns { Turn, race_turns }
+
+// A turn on which a vehicle stayed where it was, with someone in each of its quickest ways ashore.
+pub data Delay { turn: Turn, escape: Escape }
+
+// The delay names a blocker, and each one that it names was on its route at that point of the game.
+spec fn really_happened(history: History, delay: Delay) -> Bool {
+  delay.turn.moment < history.moments.size
+    and delay.escape.layout == history.moments[delay.turn.moment].position.layout
+    and not delay.escape.blockers.is_empty()
+    and every blocker in delay.escape.blockers {
+      blocker != delay.escape.vehicle and any square: Square {
+        history.moments[delay.turn.moment].position.layout.places[blocker].covers(square)
+          and any leg in delay.escape.legs { passes_over(leg, square) }
+      }
+    }
+}
+
+pub fn find_delays(chart: Chart, history: History) -> List<Delay> {
+  claim every delay in result { really_happened(history, delay) }
+
+  var delays = List<Delay>()
+  for turn in race_turns(history) {
+    for vehicle in turn.player.fleet() {
+      if delay_of(chart, history, turn, vehicle) is some(delay) { delays.push(delay) }
+    }
+  }
+
+  delays
+}
+
+fn delay_of(chart: Chart, history: History, turn: Turn, vehicle: Vehicle) -> Delay? {
+  claim if result is some(delay) { really_happened(history, delay) }
+
+  if turn.moved == vehicle { return none }
+  escape = try quickest_escape(chart, history.moments[turn.moment].position.layout, vehicle)
+  if escape.blockers.is_empty() { none } else { Delay { turn, escape } }
+}
+
+// The position in the history of the move that parked this vehicle.
+pub fn parking_of(history: History, vehicle: Vehicle) -> Size? {
+  claim if result is some(index) {
+    history.moves[index] is :park(parked, _) and parked == vehicle
+  }
+
+  history.moves.find_where(move => move is :park(parked, _) and parked == vehicle)
+}
+
+// The round in which a blocker drove to where it was in the way, unless it was parked there.
+pub fn round_of_arrival(history: History, delay: Delay, blocker: Vehicle) -> Int? {
+  index = try history.moves[..delay.turn.moment].find_last_where(move => move.vehicle() == blocker)
+  if history.moves[index] is :drive(_, _) { history.moments[index].round() } else { none }
+}
