@@ -7,6 +7,7 @@ import ./new_game { NewGameDialog }
 import ./news { describe_move }
 import ./play/prompt { Prompt }
 import ./play/scoreboard { Scoreboard }
+import ./review/review_panel { ReviewPanel }
 import ./session
 
 view Page() {
@@ -28,9 +29,13 @@ view Page() {
     </header>
     <div class="stage"><Board/><Signboard/><Caption/></div>
     <div class="panel">
-      <Prompt/>
-      <Scoreboard/>
-      <ForecastPanel/>
+      if session.is_reviewing {
+        <ReviewPanel/>
+      } else {
+        <Prompt/>
+        <Scoreboard/>
+        <ForecastPanel/>
+      }
     </div>
     if @is_setting_up { <NewGameDialog on.close={@is_setting_up = false}/> }
     <toasts.ToastList/>
@@ -50,7 +55,9 @@ view Signboard() {
         <span>"Round {session.game.round()}"</span>
         <strong>"{session.game.fare()} a square"</strong>
       }
-      :over => <strong>"Finished"</strong>
+      :over => <strong>
+        if session.game.is_gridlocked() { "Gridlock" } else { "All ashore" }
+      </strong>
     }
   </p>
 }

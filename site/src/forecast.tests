@@ -71,5 +71,5 @@ test "a hint points at a move without making it, and hints alone can play a whol
     wait(2s)
   }
 
-  expect tab.is_visible("Finished")
+  expect tab.is_visible("Play again")
 }

@@ -51,9 +51,10 @@ test "detours are marked and counted, and aren't offered once they've run out" {
 
 test "a whole game ends with the right scores" {
   tab = loaded()
-  race(tab)
+  race(tab, moves: 11)
   expect fleet(tab, "red") == "+76, +51, +48, +40, +36"
-  expect fleet(tab, "blue") == "+72, +48, +42, +40, +38"
+  expect fleet(tab, "blue") == "+72, +48, E2–G2, +40, +38"
+  move(tab, "Blue van 3", "Ramp G")
   expect heading(tab) == "Red wins, 251 to 240"
 }
 

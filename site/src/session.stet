@@ -32,11 +32,16 @@ pub var progress = 0.0
 // as it was until the vehicle has stopped.
 pub var driving: Drive? = none
 
+// Once a game is over, the review can show it as it was after any number of moves.
+var viewed: Size? = none
+pub live destination: Size = @viewed else @history.moves.size
+
 // The number of moves that the page shows as made.
-pub live moment: Size = @history.moves.size - if @driving is none { 0 } else { 1 }
+pub live moment: Size = @destination - if @driving is none { 0 } else { 1 }
 pub live game: Game = @history.moments[@moment]
 
-live awaits_move = @driving is none and @game.phase != :over
+pub live is_reviewing = @viewed is not none or @game.phase == :over
+live awaits_move = @driving is none and not @is_reviewing
 pub live computer = if @awaits_move { @setup.computer_for(@game.turn) } else { none }
 pub live takes_moves = @awaits_move and @computer is none
 
@@ -49,7 +54,7 @@ pub live can_undo = @latest_own_move is not none
 fn new_seed() -> u16 { u16(Random.below(65_536)) }
 
 pub fn start(chosen: Setup) {
-  stop_driving()
+  settle()
   @setup = Setup { ..chosen, seed: new_seed() }
   @history = History(chosen.deck)
   save()
@@ -60,15 +65,18 @@ fn save() { @saved.set(Saved { setup: @setup, moves: @history.moves }) }
 // Follows the game if another tab plays it.
 fn restore() {
   if @saved.value == Saved { setup: @setup, moves: @history.moves } { return }
-  stop_driving()
+  settle()
   @setup = @saved.value.setup
   @history = History.replayed(@setup.deck, @saved.value.moves)
 }
 
 // Takes back a person's latest move, and any that the computer has made since.
 pub fn undo() {
-  count = @latest_own_move else return
-  stop_driving()
+  if @latest_own_move is some(count) { rewind(count) }
+}
+
+fn rewind(count: Size) {
+  settle()
   @history.rewind(count)
   save()
 }
@@ -94,15 +102,34 @@ task play_for_computer {
   make(choose_move(@chart.value, @game, @computer else return, luck) else return)
 }
 
-fn stop_driving() {
+// Drops any drive that's under way, and shows the game as it stands.
+fn settle() {
   show_drive.stop()
   @driving = none
+  @viewed = none
 }
+
+pub fn show(count: Int) {
+  if not @is_reviewing { return }
+  settle()
+  @viewed = Size(count.clamp(0, @history.moves.size))
+}
+
+// Plays out the move that's at this position in the history.
+pub fn replay(index: Size) {
+  if not @is_reviewing or index >= @history.moves.size { return }
+  show(index + 1)
+  show_drive()
+}
+
+// Takes the game up again from the moment that's being viewed.
+pub fn play_on() { rewind(@destination) }
 
 action show_drive() {
   restart if running
 
-  await play_out(@history.latest().last_drive else return)
+  await play_out(@history.moments[@destination].last_drive else return)
+  if @viewed is not none { return }
   for notice in notices(@history.moments[@moment - 1], @game) { toasts.show(notice) }
 }
 

@@ -47,7 +47,7 @@ pub fn fleet(tab: BrowserTab, player: Str) -> Text {
   tab.texts(css(".dispatcher.{player} .fleet small")).join(", ")
 }
 
-pub fn heading(tab: BrowserTab) -> Text { tab.texts(css(".prompt h2")).join("") }
+pub fn heading(tab: BrowserTab) -> Text { tab.texts(css(".prompt h2, .result h2")).join("") }
 
 pub fn advice(tab: BrowserTab) -> Text { tab.texts(css(".prompt .advice")).join("") }
 

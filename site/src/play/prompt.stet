@@ -5,7 +5,7 @@ import ../news { shut_out_by }
 import ../rules/escape { Escape }
 import ../rules/fleet { Vehicle, length_of, name_of }
 import ../session
-import ../words { place_name, verdict }
+import ../words { place_name }
 import ./controls
 
 pub view Prompt() {
@@ -20,8 +20,6 @@ pub view Prompt() {
       <h2>"{name_of(drive.vehicle)} is on its way"</h2>
     } else if session.computer is some(skill) {
       <h2>"The {skill.name} is thinking…"</h2>
-    } else {
-      <h2>{verdict(session.game)}</h2>
     }
   </section>
 }

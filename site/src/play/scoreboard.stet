@@ -17,7 +17,7 @@ pub view Scoreboard() {
 view Dispatcher(player: Player) {
   <section
     class="dispatcher {player.name}"
-    class.to-move={session.game.phase != :over and session.game.turn == player}
+    class.to-move={session.game.turn == player}
     aria-label={player.title}
   >
     <header>
@@ -59,7 +59,6 @@ view FleetButton(vehicle: Vehicle) {
 fn standing(game: Game, vehicle: Vehicle) -> Text {
   match game.position.layout.places[vehicle] {
     :waiting => "quay"
-    :parked(_) if game.phase == :over => "stuck"
     :parked(pose) => place_name(pose)
     :ashore => "+{game.earnings[vehicle]}"
     :shut_out => "out +{game.earnings[vehicle]}"

@@ -15,8 +15,9 @@ pub fn race_turns(history: History) -> List<Turn> {
   // In a gridlock, each player has one more turn, on which they find that they can't move.
   count = history.latest().race_turns + if history.latest().is_gridlocked() { 2 } else { 0 }
   List.filled_by(count, number => {
-    moment = history.moments.find_where(game => game.phase != :loading and game.race_turns >= number)
-      else history.moves.size
+    moment = history.moments.find_where(
+      game => game.phase != :loading and game.race_turns >= number
+    ) else history.moves.size
     was_taken = history.moments[moment].race_turns == number
 
     Turn {

@@ -50,7 +50,8 @@ pub fn legal_moves(game: Game) -> List<Move> {
 pub fn random_history(ferry: Deck, seed: Int) -> History {
   var rng = random.new(seed), history = History(ferry)
   while history.latest().phase != :over {
-    move = rng.sample(legal_moves(history.latest()), 6).max_by(nearness_to_bow) else panic("no move")
+    move =
+      rng.sample(legal_moves(history.latest()), 6).max_by(nearness_to_bow) else panic("no move")
     if not history.play(move) { panic("a listed move was refused") }
   }
 

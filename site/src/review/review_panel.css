@@ -1,0 +1,4 @@
+.result { display: flex; align-items: center; justify-content: space-between; gap: 0.5rem; }
+.result button { flex: none; }
+h2 { margin: 0; color: var(--player-text, inherit); font-size: 1.3rem; }
+p { margin: 0; font-size: 0.85rem; }
