@@ -7,7 +7,9 @@ import ./new_game { NewGameDialog }
 import ./news { describe_move }
 import ./play/prompt { Prompt }
 import ./play/scoreboard { Scoreboard }
+import ./review/inquiry
 import ./review/review_panel { ReviewPanel }
+import ./rules/fares { fare_after, round_after }
 import ./session
 
 view Page() {
@@ -52,8 +54,10 @@ view Signboard() {
         <strong>"{session.game.position.layout.places.count(it => it == :waiting)} to go"</strong>
       }
       :racing => {
-        <span>"Round {session.game.round()}"</span>
-        <strong>"{session.game.fare()} a square"</strong>
+        // A delay may be on a turn that was missed, just before the one that the game is at.
+        turns = inquiry.delay?.turn.number else session.game.race_turns
+        <span>"Round {round_after(turns)}"</span>
+        <strong>"{fare_after(turns)} a square"</strong>
       }
       :over => <strong>
         if session.game.is_gridlocked() { "Gridlock" } else { "All ashore" }

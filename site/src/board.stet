@@ -1,11 +1,13 @@
 // The picture of the game, with a button over each square.
 import ./advice/advisor
 import ./play/controls
+import ./review/inquiry
 import ./rules/boarding { at_stern }
 import ./rules/deck { columns, is_aboard, rows }
-import ./rules/fleet { Vehicle, all_vehicles, length_of, name_of }
+import ./rules/fleet { Vehicle, all_vehicles, length_of, name_of, owner_of }
 import ./rules/geometry { Square }
 import ./rules/maneuver { goes_ashore }
+import ./rules/road { end_of }
 import ./scene/escapes { EscapeFloor, EscapeMarks }
 import ./scene/marks { Dot, Outline, RouteLine, Target }
 import ./scene/motion { stance_during }
@@ -17,13 +19,20 @@ import ./words { column_name, square_name }
 
 pub view Board() {
   live ferry = session.game.position.layout.deck
+  live escape = inquiry.delay?.escape else advisor.shown
 
   <svg class="board" viewBox={view_box(@ferry)} role="group" aria-label="The deck">
     <g aria-hidden="true">
-      <Ship ferry={@ferry} has_crossed={session.game.phase != :loading}/>
-      if advisor.shown is some(escape) { <EscapeFloor escape={escape}/> }
+      <Ship ferry={@ferry} has_crossed={session.game.phase != :loading and inquiry.parking is none}/>
+      if @escape is some(escape) { <EscapeFloor escape={escape}/> }
       <Traffic/>
-      if advisor.shown is some(escape) { <EscapeMarks escape={escape}/> }
+      if @escape is some(escape) { <EscapeMarks escape={escape}/> }
+      if inquiry.parking is some(drive) {
+        <g class={owner_of(drive.vehicle).name}>
+          <RouteLine route={drive.route}/>
+          <Outline pose={end_of(drive.route)}/>
+        </g>
+      }
       if controls.vehicle is some(vehicle) {
         <g class={session.game.turn.name}>
           if session.game.phase == :loading {

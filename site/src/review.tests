@@ -1,8 +1,9 @@
 import json
 import test_tabs { BrowserTab, css, wait }
+import ./rules/fleet { all_vehicles, name_of }
 import ./rules/game { Move }
 import ./rules/maneuver { Maneuver }
-import ./rules/samples { full_load }
+import ./rules/samples { full_load, random_history }
 import ./steps { heading, move, open_page, scores }
 
 with test_tabs
@@ -69,4 +70,91 @@ test "playing again from the middle of a review starts with an empty deck" {
   tab.click("Play again")
   wait(2s)
   expect heading(tab) == "Red to load" and on_deck(tab) == 0
+}
+
+fn lane(tab: BrowserTab, vehicle: Str) -> List<Text> {
+  tab.texts(css(`[data-lane="NAME"] > *`.replace("NAME", vehicle)))
+}
+
+fn findings(tab: BrowserTab) -> List<Text> { tab.texts(css(".findings h3, .findings li")) }
+
+fn is_marked(tab: BrowserTab, blocker: Str) -> Bool {
+  tab.count(css(`[data-blocker="NAME"] .clash`.replace("NAME", blocker))) > 0
+}
+
+test "the timeline has each vehicle's blockers, moves and fare, round by round" {
+  tab = open_review(finished_game())
+  expect lane(tab, "Red trailer 1") == ["R1", "", "✓", "+76"]
+  expect lane(tab, "Red van 2") == ["R2", "3", "3", "1", "✓", "+51"]
+  expect lane(tab, "Blue van 3") == ["B3", "4", "3", "2", "›", "", "›", "✓", "+42"]
+}
+
+test "a delay shows the deck as it was, with the route and just the blockers that are named" {
+  tab = open_review(finished_game())
+  tab.click("Red car 5, held up in round 1")
+  expect findings(tab) == [
+    "In round 1, Red car 5 was held up by",
+    "R4 was still there from its parking on move 1",
+    "B5 was still there from its parking on move 4",
+  ]
+  expect on_deck(tab) == 9 and tab.is_visible("Round 1")
+  expect tab.attribute(css(".way"), "d") == "M650 350L650 250L650 150L650 50L650 -50"
+
+  // Pointing at another vehicle mustn't swap the route under the names.
+  tab.hover("D5")
+  expect is_marked(tab, "Red car 4") and is_marked(tab, "Blue car 5")
+  expect tab.count(css("[data-blocker]")) == 2
+
+  tab.hover("Next move")
+  tab.click("Next move")
+  expect findings(tab) == [] and not is_marked(tab, "Blue car 5")
+}
+
+test "a delay leads to a parking, and that to the delays that it caused" {
+  tab = open_review(finished_game())
+  tab.click("Red car 5, held up in round 1")
+  tab.click("parking on move 4")
+  wait(2s)
+  expect on_deck(tab) == 4
+  expect findings(tab) == ["On move 4, Blue car 5 parked at G3–H3", "R5 waited for it in round 1"]
+  expect tab.attribute(css(".route"), "d").map(path => path.ends_with("L650 250L750 250")) == true
+
+  tab.click("Red car 5 in round 1")
+  expect findings(tab)[0] == "In round 1, Red car 5 was held up by"
+}
+
+test "a blocker that had moved is said to have, and is still linked to its parking" {
+  tab = open_review(
+    finished_game()[..14] + [
+      :drive(5, Maneuver { steer: :left }),
+      :drive(4, Maneuver { in_reverse: true, steer: :right, after: 3 }),
+      :drive(5, Maneuver { steer: :straight }),
+      :drive(1, Maneuver { in_reverse: true, steer: :right, after: 3 }),
+      :drive(6, Maneuver { in_reverse: true, steer: :right, after: 4 }),
+      :drive(2, Maneuver { before: 2, steer: :left, after: 4 }),
+      :drive(7, Maneuver { before: 1, steer: :left, after: 3 }),
+    ]
+  )
+
+  tab.click("Red van 2, held up in round 3")
+  expect findings(tab)[1..] == [
+    "R5 was still there from its parking on move 3",
+    "B1 drove there in round 3, after its parking on move 10",
+  ]
+}
+
+test "a gridlock is explained, down to who each stuck vehicle was waiting for" {
+  set_time_limit(2m)
+  var seed = 0
+  while not random_history(:puffin, seed).latest().is_gridlocked() { seed += 1 }
+  history = random_history(:puffin, seed)
+
+  tab = open_review(history.moves)
+  expect tab.is_visible("Gridlock")
+  expect tab.is_visible("It ended in gridlock, and what's still aboard earns nothing.")
+  for vehicle in all_vehicles {
+    if history.latest().position.layout.pose_of(vehicle) is none { continue }
+    [.., blockers, fare] = lane(tab, name_of(vehicle)) else panic("an empty lane")
+    expect fare == "stuck" and blockers.to_int() is some(1..=9)
+  }
 }

@@ -1,7 +1,9 @@
 // The result, and the review of how it came about.
 import ../session
 import ../words { verdict }
+import ./findings { Findings }
 import ./stepper { Stepper }
+import ./timeline { Timeline }
 
 pub view ReviewPanel() {
   live end = session.history.latest()
@@ -16,4 +18,6 @@ pub view ReviewPanel() {
     <button class="primary" on.click={session.start(session.setup)}>"Play again"</button>
   </section>
   <Stepper/>
+  <div class="stack"><Timeline/></div>
+  <Findings/>
 }

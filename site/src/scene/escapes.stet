@@ -24,6 +24,7 @@ pub view EscapeFloor(escape: Escape) {
 // This goes over them, with a cross on each square where the way is blocked. A dashed spur
 // leads to each corner that the vehicle would cut.
 pub view EscapeMarks(escape: Escape) {
+  if escape.layout.pose_of(escape.vehicle) is some(pose) { <Outline pose={pose}/> }
   for i, leg in escape.legs key i {
     <path class="way-edge" d={path_of(leg)}/>
     <path class="way" d={path_of(leg)}/>

@@ -1,0 +1,79 @@
+// The story of one delay, or of one parking.
+import ../rules/fleet { Vehicle, name_of }
+import ../rules/game { Drive }
+import ../rules/road { end_of }
+import ../session
+import ../token { Token }
+import ../words { place_name }
+import ./delays { Delay, parking_of, round_of_arrival }
+import ./inquiry
+
+pub view Findings() {
+  <section class="findings" aria-label="Findings" aria-live="polite" tabindex="-1">
+    if inquiry.delay is some(delay) {
+      <DelayStory delay={delay}/>
+    } else if inquiry.parking is some(drive) {
+      <ParkingStory drive={drive}/>
+    } else if inquiry.delays.is_empty() {
+      <p class="muted">"Nobody was held up in this race."</p>
+    } else {
+      <p class="muted">"Pick a yellow square to see who was in the way, and which parking put them there."</p>
+    }
+  </section>
+}
+
+view DelayStory(delay: Delay) {
+  <h3>"In round {delay.turn.round()}, {name_of(delay.escape.vehicle)} was held up by"</h3>
+  <ul>
+    for blocker in delay.escape.blockers {
+      <li>
+        <Token vehicle={blocker}/>
+        <span>
+          if round_of_arrival(session.history, delay, blocker) is some(round) {
+            " drove there in round {round}, after its "
+          } else {
+            " was still there from its "
+          }
+          <ParkingLink vehicle={blocker}/>
+        </span>
+      </li>
+    }
+  </ul>
+}
+
+view ParkingLink(vehicle: Vehicle) {
+  index = parking_of(session.history, vehicle) else return
+
+  <button class="link" on.click={inquiry.show_parking(vehicle)}>"parking on move {index + 1}"</button>
+}
+
+view ParkingStory(drive: Drive) {
+  live caused = inquiry.delays.filter(delay => delay.escape.blockers.has(drive.vehicle))
+  live victims = Set.of(@caused.map(delay => delay.escape.vehicle).sorted())
+
+  <h3>
+    "On move {session.destination}, {name_of(drive.vehicle)} parked at {place_name(end_of(drive.route))}"
+  </h3>
+  if @caused.is_empty() { <p class="muted">"It never held anyone up."</p> }
+  <ul>
+    for victim in @victims {
+      <li>
+        <Token vehicle={victim}/>
+        <span>
+          " waited for it in round"
+          for delay in @caused key (delay.turn.number, delay.escape.vehicle) {
+            if delay.escape.vehicle != victim { continue }
+            " "
+            <button
+              class="link round"
+              aria-label="{name_of(victim)} in round {delay.turn.round()}"
+              on.click={inquiry.show_delay(delay)}
+            >
+              "{delay.turn.round()}"
+            </button>
+          }
+        </span>
+      </li>
+    }
+  </ul>
+}
