@@ -158,3 +158,26 @@ test "a gridlock is explained, down to who each stuck vehicle was waiting for" {
     expect fare == "stuck" and blockers.to_int() is some(1..=9)
   }
 }
+
+test "the parkings are ranked by how often they held the rival up, and each can be replayed" {
+  tab = open_review(finished_game())
+  tab.click("Parkings")
+
+  // Red's van 2 blocked Blue's van 2 for four rounds and van 3 for three, and Red's own van 3 for
+  // four. Red's trailer was in the way of Blue's trailer and both vans in rounds 1 and 2. It was in
+  // the way of Red's own van 2 in those rounds too, and of van 3 in the first.
+  expect tab.texts(css("tbody tr:first-child td")) == ["5", "R2 F5–H5", "7", "4"]
+  expect tab.texts(css("tbody tr:nth-child(2) td")) == ["9", "R1 C3–F3", "6", "3"]
+  expect tab.count(css("tbody tr")) == 10
+
+  tab.click("Red trailer 1 at C3–F3")
+  wait(2s)
+  expect findings(tab) == [
+    "On move 9, Red trailer 1 parked at C3–F3",
+    "R2 waited for it in rounds 1, 2",
+    "R3 waited for it in round 1",
+    "B1 waited for it in rounds 1, 2",
+    "B2 waited for it in rounds 1, 2",
+    "B3 waited for it in rounds 1, 2",
+  ]
+}

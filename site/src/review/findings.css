@@ -13,4 +13,4 @@ h3, p { margin: 0; }
 h3 { font-size: 0.92rem; }
 ul { display: grid; gap: 0.25rem; margin: 0; padding: 0; list-style: none; }
 li { display: flex; align-items: baseline; gap: 0.4rem; margin: 0; }
-.round { padding-inline: 0.25em; }
+.round { padding-inline: 0.15em; }

@@ -17,7 +17,7 @@ pub view Findings() {
     } else if inquiry.delays.is_empty() {
       <p class="muted">"Nobody was held up in this race."</p>
     } else {
-      <p class="muted">"Pick a yellow square to see who was in the way, and which parking put them there."</p>
+      <p class="muted">"Pick a delay to see who was in the way, or a parking to see whom it held up."</p>
     }
   </section>
 }
@@ -57,23 +57,26 @@ view ParkingStory(drive: Drive) {
   if @caused.is_empty() { <p class="muted">"It never held anyone up."</p> }
   <ul>
     for victim in @victims {
-      <li>
-        <Token vehicle={victim}/>
-        <span>
-          " waited for it in round"
-          for delay in @caused key (delay.turn.number, delay.escape.vehicle) {
-            if delay.escape.vehicle != victim { continue }
-            " "
-            <button
-              class="link round"
-              aria-label="{name_of(victim)} in round {delay.turn.round()}"
-              on.click={inquiry.show_delay(delay)}
-            >
-              "{delay.turn.round()}"
-            </button>
-          }
-        </span>
-      </li>
+      <Waits victim={victim} delays={@caused.filter(delay => delay.escape.vehicle == victim)}/>
     }
   </ul>
+}
+
+view Waits(victim: Vehicle, delays: List<Delay>) {
+  <li>
+    <Token vehicle={victim}/>
+    <span>
+      " waited for it in {if delays.size == 1 { "round" } else { "rounds" }} "
+      for i, delay in delays key delay.turn.number {
+        if i > 0 { ", " }
+        <button
+          class="link round"
+          aria-label="{name_of(victim)} in round {delay.turn.round()}"
+          on.click={inquiry.show_delay(delay)}
+        >
+          "{delay.turn.round()}"
+        </button>
+      }
+    </span>
+  </li>
 }

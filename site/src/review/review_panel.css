@@ -2,4 +2,4 @@
 .result button { flex: none; }
 h2 { margin: 0; color: var(--player-text, inherit); font-size: 1.3rem; }
 p { margin: 0; font-size: 0.85rem; }
-.stack { --gap: 0.5rem; }
+.stack { --gap: 0.5rem; padding-block: 0.6rem 0; }

@@ -1,11 +1,19 @@
 // The result, and the review of how it came about.
+import widgets/tabs
 import ../session
 import ../words { verdict }
 import ./findings { Findings }
+import ./parkings { Parkings }
 import ./stepper { Stepper }
 import ./timeline { Timeline }
 
+table Sheet | title: Str {
+  delays | "Delays"
+  parkings | "Parkings"
+}
+
 pub view ReviewPanel() {
+  var sheet = Sheet.delays
   live end = session.history.latest()
 
   <section class="result" class.red={@end.winner() == :red} class.blue={@end.winner() == :blue}>
@@ -18,6 +26,16 @@ pub view ReviewPanel() {
     <button class="primary" on.click={session.start(session.setup)}>"Play again"</button>
   </section>
   <Stepper/>
-  <div class="stack"><Timeline/></div>
+  <div>
+    <tabs.Tabs id="review" aria-label="Review" items={Sheet.all} selected={@sheet} on.select={@sheet = value}>
+      view label(item) { {item.title} }
+    </tabs.Tabs>
+    <tabs.Panel id="review" class="stack">
+      match @sheet {
+        :delays => <Timeline/>
+        :parkings => <Parkings/>
+      }
+    </tabs.Panel>
+  </div>
   <Findings/>
 }

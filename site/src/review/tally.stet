@@ -1,0 +1,28 @@
+// Adds up the delays that each parking had a part in.
+import fields
+import ../rules/fleet { Vehicle, owner_of }
+import ../rules/history { History }
+import ../words { place_name }
+import ./delays { Delay }
+
+// `move` counts from 1. A delay with several blockers counts for each of them.
+pub data Tally { move: Int, vehicle: Vehicle, place: Text, rival_delays: Int, own_delays: Int }
+pub Tally is fields.Fields
+
+pub fn tally_parkings(history: History, delays: [Delay]) -> List<Tally> {
+  var tallies = List<Tally>()
+  for index, move in history.moves {
+    :park(vehicle, pose) = move else break
+    caused = delays.filter(delay => delay.escape.blockers.has(vehicle))
+    own_delays = caused.count(delay => owner_of(delay.escape.vehicle) == owner_of(vehicle))
+    tallies.push(Tally {
+      move: index + 1,
+      vehicle,
+      place: place_name(pose),
+      rival_delays: caused.size - own_delays,
+      own_delays,
+    })
+  }
+
+  tallies
+}
