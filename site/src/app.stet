@@ -1,8 +1,11 @@
 import icons { Icon }
+import widgets/shortcuts
 import widgets/toasts
 import widgets/tooltips
 import ./advice/forecast_panel { ForecastPanel }
 import ./board { Board }
+import ./help { HelpDialog }
+import ./keys
 import ./new_game { NewGameDialog }
 import ./news { describe_move }
 import ./play/prompt { Prompt }
@@ -14,8 +17,13 @@ import ./session
 
 view Page() {
   var is_setting_up = false
+  var is_helping = false
+  var listener = shortcuts.Listener()
 
-  <main class="game">
+  <main
+    class="game"
+    on.keydown={if @listener.press(event, keys.commands) is some(order) { keys.carry_out(order) }}
+  >
     <header class="masthead">
       <h1>"Last On, First Off"</h1>
       <button
@@ -27,6 +35,7 @@ view Page() {
       >
         <Icon name={icons.undo_2}/>
       </button>
+      <button class="small ghost" on.click={@is_helping = true}>"Rules"</button>
       <button class="small" on.click={@is_setting_up = true}>"New game"</button>
     </header>
     <div class="stage"><Board/><Signboard/><Caption/></div>
@@ -40,6 +49,7 @@ view Page() {
       }
     </div>
     if @is_setting_up { <NewGameDialog on.close={@is_setting_up = false}/> }
+    if @is_helping { <HelpDialog on.close={@is_helping = false}/> }
     <toasts.ToastList/>
     <tooltips.Tooltips/>
   </main>

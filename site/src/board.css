@@ -12,6 +12,3 @@
 .ghost { opacity: 0.8; }
 .leaving { opacity: 0.3; }
 .fading { opacity: 0; transition: opacity 0.25s; }
-
-.square { fill: transparent; outline: none; }
-.square.pressable { cursor: pointer; }

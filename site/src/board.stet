@@ -1,11 +1,10 @@
 // The picture of the game, with a button over each square.
 import ./advice/advisor
 import ./play/controls
+import ./play/square_button { SquareButton }
 import ./review/inquiry
 import ./rules/boarding { at_stern }
-import ./rules/deck { columns, is_aboard, rows }
 import ./rules/fleet { Vehicle, all_vehicles, length_of, name_of, owner_of }
-import ./rules/geometry { Square }
 import ./rules/maneuver { goes_ashore }
 import ./rules/road { end_of }
 import ./scene/escapes { EscapeFloor, EscapeMarks }
@@ -15,7 +14,6 @@ import ./scene/ship { Ship, view_box }
 import ./scene/track { Stance, standing_at }
 import ./scene/vehicles { Figure }
 import ./session
-import ./words { column_name, square_name }
 
 pub view Board() {
   live ferry = session.game.position.layout.deck
@@ -23,7 +21,10 @@ pub view Board() {
 
   <svg class="board" viewBox={view_box(@ferry)} role="group" aria-label="The deck">
     <g aria-hidden="true">
-      <Ship ferry={@ferry} has_crossed={session.game.phase != :loading and inquiry.parking is none}/>
+      <Ship
+        ferry={@ferry}
+        has_crossed={session.game.phase != :loading and inquiry.parking is none}
+      />
       if @escape is some(escape) { <EscapeFloor escape={escape}/> }
       <Traffic/>
       if @escape is some(escape) { <EscapeMarks escape={escape}/> }
@@ -44,12 +45,7 @@ pub view Board() {
       }
     </g>
     <g on.pointerleave={if not event.touch { controls.point_at(none) }}>
-      for y in 0..rows {
-        for x in 0..columns { <SquareButton square={Square { x, y }}/> }
-      }
-      if session.game.phase == :racing {
-        for square in @ferry.exit_ramp().foot() key square { <SquareButton square={square}/> }
-      }
+      for square in controls.squares key square { <SquareButton square={square}/> }
     </g>
   </svg>
 }
@@ -111,31 +107,4 @@ view RaceMarks(vehicle: Vehicle) {
       pay={if choice.is_exit() { fare } else { none }}
     />
   }
-}
-
-view SquareButton(square: Square) {
-  live occupant = session.game.position.layout.vehicle_on(square)
-  live is_pickable = @occupant is some(vehicle) and controls.movable.has(vehicle)
-
-  // A finger can't hover, so its first tap shows a parking place and its second takes it.
-  var is_first_tap = false
-
-  <rect
-    class="square"
-    class.pressable={@is_pickable or (controls.cursor == square and controls.aim is not none)}
-    x={square.x * 100}
-    y={square.y * 100}
-    width="100"
-    height="100"
-    role="button"
-    aria-label={
-      if is_aboard(square) { square_name(square) } else { "Ramp {column_name(square.x)}" }
-    }
-    on.pointermove={if not event.touch { controls.point_at(square) }}
-    on.pointerdown={
-      @is_first_tap = event.touch and session.game.phase == :loading and controls.cursor != square
-    }
-    on.click={if @is_first_tap { controls.point_at(square) } else { controls.press(square) }}
-    on.contextmenu.prevent={controls.rotate()}
-  />
 }

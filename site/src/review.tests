@@ -43,6 +43,9 @@ test "a finished game can be stepped through, and takes no moves meanwhile" {
   tab.click("Previous move")
   expect on_deck(tab) == 1 and caption(tab) == "Blue van 3 drove to E2–G2."
 
+  tab.press(",")
+  expect caption(tab) == "Red van 3 went ashore for 48."
+
   tab.type("Move", "2")
   tab.click("D4")
   wait(2s)

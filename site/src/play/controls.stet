@@ -1,15 +1,29 @@
 // The move that a player is in the middle of choosing.
+import ../rules/deck { deck_squares }
 import ../rules/fleet { Vehicle }
 import ../rules/game { Game, Move }
-import ../rules/geometry { Square }
+import ../rules/geometry { Heading, Square }
 import ../session
 import ./choices { Choice, choices_for, parking_at }
 
+const middle_square = Square { x: 3, y: 2 }
+
 var picked: Vehicle? = none
 pub var cursor: Square? = none
+var resting_square = middle_square
 pub var is_lengthwise = true
 
+live exit_ramp = session.setup.deck.exit_ramp()
 live is_loading = session.game.phase == :loading
+
+// The squares that can be pointed at. The Tab key stops at just one, where the cursor last was.
+pub live squares: List<Square> = if session.game.phase == :racing {
+  deck_squares() + @exit_ramp.foot()
+} else {
+  deck_squares()
+}
+
+pub live tab_stop = if @squares.has(@resting_square) { @resting_square } else { middle_square }
 
 // The vehicles that the player could move this turn.
 pub live movable: List<Vehicle> = if session.takes_moves {
@@ -52,7 +66,26 @@ pub fn pick(candidate: Vehicle) {
   if @movable.has(candidate) { @picked = candidate }
 }
 
-pub fn point_at(square: Square?) { @cursor = square }
+pub fn pick_next() {
+  index = @movable.find(@vehicle else return) else return
+  pick(@movable[(index + 1) % @movable.size])
+}
+
+pub fn point_at(square: Square?) {
+  @cursor = square
+  @resting_square = square else @resting_square
+}
+
+// The first arrow key brings the cursor back, and each one after that moves it.
+pub fn nudge(heading: Heading) {
+  next = @cursor?.moved(heading, 1) else @tab_stop
+  if @squares.has(next) { point_at(next) }
+  focus_cursor()
+}
+
+pub fn focus_cursor() {
+  if @cursor is some(square) { Window.focus("square-{square.x}-{square.y}") }
+}
 
 pub fn rotate() { @is_lengthwise = not @is_lengthwise }
 
@@ -60,13 +93,13 @@ pub fn rotate() { @is_lengthwise = not @is_lengthwise }
 pub fn propose(move: Move) {
   pick(move.vehicle())
   choice = @choices.first_where(it => it.move == move) else return
-  @cursor = choice.square
+  point_at(choice.square)
   if @is_loading { @is_lengthwise = choice.end().heading.is_lengthwise() }
 }
 
 // Picks the vehicle that's on the square, or makes the move that leads there.
 pub fn press(square: Square) {
-  @cursor = square
+  point_at(square)
   if session.game.position.layout.vehicle_on(square) is some(occupant) { return pick(occupant) }
   if @aim is some(choice) { make(choice) }
 }

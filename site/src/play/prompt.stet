@@ -60,7 +60,11 @@ view ParkingPrompt(vehicle: Vehicle) {
   }
   <div class="row">
     <HintButton/>
-    <button on.click={controls.rotate()}>
+    <button
+      data-tip="Rotate, or right-click the deck"
+      data-tip-keys="R"
+      on.click={controls.rotate()}
+    >
       <Icon name={icons.rotate_cw}/>
       if controls.is_lengthwise { "Lengthwise" } else { "Crosswise" }
     </button>
@@ -73,7 +77,9 @@ view ParkingPrompt(vehicle: Vehicle) {
 }
 
 view HintButton() {
-  <button on.click={advisor.hint()}><Icon name={icons.lightbulb}/>"Hint"</button>
+  <button data-tip="Point at a good move" data-tip-keys="H" on.click={advisor.hint()}>
+    <Icon name={icons.lightbulb}/>"Hint"
+  </button>
 }
 
 fn prospects(escape: Escape, blocked: [Vehicle]) -> Text {

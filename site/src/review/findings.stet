@@ -17,7 +17,9 @@ pub view Findings() {
     } else if inquiry.delays.is_empty() {
       <p class="muted">"Nobody was held up in this race."</p>
     } else {
-      <p class="muted">"Pick a delay to see who was in the way, or a parking to see whom it held up."</p>
+      <p class="muted">
+        "Pick a delay to see who was in the way, or a parking to see whom it held up."
+      </p>
     }
   </section>
 }
@@ -44,7 +46,9 @@ view DelayStory(delay: Delay) {
 view ParkingLink(vehicle: Vehicle) {
   index = parking_of(session.history, vehicle) else return
 
-  <button class="link" on.click={inquiry.show_parking(vehicle)}>"parking on move {index + 1}"</button>
+  <button class="link" on.click={inquiry.show_parking(vehicle)}>
+    "parking on move {index + 1}"
+  </button>
 }
 
 view ParkingStory(drive: Drive) {

@@ -10,15 +10,18 @@ type Subject = delay(vehicle: Vehicle, turn: Size) | parking(Vehicle)
 var subject: Subject? = none
 
 pub live turns: List<Turn> = if session.is_reviewing { race_turns(session.history) } else { [] }
-pub live delays: List<Delay> =
-  if session.is_reviewing { find_delays(session.chart.value, session.history) } else { [] }
+
+pub live delays: List<Delay> = if session.is_reviewing {
+  find_delays(session.chart.value, session.history)
+} else {
+  []
+}
 
 // A delay is only shown over the deck that it happened on, so stepping away from it drops it.
 pub live delay: Delay? = match @subject {
-  some(:delay(vehicle, turn)) if session.driving is none =>
-    @delays.first_where(it => {
-      it.escape.vehicle == vehicle and it.turn.number == turn and it.turn.moment == session.moment
-    })
+  some(:delay(vehicle, turn)) if session.driving is none => @delays.first_where(it => {
+    it.escape.vehicle == vehicle and it.turn.number == turn and it.turn.moment == session.moment
+  })
   else => none
 }
 

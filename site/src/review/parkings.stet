@@ -14,7 +14,8 @@ pub view Parkings() {
     data_table.column("own_delays", "Held own"),
   ]
   live tallies = tally_parkings(session.history, inquiry.delays)
-  live table = data_table.table(@tallies, tally => "{tally.move}", @columns, default_sort: "-rival_delays")
+  live table =
+    data_table.table(@tallies, tally => "{tally.move}", @columns, default_sort: "-rival_delays")
 
   <data_table.Table table={@table} label="Parkings" cards={false} class="parkings">
     view cell(tally, field) {

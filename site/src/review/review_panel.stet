@@ -8,8 +8,8 @@ import ./stepper { Stepper }
 import ./timeline { Timeline }
 
 table Sheet | title: Str {
-  delays | "Delays"
-  parkings | "Parkings"
+  delays    | "Delays"
+  parkings  | "Parkings"
 }
 
 pub view ReviewPanel() {
@@ -27,7 +27,13 @@ pub view ReviewPanel() {
   </section>
   <Stepper/>
   <div>
-    <tabs.Tabs id="review" aria-label="Review" items={Sheet.all} selected={@sheet} on.select={@sheet = value}>
+    <tabs.Tabs
+      id="review"
+      aria-label="Review"
+      items={Sheet.all}
+      selected={@sheet}
+      on.select={@sheet = value}
+    >
       view label(item) { {item.title} }
     </tabs.Tabs>
     <tabs.Panel id="review" class="stack">

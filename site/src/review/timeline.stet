@@ -13,7 +13,11 @@ pub view Timeline() {
   <div class="timeline" role="group" aria-label="Delays in each round" style.--rounds={@rounds}>
     <div class="lane rounds" aria-hidden="true">
       <span>"Round"</span>
-      for round in 1..=@rounds { <span>if @rounds <= 16 or round % 2 == 1 { "{round}" }</span> }
+      for round in 1..=@rounds {
+        <span>
+          if @rounds <= 16 or round % 2 == 1 { "{round}" }
+        </span>
+      }
     </div>
     for vehicle in all_vehicles { <Lane vehicle={vehicle}/> }
   </div>
@@ -29,7 +33,7 @@ view Lane(vehicle: Vehicle) {
   <div class="lane {owner_of(vehicle).name}" data-lane={name_of(vehicle)}>
     <span><Token vehicle={vehicle}/></span>
     for turn in inquiry.turns key turn.number {
-      is_aboard = session.history.moments[turn.moment].position.layout.pose_of(vehicle) is some(_)
+      is_aboard = session.history.moments[turn.moment].position.layout.pose_of(vehicle) is not none
       if turn.player == owner_of(vehicle) and is_aboard { <Cell vehicle={vehicle} turn={turn}/> }
     }
     <span class="earned">{outcome(session.history.latest(), vehicle)}</span>
@@ -43,7 +47,9 @@ view Cell(vehicle: Vehicle, turn: Turn) {
     <DelayButton delay={delay}/>
   } else if turn.moved == vehicle {
     has_left = session.history.moments[turn.moment + 1].position.layout.places[vehicle] == :ashore
-    <span class="cell moved">if has_left { "✓" } else { "›" }</span>
+    <span class="cell moved">
+      if has_left { "✓" } else { "›" }
+    </span>
   } else {
     <span class="cell idle"></span>
   }
@@ -53,7 +59,9 @@ view DelayButton(delay: Delay) {
   <button
     class="plain cell delayed"
     aria-label="{name_of(delay.escape.vehicle)}, held up in round {delay.turn.round()}"
-    aria-pressed={inquiry.delay?.turn == delay.turn and inquiry.delay?.escape.vehicle == delay.escape.vehicle}
+    aria-pressed={
+      inquiry.delay?.turn == delay.turn and inquiry.delay?.escape.vehicle == delay.escape.vehicle
+    }
     on.click={inquiry.show_delay(delay)}
   >
     "{delay.escape.blockers.size}"

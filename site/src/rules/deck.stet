@@ -36,6 +36,10 @@ pub fn Deck.is_fixture(self, square: Square) -> Bool {
 
 pub fn is_aboard(square: Square) -> Bool { 0 <= square.x < columns and 0 <= square.y < rows }
 
+pub fn deck_squares() -> List<Square> {
+  List.filled_by(columns * rows, i => Square { x: i % columns, y: i / columns })
+}
+
 // Whether a vehicle could park on this square, if nobody else had.
 pub fn Deck.is_floor(self, square: Square) -> Bool { is_aboard(square) and not @is_fixture(square) }
 

@@ -1,6 +1,6 @@
 // How far each place is from the exit, which decides whether a maneuver is a detour.
-import ./deck { Deck, columns, is_aboard, rows }
-import ./geometry { Heading, Length, Pose, Square, Steer }
+import ./deck { Deck, deck_squares, is_aboard }
+import ./geometry { Heading, Length, Pose, Steer }
 import ./road { Road, Route, end_of }
 
 // The fewest squares that a vehicle would have to drive to reach the ramp, if it had the deck to
@@ -41,9 +41,9 @@ pub fn all_places(deck: Deck) -> List<Pose> {
   lengths: List<Length> = [2, 3, 4]
   var places = List<Pose>()
   for length in lengths {
-    for index in 0..columns * rows {
+    for front in deck_squares() {
       for heading in Heading.all {
-        pose = Pose { front: Square { x: index % columns, y: index / columns }, heading, length }
+        pose = Pose { front, heading, length }
         if pose.squares().all(square => deck.is_floor(square)) { places.push(pose) }
       }
     }

@@ -1,0 +1,50 @@
+// How to play.
+import widgets/dialog
+import widgets/shortcuts
+import ./keys
+import ./rules/fares { top_fare }
+import ./rules/position { detours_each }
+
+pub view HelpDialog(on.close) {
+  <dialog.Dialog class="help" aria-label="How to play" on.close={on.close()}>
+    <h2 tabindex="-1" autofocus>"How to play"</h2>
+    <p>
+      "Two dispatchers pack one ferry, and then race to get off through the jam that they've made."
+    </p>
+    <h3>"1. Load"</h3>
+    <ul>
+      <li>
+        "Take turns to drive a vehicle in over the stern, and park it anywhere that it can reach."
+      </li>
+      <li>
+        "A turn needs room to straighten up. A van or a trailer also needs the square inside the bend."
+      </li>
+      <li>
+        "Leave room for the queue. If you shut out a vehicle of your own, it earns nothing. If you "
+        "shut out your rival's, they're paid its top fare."
+      </li>
+    </ul>
+    <h3>"2. Race"</h3>
+    <ul>
+      <li>"The yellow ramp opens, and whoever was last on moves first."</li>
+      <li>
+        "A move takes one vehicle forward or in reverse, as far as you like, with at most one turn."
+      </li>
+      <li>
+        "Going ashore pays the fare for each square of the vehicle's length. The fare starts at "
+        "{top_fare}, and falls by 1 each round until it's 1."
+      </li>
+      <li>
+        <strong>"If you can move, you must."</strong>
+        " Each move has to bring the vehicle nearer to the ramp, apart from your {detours_each} detours."
+      </li>
+      <li>"The game ends when nobody can move, and whoever has earned more wins."</li>
+    </ul>
+    <details>
+      <summary>"Keyboard"</summary>
+      <p>"Enter presses the square that you're pointing at."</p>
+      <shortcuts.Sheet commands={keys.commands}/>
+    </details>
+    <footer><button class="primary" on.click={on.close()}>"Got it"</button></footer>
+  </dialog.Dialog>
+}

@@ -1,0 +1,45 @@
+import test_tabs { BrowserTab, wait }
+import ./steps { fleet, heading, load_fully, open_duel, scores }
+
+with test_tabs
+
+fn press_each(tab: BrowserTab, keys: Str) {
+  for key in keys.words() { tab.press(key) }
+  wait(2s)
+}
+
+test "a vehicle can be picked, rotated, placed and taken back by keys" {
+  tab = open_duel()
+
+  // The first arrow shows the cursor at D3.
+  press_each(tab, "v r right right right down enter")
+  expect fleet(tab, "red") == "quay, F3–F5, quay, quay, quay" and tab.is_focused("F4")
+  press_each(tab, "u")
+  expect fleet(tab, "red") == "quay, quay, quay, quay, quay"
+}
+
+test "the cursor stops at the deck's edge, and only goes up the ramp once it's open" {
+  tab = open_duel()
+  press_each(tab, "right right right up up up up")
+  expect tab.is_focused("F1")
+
+  load_fully(tab)
+  press_each(tab, "right right right up up enter up")
+  expect tab.is_focused("F1") and scores(tab) == ["0", "0"]
+  press_each(tab, "up enter")
+  expect scores(tab) == ["0", "40"]
+}
+
+test "a hint can be asked for and taken by keys" {
+  tab = open_duel()
+  press_each(tab, "h enter")
+  expect heading(tab) == "Blue to load"
+}
+
+test "the rules open and close, and the shortcuts rest meanwhile" {
+  tab = open_duel()
+  tab.click("Rules")
+  expect tab.is_visible("If you can move, you must.")
+  press_each(tab, "r escape")
+  expect not tab.is_visible("If you can move, you must.") and tab.is_visible("Lengthwise")
+}

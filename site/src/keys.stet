@@ -1,0 +1,46 @@
+// The keyboard's shortcuts.
+import widgets/shortcuts { Command }
+import ./advice/advisor
+import ./play/controls
+import ./rules/geometry { Heading }
+import ./session
+
+pub type Order = aim(Heading) | next_vehicle | rotate | hint | undo | previous_move | next_move
+
+pub live commands: List<Command<Order>> = if session.is_reviewing {
+  review_commands
+} else {
+  play_commands
+}
+
+const play_commands: List<Command<Order>> = [
+  Command { id: :aim(:west), label: "Point left", keys: "left" },
+  Command { id: :aim(:east), label: "Point right", keys: "right" },
+  Command { id: :aim(:north), label: "Point up", keys: "up" },
+  Command { id: :aim(:south), label: "Point down", keys: "down" },
+  Command { id: :next_vehicle, label: "Pick the next vehicle", keys: "v" },
+  Command { id: :rotate, label: "Rotate", keys: "r" },
+  Command { id: :hint, label: "Hint", keys: "h" },
+  Command { id: :undo, label: "Undo", keys: "u" },
+]
+
+const review_commands: List<Command<Order>> = [
+  Command { id: :previous_move, label: "Previous move", keys: "," },
+  Command { id: :next_move, label: "Next move", keys: "." },
+  Command { id: :undo, label: "Undo", keys: "u" },
+]
+
+pub fn carry_out(order: Order) {
+  match order {
+    :aim(heading) => controls.nudge(heading)
+    :next_vehicle => controls.pick_next()
+    :rotate => controls.rotate()
+    :hint => {
+      advisor.hint()
+      controls.focus_cursor()
+    }
+    :undo => session.undo()
+    :previous_move => session.show(session.destination - 1)
+    :next_move => session.replay(session.destination)
+  }
+}

@@ -1,0 +1,42 @@
+// The unseen button that lies over a square of the deck.
+import ../rules/deck { is_aboard }
+import ../rules/fleet { name_of }
+import ../rules/geometry { Square }
+import ../session
+import ../words { column_name, square_name }
+import ./controls
+
+pub view SquareButton(square: Square) {
+  live occupant = session.game.position.layout.vehicle_on(square)
+  live is_pickable = @occupant is some(vehicle) and controls.movable.has(vehicle)
+
+  // A finger can't hover, so its first tap shows a parking place and its second takes it.
+  var is_first_tap = false
+
+  <rect
+    id="square-{square.x}-{square.y}"
+    class.pressable={@is_pickable or (controls.cursor == square and controls.aim is not none)}
+    x={square.x * 100}
+    y={square.y * 100}
+    width="100"
+    height="100"
+    rx="10"
+    role="button"
+    tabindex={if controls.tab_stop == square { 0 } else { -1 }}
+    aria-label={
+      if is_aboard(square) { square_name(square) } else { "Ramp {column_name(square.x)}" }
+    }
+    aria-description={@occupant.map(name_of)}
+    on.pointermove={if not event.touch { controls.point_at(square) }}
+    on.pointerdown={
+      @is_first_tap = event.touch and session.game.phase == :loading and controls.cursor != square
+    }
+    on.click={if @is_first_tap { controls.point_at(square) } else { controls.press(square) }}
+    on.contextmenu.prevent={controls.rotate()}
+    on.keydown={
+      if event.key is not "Enter" | " " { return }
+      event.prevent_default()
+      if controls.cursor is some(aimed) { controls.press(aimed) } else { controls.point_at(square) }
+    }
+  />
+}
