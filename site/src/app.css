@@ -15,40 +15,6 @@
 
 h1 { margin: 0 auto 0 0; font-size: 1.2rem; font-weight: 800; white-space: nowrap; }
 
-.stage { grid-area: stage; position: relative; overflow: hidden; background: var(--sea); }
-
-.signboard {
-  position: absolute;
-  top: 0.75rem;
-  left: 0.75rem;
-  display: flex;
-  gap: 0.6em;
-  margin: 0;
-  padding: 0.35em 0.8em;
-  border-radius: 0.5em;
-  background: #10262f;
-  box-shadow: 0 2px 8px rgb(0 0 0 / 0.25);
-  color: #fff;
-  font-size: clamp(0.75rem, 1.4vw, 1.1rem);
-}
-
-.signboard strong { color: var(--signal); }
-
-.caption {
-  position: absolute;
-  bottom: 0.75rem;
-  left: 0.75rem;
-  margin: 0;
-  padding: 0.25em 0.8em;
-  border-radius: 0.5em;
-  background: rgb(16 38 47 / 0.85);
-  color: #fff;
-  font-size: clamp(0.72rem, 1.2vw, 0.95rem);
-  pointer-events: none;
-}
-
-.caption:empty { padding: 0; }
-
 .panel {
   grid-area: panel;
   display: grid;
@@ -59,6 +25,15 @@ h1 { margin: 0 auto 0 0; font-size: 1.2rem; font-weight: 800; white-space: nowra
   overflow-y: auto;
 }
 
-@media (max-width: 56rem) {
-  .game { grid-template: "masthead" "stage" "panel" / minmax(0, 1fr); height: auto; }
+/* On a narrow screen the deck stays at the top, and the panel scrolls under it. */
+@media (max-width: 56rem) and (orientation: portrait) {
+  .game { grid-template: "masthead" auto "stage" auto "panel" minmax(0, 1fr) / minmax(0, 1fr); }
+  .masthead { padding-block: 0.3rem; }
+  h1 { font-size: 1rem; }
+  .panel { gap: 0.6rem; padding: 0.6rem 0.75rem 1rem; }
+}
+
+@media (max-width: 56rem) and (orientation: landscape) {
+  .game { grid-template-columns: minmax(0, 1fr) 21rem; }
+  h1 { font-size: 0.95rem; }
 }

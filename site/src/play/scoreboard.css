@@ -13,7 +13,7 @@ header { display: flex; align-items: baseline; gap: 0.5rem; padding-inline: 0.25
 h2 { margin: 0; color: var(--player-text); font-size: 1.05rem; }
 .score { margin-inline-start: auto; font-size: 1.4rem; line-height: 1.2; font-variant-numeric: tabular-nums; }
 
-.fleet { display: flex; gap: 2px; }
+.fleet { display: flex; gap: 2px; margin-top: 0.2rem; }
 
 .fleet button {
   display: grid;

@@ -1,0 +1,18 @@
+import test_tabs { css }
+import ./steps { new_game, open_page }
+
+with test_tabs
+
+test "on a phone, every square is on the screen, large enough, and clear of the signboard" {
+  tab = open_page()
+  tab.resize(390, 800)
+  new_game(tab, [each("Puffin", "Selkie")])
+  expect not tab.overflows_horizontally(css("html"))
+
+  signboard = tab.bounding_box(css(".signboard"))
+  for corner in ["A1", "H1", "A6", "H6"] {
+    box = tab.bounding_box(corner)
+    expect box.x >= 0.0 and box.x + box.width <= 390.0 and box.width >= 32.0
+    expect not box.overlaps(signboard)
+  }
+}

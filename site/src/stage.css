@@ -1,0 +1,44 @@
+.stage { grid-area: stage; position: relative; overflow: hidden; background: var(--sea); }
+
+.signboard {
+  position: absolute;
+  top: 0.75rem;
+  left: 0.75rem;
+  display: flex;
+  gap: 0.6em;
+  margin: 0;
+  padding: 0.35em 0.8em;
+  border-radius: 0.5em;
+  background: #10262f;
+  box-shadow: 0 2px 8px rgb(0 0 0 / 0.25);
+  color: #fff;
+  font-size: clamp(0.75rem, 1.4vw, 1.1rem);
+}
+
+.signboard strong { color: var(--signal); }
+
+.caption {
+  position: absolute;
+  bottom: 0.75rem;
+  left: 0.75rem;
+  margin: 0;
+  padding: 0.25em 0.8em;
+  border-radius: 0.5em;
+  background: rgb(16 38 47 / 0.85);
+  color: #fff;
+  font-size: clamp(0.72rem, 1.2vw, 0.95rem);
+  pointer-events: none;
+}
+
+.caption:empty { padding: 0; }
+
+@media (max-width: 56rem) and (orientation: portrait) {
+  /* The bow and most of the quay are cropped, to leave the squares large enough for a finger. */
+  .stage { height: min(46dvh, 82vw); }
+  .stage > :global(svg) { width: 122%; max-width: none; margin-left: -9%; }
+
+  /* There's only room for one notice, on the pier's side. Screen readers still get the caption. */
+  .signboard { inset: 0.4rem auto auto 0.4rem; }
+  .pier-below .signboard { inset: auto auto 0.4rem 0.4rem; }
+  .caption { clip-path: inset(50%); }
+}

@@ -1,0 +1,43 @@
+// The board, and the notices that lie over it.
+import ./board { Board }
+import ./news { describe_move }
+import ./review/inquiry
+import ./rules/fares { fare_after, round_after }
+import ./session
+
+pub view Stage() {
+  <div class="stage" class.pier-below={session.setup.deck.exit_ramp().side == :south}>
+    <Board/>
+    <Signboard/>
+    <Caption/>
+  </div>
+}
+
+// Shows how far the game has got, and what an exit pays now.
+view Signboard() {
+  <p class="signboard">
+    match session.game.phase {
+      :loading => {
+        <span>"Loading"</span>
+        <strong>"{session.game.position.layout.places.count(it => it == :waiting)} to go"</strong>
+      }
+      :racing => {
+        // A delay may be on a turn that was missed, just before the one that the game is at.
+        turns = inquiry.delay?.turn.number else session.game.race_turns
+        <span>"Round {round_after(turns)}"</span>
+        <strong>"{fare_after(turns)} a square"</strong>
+      }
+      :over => <strong>
+        if session.game.is_gridlocked() { "Gridlock" } else { "Deck clear" }
+      </strong>
+    }
+  </p>
+}
+
+view Caption() {
+  <p class="caption" role="status">
+    if session.moment > 0 {
+      {describe_move(session.history.moments[session.moment - 1], session.game)}
+    }
+  </p>
+}
