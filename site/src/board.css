@@ -12,3 +12,4 @@
 .ghost { opacity: 0.8; }
 .leaving { opacity: 0.3; }
 .fading { opacity: 0; transition: opacity 0.25s; }
+.board .ready { stroke: var(--paint-light); stroke-width: 3; stroke-dasharray: 10 9; }

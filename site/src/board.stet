@@ -89,7 +89,10 @@ view ParkingMarks(vehicle: Vehicle) {
 view RaceMarks(vehicle: Vehicle) {
   fare = session.game.fare() * length_of(vehicle)
 
-  if session.game.position.layout.pose_of(vehicle) is some(pose) { <Outline pose={pose}/> }
+  for movable in controls.movable {
+    pose = session.game.position.layout.pose_of(movable) else continue
+    <Outline class.ready={movable != vehicle} pose={pose}/>
+  }
   if controls.aim is some(aim) {
     <RouteLine route={aim.drive.route}/>
     if not aim.is_exit() {

@@ -28,6 +28,9 @@ test "only the player's own vehicles can be picked, and only if they can move" {
   tab.click("G1")
   tab.click("G6")
   expect tab.texts(css(`.fleet [aria-pressed="true"] small`)) == ["C5–E5"]
+
+  // The trailer and both cars could move too.
+  expect tab.count(css(".outline.ready")) == 3
   expect tab.is_disabled("Blue van 2") and tab.is_disabled("Red car 4")
 }
 

@@ -26,9 +26,9 @@ fn finished_game() -> List<Move> {
   ]
 }
 
-fn open_review(moves: [Move]) -> BrowserTab {
+fn open_review(moves: [Move], setup: Str = `{}`) -> BrowserTab {
   tab = open_page()
-  tab.store(:local, "game", `{"setup":{},"moves":MOVES}`.replace("MOVES", json.encode(moves)))
+  tab.store(:local, "game", "\{\"setup\":{setup},\"moves\":{json.encode(moves)}}")
   tab.reload()
   tab
 }
@@ -183,4 +183,22 @@ test "the parkings are ranked by how often they held the rival up, and each can 
     "B2 waited for it in rounds 1, 2",
     "B3 waited for it in rounds 1, 2",
   ]
+}
+
+test "the end of a game points to the most awkward parking" {
+  tab = open_review(finished_game())
+  expect tab.texts(css(".banner strong, .banner p")) == [
+    "Well dispatched, Red!",
+    "The most awkward parking was Red van 2 at F5–H5. It held Blue up 7 times.",
+  ]
+  tab.click("See that parking")
+  wait(2s)
+  expect findings(tab)[0] == "On move 5, Red van 2 parked at F5–H5"
+    and tab.count(css(".banner")) == 0
+}
+
+test "against the computer, the cheer goes to whoever won" {
+  (side, cheer) = each(("red", "You win!"), ("blue", "The bosun wins"))
+  tab = open_review(finished_game(), setup: `{"skill":"bosun","side":"SIDE"}`.replace("SIDE", side))
+  expect tab.texts(css(".banner strong")) == [cheer]
 }

@@ -96,7 +96,7 @@ task play_for_computer {
   run while @computer is not none
   restart on @setup, @history.moves.size
 
-  is_race_start = @game.phase == :racing and @game.round() == 1
+  is_race_start = @game.phase == :racing and @history.moves.last() is some(:park(_, _))
   await sleep(if is_race_start { crossing_time } else { thinking_time })
   luck = Size(@setup.seed) * (@history.moves.size + 7) / 7
   make(choose_move(@chart.value, @game, @computer else return, luck) else return)

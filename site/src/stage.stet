@@ -1,4 +1,5 @@
 // The board, and the notices that lie over it.
+import ./banner { Banner }
 import ./board { Board }
 import ./news { describe_move }
 import ./review/inquiry
@@ -8,6 +9,7 @@ import ./session
 pub view Stage() {
   <div class="stage" class.pier-below={session.setup.deck.exit_ramp().side == :south}>
     <Board/>
+    <Banner/>
     <Signboard/>
     <Caption/>
   </div>

@@ -8,6 +8,14 @@
 .lane-line { stroke: #fff; stroke-opacity: 0.55; stroke-width: 4; stroke-dasharray: 34 30; }
 .bollard { fill: #39444d; stroke: #6d7982; stroke-width: 5; }
 
+.crate { fill: #5f9486; stroke: #3f6a5f; stroke-width: 4; }
+.crate.other { fill: #b98a58; stroke: #8a6238; }
+.slats { fill: none; stroke: #000; stroke-opacity: 0.15; stroke-width: 4; }
+
+.exit-sign rect { fill: var(--signal); }
+.exit-sign text { fill: #3d2b00; font-size: 28px; font-weight: 700; text-anchor: middle; dominant-baseline: central; }
+.crossed .exit-sign { opacity: 0; }
+
 .hull { fill: #f7f4ec; stroke: #16384c; stroke-width: 7; }
 .foredeck { fill: #d9c49a; }
 .bridge { fill: #fffdf7; stroke: #b9b4a5; stroke-width: 3; }

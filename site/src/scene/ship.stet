@@ -19,6 +19,7 @@ pub view Ship(ferry: Deck, has_crossed: Bool) {
     <g class="arrival">
       <g transform={facing(ferry.exit_ramp())}><Quay ramp={ferry.exit_ramp()}/></g>
     </g>
+    <ExitSign ramp={ferry.exit_ramp()}/>
     <Hull name={ferry.name}/>
     <Floor ferry={ferry}/>
     <g transform={facing(stern_ramp)}>
@@ -72,8 +73,27 @@ view Quay(ramp: Ramp) {
   for x in [-1100, -900, -700, -500, -300, 300, 500, 700, 900, 1100] {
     <circle class="bollard" cx={x} cy="-156" r="13"/>
   }
+  for x in [-half - 240, half + 170] { <Crates x={x}/> }
   <rect class="tarmac" x={-half - 8} y="-1500" width={2 * half + 16} height="1386"/>
   for lane in 1..half / 50 { <path class="lane-line" d="M{lane * 100 - half}-130V-1500"/> }
+}
+
+view Crates(x: Int) {
+  <g transform="translate({x} -290)">
+    <rect class="crate" x="-90" y="-10" width="150" height="62" rx="4"/>
+    <rect class="crate other" x="-40" y="-82" width="150" height="62" rx="4"/>
+    <path class="slats" d="M-65 0v42m25 0v-42m25 0v42m25 0v-42m25 0v42M-15-72v42m25 0v-42m25 0v42m25 0v-42m25 0v42"/>
+  </g>
+}
+
+// Marks the exit while it's still shut.
+view ExitSign(ramp: Ramp) {
+  middle = (ramp.first_lane + ramp.last_lane + 1) * 50
+
+  <g class="exit-sign" transform="translate({middle} {if ramp.side == :north { -108 } else { 708 }})">
+    <rect x="-134" y="-26" width="268" height="52" rx="26"/>
+    <text>"Exit opens here"</text>
+  </g>
 }
 
 view Gangway(ramp: Ramp, is_down: Bool, is_exit: Bool) {
