@@ -3,6 +3,7 @@ import test_tabs { BrowserTab, css, wait }
 import ./rules/fleet { all_vehicles, name_of }
 import ./rules/game { Move }
 import ./rules/maneuver { Maneuver }
+import ./rules/poses { pose }
 import ./rules/samples { full_load, random_history }
 import ./steps { heading, move, open_page, scores }
 
@@ -87,9 +88,9 @@ fn is_marked(tab: BrowserTab, blocker: Str) -> Bool {
 
 test "the timeline has each vehicle's blockers, moves and fare, round by round" {
   tab = open_review(finished_game())
-  expect lane(tab, "Red trailer 1") == ["R1", "", "✓", "+76"]
-  expect lane(tab, "Red van 2") == ["R2", "3", "3", "1", "✓", "+51"]
-  expect lane(tab, "Blue van 3") == ["B3", "4", "3", "2", "›", "", "›", "✓", "+42"]
+  expect lane(tab, "Red trailer 1") == ["R1", "+76", "", "✓"]
+  expect lane(tab, "Red van 2") == ["R2", "+51", "3", "3", "1", "✓"]
+  expect lane(tab, "Blue van 3") == ["B3", "+42", "4", "3", "2", "›", "", "›", "✓"]
 }
 
 test "a delay shows the deck as it was, with the route and just the blockers that are named" {
@@ -157,7 +158,7 @@ test "a gridlock is explained, down to who each stuck vehicle was waiting for" {
   expect tab.is_visible("It ended in gridlock, and what's still aboard earns nothing.")
   for vehicle in all_vehicles {
     if history.latest().position.layout.pose_of(vehicle) is none { continue }
-    [.., blockers, fare] = lane(tab, name_of(vehicle)) else panic("an empty lane")
+    [_, fare, .., blockers] = lane(tab, name_of(vehicle)) else panic("an empty lane")
     expect fare == "stuck" and blockers.to_int() is some(1..=9)
   }
 }
@@ -201,4 +202,31 @@ test "against the computer, the cheer goes to whoever won" {
   (side, cheer) = each(("red", "You win!"), ("blue", "The bosun wins"))
   tab = open_review(finished_game(), setup: `{"skill":"bosun","side":"SIDE"}`.replace("SIDE", side))
   expect tab.texts(css(".banner strong")) == [cheer]
+}
+
+test "the arrow keys go through the delays" {
+  tab = open_review(finished_game())
+  tab.click("Red van 2, held up in round 3")
+  tab.press("right")
+  expect findings(tab)[0] == "In round 1, Red van 3 was held up by"
+  tab.press("left")
+  tab.press("left")
+  expect tab.is_focused("Red van 2, held up in round 2")
+  expect tab.count(css(`.timeline button[tabindex="0"]`)) == 1
+}
+
+test "a vehicle that was shut out has its refund in the timeline" {
+  tab = open_review([
+    :park(3, pose(1, 1, :east, 2)),
+    :park(8, pose(1, 2, :east, 2)),
+    :park(4, pose(0, 4, :south, 2)),
+    :drive(3, Maneuver { before: 4, steer: :left, after: 1 }),
+    :drive(8, Maneuver { before: 4, steer: :left, after: 2 }),
+    :drive(4, Maneuver { steer: :left }),
+    :drive(4, Maneuver { before: 4, steer: :left, after: 4 }),
+  ])
+
+  expect heading(tab) == "Blue wins, 280 to 76"
+  expect lane(tab, "Blue trailer 1") == ["B1", "+80", "shut out, and left on the quay"]
+  expect lane(tab, "Red van 2") == ["R2", "+0", "shut out, and left on the quay"]
 }

@@ -11,6 +11,9 @@ import ./turns { Turn, race_turns }
 // A turn on which a vehicle stayed where it was, with someone in each of its quickest ways ashore.
 pub data Delay { turn: Turn, escape: Escape }
 
+// No other delay in the game has the same vehicle and turn.
+pub fn Delay.id(self) -> (Vehicle, Size) { (@escape.vehicle, @turn.number) }
+
 // The delay names a blocker, and each one that it names was on its route at that point of the game.
 spec fn really_happened(history: History, delay: Delay) -> Bool {
   delay.turn.moment < history.moments.size

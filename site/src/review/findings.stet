@@ -9,7 +9,16 @@ import ./delays { Delay, parking_of, round_of_arrival }
 import ./inquiry
 
 pub view Findings() {
-  <section class="findings" aria-label="Findings" aria-live="polite" tabindex="-1">
+  // On a phone this would be out of sight, below the chart.
+  task come_into_view {
+    restart on inquiry.delay?.id(), inquiry.parking?.vehicle
+
+    if inquiry.delay is none and inquiry.parking is none { return }
+    await next_draw()
+    Window.scroll_into_view("findings")
+  }
+
+  <section id="findings" class="findings" aria-label="Findings" aria-live="polite" tabindex="-1">
     if inquiry.delay is some(delay) {
       <DelayStory delay={delay}/>
     } else if inquiry.parking is some(drive) {

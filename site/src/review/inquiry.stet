@@ -5,7 +5,7 @@ import ../session
 import ./delays { Delay, find_delays, parking_of }
 import ./turns { Turn, race_turns }
 
-type Subject = delay(vehicle: Vehicle, turn: Size) | parking(Vehicle)
+type Subject = delay((Vehicle, Size)) | parking(Vehicle)
 
 var subject: Subject? = none
 
@@ -19,11 +19,13 @@ pub live delays: List<Delay> = if session.is_reviewing {
 
 // A delay is only shown over the deck that it happened on, so stepping away from it drops it.
 pub live delay: Delay? = match @subject {
-  some(:delay(vehicle, turn)) if session.driving is none => @delays.first_where(it => {
-    it.escape.vehicle == vehicle and it.turn.number == turn and it.turn.moment == session.moment
-  })
+  some(:delay(id)) if session.driving is none =>
+    @delays.first_where(it => it.id() == id and it.turn.moment == session.moment)
   else => none
 }
+
+// The delay at which the Tab key stops.
+pub live tab_stop = @delay?.id() else @delays.map(it => it.id()).min() else (0, 0)
 
 pub live parking: Drive? = match @subject {
   some(:parking(vehicle)) if parking_of(session.history, vehicle) == session.destination - 1 =>
@@ -38,7 +40,7 @@ task forget_between_games {
 }
 
 pub fn show_delay(chosen: Delay) {
-  @subject = :delay(chosen.escape.vehicle, chosen.turn.number)
+  @subject = :delay(chosen.id())
   session.show(chosen.turn.moment)
 }
 

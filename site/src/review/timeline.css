@@ -2,7 +2,7 @@
 
 .lane {
   display: grid;
-  grid-template-columns: 2.2rem repeat(var(--rounds), minmax(0.8rem, 1fr)) 2.9rem;
+  grid-template-columns: 1.6rem 2.5rem repeat(var(--rounds), minmax(0.6rem, 1fr));
   align-items: center;
   gap: 2px;
   line-height: 1;
@@ -10,7 +10,7 @@
 
 .lane.red + .lane.blue { margin-top: 0.35rem; }
 .rounds { color: var(--muted-foreground); font-size: 0.68rem; text-align: center; }
-.rounds span:first-child { text-align: start; }
+.rounds span:first-child { grid-column: span 2; padding-inline-end: 0.2rem; text-align: end; }
 
 .cell {
   display: grid;
@@ -32,13 +32,15 @@ button.delayed:hover { background: #ffdf8a; }
 button.delayed[aria-pressed="true"] { background: var(--foreground); color: var(--background); }
 
 .earned {
-  grid-column: -2;
+  padding-inline-end: 0.2rem;
   color: var(--player-text);
   font-size: 0.78rem;
   font-weight: 700;
   text-align: end;
   white-space: nowrap;
 }
+
+.left-behind { grid-column: 3 / -1; font-size: 0.75rem; }
 
 .legend { display: flex; flex-wrap: wrap; gap: 0.2rem 0.8rem; margin: 0; font-size: 0.75rem; }
 .legend span { display: flex; align-items: center; gap: 0.3rem; }

@@ -32,11 +32,14 @@ pub view Timeline() {
 view Lane(vehicle: Vehicle) {
   <div class="lane {owner_of(vehicle).name}" data-lane={name_of(vehicle)}>
     <span><Token vehicle={vehicle}/></span>
+    <span class="earned">{outcome(session.history.latest(), vehicle)}</span>
+    if session.history.latest().position.layout.places[vehicle] == :shut_out {
+      <span class="left-behind muted">"shut out, and left on the quay"</span>
+    }
     for turn in inquiry.turns key turn.number {
       is_aboard = session.history.moments[turn.moment].position.layout.pose_of(vehicle) is not none
       if turn.player == owner_of(vehicle) and is_aboard { <Cell vehicle={vehicle} turn={turn}/> }
     }
-    <span class="earned">{outcome(session.history.latest(), vehicle)}</span>
   </div>
 }
 
@@ -59,19 +62,29 @@ view DelayButton(delay: Delay) {
   <button
     class="plain cell delayed"
     aria-label="{name_of(delay.escape.vehicle)}, held up in round {delay.turn.round()}"
-    aria-pressed={
-      inquiry.delay?.turn == delay.turn and inquiry.delay?.escape.vehicle == delay.escape.vehicle
-    }
+    aria-pressed={inquiry.delay?.id() == delay.id()}
+    id="delay-{delay.escape.vehicle}-{delay.turn.number}"
+    tabindex={if inquiry.tab_stop == delay.id() { 0 } else { -1 }}
+    on.keydown.left.prevent={step_from(delay, -1)}
+    on.keydown.right.prevent={step_from(delay, 1)}
     on.click={inquiry.show_delay(delay)}
   >
     "{delay.escape.blockers.size}"
   </button>
 }
 
+// The Tab key stops at one delay, and the arrow keys go through the rest, row by row.
+fn step_from(delay: Delay, offset: Int) {
+  in_rows = inquiry.delays.sorted_by(it => it.id())
+  index = in_rows.find_where(it => it.id() == delay.id()) else return
+  next = in_rows[(index + offset).floor_mod(in_rows.size)]
+  inquiry.show_delay(next)
+  Window.focus("delay-{next.escape.vehicle}-{next.turn.number}")
+}
+
 fn outcome(end: Game, vehicle: Vehicle) -> Text {
   match end.position.layout.places[vehicle] {
-    :ashore => "+{end.earnings[vehicle]}"
-    :shut_out => "out +{end.earnings[vehicle]}"
+    :ashore | :shut_out => "+{end.earnings[vehicle]}"
     else => "stuck"
   }
 }
