@@ -1,4 +1,4 @@
-import test_tabs { BrowserTab, css, wait }
+import test_tabs { BrowserTab, css, open_blank_tab, wait }
 import ./steps { advice, fleet, load_fully, move, open_duel, race }
 
 with test_tabs
@@ -72,4 +72,20 @@ test "a hint points at a move without making it, and hints alone can play a whol
   }
 
   expect tab.is_visible("Play again")
+}
+
+test "a row that was tapped doesn't keep its route on the deck for good" {
+  tab = open_blank_tab()
+  tab.add_touch_screen()
+  tab.visit("/")
+  tab.tap("E5")
+  tab.tap("E5")
+  wait(5s)
+  tab.tap(css(".sides .red button"))
+  expect tab.attribute(css(".way"), "d") == "M650 450L650 350L650 250L650 150L650 50L650 -50"
+
+  // This click moves no focus, as on a phone whose buttons never take it.
+  tab.fire_event("A1", "click")
+  wait(5s)
+  expect tab.count(css("[data-vehicle]")) == 4 and tab.count(css(".way")) == 0
 }

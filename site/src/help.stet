@@ -14,7 +14,7 @@ pub view HelpDialog(on.close) {
     <h3>"1. Load"</h3>
     <ul>
       <li>
-        "Take turns to drive a vehicle in over the stern, and park it anywhere that it can reach."
+        "Take turns to drive a vehicle in over the stern, nose first, and park it anywhere that it can reach."
       </li>
       <li>
         "A turn needs room to straighten up. A van or a trailer also needs the square inside the bend."
@@ -38,7 +38,7 @@ pub view HelpDialog(on.close) {
         <strong>"If you can move, you must."</strong>
         " Each move has to bring the vehicle nearer to the ramp, apart from your {detours_each} detours."
       </li>
-      <li>"The game ends when nobody can move, and whoever has earned more wins."</li>
+      <li>"The game ends when nobody can move, and whoever has earned more wins. Anything that's stuck aboard earns nothing."</li>
     </ul>
     <details>
       <summary>"Keyboard"</summary>

@@ -1,5 +1,7 @@
 import test_tabs { BrowserTab, css, wait }
-import ./steps { advice, fleet, heading, load_fully, move, open_duel, race, scores }
+import ./rules/game { Move }
+import ./rules/samples { full_load, legal_moves, random_history }
+import ./steps { advice, fleet, heading, load_fully, move, open_duel, open_saved, race, scores }
 
 with test_tabs
 
@@ -74,4 +76,40 @@ test "a vehicle drives along its route, and clicks are ignored until it stops" {
   wait(2s)
   expect scores(tab) == ["0", "40"] and heading(tab) == "Red to move"
   expect tab.count(css(".moving")) == 0
+}
+
+test "a player whose only moves are detours is told to take one, and can't pass" {
+  set_time_limit(2m)
+  moves = moves_before_a_forced_detour()
+  tab = open_saved(moves)
+  expect advice(tab).starts_with("Nothing of yours can get nearer to the ramp")
+  expect tab.count(css(".target")) == tab.count(css(".target.detour")) > 0
+
+  waiting = heading(tab)
+  wait(1m)
+  expect heading(tab) == waiting
+}
+
+fn moves_before_a_forced_detour() -> List<Move> {
+  for seed in 0..100 {
+    history = random_history(:puffin, seed)
+    for count, game in history.moments {
+      next_games = legal_moves(game)
+        .filter_map(it => if game.phase == :racing { game.after(it) } else { none })
+      if not next_games.is_empty()
+          and next_games.all(next => next.position.detours != game.position.detours) {
+        return history.moves[..count]
+      }
+    }
+  }
+
+  panic("no game had one")
+}
+
+test "with reduced motion, a move is shown at once" {
+  tab = open_saved(full_load())
+  tab.set_reduced_motion(true)
+  tab.click("Blue car 4")
+  tab.click("Ramp F")
+  expect scores(tab) == ["0", "40"] and heading(tab) == "Red to move"
 }

@@ -1,11 +1,10 @@
-import json
 import test_tabs { BrowserTab, css, wait }
 import ./rules/fleet { all_vehicles, name_of }
 import ./rules/game { Move }
 import ./rules/maneuver { Maneuver }
 import ./rules/poses { pose }
 import ./rules/samples { full_load, random_history }
-import ./steps { heading, move, open_page, scores }
+import ./steps { heading, move, open_saved, scores }
 
 with test_tabs
 
@@ -27,19 +26,12 @@ fn finished_game() -> List<Move> {
   ]
 }
 
-fn open_review(moves: [Move], setup: Str = `{}`) -> BrowserTab {
-  tab = open_page()
-  tab.store(:local, "game", "\{\"setup\":{setup},\"moves\":{json.encode(moves)}}")
-  tab.reload()
-  tab
-}
-
 fn on_deck(tab: BrowserTab) -> Int { tab.count(css("[data-vehicle]")) }
 
 fn caption(tab: BrowserTab) -> Text { tab.texts(css(".caption")).join("") }
 
 test "a finished game can be stepped through, and takes no moves meanwhile" {
-  tab = open_review(finished_game())
+  tab = open_saved(finished_game())
   expect heading(tab) == "Red wins, 251 to 240" and tab.is_disabled("Next move")
   tab.click("Previous move")
   expect on_deck(tab) == 1 and caption(tab) == "Blue van 3 drove to E2–G2."
@@ -58,7 +50,7 @@ test "a finished game can be stepped through, and takes no moves meanwhile" {
 }
 
 test "the game can be taken up again from any moment" {
-  tab = open_review(finished_game())
+  tab = open_saved(finished_game())
   tab.type("Move", "11")
   tab.click("Play from here")
   expect heading(tab) == "Red to move" and scores(tab) == ["0", "40"]
@@ -68,7 +60,7 @@ test "the game can be taken up again from any moment" {
 }
 
 test "playing again from the middle of a review starts with an empty deck" {
-  tab = open_review(finished_game())
+  tab = open_saved(finished_game())
   tab.type("Move", "11")
   tab.click("Next move")
   tab.click("Play again")
@@ -87,14 +79,14 @@ fn is_marked(tab: BrowserTab, blocker: Str) -> Bool {
 }
 
 test "the timeline has each vehicle's blockers, moves and fare, round by round" {
-  tab = open_review(finished_game())
+  tab = open_saved(finished_game())
   expect lane(tab, "Red trailer 1") == ["R1", "+76", "", "✓"]
   expect lane(tab, "Red van 2") == ["R2", "+51", "3", "3", "1", "✓"]
   expect lane(tab, "Blue van 3") == ["B3", "+42", "4", "3", "2", "›", "", "›", "✓"]
 }
 
 test "a delay shows the deck as it was, with the route and just the blockers that are named" {
-  tab = open_review(finished_game())
+  tab = open_saved(finished_game())
   tab.click("Red car 5, held up in round 1")
   expect findings(tab) == [
     "In round 1, Red car 5 was held up by",
@@ -115,7 +107,7 @@ test "a delay shows the deck as it was, with the route and just the blockers tha
 }
 
 test "a delay leads to a parking, and that to the delays that it caused" {
-  tab = open_review(finished_game())
+  tab = open_saved(finished_game())
   tab.click("Red car 5, held up in round 1")
   tab.click("parking on move 4")
   wait(2s)
@@ -128,7 +120,7 @@ test "a delay leads to a parking, and that to the delays that it caused" {
 }
 
 test "a blocker that had moved is said to have, and is still linked to its parking" {
-  tab = open_review(
+  tab = open_saved(
     finished_game()[..14] + [
       :drive(5, Maneuver { steer: :left }),
       :drive(4, Maneuver { in_reverse: true, steer: :right, after: 3 }),
@@ -153,7 +145,7 @@ test "a gridlock is explained, down to who each stuck vehicle was waiting for" {
   while not random_history(:puffin, seed).latest().is_gridlocked() { seed += 1 }
   history = random_history(:puffin, seed)
 
-  tab = open_review(history.moves)
+  tab = open_saved(history.moves)
   expect tab.is_visible("Gridlock")
   expect tab.is_visible("It ended in gridlock, and what's still aboard earns nothing.")
   for vehicle in all_vehicles {
@@ -164,7 +156,7 @@ test "a gridlock is explained, down to who each stuck vehicle was waiting for" {
 }
 
 test "the parkings are ranked by how often they held the rival up, and each can be replayed" {
-  tab = open_review(finished_game())
+  tab = open_saved(finished_game())
   tab.click("Parkings")
 
   // Red's van 2 blocked Blue's van 2 for four rounds and van 3 for three, and Red's own van 3 for
@@ -187,7 +179,7 @@ test "the parkings are ranked by how often they held the rival up, and each can 
 }
 
 test "the end of a game points to the most awkward parking" {
-  tab = open_review(finished_game())
+  tab = open_saved(finished_game())
   expect tab.texts(css(".banner strong, .banner p")) == [
     "Well dispatched, Red!",
     "The most awkward parking was Red van 2 at F5–H5. It held Blue up 7 times.",
@@ -200,12 +192,12 @@ test "the end of a game points to the most awkward parking" {
 
 test "against the computer, the cheer goes to whoever won" {
   (side, cheer) = each(("red", "You win!"), ("blue", "The bosun wins"))
-  tab = open_review(finished_game(), setup: `{"skill":"bosun","side":"SIDE"}`.replace("SIDE", side))
+  tab = open_saved(finished_game(), setup: `{"skill":"bosun","side":"SIDE"}`.replace("SIDE", side))
   expect tab.texts(css(".banner strong")) == [cheer]
 }
 
 test "the arrow keys go through the delays" {
-  tab = open_review(finished_game())
+  tab = open_saved(finished_game())
   tab.click("Red van 2, held up in round 3")
   tab.press("right")
   expect findings(tab)[0] == "In round 1, Red van 3 was held up by"
@@ -216,7 +208,7 @@ test "the arrow keys go through the delays" {
 }
 
 test "a vehicle that was shut out has its refund in the timeline" {
-  tab = open_review([
+  tab = open_saved([
     :park(3, pose(1, 1, :east, 2)),
     :park(8, pose(1, 2, :east, 2)),
     :park(4, pose(0, 4, :south, 2)),

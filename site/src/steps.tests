@@ -1,5 +1,7 @@
 // Steps and questions that the page's tests share.
+import json
 import test_tabs { BrowserTab, css, open_tab, wait }
+import ./rules/game { Move }
 
 // Few frames make for quick tests.
 pub fn open_page() -> BrowserTab {
@@ -18,6 +20,14 @@ pub fn new_game(tab: BrowserTab, choices: [Str]) {
 pub fn open_duel() -> BrowserTab {
   tab = open_page()
   new_game(tab, ["A friend"])
+  tab
+}
+
+// Opens the page on a game that was saved after these moves.
+pub fn open_saved(moves: [Move], setup: Str = `{}`) -> BrowserTab {
+  tab = open_page()
+  tab.store(:local, "game", "\{\"setup\":{setup},\"moves\":{json.encode(moves)}}")
+  tab.reload()
   tab
 }
 

@@ -35,6 +35,13 @@ pub live shown: Escape? = if session.driving is none {
   none
 }
 
+// A finger never leaves a row, and nor does a pointer if the row goes from under it.
+task stop_inspecting {
+  restart on controls.tab_stop, session.moment
+
+  @inspected = none
+}
+
 // Points at a good move, and leaves the player to make it.
 pub fn hint() {
   if not session.takes_moves { return }

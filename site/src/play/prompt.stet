@@ -29,6 +29,8 @@ view RacePrompt(vehicle: Vehicle) {
   <p class="advice">
     if controls.aim is some(aim) and aim.is_detour {
       "That's a detour, since it gets no nearer to the ramp. It uses up one of yours."
+    } else if controls.must_detour {
+      "Nothing of yours can get nearer to the ramp, but you have to move. Take a detour."
     } else {
       "Pick a vehicle, and then a ring to drive it to. You have to move if you can."
     }
