@@ -9,7 +9,9 @@ pub view Banner() {
   if session.moment == 0 and session.takes_moves and controls.aim is none {
     <div class="banner">
       <strong>"Pack the deck, then race off it"</strong>
-      <p>"The sooner a vehicle is ashore, the more it earns. Pick a square to park your first one."</p>
+      <p>
+        "The sooner a vehicle is ashore, the more it earns. Pick a square to park your first one."
+      </p>
     </div>
   } else if session.game.phase == :over and not session.game.is_gridlocked() {
     <Finale/>
@@ -36,5 +38,9 @@ view Finale() {
 fn cheer() -> Text {
   winner = session.game.winner() else return "Honors even"
   if session.setup.skill is none { return "Well dispatched, {winner.title}!" }
-  if session.setup.computer_for(winner) is some(skill) { "The {skill.name} wins" } else { "You win!" }
+  if session.setup.computer_for(winner) is some(skill) {
+    "The {skill.name} wins"
+  } else {
+    "You win!"
+  }
 }

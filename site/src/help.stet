@@ -38,7 +38,9 @@ pub view HelpDialog(on.close) {
         <strong>"If you can move, you must."</strong>
         " Each move has to bring the vehicle nearer to the ramp, apart from your {detours_each} detours."
       </li>
-      <li>"The game ends when nobody can move, and whoever has earned more wins. Anything that's stuck aboard earns nothing."</li>
+      <li>
+        "The game ends when nobody can move, and whoever has earned more wins. Anything that's stuck aboard earns nothing."
+      </li>
     </ul>
     <details>
       <summary>"Keyboard"</summary>

@@ -16,7 +16,9 @@ pub view ForecastPanel() {
     }
     <h3>"Who blocks whom"</h3>
     if advisor.escapes.is_empty() {
-      <p class="muted">"As the deck fills, this shows who stands in each vehicle's quickest way ashore."</p>
+      <p class="muted">
+        "As the deck fills, this shows who stands in each vehicle's quickest way ashore."
+      </p>
     }
     <div class="sides" on.pointerleave={if not event.touch { advisor.inspect(none) }}>
       for player in Player.all {

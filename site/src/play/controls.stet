@@ -44,7 +44,8 @@ pub live choices: List<Choice> = if @vehicle is some(vehicle) {
   []
 }
 
-pub live must_detour = @movable.all(it => choices_for(session.game, it).all(choice => choice.is_detour))
+pub live must_detour =
+  @movable.all(it => choices_for(session.game, it).all(choice => choice.is_detour))
 
 // The move that a click would make, and the game that it would lead to.
 pub live aim: Choice? = choice_at(try @cursor)

@@ -132,6 +132,18 @@ fn Game.after_maneuver(self, vehicle: Vehicle, maneuver: Maneuver) -> Game? {
       )
   }
 
+  // Going ashore earns this round's fare for each square, and nothing else earns anything.
+  claim if result is some(next) {
+    every other: Vehicle {
+      next.earnings[other]
+        == if other == vehicle and next.position.layout.places[vehicle] == :ashore {
+          fare_after(@race_turns) * length_of(vehicle)
+        } else {
+          @earnings[other]
+        }
+    }
+  }
+
   // A rival who has a legal maneuver is never skipped.
   claim if result is some(next) and next.position.can_maneuver(@turn.rival()) {
     next.phase == :racing and next.turn == @turn.rival()

@@ -1,3 +1,4 @@
+import ./fleet { all_vehicles }
 import ./poses { pose }
 import ./samples { full_load, legal_moves, played, random_game }
 
@@ -77,6 +78,18 @@ test "random games end, and a player is only skipped when no move is listed for 
     expect legal_moves(after).is_empty() == (after.phase == :over)
     if before.phase == :racing and after.turn == before.turn {
       expect before.turn.rival().fleet().all(it => after.position.maneuvers_of(it).is_empty())
+    }
+  }
+}
+
+test "while loading, a vehicle waits for just as long as it has somewhere to park" {
+  for game in random_game(each(Deck.puffin, Deck.selkie, Deck.fulmar), each(0..4)) {
+    if game.phase != :loading { break }
+    for vehicle in all_vehicles {
+      place = game.position.layout.places[vehicle]
+      if place is :waiting | :shut_out {
+        expect game.position.can_park(vehicle) == (place == :waiting)
+      }
     }
   }
 }

@@ -5,7 +5,7 @@ import ./deck { Deck, Ramp, is_aboard, stern_ramp }
 import ./fleet { Vehicle, length_of, vehicle_count }
 import ./geometry { Pose, Square }
 import ./maneuver { goes_ashore, is_legal_maneuver }
-import ./road { Road, Route, end_of }
+import ./road { Road, Route, end_of, passes_over }
 
 // A parked vehicle's pose has its nose in front.
 pub type Place = waiting | shut_out | parked(Pose) | ashore
@@ -64,6 +64,16 @@ fn Layout.road(self, driver: Vehicle, ramp: Ramp) -> Road {
   }
 
   Road { deck: @deck, ramp, others }
+}
+
+// Whatever route is legal for a driver, it never touches another vehicle that's on the deck.
+pub proof fn never_touches_another(layout: Layout, driver: Vehicle, ramp: Ramp, route: Route) {
+  require layout.road(driver, ramp).allows(route)
+  claim every other: Vehicle {
+    every square: Square {
+      if other != driver and passes_over(route, square) { not layout.places[other].covers(square) }
+    }
+  }
 }
 
 // Only this vehicle's place is different.

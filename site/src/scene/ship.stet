@@ -82,7 +82,10 @@ view Crates(x: Int) {
   <g transform="translate({x} -290)">
     <rect class="crate" x="-90" y="-10" width="150" height="62" rx="4"/>
     <rect class="crate other" x="-40" y="-82" width="150" height="62" rx="4"/>
-    <path class="slats" d="M-65 0v42m25 0v-42m25 0v42m25 0v-42m25 0v42M-15-72v42m25 0v-42m25 0v42m25 0v-42m25 0v42"/>
+    <path
+      class="slats"
+      d="M-65 0v42m25 0v-42m25 0v42m25 0v-42m25 0v42M-15-72v42m25 0v-42m25 0v42m25 0v-42m25 0v42"
+    />
   </g>
 }
 
@@ -90,7 +93,10 @@ view Crates(x: Int) {
 view ExitSign(ramp: Ramp) {
   middle = (ramp.first_lane + ramp.last_lane + 1) * 50
 
-  <g class="exit-sign" transform="translate({middle} {if ramp.side == :north { -108 } else { 708 }})">
+  <g
+    class="exit-sign"
+    transform="translate({middle} {if ramp.side == :north { -108 } else { 708 }})"
+  >
     <rect x="-134" y="-26" width="268" height="52" rx="26"/>
     <text>"Exit opens here"</text>
   </g>
