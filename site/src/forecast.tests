@@ -12,6 +12,7 @@ test "the forecast follows the place that's pointed at, and drops it again" {
   expect rows(tab) == [] and estimate(tab) == ["level"]
   move(tab, "Red van 2", "E5")
   expect rows(tab) == ["R2 clear in 1 move"] and estimate(tab) == ["Red by 18"]
+  expect tab.attribute(css(".bar .red"), "style").map(style => style.contains("60%")) == true
 
   // The trailer lies across both lanes to the ramp.
   tab.hover("F2")

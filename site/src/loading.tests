@@ -1,5 +1,5 @@
 import test_tabs { css, open_blank_tab, wait }
-import ./steps { advice, fleet, heading, load_fully, move, open_duel, scores }
+import ./steps { advice, fleet, heading, load_fully, move, new_game, open_duel, scores }
 
 with test_tabs
 
@@ -69,4 +69,16 @@ test "a finger's first tap shows the place, and its second parks there" {
   tab.tap("D4")
   wait(2s)
   expect fleet(tab, "red") == "C4–F4, quay, quay, quay, quay"
+}
+
+test "each ferry's exit is drawn against the squares that lead to it" {
+  (ferry, first, last) =
+    each(("Puffin", "F1", "G1"), ("Selkie", "E6", "F6"), ("Fulmar", "G1", "H1"))
+  tab = open_duel()
+  new_game(tab, [ferry])
+
+  sill = tab.bounding_box(css(".board .exit .plate"))
+  (left, right) = (tab.bounding_box(first), tab.bounding_box(last))
+  expect (sill.x - left.x).abs() < 2.0 and (sill.x + sill.width - right.x - right.width).abs() < 2.0
+  expect (sill.y - left.y).abs() < 1.1 * left.height
 }

@@ -22,6 +22,8 @@ test "an exit pays what the page said that it would, and the fare then falls" {
   expect tab.texts(css(".caption")) == ["Red trailer 1 went ashore for 80."]
   expect scores(tab) == ["80", "40"] and tab.count(css("[data-vehicle]")) == 8
   expect tab.is_visible("Round 2") and tab.is_visible("19 a square")
+  tab.click("Blue trailer 1")
+  expect tab.texts(css(".pay")) == ["+76"]
 }
 
 test "only the player's own vehicles can be picked, and only if they can move" {
@@ -41,6 +43,7 @@ test "detours are marked and counted, and aren't offered once they've run out" {
   tab.click("Blue van 3")
   tab.hover("B5")
   expect advice(tab).starts_with("That's a detour")
+  expect tab.attribute(css(".ghost.vehicle > g"), "transform") == "translate(250 450) rotate(0)"
   expect tab.count(css(".target.detour")) > 0
   move(tab, "Blue van 3", "B5")
   expect tab.texts(css(".detours")) == ["2 detours left", "1 detour left"]

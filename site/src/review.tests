@@ -1,4 +1,6 @@
 import test_tabs { BrowserTab, css, wait }
+import ./engine/chart { Chart }
+import ./review/delays { find_delays }
 import ./rules/fleet { all_vehicles, name_of }
 import ./rules/game { Move }
 import ./rules/maneuver { Maneuver }
@@ -221,4 +223,23 @@ test "a vehicle that was shut out has its refund in the timeline" {
   expect heading(tab) == "Blue wins, 280 to 76"
   expect lane(tab, "Blue trailer 1") == ["B1", "+80", "shut out, and left on the quay"]
   expect lane(tab, "Red van 2") == ["R2", "+0", "shut out, and left on the quay"]
+}
+
+test "a delay on a missed turn is shown in that turn's round" {
+  set_time_limit(2m)
+  chart = Chart(:puffin)
+  for seed in 0..100 {
+    history = random_history(:puffin, seed)
+    delay = find_delays(chart, history).first_where(it => {
+      game = history.moments[it.turn.moment]
+      game.phase == :racing and game.round() != it.turn.round()
+    }) else continue
+
+    tab = open_saved(history.moves)
+    tab.click("{name_of(delay.escape.vehicle)}, held up in round {delay.turn.round()}")
+    expect tab.texts(css(".signboard span")) == ["Round {delay.turn.round()}"]
+    return
+  }
+
+  panic("no game had a missed turn at the end of a round")
 }
