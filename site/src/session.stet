@@ -98,7 +98,7 @@ task play_for_computer {
 
   is_race_start = @game.phase == :racing and @history.moves.last() is some(:park(_, _))
   await sleep(if is_race_start { crossing_time } else { thinking_time })
-  luck = Size(@setup.seed) * (@history.moves.size + 7) / 7
+  luck = Size(@setup.seed) + @history.moves.size
   make(choose_move(@chart.value, @game, @computer else return, luck) else return)
 }
 

@@ -9,10 +9,15 @@ pub fn at_stern(lane: Int, length: Length) -> Pose {
   Pose { front: Square { x: -1, y: lane }, heading: :east, length }
 }
 
+spec fn is_at_stern(pose: Pose, length: Length) -> Bool {
+  pose.front.x == -1
+    and stern_ramp.has(pose.front)
+    and pose.heading == :east
+    and pose.length == length
+}
+
 spec fn is_way_in(road: Road, length: Length, route: Route) -> Bool {
-  lane = route[0].front.y
-  stern_ramp.first_lane <= lane <= stern_ramp.last_lane
-    and route[0] == at_stern(lane, length)
+  is_at_stern(route[0], length)
     and every i in 1..route.size { can_drive(road, route[i - 1], route[i]) }
 }
 
