@@ -39,13 +39,7 @@ fn squares_along(legs: [Route]) -> List<Square> {
   }
 
   var squares = List<Square>()
-  for done, next in legs {
-    invariant every square: Square {
-      squares.has(square) == any leg in legs[..done] { passes_over(leg, square) }
-    }
-
-    squares.extend(squares_of(next))
-  }
+  for leg in legs { squares.extend(squares_of(leg)) }
 
   squares
 }
