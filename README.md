@@ -39,7 +39,7 @@ The brief leaves the details open, so these are the page's own.
 - A maneuver has to leave the vehicle with fewer squares to drive, as measured on an empty deck. Each
   player has two detours that needn't. Without this, whoever led could plug the ramp for ever.
 - A vehicle with nowhere left to park is shut out. It earns nothing if its owner did that, and the
-  top fare if the rival did. Without this, walling off the stern would win at once.
+  top fare if the rival did. Without this, walling off the stern would pay.
 - The game ends when nobody can move. Anything that's still aboard earns nothing.
 - A *delay* is a turn on which a vehicle stayed put while each of its quickest ways ashore had
   someone in it. The quickest take the fewest maneuvers without a detour, and the page shows the one
