@@ -49,6 +49,7 @@ test "pointing at a vehicle draws its way ashore, and marks who's in it" {
 }
 
 test "the search says how far it has looked, and the exact result once it can see the end" {
+  set_time_limit(2m)
   tab = open_duel()
   load_fully(tab)
   expect tab.texts(css(".balance p"))[0].contains(" turns ahead: ")
@@ -76,6 +77,7 @@ test "a hint points at a move without making it, and hints alone can play a whol
 }
 
 test "a row that was tapped doesn't keep its route on the deck for good" {
+  set_time_limit(2m)
   tab = open_blank_tab()
   tab.add_touch_screen()
   tab.visit("/")

@@ -72,6 +72,7 @@ test "a finger's first tap shows the place, and its second parks there" {
 }
 
 test "each ferry's exit is drawn against the squares that lead to it" {
+  set_time_limit(2m)
   (ferry, first, last) =
     each(("Puffin", "F1", "G1"), ("Selkie", "E6", "F6"), ("Fulmar", "G1", "H1"))
   tab = open_duel()

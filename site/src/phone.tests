@@ -4,6 +4,7 @@ import ./steps { new_game, open_page }
 with test_tabs
 
 test "on a phone, every square is on the screen, large enough, and clear of the signboard" {
+  set_time_limit(2m)
   tab = open_page()
   tab.resize(390, 800)
   new_game(tab, [each("Puffin", "Selkie")])

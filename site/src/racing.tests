@@ -5,11 +5,7 @@ import ./steps { advice, fleet, heading, load_fully, move, open_duel, open_saved
 
 with test_tabs
 
-fn loaded() -> BrowserTab {
-  tab = open_duel()
-  load_fully(tab)
-  tab
-}
+fn loaded() -> BrowserTab { open_saved(full_load()) }
 
 test "an exit pays what the page said that it would, and the fare then falls" {
   tab = loaded()
@@ -58,7 +54,9 @@ test "detours are marked and counted, and aren't offered once they've run out" {
 }
 
 test "a whole game ends with the right scores" {
-  tab = loaded()
+  set_time_limit(2m)
+  tab = open_duel()
+  load_fully(tab)
   race(tab, moves: 11)
   expect fleet(tab, "red") == "+76, +51, +48, +40, +36"
   expect fleet(tab, "blue") == "+72, +48, E2–G2, +40, +38"

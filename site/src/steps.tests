@@ -28,6 +28,7 @@ pub fn open_saved(moves: [Move], setup: Str = `{}`) -> BrowserTab {
   tab = open_page()
   tab.store(:local, "game", "\{\"setup\":{setup},\"moves\":{json.encode(moves)}}")
   tab.reload()
+  tab.set_frame_rate(5)
   tab
 }
 
