@@ -21,6 +21,8 @@ pub fn Point.angle_to(self, other: Point) -> F64 {
   (other.y - @y).atan2(other.x - @x) * 180.0 / 3.141592653589793
 }
 
+pub fn Point.distance_to(self, other: Point) -> F64 { (other.x - @x).hypot(other.y - @y) }
+
 pub fn Point.text(self) -> Text { "{@x.to_fixed(0)} {@y.to_fixed(0)}" }
 
 // The squares that a vehicle's wheels follow, from its back at the start to its front at the end. A
@@ -64,11 +66,16 @@ pub fn standing_at(pose: Pose) -> Stance {
   Stance { track: Track([pose]), length: pose.length, front: F64(pose.length - 1) }
 }
 
-// The SVG transform for a rigid part of the vehicle, whose axles are these many squares behind the
+// The SVG transform for a part of the vehicle, whose axles are these many squares behind the
 // middle of its first square. It puts the part's middle at the origin, facing east.
 pub fn Stance.transform(self, front_axle: F64, rear_axle: F64) -> Text {
   (ahead, behind) = (@point_behind_nose(front_axle), @point_behind_nose(rear_axle))
-  "translate({ahead.toward(behind, 0.5).text()}) rotate({behind.angle_to(ahead).to_fixed(0)})"
+  placed =
+    "translate({ahead.toward(behind, 0.5).text()}) rotate({behind.angle_to(ahead).to_fixed(0)})"
+
+  // A part is squeezed a little in a bend, or its ends would swing over the vehicles beside it.
+  squeeze = ahead.distance_to(behind) / ((rear_axle - front_axle) * square_size)
+  if squeeze > 0.995 { placed } else { "{placed} scale({squeeze.to_fixed(2)} 1)" }
 }
 
 pub fn Stance.point_behind_nose(self, squares: F64) -> Point {

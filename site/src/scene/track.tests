@@ -10,7 +10,7 @@ test "a vehicle follows its route round a corner" {
   track = Track(steered_route(pose(2, 4, :east, 3), [:straight, :left]))
   expect track.squares.map(it => (it.x, it.y)) == [(0, 4), (1, 4), (2, 4), (3, 4), (3, 3), (3, 2)]
   expect Stance { track, length: 3, front: 4.0 }.transform(0.0, 2.0)
-    == "translate(300 400) rotate(-45)"
+    == "translate(300 400) rotate(-45) scale(0.71 1)"
   expect Stance { track, length: 3, front: 5.0 }.transform(0.0, 2.0)
     == "translate(350 350) rotate(-90)"
 }

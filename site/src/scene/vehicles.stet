@@ -1,9 +1,9 @@
 // Cars, vans and trailers, seen from above. Each part is drawn facing east, round the origin.
 import ../rules/fleet { Kind, Vehicle, kind_of, number_of, owner_of }
-import ./track { Stance }
+import ./track { Point, Stance }
 
 pub view Figure(vehicle: Vehicle, stance: Stance, ...g) {
-  label = stance.point_behind_nose(middle_of_roof(kind_of(vehicle)))
+  label = middle_of_roof(kind_of(vehicle), stance)
 
   <g class="vehicle {owner_of(vehicle).name}" ...>
     match kind_of(vehicle) {
@@ -21,11 +21,15 @@ pub view Figure(vehicle: Vehicle, stance: Stance, ...g) {
   </g>
 }
 
-// In squares behind the nose.
-table middle_of_roof(kind: Kind) -> F64 {
-  :car     => 0.62
-  :van     => 1.36
-  :trailer => 2.0
+// This is measured between the axles, since a body leaves the track in a bend.
+fn middle_of_roof(kind: Kind, stance: Stance) -> Point {
+  (front_axle, rear_axle, share) = match kind {
+    :car => (0.0, 1.0, 0.62)
+    :van => (0.0, 2.0, 0.68)
+    :trailer => (1.0, 3.0, 0.5)
+  }
+
+  stance.point_behind_nose(front_axle).toward(stance.point_behind_nose(rear_axle), share)
 }
 
 view Car() {
