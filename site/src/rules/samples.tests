@@ -1,6 +1,8 @@
 // Games that several files' tests share.
 import random
+import ../words { place_name }
 import ./deck { Deck }
+import ./fleet { Vehicle, all_vehicles, number_of, owner_of }
 import ./game { Game, Move }
 import ./history { History }
 import ./poses { pose }
@@ -43,6 +45,34 @@ pub fn legal_moves(game: Game) -> List<Move> {
     :racing => game.position.maneuvers_of(vehicle).map(maneuver => Move.drive(vehicle, maneuver))
     else => []
   })
+}
+
+// A vehicle's name as its token has it, such as R4.
+pub fn short_name(vehicle: Vehicle) -> Text {
+  "{owner_of(vehicle).title.first_bytes(1)}{number_of(vehicle)}"
+}
+
+// The moves of a game on the Puffin, given by where each vehicle stops, as in "R4 A2–B2, B4
+// ashore".
+pub fn written_moves(text: Str) -> List<Move> {
+  var history = History(:puffin)
+  for written in text.split_text(", ") {
+    (name, some(place)) = written.cut(' ') else panic("a move with no place")
+    vehicle = all_vehicles.first_where(it => short_name(it) == name) else panic("no such vehicle")
+    game = history.latest()
+    move = legal_moves(game).first_where(it => {
+      it.vehicle() == vehicle and stopping_place(game, it) == place
+    }) else panic("no legal move stops there")
+
+    if not history.play(move) { panic("a listed move was refused") }
+  }
+
+  history.moves
+}
+
+fn stopping_place(game: Game, move: Move) -> Text {
+  next = game.after(move) else panic("an illegal move")
+  next.position.layout.pose_of(move.vehicle()).map(place_name) else "ashore"
 }
 
 // A game in which both players move at random. They mostly park toward the bow, so that the deck

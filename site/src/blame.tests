@@ -1,0 +1,114 @@
+// Which delays the review counts against a parking.
+import test_tabs { BrowserTab, css, wait }
+import ./rules/samples { written_moves }
+import ./steps { heading, open_saved }
+
+with test_tabs
+
+// In each game, the fourth parking shuts out the vans and trailers.
+
+// R5 only gets in anyone's way once it has driven to F2–G2.
+const game_a =
+  "R4 A2–B2, B4 A3–B3, R5 H5–H6, B5 A4–A5, B5 C5–D5, R5 F2–G2, B5 D5–E5, R4 C2–D2, B5 E5–F5, "
+    + "R5 ashore, B4 ashore, R4 ashore, B5 ashore"
+
+// R5 is in the way both before and after it moves.
+const game_b =
+  "R4 A2–B2, B4 A3–B3, R5 F2–G2, B5 A4–A5, B4 C2–C3, R5 F2–F3, B4 C2–D2, R5 ashore, B4 ashore, "
+    + "R4 ashore, B5 F1–G1, B5 ashore"
+
+// R5 drives off, and comes back to where it parked.
+const game_c =
+  "R4 A2–B2, B4 A3–B3, R5 F2–G2, B5 A4–A5, B5 F5–G5, R5 D2–E2, B4 E4–E5, R5 F2–F3, B4 F1–G1, "
+    + "R5 F2–G2, B4 ashore, R5 ashore, B5 ashore, R4 ashore"
+
+// R4 stays where it parked while the others move.
+const game_d =
+  "R4 A2–B2, B4 A3–B3, R5 F2–G2, B5 A4–A5, B4 H1–H2, R5 D1–D2, B4 F3–G3, R5 F2–G2, B4 F3–F4, "
+    + "R5 ashore, B4 ashore, R4 ashore, B5 G2–H2, B5 ashore"
+
+fn most_awkward(tab: BrowserTab) -> List<Text> { tab.texts(css(".banner p, .banner button")) }
+
+// Each row of the Parkings table, as its parking, "Held rival" and "Held own".
+fn rows(tab: BrowserTab) -> List<Text> {
+  tab.click("Parkings")
+  tab.texts(css("tbody td")).chunks(4).map(cells => cells[1..].join(" "))
+}
+
+// All that a parking's story says below its title.
+fn story(tab: BrowserTab, parking: Str) -> List<Text> {
+  tab.click("Parkings")
+  tab.click(parking)
+  wait(2s)
+  tab.texts(css(".findings :is(p, h4, li)"))
+}
+
+test "no parking is the most awkward if every delay came after its blocker had moved" {
+  tab = open_saved(written_moves(game_a))
+  expect heading(tab) == "Red wins, 270 to 66"
+  expect tab.texts(css(".banner strong")) == ["Well dispatched, Red!"]
+  expect most_awkward(tab) == []
+  expect rows(tab) == ["R4 A2–B2 0 0", "B4 A3–B3 0 0", "R5 H5–H6 0 0", "B5 A4–A5 0 0"]
+}
+
+test "a parking that held nobody up says so, and still leads to its vehicle's later delays" {
+  tab = open_saved(written_moves(game_a))
+  expect story(tab, "Red car 5 at H5–H6") == [
+    "It held nobody up from here.",
+    "After it moved",
+    "R4 waited for it in round 3",
+    "B4 waited for it in rounds 2, 3",
+  ]
+
+  tab.click("Blue car 4 in round 2")
+  expect tab.texts(css(".findings h3")) == ["In round 2, Blue car 4 was held up by"]
+  expect tab.texts(css(".findings li"))
+    == ["R5 drove there in round 1, after its parking on move 3"]
+  expect tab.texts(css(".caption")) == ["Red car 5 drove to F2–G2."]
+  expect tab.count(css(`[data-blocker="Red car 5"] .clash`)) > 0
+
+  tab.click("parking on move 3")
+  wait(2s)
+  expect tab.texts(css(".findings h3")) == ["On move 3, Red car 5 parked at H5–H6"]
+}
+
+test "the parkings are ranked only by the delays from before their vehicles moved" {
+  tab = open_saved(written_moves(game_b))
+  expect most_awkward(tab) == [
+    "The most awkward parking was Red car 5 at F2–G2. It held Blue up 1 time.",
+    "See that parking",
+  ]
+  expect rows(tab) == ["R5 F2–G2 1 1", "R4 A2–B2 0 0", "B4 A3–B3 0 0", "B5 A4–A5 0 0"]
+}
+
+test "a parking's story has its own waits first, and the later ones apart" {
+  tab = open_saved(written_moves(game_b))
+  expect story(tab, "Red car 5 at F2–G2") == [
+    "R4 waited for it in round 1",
+    "B5 waited for it in round 1",
+    "After it moved",
+    "R4 waited for it in round 2",
+  ]
+}
+
+test "a vehicle that comes back to where it parked has still moved" {
+  tab = open_saved(written_moves(game_c))
+  expect rows(tab) == ["R5 F2–G2 1 1", "R4 A2–B2 0 0", "B4 A3–B3 0 0", "B5 A4–A5 0 0"]
+  expect story(tab, "Red car 5 at F2–G2") == [
+    "R4 waited for it in round 1",
+    "B4 waited for it in round 1",
+    "After it moved",
+    "R4 waited for it in rounds 2, 3, 4",
+    "B5 waited for it in round 4",
+  ]
+}
+
+test "a parking counts for as long as its vehicle stays put, and a tie goes to the earlier one" {
+  tab = open_saved(written_moves(game_d))
+  expect most_awkward(tab) == [
+    "The most awkward parking was Red car 4 at A2–B2. It held Blue up 1 time.",
+    "See that parking",
+  ]
+  expect rows(tab) == ["R4 A2–B2 1 0", "R5 F2–G2 1 1", "B4 A3–B3 0 0", "B5 A4–A5 0 0"]
+  expect story(tab, "Red car 4 at A2–B2") == ["B5 waited for it in round 3"]
+}
