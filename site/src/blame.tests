@@ -1,7 +1,14 @@
 // Which delays the review counts against a parking.
 import test_tabs { BrowserTab, css, wait }
-import ./rules/samples { written_moves }
+import ./engine/chart { Chart }
+import ./review/delays { Delay, find_delays }
+import ./rules/deck { Deck }
+import ./rules/fleet { Vehicle, all_vehicles, name_of, owner_of }
+import ./rules/history { History }
+import ./rules/layout { Place }
+import ./rules/samples { random_history, short_name, written_moves }
 import ./steps { heading, open_saved }
+import ./words { place_name }
 
 with test_tabs
 
@@ -111,4 +118,48 @@ test "a parking counts for as long as its vehicle stays put, and a tie goes to t
   ]
   expect rows(tab) == ["R4 A2–B2 1 0", "R5 F2–G2 1 1", "B4 A3–B3 0 0", "B5 A4–A5 0 0"]
   expect story(tab, "Red car 4 at A2–B2") == ["B5 waited for it in round 3"]
+}
+
+// This goes by the decks that the game went through, where the page goes by the moves.
+fn has_stayed_put(history: History, vehicle: Vehicle, delay: Delay) -> Bool {
+  places = history.moments[..delay.turn.moment + 1].map(it => it.position.layout.places[vehicle])
+  places.all(place => place == :waiting or place == delay.escape.layout.places[vehicle])
+}
+
+fn waits(delays: [Delay]) -> List<Text> {
+  all_vehicles.filter_map(victim => {
+    rounds = delays.filter(it => it.escape.vehicle == victim).map(it => "{it.turn.round()}")
+    if rounds.is_empty() { return none }
+    noun = if rounds.size == 1 { "round" } else { "rounds" }
+    "{short_name(victim)} waited for it in {noun} {rounds.join(", ")}"
+  })
+}
+
+test "in any game, a parking's row and story blame it for just the delays before its vehicle moved" {
+  set_time_limit(2m)
+  ferry = each(Deck.puffin, Deck.selkie, Deck.fulmar)
+  history = random_history(ferry, each(0..2))
+  delays = find_delays(Chart(ferry), history)
+  tab = open_saved(history.moves, setup: `{"deck":"NAME"}`.replace("NAME", ferry.name))
+  table = rows(tab)
+
+  for move in history.moves {
+    :park(vehicle, pose) = move else break
+    named = delays.filter(it => it.escape.blockers.has(vehicle))
+    blamed = named.filter(it => has_stayed_put(history, vehicle, it))
+    later = named.filter(it => not has_stayed_put(history, vehicle, it))
+
+    own = blamed.count(it => owner_of(it.escape.vehicle) == owner_of(vehicle))
+    expect table.has("{short_name(vehicle)} {place_name(pose)} {blamed.size - own} {own}")
+
+    var lines = waits(blamed)
+    if named.is_empty() {
+      lines.push("It never held anyone up.")
+    } else if blamed.is_empty() {
+      lines.push("It held nobody up from here.")
+    }
+
+    if not later.is_empty() { lines += ["After it moved"] + waits(later) }
+    expect story(tab, "{name_of(vehicle)} at {place_name(pose)}") == lines
+  }
 }

@@ -48,6 +48,16 @@ fn delay_of(chart: Chart, history: History, turn: Turn, vehicle: Vehicle) -> Del
   if escape.blockers.is_empty() { none } else { Delay { turn, escape } }
 }
 
+// A parking is to blame for a delay if its vehicle stood on the route, and had made no maneuver
+// yet.
+pub spec fn is_parking_to_blame(history: History, delay: Delay, vehicle: Vehicle) -> Bool {
+  vehicle != delay.escape.vehicle
+    and (any square in delay.escape.squares { delay.escape.layout.places[vehicle].covers(square) })
+    and every i, move in history.moves {
+      if move is :drive(driven, _) and driven == vehicle { i >= delay.turn.moment }
+    }
+}
+
 // The position in the history of the move that parked this vehicle.
 pub fn parking_of(history: History, vehicle: Vehicle) -> Size? {
   claim if result is some(index) {
