@@ -44,6 +44,11 @@ The brief leaves the details open, so these are the page's own.
 - A *delay* is a turn on which a vehicle stayed put while each of its quickest ways ashore had
   someone in it. The quickest take the fewest maneuvers without a detour, and the page shows the one
   with the fewest blockers. A delay doesn't say that the vehicle would otherwise have moved.
+- A delay counts against a blocker's parking only if that blocker had made no maneuver yet. Once it
+  has moved, even back to the same squares, its later delays count against no parking. "Held rival"
+  and "Held own" leave those out, and the parking's story lists them apart, under "After it moved".
+- The most awkward parking is the one with the highest "Held rival", and the earliest of them in a
+  tie. If all are 0, none is named. It's said across the empty deck, so not after a gridlock.
 
 ## What's proved
 

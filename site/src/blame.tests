@@ -71,7 +71,7 @@ test "a parking that held nobody up says so, and still leads to its vehicle's la
   expect tab.texts(css(".findings h3")) == ["In round 2, Blue car 4 was held up by"]
   expect tab.texts(css(".findings li"))
     == ["R5 drove there in round 1, after its parking on move 3"]
-  expect tab.texts(css(".caption")) == ["Red car 5 drove to F2–G2."]
+  expect tab.texts(css(".caption")) == ["Red car 5 reversed to F2–G2."]
   expect tab.count(css(`[data-blocker="Red car 5"] .clash`)) > 0
 
   tab.click("parking on move 3")
@@ -86,6 +86,9 @@ test "the parkings are ranked only by the delays from before their vehicles move
     "See that parking",
   ]
   expect rows(tab) == ["R5 F2–G2 1 1", "R4 A2–B2 0 0", "B4 A3–B3 0 0", "B5 A4–A5 0 0"]
+  expect tab.is_visible(
+    "Each turn that a vehicle spent stuck behind this one counts once, but only if this one hadn't moved yet."
+  )
 }
 
 test "a parking's story has its own waits first, and the later ones apart" {

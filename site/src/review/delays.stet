@@ -58,6 +58,39 @@ pub spec fn is_parking_to_blame(history: History, delay: Delay, vehicle: Vehicle
     }
 }
 
+// The delays that name one vehicle as a blocker. Only those from `before_moving` count against its
+// parking, even if it later comes back to the same squares.
+pub data Holdups { before_moving: List<Delay> = [], after_moving: List<Delay> = [] }
+
+pub fn holdups_by(history: History, delays: [Delay], blocker: Vehicle) -> Holdups {
+  claim identical(
+    result.before_moving,
+    delays.filter(delay => is_parking_to_blame(history, delay, blocker)),
+  )
+
+  // No delay that names the vehicle is lost, and none is listed twice.
+  claim is_permutation(
+    result.before_moving + result.after_moving,
+    delays.filter(delay => delay.escape.blockers.has(blocker)),
+  )
+
+  var holdups = Holdups {}
+  for delay in delays {
+    if not delay.escape.blockers.has(blocker) { continue }
+    if had_moved(history, delay, blocker) {
+      holdups.after_moving.push(delay)
+    } else {
+      holdups.before_moving.push(delay)
+    }
+  }
+
+  holdups
+}
+
+fn had_moved(history: History, delay: Delay, blocker: Vehicle) -> Bool {
+  history.moves[..delay.turn.moment].any(move => move is :drive(driven, _) and driven == blocker)
+}
+
 // The position in the history of the move that parked this vehicle.
 pub fn parking_of(history: History, vehicle: Vehicle) -> Size? {
   claim if result is some(index) {

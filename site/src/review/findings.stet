@@ -5,7 +5,7 @@ import ../rules/road { end_of }
 import ../session
 import ../token { Token }
 import ../words { place_name }
-import ./delays { Delay, parking_of, round_of_arrival }
+import ./delays { Delay, holdups_by, parking_of, round_of_arrival }
 import ./inquiry
 
 pub view Findings() {
@@ -61,16 +61,30 @@ view ParkingLink(vehicle: Vehicle) {
 }
 
 view ParkingStory(drive: Drive) {
-  live caused = inquiry.delays.filter(delay => delay.escape.blockers.has(drive.vehicle))
-  live victims = Set.of(@caused.map(delay => delay.escape.vehicle).sorted())
+  live holdups = holdups_by(session.history, inquiry.delays, drive.vehicle)
 
   <h3>
     "On move {session.destination}, {name_of(drive.vehicle)} parked at {place_name(end_of(drive.route))}"
   </h3>
-  if @caused.is_empty() { <p class="muted">"It never held anyone up."</p> }
+  if not @holdups.before_moving.is_empty() {
+    <Victims delays={@holdups.before_moving}/>
+  } else if @holdups.after_moving.is_empty() {
+    <p class="muted">"It never held anyone up."</p>
+  } else {
+    <p class="muted">"It held nobody up from here."</p>
+  }
+  if not @holdups.after_moving.is_empty() {
+    <h4>"After it moved"</h4>
+    <Victims delays={@holdups.after_moving}/>
+  }
+}
+
+view Victims(delays: List<Delay>) {
+  live victims = Set.of(delays.map(delay => delay.escape.vehicle).sorted())
+
   <ul>
     for victim in @victims {
-      <Waits victim={victim} delays={@caused.filter(delay => delay.escape.vehicle == victim)}/>
+      <Waits victim={victim} delays={delays.filter(delay => delay.escape.vehicle == victim)}/>
     }
   </ul>
 }

@@ -35,5 +35,8 @@ pub view Parkings() {
       }
     }
   </data_table.Table>
-  <p class="muted">"Each time that a vehicle spent a turn stuck behind this one counts once."</p>
+  <p class="muted">
+    "Each turn that a vehicle spent stuck behind this one counts once, but only if this one hadn't "
+    "moved yet."
+  </p>
 }

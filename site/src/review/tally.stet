@@ -1,39 +1,42 @@
-// Adds up the delays that each parking had a part in.
+// Adds up the delays that count against each parking.
 import fields
-import ../rules/fleet { Player, Vehicle, owner_of }
+import ../rules/fleet { Vehicle, owner_of }
 import ../rules/history { History }
 import ../words { place_name }
-import ./delays { Delay, is_parking_to_blame }
+import ./delays { Delay, holdups_by, is_parking_to_blame }
 
 // `move` counts from 1. A delay with several blockers counts for each of them.
 pub data Tally { move: Int, vehicle: Vehicle, place: Text, rival_delays: Int, own_delays: Int }
 pub Tally is fields.Fields
 
-// How often this vehicle's parking held up one of the player's vehicles.
-spec fn times_held(history: History, delays: [Delay], vehicle: Vehicle, player: Player) -> Int {
-  delays.count(delay => {
-    is_parking_to_blame(history, delay, vehicle) and owner_of(delay.escape.vehicle) == player
-  })
+spec fn is_counted_right(history: History, delays: [Delay], tally: Tally) -> Bool {
+  blamed = delays.filter(delay => is_parking_to_blame(history, delay, tally.vehicle))
+  owner = owner_of(tally.vehicle)
+  tally.rival_delays == blamed.count(delay => owner_of(delay.escape.vehicle) != owner)
+    and tally.own_delays == blamed.count(delay => owner_of(delay.escape.vehicle) == owner)
 }
 
 pub fn tally_parkings(history: History, delays: [Delay]) -> List<Tally> {
-  claim every tally in result {
-    tally.rival_delays
-        == times_held(history, delays, tally.vehicle, owner_of(tally.vehicle).rival())
-      and tally.own_delays == times_held(history, delays, tally.vehicle, owner_of(tally.vehicle))
+  claim every tally in result { is_counted_right(history, delays, tally) }
+
+  // Each move has its row, up to the first maneuver.
+  claim history.moves.get(result.size) is not some(:park(_, _))
+  claim every i, tally in result {
+    tally.move == i + 1 and history.moves[i] is :park(parked, _) and parked == tally.vehicle
   }
 
   var tallies = List<Tally>()
   for index, move in history.moves {
+    invariant every tally in tallies { is_counted_right(history, delays, tally) }
+
     :park(vehicle, pose) = move else break
-    caused = delays.filter(delay => delay.escape.blockers.has(vehicle))
-    own_delays = caused.count(delay => owner_of(delay.escape.vehicle) == owner_of(vehicle))
+    caused = holdups_by(history, delays, vehicle).before_moving
     tallies.push(Tally {
       move: index + 1,
       vehicle,
       place: place_name(pose),
-      rival_delays: caused.size - own_delays,
-      own_delays,
+      rival_delays: caused.count(delay => owner_of(delay.escape.vehicle) != owner_of(vehicle)),
+      own_delays: caused.count(delay => owner_of(delay.escape.vehicle) == owner_of(vehicle)),
     })
   }
 
