@@ -52,8 +52,8 @@ The brief leaves the details open, so these are the page's own.
 
 ## What's proved
 
-`stet prove` shows these of the code in site/src/rules and site/src/review/delays.stet, for every
-call that returns.
+`stet prove` shows these of the code in site/src/rules, and in delays.stet and tally.stet in
+site/src/review, for every call that returns.
 
 - **No square is shared,** and nothing is parked on a funnel, on a ramp or over the side.
 - **Every vehicle reaches its place by a legal path,** which starts at the stern or where the vehicle
@@ -63,6 +63,10 @@ call that returns.
   player, and the game doesn't end while there is one. Whoever has the turn in the race can move.
 - **Each blocker in a delay stood on that delay's route,** at that moment of the game. Every other
   vehicle that stood on it is named too.
+- **A parking is blamed for a delay exactly when its vehicle, still unmoved, stood on that route.**
+  So the route crossed a square that it parked on. "Held rival" and "Held own" count just those delays.
+- **Every delay that names a vehicle is in just one of the two lists** that its parking's story is
+  drawn from. Drawing them is only tested.
 - An exit earns that round's fare for each square, and an earlier round pays more until the fare is 1.
 
 ## What's only tested
@@ -71,7 +75,7 @@ call that returns.
   maneuvers count as detours, and counting them. That a game ends.
 - Who is shut out and what they're paid, who starts the race, and counting the rounds.
 - That a delay's route is a quickest way from the vehicle to the shore, that no delay is left out,
-  and the rounds and totals in the review.
+  and the round and the moment of the game that each one is given. Picking the most awkward parking.
 - The estimate, the search and the computer's play. The search's moves are compared with the rules',
   and its exact results with trying every line of some endgames. The estimate is a rough guess, and so
   is a search that hasn't reached the end. The computer's moves go through the same rules as yours.

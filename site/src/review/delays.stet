@@ -58,6 +58,16 @@ pub spec fn is_parking_to_blame(history: History, delay: Delay, vehicle: Vehicle
     }
 }
 
+// Nobody is told that a parking was in the way of a route that never touched its squares.
+pub proof fn blamed_parking_was_in_the_way(history: History, delay: Delay, vehicle: Vehicle) {
+  require really_happened(history, delay) and is_parking_to_blame(history, delay, vehicle)
+  claim any move in history.moves {
+    move is :park(parked, pose) and parked == vehicle and any square: Square {
+      pose.covers(square) and any leg in delay.escape.legs { passes_over(leg, square) }
+    }
+  }
+}
+
 // The delays that name one vehicle as a blocker. Only those from `before_moving` count against its
 // parking, even if it later comes back to the same squares.
 pub data Holdups { before_moving: List<Delay> = [], after_moving: List<Delay> = [] }

@@ -20,6 +20,11 @@ pub fn Move.vehicle(self) -> Vehicle {
   }
 }
 
+// The move parks the vehicle in just this pose, or else drives it.
+pub spec fn Move.could_bring(self, vehicle: Vehicle, pose: Pose) -> Bool {
+  self == :park(vehicle, pose) or (self is :drive(driven, _) and driven == vehicle)
+}
+
 // The path that a move took, which is what the page draws.
 pub data Drive { vehicle: Vehicle, route: Route, in_reverse: Bool = false }
 
@@ -60,6 +65,15 @@ pub fn Game.winner(self) -> Player? {
 
 // Returns none if the move isn't legal.
 pub fn Game.after(self, move: Move) -> Game? {
+  // A vehicle only comes to a place by a move of its own.
+  claim if result is some(next) {
+    every vehicle: Vehicle {
+      if next.position.layout.places[vehicle] is :parked(pose) {
+        @position.layout.places[vehicle] == :parked(pose) or move.could_bring(vehicle, pose)
+      }
+    }
+  }
+
   match move {
     :park(vehicle, pose) => @after_parking(vehicle, pose)
     :drive(vehicle, maneuver) => @after_maneuver(vehicle, maneuver)

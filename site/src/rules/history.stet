@@ -1,10 +1,19 @@
 // A game from its start: each move, and how things stood before and after it.
 import ./deck { Deck }
+import ./fleet { Vehicle }
 import ./game { Game, Move }
 
 // `moments[i]` is the game after `i` moves.
 pub type History { pub readonly moves: List<Move>, pub readonly moments: List<Game> }
   claim @moments.size == @moves.size + 1
+  // A vehicle on the deck is where it was parked, unless it has been driven since.
+  claim every count, game in @moments {
+    every vehicle: Vehicle {
+      if game.position.layout.places[vehicle] is :parked(pose) {
+        any i in 0..count { @moves[i].could_bring(vehicle, pose) }
+      }
+    }
+  }
 
 pub fn History.new(ferry: Deck) -> History { History { moves: [], moments: [Game(ferry)] } }
 
