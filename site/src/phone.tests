@@ -1,5 +1,6 @@
 import test_tabs { css }
-import ./steps { new_game, open_page }
+import ./rules/samples { random_history }
+import ./steps { new_game, open_page, open_saved }
 
 with test_tabs
 
@@ -16,4 +17,13 @@ test "on a phone, every square is on the screen, large enough, and clear of the 
     expect box.x >= 0.0 and box.x + box.width <= 390.0 and box.width >= 32.0
     expect not box.overlaps(signboard)
   }
+}
+
+test "on a phone, nothing in the table of parkings is cut off" {
+  set_time_limit(2m)
+  tab = open_saved(random_history(:puffin, 0).moves)
+  tab.resize(each(360, 390), 800)
+  tab.click("Parkings")
+  expect tab.count(css("tbody tr")) == 10
+  expect not tab.overflows_horizontally(css("html, td, th"))
 }
