@@ -48,7 +48,7 @@ The brief leaves the details open, so these are the page's own.
   has moved, even back to the same squares, its later delays count against no parking. "Held rival"
   and "Held own" leave those out, and the parking's story lists them apart, under "After it moved".
 - The most awkward parking is the one with the highest "Held rival", and the earliest of them in a
-  tie. If all are 0, none is named. It's said across the empty deck, so not after a gridlock.
+  tie. If all are 0, none is named. Nor is one after a gridlock, when the deck has no banner.
 
 ## What's proved
 
@@ -64,7 +64,8 @@ site/src/review, for every call that returns.
 - **Each blocker in a delay stood on that delay's route,** at that moment of the game. Every other
   vehicle that stood on it is named too.
 - **A parking is blamed for a delay exactly when its vehicle, still unmoved, stood on that route.**
-  So the route crossed a square that it parked on. "Held rival" and "Held own" count just those delays.
+  So the route crossed a square that it parked on. "Held rival" and "Held own" count those delays,
+  and no others.
 - **Every delay that names a vehicle is in just one of the two lists** that its parking's story is
   drawn from. Drawing them is only tested.
 - An exit earns that round's fare for each square, and an earlier round pays more until the fare is 1.

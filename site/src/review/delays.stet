@@ -48,8 +48,7 @@ fn delay_of(chart: Chart, history: History, turn: Turn, vehicle: Vehicle) -> Del
   if escape.blockers.is_empty() { none } else { Delay { turn, escape } }
 }
 
-// A parking is to blame for a delay if its vehicle stood on the route, and had made no maneuver
-// yet.
+// A parking is to blame for a delay if its vehicle stood on the route before its first maneuver.
 pub spec fn is_parking_to_blame(history: History, delay: Delay, vehicle: Vehicle) -> Bool {
   vehicle != delay.escape.vehicle
     and (any square in delay.escape.squares { delay.escape.layout.places[vehicle].covers(square) })
