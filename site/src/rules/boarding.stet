@@ -129,3 +129,27 @@ proof fn finds_every_way(road: Road, length: Length, ways: Map<Pose, Route>, rou
 
   prove every i in 0..route.size { ways.has(route[i]) }
 }
+
+// Only where the other vehicles stand matters, and not the order that they're listed in.
+pub proof fn same_ways_to_park(a: Road, b: Road, length: Length) {
+  require a.deck == b.deck and a.ramp == b.ramp
+  require every pose: Pose { a.others.has(pose) == b.others.has(pose) }
+  claim every route: Route { is_way_to_park(a, length, route) == is_way_to_park(b, length, route) }
+
+  prove every square: Square { a.is_free(square) == b.is_free(square) }
+}
+
+// The first vehicle aboard can drive straight in, along a lane that has no fixture near the stern.
+pub proof fn fits_on_empty_deck(road: Road, length: Length) {
+  require road.others.is_empty() and road.ramp == stern_ramp
+  claim any route: Route { is_way_to_park(road, length, route) }
+
+  start = at_stern(1, length)
+  prove is_way_to_park(road, length, [
+    start,
+    Pose { ..start, front: Square { x: 0, y: 1 } },
+    Pose { ..start, front: Square { x: 1, y: 1 } },
+    Pose { ..start, front: Square { x: 2, y: 1 } },
+    Pose { ..start, front: Square { x: 3, y: 1 } },
+  ])
+}

@@ -1,7 +1,7 @@
 // A game at one moment, and the moves that lead on from it. There's no move that passes.
 import json { Json }
 import ./deck { Deck }
-import ./fares { fare_after, refund, round_after }
+import ./fares { fare_after, refund, round_after, top_fare }
 import ./fleet { Player, Vehicle, length_of, owner_of, vehicle_count }
 import ./geometry { Pose }
 import ./layout { is_moved, place_after }
@@ -42,6 +42,14 @@ pub type Game {
   // The game doesn't end while anyone has a maneuver left.
   claim if @phase == :over {
     every player: Player { not @position.can_maneuver(player) }
+  }
+  // Nobody is left in the queue once the race starts, or waits there with nowhere to park.
+  claim every vehicle: Vehicle {
+    if @position.is_waiting(vehicle) { @phase == :loading and @position.has_way_to_park(vehicle) }
+  }
+  // A vehicle that's in the queue or on the deck has earned nothing.
+  claim every vehicle: Vehicle {
+    if @position.layout.places[vehicle] is :waiting | :parked(_) { @earnings[vehicle] == 0 }
   }
 
 pub fn Game.new(ferry: Deck) -> Game { Game { position: Position(ferry) } }
@@ -111,15 +119,49 @@ fn Game.after_parking(self, vehicle: Vehicle, pose: Pose) -> Game? {
     next.phase == :loading and next.turn == @turn.rival()
   }
 
+  // A vehicle is only shut out if it has nowhere left to park.
+  claim if result is some(next) {
+    every other: Vehicle {
+      if other != vehicle and @position.is_waiting(other) {
+        next.position.layout.places[other]
+          == if next.position.has_way_to_park(other) { :waiting } else { :shut_out }
+      }
+    }
+  }
+
+  // The rival gets the top fare for each vehicle that this shuts out, and no other earnings change.
+  claim if result is some(next) {
+    every other: Vehicle {
+      is_shut_out = @position.is_waiting(other) and next.position.layout.places[other] == :shut_out
+      next.earnings[other]
+        == if is_shut_out and owner_of(other) != @turn {
+          top_fare * length_of(other)
+        } else {
+          @earnings[other]
+        }
+    }
+  }
+
+  // Walling off the stern never pays whoever does it, and never costs the rival.
+  claim if result is some(next) {
+    next.score(@turn) == @score(@turn) and next.score(@turn.rival()) >= @score(@turn.rival())
+  }
+
   if @phase != :loading or owner_of(vehicle) != @turn { return none }
   if not @position.is_waiting(vehicle) { return none }
   route = try @position.ways_to_park(vehicle).first_where(way => end_of(way) == pose)
 
   var position = @position, earnings = @earnings
   position.layout.park(vehicle, route)
-  unfitting = position.unfitting()
-  position.layout.shut_out(unfitting)
-  for other in unfitting { earnings[other] = refund(other, @turn) }
+  unfitting = position.shut_out_unfitting()
+  for at, other in unfitting {
+    invariant every each: Vehicle {
+      earnings[each]
+        == if unfitting[..at].has(each) { refund(each, @turn) } else { @earnings[each] }
+    }
+
+    earnings[other] = refund(other, @turn)
+  }
 
   last_drive = Drive { vehicle, route }
   for turn in [@turn.rival(), @turn] {
@@ -184,6 +226,11 @@ fn race_on(
   earnings: [Int; vehicle_count],
   last_drive: Drive,
 ) -> Game {
+  proved require every vehicle: Vehicle { not position.is_waiting(vehicle) }
+  proved require every vehicle: Vehicle {
+    if position.layout.places[vehicle] is :parked(_) { earnings[vehicle] == 0 }
+  }
+
   if position.can_maneuver(due) {
     Game { position, phase: :racing, turn: due, race_turns, earnings, last_drive }
   } else if position.can_maneuver(due.rival()) {

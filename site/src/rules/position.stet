@@ -1,5 +1,5 @@
 // All that decides which moves there are, whoever's turn it is.
-import ./boarding { is_way_to_park, ways_to_park }
+import ./boarding { fits_on_empty_deck, is_way_to_park, same_ways_to_park, ways_to_park }
 import ./deck { Deck }
 import ./distances { Distances }
 import ./fleet { Player, Vehicle, all_vehicles, length_of, owner_of }
@@ -14,6 +14,15 @@ pub const detours_each = 2
 pub data Position { layout: Layout, distances: Distances, detours: [Int; 2] }
 
 pub fn Position.new(ferry: Deck) -> Position {
+  claim result.layout.deck == ferry
+  claim every vehicle: Vehicle { result.is_waiting(vehicle) and result.has_way_to_park(vehicle) }
+
+  prove every vehicle: Vehicle {
+    any route: Route { is_way_to_park(Layout(ferry).road_in(vehicle), length_of(vehicle), route) }
+  } by {
+    fits_on_empty_deck(Layout(ferry).road_in(vehicle), length_of(vehicle))
+  }
+
   Position { layout: Layout(ferry), distances: Distances(ferry), detours: [detours_each; 2] }
 }
 
@@ -35,17 +44,40 @@ pub spec fn Position.is_way_to_park(self, vehicle: Vehicle, route: Route) -> Boo
   is_way_to_park(@layout.road_in(vehicle), length_of(vehicle), route)
 }
 
-// The waiting vehicles that have nowhere left to park.
-pub fn Position.unfitting(self) -> List<Vehicle> {
+pub spec fn Position.has_way_to_park(self, vehicle: Vehicle) -> Bool {
+  any route: Route { @is_way_to_park(vehicle, route) }
+}
+
+// Shuts out the waiting vehicles that have nowhere left to park, and returns them.
+pub fn Position.shut_out_unfitting(edit self) -> List<Vehicle> {
   claim every vehicle: Vehicle {
-    result.has(vehicle) == (@is_waiting(vehicle) and not @can_park(vehicle))
+    result.has(vehicle) == (old @is_waiting(vehicle) and not @has_way_to_park(vehicle))
+  }
+
+  claim every vehicle: Vehicle {
+    @layout.places[vehicle]
+      == if result.has(vehicle) { :shut_out } else { old @layout.places[vehicle] }
+  }
+
+  unfitting = @unfitting()
+  @layout.shut_out(unfitting)
+  prove every vehicle: Vehicle { @has_way_to_park(vehicle) == old @has_way_to_park(vehicle) } by {
+    same_ways_to_park((old @layout).road_in(vehicle), @layout.road_in(vehicle), length_of(vehicle))
+  }
+
+  unfitting
+}
+
+fn Position.unfitting(self) -> List<Vehicle> {
+  claim every vehicle: Vehicle {
+    result.has(vehicle) == (@is_waiting(vehicle) and not @has_way_to_park(vehicle))
   }
 
   all_vehicles.filter(vehicle => @is_waiting(vehicle) and not @can_park(vehicle))
 }
 
 pub fn Position.can_park(self, vehicle: Vehicle) -> Bool {
-  claim result == any route: Route { @is_way_to_park(vehicle, route) }
+  claim result == @has_way_to_park(vehicle)
 
   not @ways_to_park(vehicle).is_empty()
 }
