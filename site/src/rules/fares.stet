@@ -4,10 +4,15 @@ import ./fleet { Player, Vehicle, length_of, owner_of }
 pub const top_fare = 20
 
 // A round is two turns, counting any that were skipped.
-pub fn round_after(turns_gone: Size) -> Int { turns_gone / 2 + 1 }
+pub fn round_after(turns_gone: Size) -> Int {
+  claim 2 * (result - 1) <= turns_gone < 2 * result
+
+  turns_gone / 2 + 1
+}
 
 pub fn fare_after(turns_gone: Size) -> Int {
   claim 1 <= result <= top_fare
+  claim result == max(top_fare + 1 - round_after(turns_gone), 1)
 
   max(top_fare - turns_gone / 2, 1)
 }

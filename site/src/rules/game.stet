@@ -6,7 +6,7 @@ import ./fleet { Player, Vehicle, length_of, owner_of, vehicle_count }
 import ./geometry { Pose }
 import ./layout { is_moved, place_after }
 import ./maneuver { Maneuver, goes_ashore }
-import ./position { Position }
+import ./position { Position, detours_each }
 import ./road { Route, end_of }
 
 pub type Phase = loading | racing | over
@@ -51,8 +51,32 @@ pub type Game {
   claim every vehicle: Vehicle {
     if @position.layout.places[vehicle] is :waiting | :parked(_) { @earnings[vehicle] == 0 }
   }
+  // Nobody takes more detours than they have, and the fare doesn't fall before the race.
+  claim every player: Player { 0 <= @position.detours_left(player) <= detours_each }
+  claim if @phase == :loading { @race_turns == 0 }
 
-pub fn Game.new(ferry: Deck) -> Game { Game { position: Position(ferry) } }
+// Red is to load, the deck is empty, and nobody has taken a detour.
+pub spec fn Game.is_new(self) -> Bool {
+  @phase == :loading
+    and @turn == :red
+    and (every vehicle: Vehicle { @position.is_waiting(vehicle) })
+    and every player: Player { @position.detours_left(player) == detours_each }
+}
+
+pub fn Game.new(ferry: Deck) -> Game {
+  claim result.is_new() and result.position.layout.deck == ferry
+
+  Game { position: Position(ferry) }
+}
+
+// The race has had this many turns, and the next is this player's. If they can't move and the rival
+// can, they miss it, and it's counted all the same.
+pub spec fn Game.is_due_to(self, due: Player, turns_gone: Int) -> Bool {
+  is_missed = not @position.can_maneuver(due) and @position.can_maneuver(due.rival())
+  @phase != :loading
+    and @turn == (if is_missed { due.rival() } else { due })
+    and @race_turns == turns_gone + if is_missed { 1 } else { 0 }
+}
 
 pub fn Game.round(self) -> Int { round_after(@race_turns) }
 
@@ -119,6 +143,12 @@ fn Game.after_parking(self, vehicle: Vehicle, pose: Pose) -> Game? {
     next.phase == :loading and next.turn == @turn.rival()
   }
 
+  // Last on, first off: whoever parks last is due to start the race, with no detour used.
+  claim if result is some(next) {
+    next.position.detours == @position.detours
+      and (next.phase == :loading or next.is_due_to(@turn, 0))
+  }
+
   // A vehicle is only shut out if it has nowhere left to park.
   claim if result is some(next) {
     every other: Vehicle {
@@ -168,7 +198,6 @@ fn Game.after_parking(self, vehicle: Vehicle, pose: Pose) -> Game? {
     if position.has_queue(turn) { return Game { position, turn, earnings, last_drive } }
   }
 
-  // Last on, first off: whoever parked last starts the race.
   race_on(position, @turn, 0, earnings, last_drive)
 }
 
@@ -205,6 +234,18 @@ fn Game.after_maneuver(self, vehicle: Vehicle, maneuver: Maneuver) -> Game? {
     next.phase == :racing and next.turn == @turn.rival()
   }
 
+  // A maneuver takes one turn, and the next is the rival's.
+  claim if result is some(next) { next.is_due_to(@turn.rival(), @race_turns + 1) }
+
+  // A detour costs its driver one of theirs, and nothing else costs anyone any.
+  claim if result is some(next) and next.last_drive is some(drive) {
+    every player: Player {
+      is_spent = player == @turn and @position.distances.is_detour(drive.route)
+      next.position.detours_left(player)
+        == @position.detours_left(player) - if is_spent { 1 } else { 0 }
+    }
+  }
+
   if @phase != :racing or owner_of(vehicle) != @turn { return none }
   if not @position.allows(vehicle, maneuver) { return none }
   route = maneuver.route(try @position.layout.pose_of(vehicle))
@@ -230,6 +271,9 @@ fn race_on(
   proved require every vehicle: Vehicle {
     if position.layout.places[vehicle] is :parked(_) { earnings[vehicle] == 0 }
   }
+
+  proved require every player: Player { 0 <= position.detours_left(player) <= detours_each }
+  claim result.is_due_to(due, race_turns)
 
   if position.can_maneuver(due) {
     Game { position, phase: :racing, turn: due, race_turns, earnings, last_drive }

@@ -14,7 +14,7 @@ pub const detours_each = 2
 pub data Position { layout: Layout, distances: Distances, detours: [Int; 2] }
 
 pub fn Position.new(ferry: Deck) -> Position {
-  claim result.layout.deck == ferry
+  claim result.layout.deck == ferry and result.detours == [detours_each; 2]
   claim every vehicle: Vehicle { result.is_waiting(vehicle) and result.has_way_to_park(vehicle) }
 
   prove every vehicle: Vehicle {
@@ -58,6 +58,8 @@ pub fn Position.shut_out_unfitting(edit self) -> List<Vehicle> {
     @layout.places[vehicle]
       == if result.has(vehicle) { :shut_out } else { old @layout.places[vehicle] }
   }
+
+  claim @detours == old @detours
 
   unfitting = @unfitting()
   @layout.shut_out(unfitting)
