@@ -1,6 +1,7 @@
 // A game at one moment, and the moves that lead on from it. There's no move that passes.
 import json { Json }
 import ./deck { Deck }
+import ./ending { work_left }
 import ./fares { fare_after, refund, round_after, top_fare }
 import ./fleet { Player, Vehicle, length_of, owner_of, vehicle_count }
 import ./geometry { Pose }
@@ -97,6 +98,9 @@ pub fn Game.winner(self) -> Player? {
 
 // Returns none if the move isn't legal.
 pub fn Game.after(self, move: Move) -> Game? {
+  // Every game ends, since each move uses up some of what's left to do.
+  claim if result is some(next) { 0 <= work_left(next.position) < work_left(@position) }
+
   // A vehicle only comes to a place by a move of its own.
   claim if result is some(next) {
     every vehicle: Vehicle {
@@ -148,6 +152,8 @@ fn Game.after_parking(self, vehicle: Vehicle, pose: Pose) -> Game? {
     next.position.detours == @position.detours
       and (next.phase == :loading or next.is_due_to(@turn, 0))
   }
+
+  claim if result is some(next) { work_left(next.position) < work_left(@position) }
 
   // A vehicle is only shut out if it has nowhere left to park.
   claim if result is some(next) {
@@ -233,6 +239,8 @@ fn Game.after_maneuver(self, vehicle: Vehicle, maneuver: Maneuver) -> Game? {
   claim if result is some(next) and next.position.can_maneuver(@turn.rival()) {
     next.phase == :racing and next.turn == @turn.rival()
   }
+
+  claim if result is some(next) { work_left(next.position) < work_left(@position) }
 
   // A maneuver takes one turn, and the next is the rival's.
   claim if result is some(next) { next.is_due_to(@turn.rival(), @race_turns + 1) }

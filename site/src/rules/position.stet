@@ -59,7 +59,7 @@ pub fn Position.shut_out_unfitting(edit self) -> List<Vehicle> {
       == if result.has(vehicle) { :shut_out } else { old @layout.places[vehicle] }
   }
 
-  claim @detours == old @detours
+  claim @detours == old @detours and identical(@distances, old @distances)
 
   unfitting = @unfitting()
   @layout.shut_out(unfitting)
