@@ -4,7 +4,7 @@ import ./deck { Deck }
 import ./distances { Distances }
 import ./fleet { Player, Vehicle, all_vehicles, length_of, owner_of }
 import ./layout { Layout }
-import ./maneuver { Maneuver, all_maneuvers, is_legal_maneuver, maneuvers_on }
+import ./maneuver { Maneuver, all_maneuvers, is_legal_maneuver, maneuvers_on, same_maneuver_same_route, straight_run_is_short }
 import ./road { Route }
 
 // Without a limit on detours, whoever led could plug the ramp and shuffle about for ever.
@@ -101,6 +101,21 @@ pub fn Position.can_maneuver(self, player: Player) -> Bool {
 
 // The vehicle's legal maneuvers, each spelled in one way.
 pub fn Position.maneuvers_of(self, vehicle: Vehicle) -> List<Maneuver> {
+  claim every maneuver in result { @allows(vehicle, maneuver) }
+  claim every maneuver: Maneuver {
+    if @allows(vehicle, maneuver) { any listed in result { listed.is_same_as(maneuver) } }
+  }
+
   parked = @layout.pose_of(vehicle) else return []
-  maneuvers_on(@layout.road_out(vehicle), parked).filter(maneuver => @allows(vehicle, maneuver))
+  open = maneuvers_on(@layout.road_out(vehicle), parked)
+  allowed = open.filter(maneuver => @allows(vehicle, maneuver))
+  prove every maneuver: Maneuver {
+    if @allows(vehicle, maneuver) { allowed.has(maneuver.respelled()) }
+  } by {
+    straight_run_is_short(@layout.road_out(vehicle), maneuver, parked)
+    prove open.has(maneuver.respelled()) by { same_maneuver_same_route(maneuver, maneuver.respelled(), parked) }
+    same_maneuver_same_route(maneuver, maneuver.respelled(), parked)
+  }
+
+  allowed
 }

@@ -69,6 +69,7 @@ pub fn squares_of(route: Route) -> List<Square> {
 // The route that a vehicle takes if it's steered in this way at each step.
 pub fn steered_route(start: Pose, steers: [Steer]) -> Route {
   claim result[0] == start and result.size == steers.size + 1
+  claim every i, steer in steers { result[i + 1] == result[i].stepped(steer) }
 
   var route: Route = [start]
   for steer in steers { route.push(end_of(route).stepped(steer)) }
