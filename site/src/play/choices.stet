@@ -1,9 +1,10 @@
 // Matches the squares that a player can point at with the moves that they can make.
-import ../rules/deck { is_aboard }
-import ../rules/fleet { Vehicle }
+import ../rules/deck { deck_squares, is_aboard }
+import ../rules/fleet { Vehicle, owner_of }
 import ../rules/game { Drive, Game, Move }
 import ../rules/geometry { Pose, Square }
-import ../rules/road { end_of }
+import ../rules/maneuver { Maneuver }
+import ../rules/road { Route, end_of }
 
 // `square` is the one to point at for this move.
 pub data Choice { move: Move, drive: Drive, square: Square, is_detour: Bool = false }
@@ -12,12 +13,92 @@ pub fn Choice.end(self) -> Pose { end_of(@drive.route) }
 
 pub fn Choice.is_exit(self) -> Bool { not is_aboard(@square) }
 
+// The vehicles that the player whose turn it is can pick.
+pub fn movable_vehicles(game: Game) -> List<Vehicle> {
+  claim every vehicle: Vehicle {
+    result.has(vehicle) == (owner_of(vehicle) == game.turn and has_move(game, vehicle))
+  }
+
+  // Until the game is over, there's always one to pick.
+  claim result.is_empty() == (game.phase == :over)
+
+  game.turn.fleet().filter(vehicle => can_move(game, vehicle))
+}
+
+spec fn has_move(game: Game, vehicle: Vehicle) -> Bool {
+  match game.phase {
+    :loading => game.position.is_waiting(vehicle) and game.position.has_way_to_park(vehicle)
+    :racing => any maneuver: Maneuver { game.position.allows(vehicle, maneuver) }
+    :over => false
+  }
+}
+
+fn can_move(game: Game, vehicle: Vehicle) -> Bool {
+  claim result == has_move(game, vehicle)
+
+  match game.phase {
+    :loading => game.position.is_waiting(vehicle)
+    :racing => not game.position.maneuvers_of(vehicle).is_empty()
+    :over => false
+  }
+}
+
+pub fn pointable_squares(game: Game) -> List<Square> {
+  if game.phase != :racing { return deck_squares() }
+  deck_squares() + game.position.layout.deck.exit_ramp().foot()
+}
+
 pub fn choices_for(game: Game, vehicle: Vehicle) -> List<Choice> {
+  // Every place that the vehicle can reach is offered, and nothing else.
+  claim if game.phase == :loading {
+    every route: Route {
+      if game.position.is_way_to_park(vehicle, route) {
+        any choice in result { choice.move == :park(vehicle, end_of(route)) }
+      }
+    }
+  }
+
+  claim if game.phase == :loading {
+    every choice in result {
+      choice.move == :park(vehicle, choice.end())
+        and game.position.is_way_to_park(vehicle, choice.drive.route)
+    }
+  }
+
+  // Every legal maneuver is offered, and nothing else.
+  claim if game.phase != :loading {
+    every maneuver: Maneuver {
+      if game.position.allows(vehicle, maneuver) {
+        any choice in result {
+          choice.move is :drive(_, offered) and offered.is_same_as(maneuver)
+        }
+      }
+    }
+  }
+
+  claim if game.phase != :loading {
+    every choice in result { is_true_to_its_maneuver(game, vehicle, choice) }
+  }
+
   if game.phase == :loading {
     parking_choices(game, vehicle)
   } else {
     maneuver_choices(game, vehicle)
   }
+}
+
+// The choice is a legal maneuver, and has that maneuver's own route and warning.
+spec fn is_true_to_its_maneuver(game: Game, vehicle: Vehicle, choice: Choice) -> Bool {
+  choice.move is :drive(driven, maneuver)
+    and driven == vehicle
+    and game.position.allows(vehicle, maneuver)
+    and game.position.layout.places[vehicle] is :parked(parked)
+    and choice.drive.route == maneuver.route(parked)
+    and choice.is_detour == game.position.distances.is_detour(choice.drive.route)
+}
+
+pub fn maneuver_at(choices: [Choice], square: Square) -> Choice? {
+  choices.first_where(choice => choice.square == square)
 }
 
 // A maneuver is chosen by the square where its leading end stops, which no other one shares.

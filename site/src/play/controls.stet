@@ -1,10 +1,9 @@
 // The move that a player is in the middle of choosing.
-import ../rules/deck { deck_squares }
 import ../rules/fleet { Vehicle }
 import ../rules/game { Game, Move }
 import ../rules/geometry { Heading, Square }
 import ../session
-import ./choices { Choice, choices_for, parking_at }
+import ./choices { Choice, choices_for, maneuver_at, movable_vehicles, parking_at, pointable_squares }
 
 const middle_square = Square { x: 3, y: 2 }
 
@@ -13,24 +12,15 @@ pub var cursor: Square? = none
 var resting_square = middle_square
 pub var is_lengthwise = true
 
-live exit_ramp = session.setup.deck.exit_ramp()
 live is_loading = session.game.phase == :loading
 
 // The squares that can be pointed at. The Tab key stops at just one, where the cursor last was.
-pub live squares: List<Square> = if session.game.phase == :racing {
-  deck_squares() + @exit_ramp.foot()
-} else {
-  deck_squares()
-}
+pub live squares: List<Square> = pointable_squares(session.game)
 
 pub live tab_stop = if @squares.has(@resting_square) { @resting_square } else { middle_square }
 
 // The vehicles that the player could move this turn.
-pub live movable: List<Vehicle> = if session.takes_moves {
-  session.game.turn.fleet().filter(can_move)
-} else {
-  []
-}
+pub live movable: List<Vehicle> = if session.takes_moves { movable_vehicles(session.game) } else { [] }
 
 // The longest of those is in hand until another is picked.
 pub live vehicle: Vehicle? = match @picked {
@@ -52,17 +42,9 @@ pub live aim: Choice? = choice_at(try @cursor)
 live aimed_move = @aim?.move
 pub live preview: Game? = session.game.after(try @aimed_move)
 
-fn can_move(candidate: Vehicle) -> Bool {
-  match session.game.phase {
-    :loading => session.game.position.is_waiting(candidate)
-    :racing => not session.game.position.maneuvers_of(candidate).is_empty()
-    :over => false
-  }
-}
-
 fn choice_at(square: Square) -> Choice? {
   if @is_loading { return parking_at(@choices, square, @is_lengthwise) }
-  @choices.first_where(choice => choice.square == square)
+  maneuver_at(@choices, square)
 }
 
 pub fn pick(candidate: Vehicle) {
