@@ -6,6 +6,8 @@ import ../rules/geometry { Pose, Square }
 import ../rules/maneuver { Maneuver }
 import ../rules/road { Route, end_of }
 
+part proofs/choices
+
 // `square` is the one to point at for this move.
 pub data Choice { move: Move, drive: Drive, square: Square, is_detour: Bool = false }
 
@@ -44,6 +46,13 @@ fn can_move(game: Game, vehicle: Vehicle) -> Bool {
 }
 
 pub fn pointable_squares(game: Game) -> List<Square> {
+  claim every square: Square {
+    if is_aboard(square)
+        or (game.phase == :racing and game.position.layout.deck.exit_ramp().is_foot(square)) {
+      result.has(square)
+    }
+  }
+
   if game.phase != :racing { return deck_squares() }
   deck_squares() + game.position.layout.deck.exit_ramp().foot()
 }
@@ -95,6 +104,45 @@ spec fn is_true_to_its_maneuver(game: Game, vehicle: Vehicle, choice: Choice) ->
     and game.position.layout.places[vehicle] is :parked(parked)
     and choice.drive.route == maneuver.route(parked)
     and choice.is_detour == game.position.distances.is_detour(choice.drive.route)
+    and is_marked_by(choice.end(), choice.square)
+}
+
+spec fn is_marked_by(end: Pose, square: Square) -> Bool {
+  if is_aboard(end.front) { return square == end.front }
+  end.covers(square) and not is_aboard(square) and is_aboard(square.moved(end.heading, -1))
+}
+
+// Each legal maneuver has a square that can be pressed, that no vehicle hides, and that makes just
+// that maneuver.
+pub proof fn can_be_clicked(game: Game, vehicle: Vehicle, maneuver: Maneuver) {
+  require game.phase == :racing and game.position.allows(vehicle, maneuver)
+  claim if choices_for(game, vehicle) returns choices {
+    any square in pointable_squares(game) {
+      game.position.layout.vehicle_on(square) is none
+        and maneuver_at(choices, square) is some(choice)
+        and choice.move is :drive(driven, offered)
+        and driven == vehicle
+        and offered.is_same_as(maneuver)
+    }
+  }
+
+  prove every choice: Choice {
+    if is_true_to_its_maneuver(game, vehicle, choice) { is_clear(game, choice.square) }
+  } by {
+    square_is_clear(game, vehicle, choice)
+  }
+
+  prove every a: Choice {
+    every b: Choice {
+      if is_true_to_its_maneuver(game, vehicle, a)
+          and is_true_to_its_maneuver(game, vehicle, b)
+          and a.square == b.square {
+        are_one_maneuver(a, b)
+      }
+    }
+  } by {
+    square_is_not_shared(game, vehicle, a, b)
+  }
 }
 
 pub fn maneuver_at(choices: [Choice], square: Square) -> Choice? {
@@ -117,6 +165,8 @@ fn maneuver_choices(game: Game, vehicle: Vehicle) -> List<Choice> {
 
 // A turn can carry a vehicle's front well up the ramp, so an exit is marked at the ramp's foot.
 fn ramp_foot(end: Pose) -> Square {
+  claim if is_aboard(end.back()) { is_marked_by(end, result) }
+
   end.squares().first_where(square => not is_aboard(square)) else end.front
 }
 

@@ -37,6 +37,8 @@ pub fn Deck.is_fixture(self, square: Square) -> Bool {
 pub fn is_aboard(square: Square) -> Bool { 0 <= square.x < columns and 0 <= square.y < rows }
 
 pub fn deck_squares() -> List<Square> {
+  claim every square: Square { result.has(square) == is_aboard(square) }
+
   List.filled_by(columns * rows, i => Square { x: i % columns, y: i / columns })
 }
 
@@ -55,14 +57,27 @@ pub fn Ramp.has(self, square: Square) -> Bool {
   is_outside and @first_lane <= lane <= @last_lane
 }
 
+pub spec fn Ramp.is_foot(self, square: Square) -> Bool {
+  @has(square) and -1 <= square.x <= columns and -1 <= square.y <= rows
+}
+
 // The ramp's squares that touch the deck.
 pub fn Ramp.foot(self) -> List<Square> {
-  List.filled_by(@last_lane - @first_lane + 1, i => match @side {
+  claim every square: Square { if @is_foot(square) { result.has(square) } }
+
+  squares = List.filled_by(@last_lane - @first_lane + 1, i => match @side {
     :east => Square { x: columns, y: @first_lane + i }
     :south => Square { x: @first_lane + i, y: rows }
     :west => Square { x: -1, y: @first_lane + i }
     :north => Square { x: @first_lane + i, y: -1 }
   })
+
+  prove every square: Square {
+    lane = if @side.is_lengthwise() { square.y } else { square.x }
+    if @is_foot(square) { squares[lane - @first_lane] == square }
+  }
+
+  squares
 }
 
 // Vehicles leave by another side than the one that they came in at.
