@@ -3,7 +3,7 @@
 import ../rules/deck { Deck }
 import ../rules/distances { Distances, all_places }
 import ../rules/geometry { Pose }
-import ../rules/maneuver { Maneuver, goes_ashore, maneuvers_on }
+import ../rules/maneuver { Maneuver, goes_ashore, is_legal_maneuver, maneuvers_on }
 import ../rules/road { Road, end_of, squares_of }
 import ./mask { Mask, mask_of }
 
@@ -14,12 +14,27 @@ pub data Spot { pose: Pose, mask: Mask, links: List<Link>, maneuvers_to_go: Int 
 // has the squares that have to be empty.
 pub data Link { maneuver: Maneuver, to: Size?, needs: Mask, is_detour: Bool }
 
-pub type Chart { pub readonly spots: List<Spot>, numbers: Map<Pose, Size> }
+pub type Chart { pub readonly deck: Deck, pub readonly spots: List<Spot>, numbers: Map<Pose, Size> }
+  claim every pose, number in @numbers { @spots.get(number) is some(spot) and spot.pose == pose }
+  // Each link is a legal maneuver on the empty deck, and leads to the spot where that stops.
+  claim every spot in @spots {
+    every link in spot.links { is_true_link(@deck, @numbers, spot.pose, link) }
+  }
+
+spec fn is_true_link(ferry: Deck, numbers: Map<Pose, Size>, from: Pose, link: Link) -> Bool {
+  route = link.maneuver.route(from)
+  is_legal_maneuver(Road { deck: ferry, ramp: ferry.exit_ramp() }, route) and match link.to {
+    none => goes_ashore(route)
+    some(to) => not goes_ashore(route) and numbers.get(end_of(route).aligned()) == to
+  }
+}
 
 pub fn Chart.new(ferry: Deck) -> Chart {
+  claim result.deck == ferry
+
   poses = all_places(ferry).filter(pose => pose == pose.aligned())
-  var chart = Chart { spots: [], numbers: Map() }
-  for number, pose in poses { chart.numbers[pose] = number }
+  var numbers = Map<Pose, Size>()
+  for number, pose in poses { numbers[pose] = number }
 
   road = Road { deck: ferry, ramp: ferry.exit_ramp() }
   distances = Distances(ferry)
@@ -27,10 +42,10 @@ pub fn Chart.new(ferry: Deck) -> Chart {
   spots = poses.map(pose => Spot {
     pose,
     mask: mask_of(pose.squares()),
-    links: maneuvers_on(road, pose).map(maneuver => chart.link(pose, maneuver, distances)),
+    links: maneuvers_on(road, pose).map(maneuver => link_for(pose, maneuver, numbers, distances)),
   })
 
-  chart.spots = spots
+  var chart = Chart { deck: ferry, spots, numbers }
 
   // Spots near the ramp go first, so that each one only depends on those that are done.
   for pose in poses.sorted_by(pose => distances.from(pose)) {
@@ -43,11 +58,16 @@ pub fn Chart.new(ferry: Deck) -> Chart {
   chart
 }
 
-fn Chart.link(self, from: Pose, maneuver: Maneuver, distances: Distances) -> Link {
+fn link_for(
+  from: Pose,
+  maneuver: Maneuver,
+  numbers: Map<Pose, Size>,
+  distances: Distances,
+) -> Link {
   route = maneuver.route(from)
   Link {
     maneuver,
-    to: if goes_ashore(route) { none } else { @number_of(end_of(route)) },
+    to: if goes_ashore(route) { none } else { numbers[end_of(route).aligned()] },
     needs: mask_of(squares_of(route).filter(square => not from.covers(square))),
     is_detour: distances.is_detour(route),
   }

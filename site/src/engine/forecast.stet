@@ -1,5 +1,5 @@
 // Works out who will block whom, by supposing that each vehicle takes its quickest way ashore.
-import ../rules/escape { Escape }
+import ../rules/escape { Escape, is_open_maneuver, is_way_ashore, starts_a_way_ashore }
 import ../rules/fleet { Vehicle, all_vehicles }
 import ../rules/layout { Layout }
 import ../rules/road { Route }
@@ -17,23 +17,40 @@ pub fn forecast(chart: Chart, layout: Layout) -> List<Escape> {
 // it has a blocker, they all do.
 pub fn quickest_escape(chart: Chart, layout: Layout, vehicle: Vehicle) -> Escape? {
   claim if result is some(escape) { escape.layout == layout and escape.vehicle == vehicle }
+  claim (result is none) == (layout.pose_of(vehicle) is none)
 
+  if chart.deck != layout.deck { panic("the chart is of another ferry") }
   parked = try layout.pose_of(vehicle)
   others = layout.road_out(vehicle).others.map(pose => chart.spots[chart.number_of(pose)].mask)
-  best = try quickest_ways(chart, chart.number_of(parked))
-    .min_by(way => (others.count(other => other.meets(way.needs)), way.needs.size()))
+  best = quickest_ways(chart, chart.number_of(parked))
+      .min_by(way => (others.count(other => other.meets(way.needs)), way.needs.size()))
+    else panic("there's no way out")
 
   Escape(layout, vehicle, best.legs)
 }
 
 fn quickest_ways(chart: Chart, from: Size) -> List<Way> {
+  claim every way in result { is_way_ashore(chart.deck, chart.spots[from].pose, way.legs) }
+
   spot = chart.spots[from]
   var ways = List<Way>()
   for link in spot.links {
+    invariant every way in ways { is_way_ashore(chart.deck, spot.pose, way.legs) }
+
     if link.is_detour or chart.maneuvers_after(link) >= spot.maneuvers_to_go { continue }
     leg = link.maneuver.route(spot.pose)
     onward: List<Way> = if link.to is some(to) { quickest_ways(chart, to) } else { [Way {}] }
+    prove is_open_maneuver(chart.deck, spot.pose, leg)
     for rest in onward {
+      invariant every way in ways { is_way_ashore(chart.deck, spot.pose, way.legs) }
+
+      proof starts_a_way_ashore(
+        chart.deck,
+        spot.pose,
+        leg,
+        chart.spots[link.to else from].pose,
+        rest.legs,
+      )
       ways.push(Way { legs: [leg] + rest.legs, needs: link.needs.joined(rest.needs) })
     }
   }

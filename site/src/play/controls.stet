@@ -3,7 +3,9 @@ import ../rules/fleet { Vehicle }
 import ../rules/game { Game, Move }
 import ../rules/geometry { Heading, Square }
 import ../session
-import ./choices { Choice, choices_for, maneuver_at, movable_vehicles, parking_at, pointable_squares }
+import ./choices {
+  Choice, choices_for, maneuver_at, movable_vehicles, parking_at, pointable_squares,
+}
 
 const middle_square = Square { x: 3, y: 2 }
 
@@ -20,7 +22,11 @@ pub live squares: List<Square> = pointable_squares(session.game)
 pub live tab_stop = if @squares.has(@resting_square) { @resting_square } else { middle_square }
 
 // The vehicles that the player could move this turn.
-pub live movable: List<Vehicle> = if session.takes_moves { movable_vehicles(session.game) } else { [] }
+pub live movable: List<Vehicle> = if session.takes_moves {
+  movable_vehicles(session.game)
+} else {
+  []
+}
 
 // The longest of those is in hand until another is picked.
 pub live vehicle: Vehicle? = match @picked {

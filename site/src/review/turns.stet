@@ -19,11 +19,10 @@ pub spec fn really_came(history: History, turn: Turn) -> Bool {
       (i < turn.moment) == (move is :park(_, _) or history.moments[i].race_turns < turn.number)
     })
     and match turn.moved {
-      some(vehicle) =>
-        history.moves.get(turn.moment) is some(:drive(driven, _))
-          and driven == vehicle
-          and owner_of(vehicle) == turn.player
-          and history.moments[turn.moment].race_turns == turn.number
+      some(vehicle) => history.moves.get(turn.moment) is some(:drive(driven, _))
+        and driven == vehicle
+        and owner_of(vehicle) == turn.player
+        and history.moments[turn.moment].race_turns == turn.number
       none => not history.moments[turn.moment].position.can_maneuver(turn.player)
     }
 }
@@ -65,9 +64,8 @@ fn turn_at(history: History, starter: Player, number: Size) -> Turn {
   claim really_came(history, result)
 
   proof race_goes_forward(history)
-  moment = history.moments.find_where(
-    game => game.phase != :loading and game.race_turns >= number
-  ) else history.moves.size
+  moment = history.moments.find_where(game => game.phase != :loading and game.race_turns >= number)
+    else history.moves.size
   was_taken = history.moments[moment].race_turns == number
 
   prove if moment < history.moves.size { takes_a_turn(history, moment) }

@@ -134,7 +134,9 @@ proof fn finds_every_way(road: Road, length: Length, ways: Map<Pose, Route>, rou
 pub proof fn same_ways_to_park(a: Road, b: Road, length: Length) {
   require a.deck == b.deck and a.ramp == b.ramp
   require every pose: Pose { a.others.has(pose) == b.others.has(pose) }
-  claim every route: Route { is_way_to_park(a, length, route) == is_way_to_park(b, length, route) }
+  claim every route: Route {
+    is_way_to_park(a, length, route) == is_way_to_park(b, length, route)
+  }
 
   prove every square: Square { a.is_free(square) == b.is_free(square) }
 }

@@ -63,7 +63,9 @@ pub spec fn Ramp.is_foot(self, square: Square) -> Bool {
 
 // The ramp's squares that touch the deck.
 pub fn Ramp.foot(self) -> List<Square> {
-  claim every square: Square { if @is_foot(square) { result.has(square) } }
+  claim every square: Square {
+    if @is_foot(square) { result.has(square) }
+  }
 
   squares = List.filled_by(@last_lane - @first_lane + 1, i => match @side {
     :east => Square { x: columns, y: @first_lane + i }

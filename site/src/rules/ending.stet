@@ -3,8 +3,8 @@ import ./distances { Distances, unreachable }
 import ./layout { Place }
 import ./position { Position }
 
-// Each move brings a vehicle aboard, nearer to the ramp or ashore, or else it spends a detour, which
-// is worth more than any distance.
+// Each move brings a vehicle aboard, nearer to the ramp or ashore, or else it spends a detour,
+// which is worth more than any distance.
 pub spec fn work_left(position: Position) -> Int {
   position.layout.places.sum(place => work_for(position.distances, place))
     + (unreachable + 1) * (position.detours[0] + position.detours[1])

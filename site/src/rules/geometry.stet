@@ -61,6 +61,10 @@ pub fn Pose.covers(self, square: Square) -> Bool {
   }
 }
 
+pub spec fn Pose.stands_as(self, other: Pose) -> Bool {
+  every square: Square { @covers(square) == other.covers(square) }
+}
+
 // The same squares, with the other end leading.
 pub fn Pose.flipped(self) -> Pose {
   claim every square: Square { result.covers(square) == @covers(square) }
@@ -70,6 +74,8 @@ pub fn Pose.flipped(self) -> Pose {
 
 // The same squares, facing east or south, for when it doesn't matter which end is which.
 pub fn Pose.aligned(self) -> Pose {
+  claim result.stands_as(self)
+
   if @heading is :east | :south { self } else { @flipped() }
 }
 

@@ -32,11 +32,21 @@ pub fn Maneuver.route(self, parked: Pose) -> Route {
   claim result[0] == if @in_reverse { parked.flipped() } else { parked }
   claim result.size == @before + @after + 2
   claim every i, pose in result { @is_at(result[0], i, pose) }
+  claim turns_at_most_once(result)
 
   steers = List.filled_by(@before + 1 + @after, i => if i == @before { @steer } else { :straight })
   route = steered_route(if @in_reverse { parked.flipped() } else { parked }, steers)
   prove every i in 0..route.size { @is_at(route[0], i, route[i]) }
   route
+}
+
+pub spec fn turns_at_most_once(route: Route) -> Bool {
+  every later in 1..route.size {
+    every earlier in 1..later {
+      route[earlier].heading == route[earlier - 1].heading
+        or route[later].heading == route[later - 1].heading
+    }
+  }
 }
 
 // Where a vehicle is after some of the maneuver's steps: on the line that it set off along, or on

@@ -4,7 +4,10 @@ import ./deck { Deck }
 import ./distances { Distances }
 import ./fleet { Player, Vehicle, all_vehicles, length_of, owner_of }
 import ./layout { Layout }
-import ./maneuver { Maneuver, all_maneuvers, is_legal_maneuver, maneuvers_on, same_maneuver_same_route, straight_run_is_short }
+import ./maneuver {
+  Maneuver, all_maneuvers, is_legal_maneuver, maneuvers_on, same_maneuver_same_route,
+  straight_run_is_short,
+}
 import ./road { Route }
 
 // Without a limit on detours, whoever led could plug the ramp and shuffle about for ever.
@@ -15,10 +18,14 @@ pub data Position { layout: Layout, distances: Distances, detours: [Int; 2] }
 
 pub fn Position.new(ferry: Deck) -> Position {
   claim result.layout.deck == ferry and result.detours == [detours_each; 2]
-  claim every vehicle: Vehicle { result.is_waiting(vehicle) and result.has_way_to_park(vehicle) }
+  claim every vehicle: Vehicle {
+    result.is_waiting(vehicle) and result.has_way_to_park(vehicle)
+  }
 
   prove every vehicle: Vehicle {
-    any route: Route { is_way_to_park(Layout(ferry).road_in(vehicle), length_of(vehicle), route) }
+    any route: Route {
+      is_way_to_park(Layout(ferry).road_in(vehicle), length_of(vehicle), route)
+    }
   } by {
     fits_on_empty_deck(Layout(ferry).road_in(vehicle), length_of(vehicle))
   }
@@ -103,7 +110,9 @@ pub fn Position.can_maneuver(self, player: Player) -> Bool {
 pub fn Position.maneuvers_of(self, vehicle: Vehicle) -> List<Maneuver> {
   claim every maneuver in result { @allows(vehicle, maneuver) }
   claim every maneuver: Maneuver {
-    if @allows(vehicle, maneuver) { any listed in result { listed.is_same_as(maneuver) } }
+    if @allows(vehicle, maneuver) {
+      any listed in result { listed.is_same_as(maneuver) }
+    }
   }
 
   parked = @layout.pose_of(vehicle) else return []
@@ -113,7 +122,10 @@ pub fn Position.maneuvers_of(self, vehicle: Vehicle) -> List<Maneuver> {
     if @allows(vehicle, maneuver) { allowed.has(maneuver.respelled()) }
   } by {
     straight_run_is_short(@layout.road_out(vehicle), maneuver, parked)
-    prove open.has(maneuver.respelled()) by { same_maneuver_same_route(maneuver, maneuver.respelled(), parked) }
+    prove open.has(maneuver.respelled()) by {
+      same_maneuver_same_route(maneuver, maneuver.respelled(), parked)
+    }
+
     same_maneuver_same_route(maneuver, maneuver.respelled(), parked)
   }
 
