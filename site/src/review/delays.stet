@@ -2,11 +2,11 @@
 import ../engine/chart { Chart }
 import ../engine/forecast { quickest_escape }
 import ../rules/escape { Escape }
-import ../rules/fleet { Vehicle }
+import ../rules/fleet { Vehicle, owner_of }
 import ../rules/geometry { Square }
 import ../rules/history { History }
 import ../rules/road { passes_over }
-import ./turns { Turn, race_turns }
+import ./turns { Turn, race_turns, really_came }
 
 // A turn on which a vehicle stayed where it was, with someone in each of its quickest ways ashore.
 pub data Delay { turn: Turn, escape: Escape }
@@ -27,21 +27,100 @@ spec fn really_happened(history: History, delay: Delay) -> Bool {
     }
 }
 
+// It was its owner's turn, and the vehicle stayed where it was.
+spec fn stayed_put(turn: Turn, vehicle: Vehicle) -> Bool {
+  owner_of(vehicle) == turn.player and turn.moved != vehicle
+}
+
+// The vehicle stayed put, and the forecast for that turn's deck has someone in its way.
+spec fn is_held_up(chart: Chart, history: History, turn: Turn, vehicle: Vehicle) -> Bool {
+  opaque
+
+  stayed_put(turn, vehicle)
+    and history.moments.get(turn.moment) is some(game)
+    and quickest_escape(chart, game.position.layout, vehicle) is some(escape)
+    and not escape.blockers.is_empty()
+}
+
+spec fn has_all_on(chart: Chart, history: History, turn: Turn, delays: [Delay]) -> Bool {
+  every vehicle: Vehicle {
+    if is_held_up(chart, history, turn, vehicle) {
+      any delay in delays { delay.turn == turn and delay.escape.vehicle == vehicle }
+    }
+  }
+}
+
+spec fn are_distinct(delays: [Delay]) -> Bool {
+  every later in 0..delays.size {
+    every earlier in 0..later { delays[earlier].id() != delays[later].id() }
+  }
+}
+
 pub fn find_delays(chart: Chart, history: History) -> List<Delay> {
   claim every delay in result { really_happened(history, delay) }
 
+  // Each delay is on a turn of the race, and so has that turn's round and deck.
+  claim every delay in result {
+    race_turns(history).get(delay.turn.number) == delay.turn
+      and really_came(history, delay.turn)
+      and is_held_up(chart, history, delay.turn, delay.escape.vehicle)
+  }
+
+  // No delay is left out, and none is listed twice.
+  claim every turn in race_turns(history) { has_all_on(chart, history, turn, result) }
+  claim are_distinct(result)
+
   var delays = List<Delay>()
-  for turn in race_turns(history) {
-    for vehicle in turn.player.fleet() {
-      if delay_of(chart, history, turn, vehicle) is some(delay) { delays.push(delay) }
+  turns = race_turns(history)
+  for number, turn in turns {
+    invariant every delay in delays {
+      delay.turn.number < number and turns[delay.turn.number] == delay.turn
+    }
+
+    invariant every delay in delays {
+      really_happened(history, delay)
+        and is_held_up(chart, history, delay.turn, delay.escape.vehicle)
+    }
+
+    invariant every earlier in 0..number { has_all_on(chart, history, turns[earlier], delays) }
+    invariant are_distinct(delays)
+
+    spec before = delays
+    found = delays_on(chart, history, turn)
+    delays.extend(found)
+    prove every earlier in 0..=number { has_all_on(chart, history, turns[earlier], delays) } by {
+      keeps_all_on(chart, history, turns[earlier], before, found)
     }
   }
 
   delays
 }
 
+proof fn keeps_all_on(chart: Chart, history: History, turn: Turn, a: [Delay], b: [Delay]) {
+  require has_all_on(chart, history, turn, a) or has_all_on(chart, history, turn, b)
+  claim has_all_on(chart, history, turn, a + b)
+}
+
+fn delays_on(chart: Chart, history: History, turn: Turn) -> List<Delay> {
+  claim every delay in result {
+    delay.turn == turn
+      and really_happened(history, delay)
+      and is_held_up(chart, history, turn, delay.escape.vehicle)
+  }
+
+  claim has_all_on(chart, history, turn, result) and are_distinct(result)
+
+  turn.player.fleet().filter_map(vehicle => delay_of(chart, history, turn, vehicle))
+}
+
 fn delay_of(chart: Chart, history: History, turn: Turn, vehicle: Vehicle) -> Delay? {
-  claim if result is some(delay) { really_happened(history, delay) }
+  claim if result is some(delay) {
+    really_happened(history, delay) and delay.turn == turn and delay.escape.vehicle == vehicle
+  }
+
+  claim if owner_of(vehicle) == turn.player {
+    (result is not none) == is_held_up(chart, history, turn, vehicle)
+  }
 
   if turn.moved == vehicle { return none }
   escape = try quickest_escape(chart, history.moments[turn.moment].position.layout, vehicle)
