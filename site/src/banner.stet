@@ -1,7 +1,7 @@
 // What's said across the deck while it's empty, at the start of a game and at its end.
 import ./play/controls
 import ./review/inquiry
-import ./review/tally { tally_parkings }
+import ./review/tally { most_awkward }
 import ./rules/fleet { name_of, owner_of }
 import ./session
 
@@ -19,11 +19,11 @@ pub view Banner() {
 }
 
 view Finale() {
-  live worst = tally_parkings(session.history, inquiry.delays).max_by(tally => tally.rival_delays)
+  live worst = most_awkward(session.history, inquiry.delays)
 
   <div class="banner">
     <strong>{cheer()}</strong>
-    if @worst is some(tally) and tally.rival_delays > 0 {
+    if @worst is some(tally) {
       <p>
         "The most awkward parking was {name_of(tally.vehicle)} at "
         <span>{tally.place}</span>

@@ -42,3 +42,27 @@ pub fn tally_parkings(history: History, delays: [Delay]) -> List<Tally> {
 
   tallies
 }
+
+// The parking that held the rival up most often, and the earliest of them in a tie. There's none if
+// no parking held the rival up.
+pub fn most_awkward(history: History, delays: [Delay]) -> Tally? {
+  spec tallies = tally_parkings(history, delays)
+  claim (result is none) == every tally in tallies { tally.rival_delays == 0 }
+  claim if result is some(worst) {
+    tallies.has(worst) and every other in tallies {
+      other.rival_delays < worst.rival_delays
+        or (other.rival_delays == worst.rival_delays and other.move >= worst.move)
+    }
+  }
+
+  // Nobody is named unless their parking really is to blame for one of the rival's delays.
+  claim if result is some(worst) {
+    any delay in delays {
+      is_parking_to_blame(history, delay, worst.vehicle)
+        and owner_of(delay.escape.vehicle) != owner_of(worst.vehicle)
+    }
+  }
+
+  worst = try tally_parkings(history, delays).max_by(tally => tally.rival_delays)
+  if worst.rival_delays > 0 { worst } else { none }
+}
