@@ -48,6 +48,10 @@ spec fn is_listed(chart: Chart, race: Race, steps: [Step], vehicle: Vehicle, lin
 }
 
 pub fn Jam.new(chart: Chart, game: Game) -> Jam {
+  claim result.turn == game.turn and result.race_turns == game.race_turns
+  claim result.red_lead == game.score(:red) - game.score(:blue)
+  claim -1000 <= result.red_lead <= 1000
+
   var jam = Jam {
     detours: game.position.detours,
     turn: game.turn,

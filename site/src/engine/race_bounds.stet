@@ -11,10 +11,26 @@ spec fn fare_in(rounds_gone: Int) -> Int { max(top_fare - rounds_gone, 1) }
 pub spec fn haul(spots: [Size?; vehicle_count], player: Player, rounds_gone: Int) -> Int {
   first = if player == :red { 0 } else { 5 }
   var total = 0, rounds = rounds_gone
-  if spots[first] is not none { total += 4 * fare_in(rounds); rounds += 1 }
-  if spots[first + 1] is not none { total += 3 * fare_in(rounds); rounds += 1 }
-  if spots[first + 2] is not none { total += 3 * fare_in(rounds); rounds += 1 }
-  if spots[first + 3] is not none { total += 2 * fare_in(rounds); rounds += 1 }
+  if spots[first] is not none {
+    total += 4 * fare_in(rounds)
+    rounds += 1
+  }
+
+  if spots[first + 1] is not none {
+    total += 3 * fare_in(rounds)
+    rounds += 1
+  }
+
+  if spots[first + 2] is not none {
+    total += 3 * fare_in(rounds)
+    rounds += 1
+  }
+
+  if spots[first + 3] is not none {
+    total += 2 * fare_in(rounds)
+    rounds += 1
+  }
+
   if spots[first + 4] is not none { total += 2 * fare_in(rounds) }
   total
 }
@@ -33,11 +49,21 @@ proof fn longest_first_is_best(
   require before[vehicle] is not none and after[vehicle] is none
   require every other: Vehicle { other == vehicle or after[other] == before[other] }
   claim fare_in(rounds_gone) * length_of(vehicle) + haul(after, owner_of(vehicle), rounds_gone + 1)
-    <= haul(before, owner_of(vehicle), rounds_gone) by { cases vehicle }
+      <= haul(before, owner_of(vehicle), rounds_gone) by {
+    cases vehicle
+  }
 }
 
-proof fn only_the_fleet_matters(a: [Size?; vehicle_count], b: [Size?; vehicle_count], player: Player, rounds_gone: Int) {
-  require every vehicle: Vehicle { if owner_of(vehicle) == player { (a[vehicle] is none) == (b[vehicle] is none) } }
+proof fn only_the_fleet_matters(
+  a: [Size?; vehicle_count],
+  b: [Size?; vehicle_count],
+  player: Player,
+  rounds_gone: Int,
+) {
+  require every vehicle: Vehicle {
+    if owner_of(vehicle) == player { (a[vehicle] is none) == (b[vehicle] is none) }
+  }
+
   claim haul(a, player, rounds_gone) == haul(b, player, rounds_gone)
 }
 

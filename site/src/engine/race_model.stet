@@ -109,3 +109,38 @@ pub spec fn Race.is_sure_of(self, chart: Chart, player: Player, lead: Int, depth
     }
   }
 }
+
+// The players can't both get the better of each other. So if each can force the same result, that's
+// the only one.
+pub proof fn leads_agree(
+  chart: Chart,
+  race: Race,
+  player: Player,
+  own: Int,
+  rivals: Int,
+  moves: Size,
+) {
+  require own + rivals > 0
+  claim not (race.can_force(chart, player, own, moves)
+    and race.can_force(chart, player.rival(), rivals, moves))
+  decreases moves
+
+  if moves > 0 {
+    prove every vehicle: Vehicle {
+      every index: Size {
+        next = race.ready(chart).after(chart, vehicle, index)
+        not (next.can_force(chart, player, own, moves - 1)
+          and next.can_force(chart, player.rival(), rivals, moves - 1))
+      }
+    } by {
+      leads_agree(
+        chart,
+        race.ready(chart).after(chart, vehicle, index),
+        player,
+        own,
+        rivals,
+        moves - 1,
+      )
+    }
+  }
+}

@@ -48,6 +48,8 @@ pub type Game {
   claim every vehicle: Vehicle {
     if @position.is_waiting(vehicle) { @phase == :loading and @position.has_way_to_park(vehicle) }
   }
+  // No vehicle costs its owner anything, or earns more than the top fare.
+  claim every vehicle: Vehicle { 0 <= @earnings[vehicle] <= top_fare * length_of(vehicle) }
   // A vehicle that's in the queue or on the deck has earned nothing.
   claim every vehicle: Vehicle {
     if @position.layout.places[vehicle] is :waiting | :parked(_) { @earnings[vehicle] == 0 }
@@ -280,6 +282,7 @@ fn race_on(
     if position.layout.places[vehicle] is :parked(_) { earnings[vehicle] == 0 }
   }
 
+  proved require every vehicle: Vehicle { 0 <= earnings[vehicle] <= top_fare * length_of(vehicle) }
   proved require every player: Player { 0 <= position.detours_left(player) <= detours_each }
   claim result.is_due_to(due, race_turns)
 
