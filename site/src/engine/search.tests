@@ -15,12 +15,12 @@ fn perfect_red_lead(game: Game, edit budget: Int) -> Int? {
   if game.turn == :red { leads.max() } else { leads.min() }
 }
 
-test "an exact outlook agrees with trying every line by the rules" {
-  set_time_limit(2m)
-  ferry = each(Deck.puffin, Deck.selkie, Deck.fulmar)
+// Works back from the end of a random game for as long as every line can be tried, and returns the
+// number of positions that it compared.
+fn compare_endgames(ferry: Deck, seed: Int) -> Int {
   chart = Chart(ferry)
   var compared = 0
-  for game in reverse random_game(ferry, 1).filter(moment => moment.phase == :racing) {
+  for game in reverse random_game(ferry, seed).filter(moment => moment.phase == :racing) {
     var budget = 2000
     expected = perfect_red_lead(game, edit budget) else break
     outlook = search(chart, game, 100_000) else panic("no outlook")
@@ -32,7 +32,14 @@ test "an exact outlook agrees with trying every line by the rules" {
     compared += 1
   }
 
-  expect compared >= 3
+  compared
+}
+
+test "an exact outlook agrees with trying every line by the rules" {
+  set_time_limit(2m)
+  ferry = each(Deck.puffin, Deck.selkie, Deck.fulmar)
+  expect compare_endgames(ferry, 1) >= 3
+  expect [2, 3, 4, 5].sum(seed => compare_endgames(ferry, seed)) >= 12
 }
 
 test "a search with no effort to spare still finds a legal move, and says that it's a guess" {
