@@ -4,7 +4,7 @@ import ../engine/forecast { quickest_escape }
 import ../rules/escape { Escape }
 import ../rules/fleet { Vehicle, owner_of }
 import ../rules/geometry { Square }
-import ../rules/history { History }
+import ../rules/history { History, parkings_come_first, was_parked }
 import ../rules/road { passes_over }
 import ./turns { Turn, race_turns, really_came }
 
@@ -185,11 +185,32 @@ pub fn parking_of(history: History, vehicle: Vehicle) -> Size? {
     history.moves[index] is :park(parked, _) and parked == vehicle
   }
 
+  // Each vehicle that's ever on the deck has one, so every blocker can be linked to its parking.
+  claim every game in history.moments {
+    if game.position.layout.places[vehicle] is :parked(_) { result is not none }
+  }
+
+  proof was_parked(history, vehicle)
   history.moves.find_where(move => move is :park(parked, _) and parked == vehicle)
 }
 
 // The round in which a blocker drove to where it was in the way, unless it was parked there.
 pub fn round_of_arrival(history: History, delay: Delay, blocker: Vehicle) -> Int? {
+  claim (result is not none) == any i in 0..delay.turn.moment {
+    history.moves.get(i) is some(:drive(driven, _)) and driven == blocker
+  }
+
+  // It drove in that round, and has stood in the same place since.
+  claim if result is some(round) {
+    any i in 0..delay.turn.moment {
+      history.moves[i] is :drive(driven, _)
+        and driven == blocker
+        and history.moments[i].round() == round
+        and every later in i + 1..delay.turn.moment { history.moves[later].vehicle() != blocker }
+    }
+  }
+
+  proof parkings_come_first(history)
   index = try history.moves[..delay.turn.moment].find_last_where(move => move.vehicle() == blocker)
   if history.moves[index] is :drive(_, _) { history.moments[index].round() } else { none }
 }

@@ -68,6 +68,7 @@ pub spec fn Pose.stands_as(self, other: Pose) -> Bool {
 // The same squares, with the other end leading.
 pub fn Pose.flipped(self) -> Pose {
   claim every square: Square { result.covers(square) == @covers(square) }
+  claim result.length == @length
 
   Pose { front: @back(), heading: @heading.opposite(), length: @length }
 }

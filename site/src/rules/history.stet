@@ -73,3 +73,38 @@ pub proof fn every_game_ends(history: History) {
     0 <= work_left(history.moments[i].position) < 15_000 - i
   }
 }
+
+// A vehicle only gets onto the deck by being parked.
+pub proof fn was_parked(history: History, vehicle: Vehicle) {
+  claim every game in history.moments {
+    if game.position.layout.places[vehicle] is :parked(_) {
+      any move in history.moves { move is :park(parked, _) and parked == vehicle }
+    }
+  }
+
+  prove every i in 0..history.moments.size {
+    if history.moments[i].position.layout.places[vehicle] is :parked(_) {
+      any move in history.moves { move is :park(parked, _) and parked == vehicle }
+    }
+  }
+}
+
+// Nothing is parked once the race has started.
+pub proof fn parkings_come_first(history: History) {
+  claim every later in 0..history.moves.size {
+    every earlier in 0..later {
+      history.moves[earlier] is :park(_, _) or history.moves[later] is :drive(_, _)
+    }
+  }
+
+  prove every i, move in history.moves {
+    (move is :park(_, _)) == (history.moments[i].phase == :loading)
+      and (move is :park(_, _) or history.moments[i + 1].phase != :loading)
+  }
+
+  prove every later in 0..history.moves.size {
+    every earlier in 0..later {
+      history.moves[earlier] is :park(_, _) or history.moves[later] is :drive(_, _)
+    }
+  }
+}

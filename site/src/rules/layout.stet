@@ -19,6 +19,10 @@ pub type Layout { pub readonly deck: Deck, pub readonly places: [Place; vehicle_
   }
   // Nothing is parked on a fixture, on a ramp or over the side.
   claim every vehicle: Vehicle { is_on_floor(@deck, @places[vehicle]) }
+  // No vehicle grows or shrinks.
+  claim every vehicle: Vehicle {
+    if @places[vehicle] is :parked(pose) { pose.length == length_of(vehicle) }
+  }
 
 spec fn are_apart(a: Place, b: Place) -> Bool {
   every square: Square { not (a.covers(square) and b.covers(square)) }
@@ -88,6 +92,7 @@ pub fn Layout.park(edit self, vehicle: Vehicle, route: Route) {
   proved require is_way_to_park(@road_in(vehicle), length_of(vehicle), route)
   claim is_moved(old self, self, vehicle, :parked(end_of(route)))
 
+  prove every i in 0..route.size { route[i].length == length_of(vehicle) }
   @places[vehicle] = :parked(end_of(route))
 }
 
@@ -118,6 +123,7 @@ pub fn Layout.drive(edit self, vehicle: Vehicle, route: Route, in_reverse: Bool)
   claim is_moved(old self, self, vehicle, place_after(route, in_reverse))
 
   prove @places[vehicle].covers(route[0].back())
+  prove every i in 0..route.size { route[i].length == length_of(vehicle) }
   proof stays_aboard(@road_out(vehicle), route)
   @places[vehicle] = place_after(route, in_reverse)
 }
