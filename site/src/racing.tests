@@ -1,5 +1,8 @@
 import test_tabs { BrowserTab, css, wait }
+import ./rules/deck { Deck }
+import ./rules/fleet as vehicles { name_of }
 import ./rules/game { Move }
+import ./rules/maneuver { all_maneuvers }
 import ./rules/samples { full_load, legal_moves, random_history }
 import ./steps { advice, fleet, heading, load_fully, move, open_duel, open_saved, race, scores }
 
@@ -51,6 +54,25 @@ test "detours are marked and counted, and aren't offered once they've run out" {
   tab.click("A4")
   wait(2s)
   expect heading(tab) == "Blue to move"
+}
+
+test "each vehicle has a ring for every maneuver that the rules accept" {
+  set_time_limit(2m)
+  ferry = each(Deck.puffin, Deck.selkie, Deck.fulmar)
+  history = random_history(ferry, 0)
+  count = each(10, 14, 20)
+  game = history.moments[count]
+  expect game.phase == :racing
+
+  tab = open_saved(history.moves[..count], setup: `{"deck":"NAME"}`.replace("NAME", ferry.name))
+  for vehicle in game.turn.fleet() {
+    accepted = all_maneuvers().filter_map(maneuver => game.after(:drive(vehicle, maneuver)))
+    routes = Set.of(accepted.filter_map(next => next.last_drive?.route))
+    expect tab.is_disabled(name_of(vehicle)) == routes.is_empty()
+    if routes.is_empty() { continue }
+    tab.click(name_of(vehicle))
+    expect tab.count(css(".target")) == routes.size
+  }
 }
 
 test "a whole game ends with the right scores" {

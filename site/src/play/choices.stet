@@ -180,6 +180,9 @@ fn parking_choices(game: Game, vehicle: Vehicle) -> List<Choice> {
 
 // The place that's best centered on the square. It lies the other way if it has to.
 pub fn parking_at(choices: [Choice], square: Square, is_lengthwise: Bool) -> Choice? {
+  claim (result is none) == not any choice in choices { choice.end().covers(square) }
+  claim if result is some(choice) { choices.has(choice) and choice.end().covers(square) }
+
   choices
     .filter(choice => choice.end().covers(square))
     .min_by(

@@ -103,6 +103,9 @@ pub fn Game.after(self, move: Move) -> Game? {
   // Every game ends, since each move uses up some of what's left to do.
   claim if result is some(next) { 0 <= work_left(next.position) < work_left(@position) }
 
+  // It's still the same ferry, so the same maneuvers are detours.
+  claim if result is some(next) { next.position.is_same_ferry(@position) }
+
   // A vehicle only comes to a place by a move of its own.
   claim if result is some(next) {
     every vehicle: Vehicle {
@@ -155,7 +158,9 @@ fn Game.after_parking(self, vehicle: Vehicle, pose: Pose) -> Game? {
       and (next.phase == :loading or next.is_due_to(@turn, 0))
   }
 
-  claim if result is some(next) { work_left(next.position) < work_left(@position) }
+  claim if result is some(next) {
+    next.position.is_same_ferry(@position) and work_left(next.position) < work_left(@position)
+  }
 
   // A vehicle is only shut out if it has nowhere left to park.
   claim if result is some(next) {
@@ -225,6 +230,11 @@ fn Game.after_maneuver(self, vehicle: Vehicle, maneuver: Maneuver) -> Game? {
       )
   }
 
+  // That path is the maneuver that was asked for.
+  claim if result is some(next) and @position.layout.places[vehicle] is :parked(pose) {
+    next.last_drive == Drive { vehicle, route: maneuver.route(pose), in_reverse: maneuver.in_reverse }
+  }
+
   // Going ashore earns this round's fare for each square, and nothing else earns anything.
   claim if result is some(next) {
     every other: Vehicle {
@@ -242,7 +252,9 @@ fn Game.after_maneuver(self, vehicle: Vehicle, maneuver: Maneuver) -> Game? {
     next.phase == :racing and next.turn == @turn.rival()
   }
 
-  claim if result is some(next) { work_left(next.position) < work_left(@position) }
+  claim if result is some(next) {
+    next.position.is_same_ferry(@position) and work_left(next.position) < work_left(@position)
+  }
 
   // A maneuver takes one turn, and the next is the rival's.
   claim if result is some(next) { next.is_due_to(@turn.rival(), @race_turns + 1) }

@@ -33,6 +33,10 @@ pub fn Position.new(ferry: Deck) -> Position {
   Position { layout: Layout(ferry), distances: Distances(ferry), detours: [detours_each; 2] }
 }
 
+pub spec fn Position.is_same_ferry(self, other: Position) -> Bool {
+  @layout.deck == other.layout.deck and identical(@distances, other.distances)
+}
+
 pub fn Position.detours_left(self, player: Player) -> Int { @detours[Int(player)] }
 
 pub fn Position.is_waiting(self, vehicle: Vehicle) -> Bool { @layout.places[vehicle] == :waiting }
@@ -66,7 +70,7 @@ pub fn Position.shut_out_unfitting(edit self) -> List<Vehicle> {
       == if result.has(vehicle) { :shut_out } else { old @layout.places[vehicle] }
   }
 
-  claim @detours == old @detours and identical(@distances, old @distances)
+  claim @detours == old @detours and @is_same_ferry(old self)
 
   unfitting = @unfitting()
   @layout.shut_out(unfitting)
