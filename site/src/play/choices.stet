@@ -3,6 +3,7 @@ import ../rules/deck { deck_squares, is_aboard }
 import ../rules/fleet { Vehicle, owner_of }
 import ../rules/game { Drive, Game, Move }
 import ../rules/geometry { Pose, Square }
+import ../rules/layout { stays_aboard }
 import ../rules/maneuver { Maneuver }
 import ../rules/road { Route, end_of }
 
@@ -152,15 +153,44 @@ pub fn maneuver_at(choices: [Choice], square: Square) -> Choice? {
 // A maneuver is chosen by the square where its leading end stops, which no other one shares.
 fn maneuver_choices(game: Game, vehicle: Vehicle) -> List<Choice> {
   parked = game.position.layout.pose_of(vehicle) else return []
-  game.position.maneuvers_of(vehicle).map(maneuver => {
-    route = maneuver.route(parked)
-    Choice {
-      move: :drive(vehicle, maneuver),
-      drive: Drive { vehicle, route, in_reverse: maneuver.in_reverse },
-      square: ramp_foot(end_of(route)),
-      is_detour: game.position.distances.is_detour(route),
+  maneuvers = game.position.maneuvers_of(vehicle)
+  var choices = List<Choice>()
+  for at, maneuver in maneuvers {
+    invariant choices.size == at and every i, choice in choices {
+      choice.move == :drive(vehicle, maneuvers[i])
+        and is_true_to_its_maneuver(game, vehicle, choice)
     }
-  })
+
+    choices.push(choice_of(game, vehicle, parked, maneuver))
+  }
+
+  choices
+}
+
+fn choice_of(game: Game, vehicle: Vehicle, parked: Pose, maneuver: Maneuver) -> Choice {
+  claim result.move == :drive(vehicle, maneuver)
+  claim if game.position.layout.places[vehicle] == :parked(parked)
+      and game.position.allows(vehicle, maneuver) {
+    is_true_to_its_maneuver(game, vehicle, result)
+  }
+
+  route = maneuver.route(parked)
+
+  // Its back is still on the deck, so its first square on the ramp is at the ramp's foot.
+  prove if game.position.layout.places[vehicle] == :parked(parked)
+      and game.position.allows(vehicle, maneuver) {
+    is_aboard(end_of(route).back())
+  } by {
+    prove game.position.layout.places[vehicle].covers(route[0].back())
+    stays_aboard(game.position.layout.road_out(vehicle), route)
+  }
+
+  Choice {
+    move: :drive(vehicle, maneuver),
+    drive: Drive { vehicle, route, in_reverse: maneuver.in_reverse },
+    square: ramp_foot(end_of(route)),
+    is_detour: game.position.distances.is_detour(route),
+  }
 }
 
 // A turn can carry a vehicle's front well up the ramp, so an exit is marked at the ramp's foot.

@@ -185,11 +185,6 @@ fn Game.after_parking(self, vehicle: Vehicle, pose: Pose) -> Game? {
     }
   }
 
-  // Walling off the stern never pays whoever does it, and never costs the rival.
-  claim if result is some(next) {
-    next.score(@turn) == @score(@turn) and next.score(@turn.rival()) >= @score(@turn.rival())
-  }
-
   if @phase != :loading or owner_of(vehicle) != @turn { return none }
   if not @position.is_waiting(vehicle) { return none }
   route = try @position.ways_to_park(vehicle).first_where(way => end_of(way) == pose)
@@ -212,6 +207,18 @@ fn Game.after_parking(self, vehicle: Vehicle, pose: Pose) -> Game? {
   }
 
   race_on(position, @turn, 0, earnings, last_drive)
+}
+
+// Walling off the stern never pays whoever does it, and never costs the rival.
+pub proof fn shutting_out_never_pays(game: Game, vehicle: Vehicle, pose: Pose, next: Game) {
+  require game.after_parking(vehicle, pose) is some(found) and identical(found, next)
+  claim next.score(game.turn) == game.score(game.turn)
+  claim next.score(game.turn.rival()) >= game.score(game.turn.rival())
+
+  // The prover is slow to find this by itself.
+  prove every other: Vehicle {
+    if owner_of(other) == game.turn { next.earnings[other] == game.earnings[other] } else { next.earnings[other] >= game.earnings[other] }
+  }
 }
 
 fn Game.after_maneuver(self, vehicle: Vehicle, maneuver: Maneuver) -> Game? {

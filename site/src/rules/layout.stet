@@ -129,7 +129,7 @@ pub fn Layout.drive(edit self, vehicle: Vehicle, route: Route, in_reverse: Bool)
 }
 
 // A vehicle's back follows its front, so it can't be left hanging over the ramp.
-proof fn stays_aboard(road: Road, route: Route) {
+pub proof fn stays_aboard(road: Road, route: Route) {
   require is_legal_maneuver(road, route) and is_aboard(route[0].back())
   claim is_aboard(end_of(route).back())
 
