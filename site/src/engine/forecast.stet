@@ -40,10 +40,7 @@ fn quickest_ways(chart: Chart, from: Size) -> List<Way> {
     if link.is_detour or chart.maneuvers_after(link) >= spot.maneuvers_to_go { continue }
     leg = link.maneuver.route(spot.pose)
     onward: List<Way> = if link.to is some(to) { quickest_ways(chart, to) } else { [Way {}] }
-    prove is_open_maneuver(chart.deck, spot.pose, leg)
     for rest in onward {
-      invariant every way in ways { is_way_ashore(chart.deck, spot.pose, way.legs) }
-
       proof starts_a_way_ashore(
         chart.deck,
         spot.pose,

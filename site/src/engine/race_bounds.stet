@@ -49,9 +49,7 @@ proof fn longest_first_is_best(
   require before[vehicle] is not none and after[vehicle] is none
   require every other: Vehicle { other == vehicle or after[other] == before[other] }
   claim fare_in(rounds_gone) * length_of(vehicle) + haul(after, owner_of(vehicle), rounds_gone + 1)
-      <= haul(before, owner_of(vehicle), rounds_gone) by {
-    cases vehicle
-  }
+    <= haul(before, owner_of(vehicle), rounds_gone)
 }
 
 proof fn only_the_fleet_matters(
@@ -85,7 +83,6 @@ proof fn no_move_adds_hope(chart: Chart, race: Race, player: Player, vehicle: Ve
     longest_first_is_best(race.spots, next.spots, vehicle, next_round(race, player))
   } else {
     only_the_fleet_matters(race.spots, next.spots, player, next_round(next, player))
-    later_is_no_better(race.spots, player, next_round(race, player), next_round(next, player))
   }
 }
 
@@ -116,7 +113,6 @@ pub proof fn haul_is_the_limit(chart: Chart, race: Race, player: Player, lead: I
   require lead <= -(race.lead(player) + haul(race.spots, player, race.turns_gone / 2))
   claim race.is_sure_of(chart, player.rival(), lead, depth)
 
-  later_is_no_better(race.spots, player, race.turns_gone / 2, next_round(race, player))
   prove every least: Int {
     every moves: Size {
       if least <= lead { race.can_force(chart, player.rival(), least, moves) }

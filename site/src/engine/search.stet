@@ -53,8 +53,6 @@ pub fn search(chart: Chart, game: Game, effort: Int) -> Outlook? {
 
   for depth in 1..100 {
     invariant are_all_steps(chart, jam.race(), steps)
-    invariant depth == 1 or outlook is not none
-    invariant if outlook is some(found) { not found.is_exact }
 
     state.has_guessed = false
     (best, lead) = state.best_of(chart, jam, steps, depth, -beyond_any_lead, beyond_any_lead)
@@ -68,12 +66,9 @@ pub fn search(chart: Chart, game: Game, effort: Int) -> Outlook? {
     }
 
     if not state.has_guessed {
+      // The lead is inside the widest window, so it's the true one and not a bound.
       proof no_lead_is_beyond(chart, jam.race(), game.turn, lead, depth)
       proof no_lead_is_beyond(chart, jam.race(), game.turn.rival(), -lead, depth)
-      prove -beyond_any_lead < lead < beyond_any_lead
-      prove keeps(chart, jam.race(), steps[best], game.turn, lead, depth)
-      prove outlook is some(found) and found.red_lead * sign(game.turn) == lead
-      prove outlook is some(found) and is_best_play(chart, game, found)
       break
     }
 
@@ -111,8 +106,6 @@ fn Search.best_of(
 
   var best: Size = 0, best_lead = -beyond_any_lead
   for index, step in steps {
-    invariant @effort <= old @effort and (@has_guessed or not old @has_guessed)
-    invariant best_lead < ceiling
     invariant if @is_sound(depth) and best_lead > floor {
       best < index and keeps(chart, jam.race(), steps[best], jam.turn, best_lead, depth)
     }

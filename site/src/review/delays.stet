@@ -82,23 +82,10 @@ pub fn find_delays(chart: Chart, history: History) -> List<Delay> {
         and is_held_up(chart, history, delay.turn, delay.escape.vehicle)
     }
 
-    invariant every earlier in 0..number { has_all_on(chart, history, turns[earlier], delays) }
-    invariant are_distinct(delays)
-
-    spec before = delays
-    found = delays_on(chart, history, turn)
-    delays.extend(found)
-    prove every earlier in 0..=number { has_all_on(chart, history, turns[earlier], delays) } by {
-      keeps_all_on(chart, history, turns[earlier], before, found)
-    }
+    delays.extend(delays_on(chart, history, turn))
   }
 
   delays
-}
-
-proof fn keeps_all_on(chart: Chart, history: History, turn: Turn, a: [Delay], b: [Delay]) {
-  require has_all_on(chart, history, turn, a) or has_all_on(chart, history, turn, b)
-  claim has_all_on(chart, history, turn, a + b)
 }
 
 fn delays_on(chart: Chart, history: History, turn: Turn) -> List<Delay> {

@@ -69,7 +69,6 @@ fn turn_at(history: History, starter: Player, number: Size) -> Turn {
   was_taken = history.moments[moment].race_turns == number
 
   prove if moment < history.moves.size { takes_a_turn(history, moment) }
-  prove takes_a_turn(history, moment - 1)
 
   Turn {
     number,

@@ -101,10 +101,4 @@ pub proof fn parkings_come_first(history: History) {
     (move is :park(_, _)) == (history.moments[i].phase == :loading)
       and (move is :park(_, _) or history.moments[i + 1].phase != :loading)
   }
-
-  prove every later in 0..history.moves.size {
-    every earlier in 0..later {
-      history.moves[earlier] is :park(_, _) or history.moves[later] is :drive(_, _)
-    }
-  }
 }

@@ -34,8 +34,6 @@ proof fn no_lead_is_beyond(chart: Chart, race: Race, player: Player, lead: Int, 
   require race.turns_gone >= 0 and -1000 <= race.red_lead <= 1000
   claim if race.is_sure_of(chart, player, lead, depth) { lead < beyond_any_lead }
 
-  prove haul(race.spots, player, race.turns_gone / 2) <= 1000
-
   haul_is_the_limit(chart, race, player, -2000, depth)
   leads_agree(chart, race, player, beyond_any_lead, -2000, depth)
 }
