@@ -52,34 +52,77 @@ The brief leaves the details open, so these are the page's own.
 
 ## What's proved
 
-`stet prove` shows these of the code in site/src/rules, and in delays.stet and tally.stet in
-site/src/review, for every call that returns.
+`stet prove` shows these for every call that returns. None of it says that a call can't panic, or
+covers what the page draws.
 
-- **No square is shared,** and nothing is parked on a funnel, on a ramp or over the side.
+**The game,** in site/src/rules:
+
+- **No square is shared,** nothing is parked on a funnel, on a ramp or over the side, and no vehicle
+  changes length.
 - **Every vehicle reaches its place by a legal path,** which starts at the stern or where the vehicle
   stood, and touches no other vehicle, no funnel and no water. No other vehicle on the deck moves
-  meanwhile. Any place that has such a path from the stern is accepted for parking.
+  meanwhile. Any place that has such a path from the stern is accepted for parking, and a maneuver
+  turns at most once.
 - **A player who has a legal maneuver must make one.** No move passes, the turn never skips such a
-  player, and the game doesn't end while there is one. Whoever has the turn in the race can move.
+  player, and the game doesn't end while there is one. Whoever has the turn can move, in both halves.
+- A vehicle is shut out exactly when it has nowhere left to park. That pays the top fare if the rival
+  did it, and nothing otherwise. A parking changes no other earnings, so it never pays its own side.
+- Whoever parks last is due to start the race. Each turn is counted, even one that's missed.
+- An exit earns that round's fare for each square, and an earlier round pays more until the fare is 1.
+  Whatever is still aboard has earned nothing.
+- Each player starts with two detours, spends one on each detour and on nothing else, and can't take
+  a third. The distances that decide what a detour is are only tested.
+- **Every game ends,** in fewer than 15,000 moves. Real ones are far shorter.
+- A history starts with a new game, and each moment is what the rules make of the one before and its
+  move. Saved moves are replayed up to the first that the rules refuse.
+
+**The moves on offer,** in play/choices.stet:
+
+- The vehicles that can be picked are just those of the player's that have a legal move.
+- A vehicle's choices are all of its legal moves, and no others. Each maneuver has a square of its
+  own, on the deck or at the ramp's foot, with no vehicle on it. That each parking can be pointed at
+  is only tested, and so is turning a click into a move.
+
+**The review,** in delays.stet, turns.stet and tally.stet in site/src/review:
+
 - **Each blocker in a delay stood on that delay's route,** at that moment of the game. Every other
-  vehicle that stood on it is named too.
+  vehicle that stood on it is named too, and each has a parking to link to.
+- **The route leads from the vehicle's place to the shore,** by maneuvers that it could drive on an
+  empty deck. So do the forecast's routes. That it's a quickest way, and the one with the fewest
+  blockers, is only tested.
+- A delay's deck is the one for its turn: after the moves of all earlier turns, and before the rest.
+  It was its owner's turn, and the vehicle didn't move.
+- Each turn on which a vehicle stayed put with someone on its route has one delay for it, and only one.
 - **A parking is blamed for a delay exactly when its vehicle, still unmoved, stood on that route.**
   So the route crossed a square that it parked on. "Held rival" and "Held own" count those delays,
   and no others.
-- **Every delay that names a vehicle is in just one of the two lists** that its parking's story is
-  drawn from. Drawing them is only tested.
-- An exit earns that round's fare for each square, and an earlier round pays more until the fare is 1.
+- Every delay that names a vehicle is in just one of the two lists that its parking's story is drawn
+  from. A blocker that's said to have driven there in some round did, and hadn't moved since.
+- The most awkward parking has the highest "Held rival", and is the earliest in a tie. There's none
+  exactly when all are 0.
+
+**The search,** in site/src/engine:
+
+- **When it says that it has seen to the end, its result is best play.** Each player can force at
+  least that result whatever the other does, and the suggested move keeps it. This is proved of the
+  race as race_model.stet plays it on the search's chart of maneuvers. That this is the same race as
+  the rules' is only tested.
+
+## What's checked as it runs
+
+- A forecast or a review panics if its chart is of another ferry, or has no way out for a vehicle.
+- The computer's moves and saved moves go through the same rules as yours.
 
 ## What's only tested
 
-- How a vehicle steps and turns, which the proofs take as the meaning of a legal path. Which
-  maneuvers count as detours, and counting them. That a game ends.
-- Who is shut out and what they're paid, who starts the race, and counting the rounds.
-- That a delay's route is a quickest way from the vehicle to the shore, that no delay is left out,
-  and the round and the moment of the game that each one is given. Picking the most awkward parking.
-- The estimate, the search and the computer's play. The search's moves are compared with the rules',
-  and its exact results with trying every line of some endgames. The estimate is a rough guess, and so
-  is a search that hasn't reached the end. The computer's moves go through the same rules as yours.
+- How a vehicle steps and turns, which the proofs take as the meaning of a legal path.
+- The distances from the ramp, the chart's maneuvers and the quickest ways ashore. Each is compared
+  with the rules from every place on all three ferries. Picking the way with the fewest blockers is
+  compared with a plain search in random games.
+- That the search's race is the rules' race. Every move is compared throughout 60 or so random games,
+  and exact results are compared with trying every line of 15 games' endings.
+- The estimate and the computer's play. The estimate is a rough guess, and so is a search that hasn't
+  reached the end.
 - All that the page draws and says, its controls, and saving.
 
 ## The code
@@ -90,6 +133,7 @@ site/src/review, for every call that returns.
 | engine/ | The search, the estimate and the computer's dispatchers |
 | scene/ | The ferry, the vehicles and the marks on the deck, in SVG |
 | play/, advice/, review/ | Choosing a move, the forecast, and the review |
+| A folder's proofs/ | Lemmas for the file of the same name |
 | session.stet, app.stet | The game that's on the page, and the page's frame |
 
 The page uses Stet's look, icons, dialogs, tabs, toasts, tooltips, shortcuts and data table. It leaves
