@@ -1,5 +1,8 @@
-import test_tabs { css, wait }
-import ./steps { fleet, heading, load_fully, move, new_game, open_duel, open_page, scores }
+import test_tabs { becomes_true, css, wait }
+import ./rules/samples { full_load }
+import ./steps {
+  fleet, heading, load_fully, move, new_game, open_duel, open_page, open_saved, scores,
+}
 
 with test_tabs
 
@@ -59,6 +62,17 @@ test "two tabs show one game, and their computers don't both add a move" {
   expect fleet(first, "red") == "quay, quay, quay, A1–B1, A6–B6"
   expect fleet(second, "red") == fleet(first, "red")
     and fleet(second, "blue") == fleet(first, "blue")
+}
+
+test "a tab that was left open doesn't cut a drive short, or keep the computer's move to itself" {
+  tab = open_saved(full_load()[..8], setup: `{"skill":"deckhand"}`)
+  open_page().hide()
+  tab.click("D3")
+  wait(700ms)
+  expect heading(tab) == "Red trailer 1 is on its way"
+  expect becomes_true(2s, () => heading(tab) == "Blue trailer 1 is on its way")
+  wait(2s)
+  expect tab.is_visible("The ramp is opening. Blue was last on, and so is due to move first.")
 }
 
 test "a saved game is only followed as far as its moves are legal" {
