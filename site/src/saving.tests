@@ -1,5 +1,5 @@
-import test_tabs { becomes_true, css, wait }
-import ./rules/samples { full_load }
+import test_tabs { BrowserTab, becomes_true, css, wait }
+import ./rules/samples { full_load, random_history }
 import ./steps {
   fleet, heading, load_fully, move, new_game, open_duel, open_page, open_saved, scores,
 }
@@ -73,6 +73,41 @@ test "a tab that was left open doesn't cut a drive short, or keep the computer's
   expect becomes_true(2s, () => heading(tab) == "Blue trailer 1 is on its way")
   wait(2s)
   expect tab.is_visible("The ramp is opening. Blue was last on, and so is due to move first.")
+}
+
+// Takes two hints, and returns each heading and notice that the tab shows meanwhile, in order.
+fn sights_of_play(tab: BrowserTab) -> List<Text> {
+  var sights = List<Text>()
+  for _ in 0..2 {
+    tab.click("Hint")
+    tab.click(css(".prompt .primary"))
+    for _ in 0..40 {
+      for text in [heading(tab)] + tab.texts(css("[data-kind]")) {
+        if not sights.has(text) { sights.push(text) }
+      }
+
+      wait(200ms)
+    }
+  }
+
+  sights
+}
+
+test "at any stage of a game, a player sees the same with a second tab open as without" {
+  set_time_limit(2m)
+  history = random_history(:puffin, 1)
+  count = each(0, 8, 30)
+  setup = `{"skill":"deckhand","side":"SIDE"}`.replace("SIDE", history.moments[count].turn.name)
+
+  tab = open_saved(history.moves[..count], setup)
+  alone = sights_of_play(tab)
+  tab.close()
+  expect alone.count(text => text.ends_with("is on its way")) >= 3
+
+  again = open_saved(history.moves[..count], setup)
+  other = open_page()
+  if each(true, false) { other.hide() }
+  expect sights_of_play(again) == alone
 }
 
 test "a saved game is only followed as far as its moves are legal" {
