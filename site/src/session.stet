@@ -62,12 +62,15 @@ pub fn start(chosen: Setup) {
 
 fn save() { @saved.set(Saved { setup: @setup, moves: @history.moves }) }
 
-// Follows the game if another tab plays it.
+// Follows the game if another tab plays it. A new move is driven here too, so that this tab's
+// computer doesn't answer it early, and its notices are seen whichever tab made it.
 fn restore() {
   if @saved.value == Saved { setup: @setup, moves: @history.moves } { return }
+  known_moves = @history.moves.size
   settle()
   @setup = @saved.value.setup
   @history = History.replayed(@setup.deck, @saved.value.moves)
+  if @history.moves.size > known_moves { show_drive() }
 }
 
 // Takes back a person's latest move, and any that the computer has made since.
