@@ -11,8 +11,11 @@ import ./scene/motion { duration_ms }
 import ./setup { Setup }
 
 // The computer waits this long before a move, and longer while the ferry crosses.
-const thinking_time = 400ms
-const crossing_time = 1800ms
+const thinking_time = 300ms
+const crossing_time = 1700ms
+
+// It waits this long again once it has chosen.
+const listening_time = 100ms
 
 data Saved is Json { setup: Setup, moves: List<Move> = [] }
 
@@ -97,12 +100,17 @@ fn make(move: Move) {
 
 task play_for_computer {
   run while @computer is not none
-  restart on @setup, @history.moves.size
+  restart on @setup, @history.moves
 
   is_race_start = @game.phase == :racing and @history.moves.last() is some(:park(_, _))
   await sleep(if is_race_start { crossing_time } else { thinking_time })
   luck = Size(@setup.seed) + @history.moves.size
-  make(choose_move(@chart.value, @game, @computer else return, luck) else return)
+  move = choose_move(@chart.value, @game, @computer else return, luck) else return
+
+  // The page hears nothing while it chooses. An Undo or a new game in another tab has to get
+  // through and restart this task, or the move would be saved over it.
+  await sleep(listening_time)
+  make(move)
 }
 
 // Drops any drive that's under way, and shows the game as it stands.
