@@ -1,5 +1,5 @@
 // One press of a key or a button makes one move, or takes back one.
-import test_tabs { css, wait }
+import test_tabs { BrowserTab, css, wait }
 import ./rules/samples { full_load, random_history }
 import ./steps { heading, open_saved, scores }
 
@@ -21,4 +21,56 @@ test "a double click on the ramp doesn't drive the rival's vehicle ashore too" {
   tab.double_click("Ramp F")
   wait(2s)
   expect scores(tab) == ["0", "40"]
+}
+
+fn moves_saved(tab: BrowserTab) -> Int {
+  saved = tab.stored(:local, "game") else panic("nothing is saved")
+  saved.split_text(`"park"`).list().size + saved.split_text(`"drive"`).list().size - 2
+}
+
+// With reduced motion, no drive stands between one press and the next.
+fn open_at_once(count: Size) -> BrowserTab {
+  tab = open_saved(full_load()[..count])
+  tab.set_reduced_motion(true)
+  tab
+}
+
+fn hold(tab: BrowserTab, key: Str) {
+  tab.key_down(key)
+  for _ in 0..4 { tab.key_repeat(key) }
+  tab.key_up(key)
+}
+
+test "every control that makes a move makes one, on a double click or under a held key" {
+  set_time_limit(2m)
+  (count, vehicle, square) =
+    each((4, "Red van 2", "G5"), (10, "Blue van 3", "B5"), (10, "Blue car 4", "Ramp F"))
+  tab = open_at_once(count)
+  for control in [square, css(".prompt .primary")] {
+    for gesture in ["double click", "enter", "space"] {
+      tab.click(vehicle)
+      tab.hover(square)
+      if gesture == "double click" {
+        // Once the pointer has left the deck, only an exit or a hint has a button.
+        if control != square and square != "Ramp F" { tab.click("Hint") }
+        tab.double_click(control)
+      } else {
+        tab.focus(control)
+        hold(tab, gesture)
+      }
+
+      expect moves_saved(tab) == count + 1
+      tab.click("Undo")
+    }
+  }
+}
+
+test "every key that undoes takes back one move, however long it's held" {
+  set_time_limit(2m)
+  tab = open_at_once(10)
+  for undone, key in ["u", "enter", "space"] {
+    tab.focus("Undo")
+    hold(tab, key)
+    expect moves_saved(tab) == 9 - undone
+  }
 }
