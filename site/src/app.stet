@@ -1,5 +1,4 @@
 import icons { Icon }
-import widgets/shortcuts
 import widgets/toasts
 import widgets/tooltips
 import ./advice/forecast_panel { ForecastPanel }
@@ -15,12 +14,8 @@ import ./stage { Stage }
 view Page() {
   var is_setting_up = false
   var is_helping = false
-  var listener = shortcuts.Listener()
 
-  <main
-    class="game"
-    on.keydown={if @listener.press(event, keys.commands) is some(order) { keys.carry_out(order) }}
-  >
+  <main class="game" on.keydown={keys.press(event)}>
     <header class="masthead">
       <h1>"Last On, First Off"</h1>
       <button

@@ -30,7 +30,15 @@ const review_commands: List<Command<Order>> = [
   Command { id: :undo, label: "Undo", keys: "u" },
 ]
 
-pub fn carry_out(order: Order) {
+var listener = shortcuts.Listener()
+
+// A key that's held down goes on pointing or stepping, but takes back just one move.
+pub fn press(event: KeyEvent) {
+  order = @listener.press(event, @commands) else return
+  if not (event.repeat and order == :undo) { carry_out(order) }
+}
+
+fn carry_out(order: Order) {
   match order {
     :aim(heading) => controls.nudge(heading)
     :next_vehicle => controls.pick_next()

@@ -6,6 +6,7 @@ import ../rules/escape { Escape }
 import ../rules/fleet { Vehicle, length_of, name_of }
 import ../session
 import ../words { place_name }
+import ./choices { Choice }
 import ./controls
 
 pub view Prompt() {
@@ -38,13 +39,9 @@ view RacePrompt(vehicle: Vehicle) {
   <div class="row">
     <HintButton/>
     if controls.aim is some(aim) and not aim.is_exit() {
-      <button class="primary" on.click={controls.make(aim)}>
-        "Drive to {place_name(aim.end())}"
-      </button>
+      <MoveButton choice={aim} label="Drive to {place_name(aim.end())}"/>
     } else if (controls.aim else controls.choices.first_where(it => it.is_exit())) is some(exit) {
-      <button class="primary" on.click={controls.make(exit)}>
-        "Drive ashore for {session.game.fare() * length_of(vehicle)}"
-      </button>
+      <MoveButton choice={exit} label="Drive ashore for {session.game.fare() * length_of(vehicle)}"/>
     }
   </div>
 }
@@ -71,11 +68,14 @@ view ParkingPrompt(vehicle: Vehicle) {
       if controls.is_lengthwise { "Lengthwise" } else { "Crosswise" }
     </button>
     if controls.aim is some(aim) {
-      <button class="primary" on.click={controls.make(aim)}>
-        "Park at {place_name(aim.end())}"
-      </button>
+      <MoveButton choice={aim} label="Park at {place_name(aim.end())}"/>
     }
   </div>
+}
+
+// The second half of a double click would land on the button for the next move.
+view MoveButton(choice: Choice, label: Str) {
+  <button class="primary" on.click={if event.click_count <= 1 { controls.make(choice) }}>{label}</button>
 }
 
 view HintButton() {

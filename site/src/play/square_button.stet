@@ -31,11 +31,17 @@ pub view SquareButton(square: Square) {
     on.pointerdown={
       @is_first_tap = event.touch and session.game.phase == :loading and controls.cursor != square
     }
-    on.click={if @is_first_tap { controls.point_at(square) } else { controls.press(square) }}
+    on.click={
+      // The second half of a double click would make the next move too. While loading it can't,
+      // since the square is taken by then, and it may be a finger's second tap.
+      if event.click_count > 1 and session.game.phase != :loading { return }
+      if @is_first_tap { controls.point_at(square) } else { controls.press(square) }
+    }
     on.contextmenu.prevent={controls.rotate()}
     on.keydown={
       if event.key is not "Enter" | " " { return }
       event.prevent_default()
+      if event.repeat { return }
       if controls.cursor is some(aimed) { controls.press(aimed) } else { controls.point_at(square) }
     }
   />
