@@ -1,5 +1,6 @@
 import test_tabs { BrowserTab, wait }
-import ./steps { fleet, heading, load_fully, open_duel, scores }
+import ./rules/samples { full_load }
+import ./steps { fleet, heading, load_fully, open_duel, open_saved, scores }
 
 with test_tabs
 
@@ -28,6 +29,14 @@ test "the cursor stops at the deck's edge, and only goes up the ramp once it's o
   expect tab.is_focused("F1") and scores(tab) == ["0", "0"]
   press_each(tab, "up enter")
   expect scores(tab) == ["0", "40"]
+}
+
+test "the keys still work after Undo has closed the ramp under the cursor" {
+  tab = open_saved(full_load())
+  press_each(tab, "right right right up up up")
+  expect tab.is_focused("Ramp F")
+  press_each(tab, "u left down enter")
+  expect fleet(tab, "blue").starts_with("C4–F4")
 }
 
 test "a hint can be asked for and taken by keys" {
