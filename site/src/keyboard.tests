@@ -1,6 +1,6 @@
-import test_tabs { BrowserTab, wait }
+import test_tabs { BrowserTab, css, wait }
 import ./rules/samples { full_load }
-import ./steps { fleet, heading, load_fully, open_duel, open_saved, scores }
+import ./steps { fleet, heading, load_fully, new_game, open_duel, open_saved, scores }
 
 with test_tabs
 
@@ -37,6 +37,26 @@ test "the keys still work after Undo has closed the ramp under the cursor" {
   expect tab.is_focused("Ramp F")
   press_each(tab, "u left down enter")
   expect fleet(tab, "blue").starts_with("C4–F4")
+}
+
+test "however the square under the cursor goes, the next key brings the cursor back" {
+  set_time_limit(2m)
+  tab = open_saved(full_load())
+  press_each(tab, "right right right up up up")
+  expect tab.is_focused("Ramp F")
+  match each("undo", "new game", "other tab") {
+    "undo" => tab.press("u")
+    "new game" => new_game(tab, ["Selkie"])
+    else => tab.store(:local, "game", `{"setup":{"deck":"fulmar"}}`)
+  }
+
+  match each("left", "right", "up", "down", "enter") {
+    "enter" => tab.press_in("D3", "enter")
+    arrow => tab.press(arrow)
+  }
+
+  // Pointing at D3 shows a way ashore, for the vehicle that is there or would park there.
+  expect tab.is_focused("D3") and tab.count(css(".way")) > 0
 }
 
 test "a hint can be asked for and taken by keys" {
