@@ -10,7 +10,7 @@ import ./choices {
 const middle_square = Square { x: 3, y: 2 }
 
 var picked: Vehicle? = none
-pub var cursor: Square? = none
+var pointed_at: Square? = none
 var resting_square = middle_square
 pub var is_lengthwise = true
 
@@ -20,6 +20,9 @@ live is_loading = session.game.phase == :loading
 pub live squares: List<Square> = pointable_squares(session.game)
 
 pub live tab_stop = if @squares.has(@resting_square) { @resting_square } else { middle_square }
+
+// The ramp's squares come and go, and there's no cursor on one that has gone.
+pub live cursor: Square? = if @squares.has(try @pointed_at) { @pointed_at } else { none }
 
 // The vehicles that the player could move this turn.
 pub live movable: List<Vehicle> = if session.takes_moves {
@@ -63,7 +66,7 @@ pub fn pick_next() {
 }
 
 pub fn point_at(square: Square?) {
-  @cursor = square
+  @pointed_at = square
   @resting_square = square else @resting_square
 }
 
@@ -98,6 +101,6 @@ pub fn press(square: Square) {
 pub fn make(choice: Choice) {
   move = choice.move
   @picked = none
-  @cursor = none
+  @pointed_at = none
   session.play(move)
 }
