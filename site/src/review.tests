@@ -209,6 +209,15 @@ test "the arrow keys go through the delays" {
   expect tab.count(css(`.timeline button[tabindex="0"]`)) == 1
 }
 
+test "on the deck, the arrow keys point at a vehicle to show its way ashore" {
+  tab = open_saved(finished_game())
+  tab.type("Move", "10")
+  tab.focus("D3")
+  for key in ["right", "right", "right", "right", "down"] { tab.press(key) }
+  expect tab.is_focused("G4") and tab.value("Move") == "10"
+  expect tab.attribute(css(".way"), "d") == "M650 350L650 250L650 150L650 50L650 -50"
+}
+
 test "a vehicle that was shut out has its refund in the timeline" {
   tab = open_saved([
     :park(3, pose(1, 1, :east, 2)),
