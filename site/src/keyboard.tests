@@ -1,5 +1,5 @@
 import test_tabs { BrowserTab, css, wait }
-import ./rules/samples { full_load }
+import ./rules/samples { full_load, random_history }
 import ./steps { fleet, heading, load_fully, new_game, open_duel, open_saved, scores }
 
 with test_tabs
@@ -57,6 +57,39 @@ test "however the square under the cursor goes, the next key brings the cursor b
 
   // Pointing at D3 shows a way ashore, for the vehicle that is there or would park there.
   expect tab.is_focused("D3") and tab.count(css(".way")) > 0
+}
+
+// All that pointing can change, on the deck and beside it.
+fn sight(tab: BrowserTab) -> Text {
+  marks = [".way", ".needed", ".clash", ".route", ".outline"].map(it => "{tab.count(css(it))}")
+  "{marks.join(" ")} {tab.screen()}"
+}
+
+test "at every stage, the arrow keys show whatever the mouse shows on each square" {
+  set_time_limit(2m)
+  moves = random_history(:puffin, 1).moves
+  count = each(4, 12, moves.size)
+  tab = open_saved(moves[..count])
+  if count == moves.size { tab.type("Move", "12") }
+
+  path = [
+    ("left", "D3"), ("left", "C3"), ("up", "C2"), ("right", "D2"), ("right", "E2"),
+    ("down", "E3"), ("down", "E4"), ("right", "F4"), ("right", "G4"),
+  ]
+
+  tab.focus("D3")
+  var by_keys = List<Text>()
+  for (key, square) in path {
+    tab.press(key)
+    expect tab.is_focused(square)
+    by_keys.push(sight(tab))
+  }
+
+  expect Set.of(by_keys).size >= 3
+  for step, (_, square) in path {
+    tab.hover(square)
+    expect sight(tab) == by_keys[step]
+  }
 }
 
 test "a hint can be asked for and taken by keys" {
