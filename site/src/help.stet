@@ -4,6 +4,7 @@ import widgets/shortcuts
 import ./keys
 import ./rules/fares { top_fare }
 import ./rules/position { detours_each }
+import ./session
 
 pub view HelpDialog(on.close) {
   <dialog.Dialog class="help" aria-label="How to play" on.close={on.close()}>
@@ -44,7 +45,11 @@ pub view HelpDialog(on.close) {
     </ul>
     <details>
       <summary>"Keyboard"</summary>
-      <p>"Enter presses the square that you're pointing at."</p>
+      if session.is_reviewing {
+        <p>"Tab to the deck, and the arrow keys point at a vehicle to show its way ashore."</p>
+      } else {
+        <p>"Enter presses the square that you're pointing at."</p>
+      }
       <shortcuts.Sheet commands={keys.commands}/>
     </details>
     <footer><button class="primary" on.click={on.close()}>"Got it"</button></footer>

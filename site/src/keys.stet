@@ -10,14 +10,17 @@ pub type Order = aim(Heading) | next_vehicle | rotate | hint | undo | previous_m
 pub live commands: List<Command<Order>> = if session.is_reviewing {
   review_commands
 } else {
-  play_commands
+  pointing_commands + play_commands
 }
 
-const play_commands: List<Command<Order>> = [
+const pointing_commands: List<Command<Order>> = [
   Command { id: :aim(:west), label: "Point left", keys: "left" },
   Command { id: :aim(:east), label: "Point right", keys: "right" },
   Command { id: :aim(:north), label: "Point up", keys: "up" },
   Command { id: :aim(:south), label: "Point down", keys: "down" },
+]
+
+const play_commands: List<Command<Order>> = [
   Command { id: :next_vehicle, label: "Pick the next vehicle", keys: "v" },
   Command { id: :rotate, label: "Rotate", keys: "r" },
   Command { id: :hint, label: "Hint", keys: "h" },
@@ -36,6 +39,12 @@ var listener = shortcuts.Listener()
 pub fn press(event: KeyEvent) {
   order = @listener.press(event, @commands) else return
   if not (event.repeat and order == :undo) { carry_out(order) }
+}
+
+// The review's slider, tabs and chart need the arrow keys, so there they only point from a square.
+pub fn press_on_square(event: KeyEvent) {
+  if not session.is_reviewing { return }
+  if @listener.press(event, pointing_commands) is some(order) { carry_out(order) }
 }
 
 fn carry_out(order: Order) {

@@ -1,4 +1,5 @@
 // The unseen button that lies over a square of the deck.
+import ../keys
 import ../rules/deck { is_aboard }
 import ../rules/fleet { name_of }
 import ../rules/geometry { Square }
@@ -39,7 +40,7 @@ pub view SquareButton(square: Square) {
     }
     on.contextmenu.prevent={controls.rotate()}
     on.keydown={
-      if event.key is not "Enter" | " " { return }
+      if event.key is not "Enter" | " " { return keys.press_on_square(event) }
       event.prevent_default()
       if event.repeat { return }
       if controls.cursor is some(aimed) { controls.press(aimed) } else { controls.point_at(square) }
