@@ -41,7 +41,10 @@ view RacePrompt(vehicle: Vehicle) {
     if controls.aim is some(aim) and not aim.is_exit() {
       <MoveButton choice={aim} label="Drive to {place_name(aim.end())}"/>
     } else if (controls.aim else controls.choices.first_where(it => it.is_exit())) is some(exit) {
-      <MoveButton choice={exit} label="Drive ashore for {session.game.fare() * length_of(vehicle)}"/>
+      <MoveButton
+        choice={exit}
+        label="Drive ashore for {session.game.fare() * length_of(vehicle)}"
+      />
     }
   </div>
 }
@@ -75,7 +78,9 @@ view ParkingPrompt(vehicle: Vehicle) {
 
 // The second half of a double click would land on the button for the next move.
 view MoveButton(choice: Choice, label: Str) {
-  <button class="primary" on.click={if event.click_count <= 1 { controls.make(choice) }}>{label}</button>
+  <button class="primary" on.click={if event.click_count <= 1 { controls.make(choice) }}>
+    {label}
+  </button>
 }
 
 view HintButton() {

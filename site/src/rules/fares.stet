@@ -24,8 +24,8 @@ pub proof fn earlier_pays_more(earlier: Size, later: Size) {
   claim fare_after(earlier) >= fare_after(later)
 }
 
-// Whoever shuts a vehicle out never gains by it. Their own earns nothing, and their rival's is paid
-// as if it had been first ashore.
+// Whoever shuts a vehicle out is paid nothing for it. Their own earns nothing, and their rival's is
+// paid as if it had been first ashore.
 pub fn refund(vehicle: Vehicle, shut_out_by: Player) -> Int {
   if owner_of(vehicle) == shut_out_by { 0 } else { top_fare * length_of(vehicle) }
 }

@@ -209,7 +209,8 @@ fn Game.after_parking(self, vehicle: Vehicle, pose: Pose) -> Game? {
   race_on(position, @turn, 0, earnings, last_drive)
 }
 
-// Walling off the stern never pays whoever does it, and never costs the rival.
+// A parking never pays whoever makes it, and never costs the rival. This is about the one move: a
+// wall can still pay on the next, by leaving the rival no parking but one that shuts vehicles out.
 pub proof fn shutting_out_never_pays(game: Game, vehicle: Vehicle, pose: Pose, next: Game) {
   require game.after_parking(vehicle, pose) is some(found) and identical(found, next)
   claim next.score(game.turn) == game.score(game.turn)
@@ -217,7 +218,11 @@ pub proof fn shutting_out_never_pays(game: Game, vehicle: Vehicle, pose: Pose, n
 
   // The prover is slow to find this by itself.
   prove every other: Vehicle {
-    if owner_of(other) == game.turn { next.earnings[other] == game.earnings[other] } else { next.earnings[other] >= game.earnings[other] }
+    if owner_of(other) == game.turn {
+      next.earnings[other] == game.earnings[other]
+    } else {
+      next.earnings[other] >= game.earnings[other]
+    }
   }
 }
 
@@ -239,7 +244,8 @@ fn Game.after_maneuver(self, vehicle: Vehicle, maneuver: Maneuver) -> Game? {
 
   // That path is the maneuver that was asked for.
   claim if result is some(next) and @position.layout.places[vehicle] is :parked(pose) {
-    next.last_drive == Drive { vehicle, route: maneuver.route(pose), in_reverse: maneuver.in_reverse }
+    next.last_drive
+      == Drive { vehicle, route: maneuver.route(pose), in_reverse: maneuver.in_reverse }
   }
 
   // Going ashore earns this round's fare for each square, and nothing else earns anything.

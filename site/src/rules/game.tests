@@ -1,6 +1,6 @@
 import ./fleet { all_vehicles }
 import ./poses { pose }
-import ./samples { full_load, legal_moves, played, random_game }
+import ./samples { full_load, legal_moves, played, random_game, written_moves }
 
 const straight_on = Maneuver { steer: :straight }
 
@@ -92,4 +92,14 @@ test "while loading, a vehicle waits for just as long as it has somewhere to par
       }
     }
   }
+}
+
+// This is an open question in README.md, and the test goes if the rule changes.
+test "a wall can leave the rival no parking but one that pays whoever built it" {
+  game = played(written_moves("R4 A5–A6, B4 G1–G2, R1 B1–B4"))
+  expect game.turn == :blue and not game.position.layout.places.has(:shut_out)
+
+  replies = legal_moves(game).map(move => game.after(move) else panic("an illegal move"))
+  expect replies.map(next => next.score(:red)).min() == 120
+  expect replies.all(next => next.score(:blue) == 0)
 }
