@@ -10,6 +10,21 @@ they built together. Play a friend or one of three computer rivals, on one of th
 It's a page of HTML and SVG, written in Stet. Stet's pages are experimental, and this one has only
 been tried in Chromium.
 
+## Open questions for the owner
+
+1. **Should a wall at the stern win?** The rule on shut-outs is meant to stop that, and doesn't. If Red
+   parks a car at A5–A6 and then its trailer at B1–B4, Blue has only column A left. Any parking there
+   shuts out three of Blue's own vehicles, and pays Red at least 120. Those two moves won all of 36
+   games against the three computer rivals, which don't see the trap. A friend can spring it first,
+   with their own trailer. The rule could instead charge a forced shut-out to whoever forced it, or
+   refuse a parking that leaves the next player only such moves. Either would change some saved games.
+2. **Who's to blame when two ways ashore are equally blocked?** The review names only those on the
+   way that it shows. A vehicle on the other can be told "It never held anyone up". About one delay in
+   six has such a tie, in random games. The review could show each way, and blame those on any.
+3. **Should a game that's thrown away be recoverable?** Play again and Play from here discard moves at
+   one click, as New game does from its dialog, and Undo has no redo. The page could offer the
+   old game back.
+
 ## How to play
 
 **Load.** Take turns to pick a vehicle and click a square. It drives in over the stern, nose first,
@@ -23,8 +38,8 @@ ring. The page searches the race as you go, and says so when it has seen to the 
 was, the route, who stood in it, and the parking that each of them came from. You can play on from
 any moment.
 
-Hint and Undo work in both halves, and so does the keyboard, whose keys are under Rules. The game is
-saved in the browser.
+Hint and Undo work in both halves. The keyboard works there and in the review, and its keys are under
+Rules. The game is saved in the browser, and every tab shows the same one.
 
 ## The rules
 
@@ -39,11 +54,12 @@ The brief leaves the details open, so these are the page's own.
 - A maneuver has to leave the vehicle with fewer squares to drive, as measured on an empty deck. Each
   player has two detours that needn't. Without this, whoever led could plug the ramp for ever.
 - A vehicle with nowhere left to park is shut out. It earns nothing if its owner did that, and the
-  top fare if the rival did. Without this, walling off the stern would pay.
+  top fare if the rival did. That goes by who parked last, even if they had no other choice.
 - The game ends when nobody can move. Anything that's still aboard earns nothing.
 - A *delay* is a turn on which a vehicle stayed put while each of its quickest ways ashore had
   someone in it. The quickest take the fewest maneuvers without a detour, and the page shows the one
-  with the fewest blockers. A delay doesn't say that the vehicle would otherwise have moved.
+  with the fewest blockers, and then the fewest squares. A delay doesn't say that the vehicle would
+  otherwise have moved. A gridlock ends with one more turn for each player, whose delays count too.
 - A delay counts against a blocker's parking only if that blocker had made no maneuver yet. Once it
   has moved, even back to the same squares, its later delays count against no parking. "Held rival"
   and "Held own" leave those out, and the parking's story lists them apart, under "After it moved".
@@ -66,7 +82,8 @@ covers what the page draws.
 - **A player who has a legal maneuver must make one.** No move passes, the turn never skips such a
   player, and the game doesn't end while there is one. Whoever has the turn can move, in both halves.
 - A vehicle is shut out exactly when it has nowhere left to park. That pays the top fare if the rival
-  did it, and nothing otherwise. A parking changes no other earnings, so it never pays its own side.
+  did it, and nothing otherwise. A parking changes no other earnings. It can still force the rival
+  into a shut-out on the next move, as in the first open question.
 - Whoever parks last is due to start the race. Each turn is counted, even one that's missed.
 - An exit earns that round's fare for each square, and an earlier round pays more until the fare is 1.
   Whatever is still aboard has earned nothing.
@@ -80,8 +97,9 @@ covers what the page draws.
 
 - The vehicles that can be picked are just those of the player's that have a legal move.
 - A vehicle's choices are all of its legal moves, and no others. Each maneuver has a square of its
-  own, on the deck or at the ramp's foot, with no vehicle on it. That each parking can be pointed at
-  is only tested, and so is turning a click into a move.
+  own, on the deck or at the ramp's foot, with no vehicle on it. That each place can be pointed at is
+  only tested, and so is turning a click into a move. A player can't choose which way a vehicle faces
+  there, which makes no difference to the race.
 
 **The review,** in delays.stet, turns.stet and tally.stet in site/src/review:
 
@@ -121,9 +139,11 @@ covers what the page draws.
   compared with a plain search in random games.
 - That the search's race is the rules' race. Every move is compared throughout 60 or so random games,
   and exact results are compared with trying every line of 15 games' endings.
+- Adding up the scores, and who wins.
 - The estimate and the computer's play. The estimate is a rough guess, and so is a search that hasn't
   reached the end.
-- All that the page draws and says, its controls, and saving.
+- All that the page draws and says, its controls, and saving. If two tabs save within a few
+  milliseconds of each other, one's change can be lost.
 
 ## The code
 
