@@ -10,21 +10,6 @@ they built together. Play a friend or one of three computer rivals, on one of th
 It's a page of HTML and SVG, written in Stet. Stet's pages are experimental, and this one has only
 been tried in Chromium.
 
-## Open questions for the owner
-
-1. **Should a wall at the stern win?** The rule on shut-outs is meant to stop that, and doesn't. If Red
-   parks a car at A5–A6 and then its trailer at B1–B4, Blue has only column A left. Any parking there
-   shuts out three of Blue's own vehicles, and pays Red at least 120. Those two moves won all of 36
-   games against the three computer rivals, which don't see the trap. A friend can spring it first,
-   with their own trailer. The rule could instead charge a forced shut-out to whoever forced it, or
-   refuse a parking that leaves the next player only such moves. Either would change some saved games.
-2. **Who's to blame when two ways ashore are equally blocked?** The review names only those on the
-   way that it shows. A vehicle on the other can be told "It never held anyone up". About one delay in
-   six has such a tie, in random games. The review could show each way, and blame those on any.
-3. **Should a game that's thrown away be recoverable?** Play again and Play from here discard moves at
-   one click, as New game does from its dialog, and Undo has no redo. The page could offer the
-   old game back.
-
 ## How to play
 
 **Load.** Take turns to pick a vehicle and click a square. It drives in over the stern, nose first,
@@ -53,18 +38,26 @@ The brief leaves the details open, so these are the page's own.
 - You must move if you can, and you miss a turn if you can't.
 - A maneuver has to leave the vehicle with fewer squares to drive, as measured on an empty deck. Each
   player has two detours that needn't. Without this, whoever led could plug the ramp for ever.
-- A vehicle with nowhere left to park is shut out. It earns nothing if its owner did that, and the
-  top fare if the rival did. That goes by who parked last, even if they had no other choice.
+- A vehicle with nowhere left to park is shut out. If the player who did that had a parking that would
+  have shut out nothing, their own vehicles earn nothing, and the rival's earn the top fare.
+- A shut-out is *forced* when every parking open to the player, of every vehicle that they have
+  waiting, would shut out a vehicle of either side. Then each vehicle that's shut out earns its top
+  fare, whoever owns it, and whichever parking they take. A top fare is more than most vehicles earn in
+  the race, so a shut-out can still suit one side better.
+- A saved game keeps its moves, and is scored by these rules whenever it was played.
 - The game ends when nobody can move. Anything that's still aboard earns nothing.
 - A *delay* is a turn on which a vehicle stayed put while each of its quickest ways ashore had
   someone in it. The quickest take the fewest maneuvers without a detour, and the page shows the one
   with the fewest blockers, and then the fewest squares. A delay doesn't say that the vehicle would
   otherwise have moved. A gridlock ends with one more turn for each player, whose delays count too.
+- Only those on the way that's shown are blamed, even if another way is equally blocked. So a parking
+  that no delay counts against may still have been in someone's way.
 - A delay counts against a blocker's parking only if that blocker had made no maneuver yet. Once it
   has moved, even back to the same squares, its later delays count against no parking. "Held rival"
   and "Held own" leave those out, and the parking's story lists them apart, under "After it moved".
 - The most awkward parking is the one with the highest "Held rival", and the earliest of them in a
-  tie. If all are 0, none is named. Nor is one after a gridlock, when the deck has no banner.
+  tie. If all are 0, none is named. After a gridlock it's named under the result, and not across the
+  deck, where it would cover the stuck vehicles.
 
 ## What's proved
 
