@@ -32,6 +32,15 @@ pub fn full_load() -> List<Move> {
   ]
 }
 
+// Blue has only column A left, and each place there shuts vehicles out.
+pub const wall = "R4 A5–A6, B4 G1–G2, R1 B1–B4"
+
+// Wherever Red parks now, Blue's trailer is shut out.
+pub const tight_deck = "R5 E3–F3, B2 A1–C1, R4 A5–B5, B3 D2–D4, R1 C6–F6, B4 A3–A4"
+
+// Each place for Red's trailer shuts something out, but there's one for a van that doesn't.
+pub const room_for_a_van = "R5 B6–C6, B3 B2–B4, R4 F2–F3, B2 D5–F5"
+
 pub fn played(moves: [Move], ferry: Deck = :puffin) -> Game {
   var game = Game(ferry)
   for move in moves { game = game.after(move) else panic("an illegal move") }

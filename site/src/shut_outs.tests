@@ -1,0 +1,80 @@
+// What a shut-out pays, and what the page says of it.
+import test_tabs { BrowserTab, css, wait }
+import ./rules/samples { room_for_a_van, tight_deck, wall, written_moves }
+import ./steps { advice, fleet, heading, open_saved, scores }
+
+with test_tabs
+
+// Points at a place that lies across the ship.
+fn point(tab: BrowserTab, vehicle: Str, square: Str) {
+  if tab.is_visible("Lengthwise") { tab.click("Lengthwise") }
+  tab.click(vehicle)
+  tab.hover(square)
+}
+
+fn park(tab: BrowserTab, vehicle: Str, square: Str) {
+  point(tab, vehicle, square)
+  tab.click(square)
+  wait(2s)
+}
+
+test "after a wall, each vehicle that's shut out earns its top fare" {
+  tab = open_saved(written_moves(wall))
+  point(tab, "Blue car 5", "A2")
+  expect tab.is_visible("Park at A2–A3")
+  warning = advice(tab)
+
+  park(tab, "Blue car 5", "A2")
+  expect scores(tab) == ["160", "200"]
+  expect fleet(tab, "red") == "B1–B4, out +60, out +60, A5–A6, out +40"
+  expect fleet(tab, "blue") == "out +80, out +60, out +60, G1–G2, A2–A3"
+  expect warning == "Parking here shuts out 6 vehicles, which pays Red 160 and Blue 200."
+  expect tab.is_visible("Blue shut out 6 vehicles, which pays Red 160 and Blue 200.")
+}
+
+test "a saved game that had a wall keeps its moves, and is scored as a forced shut-out" {
+  race = "B4 ashore, R1 D4–G4, B5 F1–G1, R4 F3–G3, B5 ashore, R4 ashore, R1 ashore"
+  tab = open_saved(written_moves("{wall}, B5 A2–A3, {race}"))
+  expect heading(tab) == "Blue wins, 276 to 264" and tab.is_visible("11 / 11")
+  expect tab.texts(css(`[data-lane="Blue trailer 1"] > *`))
+    == ["B1", "+80", "shut out, and left on the quay"]
+}
+
+test "a forced shut-out can be undone, and a last place that shuts out nothing pays nothing" {
+  tab = open_saved(written_moves(wall))
+  park(tab, "Blue car 5", "A1")
+  expect scores(tab) == ["120", "200"]
+  expect fleet(tab, "red") == "B1–B4, out +60, out +60, A5–A6, quay"
+  expect fleet(tab, "blue") == "out +80, out +60, out +60, G1–G2, A1–A2"
+  tab.click("Undo")
+  expect scores(tab) == ["0", "0"]
+
+  park(tab, "Blue car 5", "A1")
+  park(tab, "Red car 5", "A3")
+  expect fleet(tab, "red") == "B1–B4, out +60, out +60, A5–A6, A3–A4"
+  expect scores(tab) == ["120", "200"] and heading(tab) == "Red to move"
+}
+
+test "a shut-out is still forced if the player takes a place that shuts out more than it must" {
+  (square, place, outcome, paid) = each(
+    ("C4", "C3–C5", "Blue trailer 1, which pays Blue 80.", "0 to 80"),
+    ("C3", "C2–C4", "Red van 3 and Blue trailer 1, which pays Red 60 and Blue 80.", "60 to 80"),
+  )
+
+  tab = open_saved(written_moves(tight_deck))
+  point(tab, "Red van 2", square)
+  expect tab.is_visible("Park at {place}") and advice(tab) == "Parking here shuts out {outcome}"
+  park(tab, "Red van 2", square)
+  expect scores(tab).join(" to ") == paid and tab.is_visible("Red shut out {outcome}")
+}
+
+test "a shut-out isn't forced if another of the player's vehicles could have avoided it" {
+  tab = open_saved(written_moves(room_for_a_van))
+  point(tab, "Red trailer 1", "A4")
+  expect advice(tab)
+    == "Parking here shuts out Red van 2, Red van 3 and Blue trailer 1, which pays Blue 80."
+
+  park(tab, "Red trailer 1", "A4")
+  expect fleet(tab, "red") == "A3–A6, out +0, out +0, F2–F3, B6–C6"
+  expect scores(tab) == ["0", "80"]
+}
