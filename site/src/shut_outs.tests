@@ -1,7 +1,12 @@
 // What a shut-out pays, and what the page says of it.
 import test_tabs { BrowserTab, css, wait }
-import ./rules/samples { room_for_a_van, tight_deck, wall, written_moves }
+import ./rules/deck { Deck }
+import ./rules/fleet as fleets { Player, name_of }
+import ./rules/samples {
+  careless_loading, newly_shut_out, room_for_a_van, tight_deck, wall, written_moves,
+}
 import ./steps { advice, fleet, heading, open_saved, scores }
+import ./words { place_name, square_name }
 
 with test_tabs
 
@@ -77,4 +82,42 @@ test "a shut-out isn't forced if another of the player's vehicles could have avo
   park(tab, "Red trailer 1", "A4")
   expect fleet(tab, "red") == "A3–A6, out +0, out +0, F2–F3, B6–C6"
   expect scores(tab) == ["0", "80"]
+}
+
+// What a sentence such as "…, which pays Red 60 and Blue 80." gives a player.
+fn said_pay(sentence: Str, player: Player) -> Int {
+  (_, some(payments)) = sentence.cut_text("which pays ") else return 0
+  (_, some(rest)) = payments.cut_text("{player.title} ") else return 0
+  rest.replace(".", "").cut(' ').0.to_int() else panic("no amount")
+}
+
+fn points(tab: BrowserTab) -> List<Int> {
+  scores(tab).map(score => score.to_int() else panic("no score"))
+}
+
+test "in any game, a shut-out pays each side what the advice and the notice say" {
+  set_time_limit(2m)
+  ferry = each(Deck.puffin, Deck.selkie, Deck.fulmar)
+  history = careless_loading(ferry, each(0, 4, 9))
+  for count, move in history.moves {
+    :park(vehicle, pose) = move else break
+    game = history.moments[count]
+    if newly_shut_out(game, history.moments[count + 1]).is_empty() { continue }
+    tab = open_saved(history.moves[..count], setup: `{"deck":"NAME"}`.replace("NAME", ferry.name))
+    if not pose.heading.is_lengthwise() { tab.click("Lengthwise") }
+    tab.click(name_of(vehicle))
+    square = square_name(pose.aligned().squares()[(pose.length - 1) / 2])
+    tab.hover(square)
+    expect tab.is_visible("Park at {place_name(pose)}")
+    (warning, before) = (advice(tab), points(tab))
+
+    tab.click(square)
+    wait(2s)
+    expect tab.is_visible(warning.replace("Parking here shuts", "{game.turn.title} shut"))
+    for player in Player.all {
+      expect points(tab)[Int(player)] - before[Int(player)] == said_pay(warning, player)
+    }
+
+    tab.close()
+  }
 }

@@ -209,6 +209,25 @@ fn Game.after_parking(self, vehicle: Vehicle, pose: Pose) -> Game? {
   race_on(position, @turn, 0, earnings, last_drive)
 }
 
+spec fn is_shut_out_between(before: Game, after: Game, vehicle: Vehicle) -> Bool {
+  before.position.is_waiting(vehicle) and after.position.layout.places[vehicle] == :shut_out
+}
+
+// Whatever the rival has done, the player to load has a parking that leaves none of their own
+// vehicles unpaid on the quay.
+pub proof fn nobody_has_to_lose_a_fare(game: Game) {
+  require game.phase == :loading
+  claim any vehicle: Vehicle {
+    any pose: Pose {
+      game.after_parking(vehicle, pose) is some(next) and every own: Vehicle {
+        if owner_of(own) == game.turn and is_shut_out_between(game, next, own) {
+          next.earnings[own] == top_fare * length_of(own)
+        }
+      }
+    }
+  }
+}
+
 // A parking never pays whoever makes it, and never costs the rival. This is about the one move: a
 // wall can still pay on the next, by leaving the rival no parking but one that shuts vehicles out.
 pub proof fn shutting_out_never_pays(game: Game, vehicle: Vehicle, pose: Pose, next: Game) {

@@ -1,6 +1,8 @@
 import ./fleet { all_vehicles }
 import ./poses { pose }
-import ./samples { full_load, legal_moves, played, random_game, written_moves }
+import ./samples {
+  careless_loading, full_load, legal_moves, newly_shut_out, played, random_game, written_moves,
+}
 
 const straight_on = Maneuver { steer: :straight }
 
@@ -92,6 +94,33 @@ test "while loading, a vehicle waits for just as long as it has somewhere to par
       }
     }
   }
+}
+
+test "every parking on a crowded deck pays by whether the player had a way to shut nothing out" {
+  set_time_limit(2m)
+  ferry = each(Deck.puffin, Deck.selkie, Deck.fulmar)
+  var seen = Set<Bool>()
+  for game in List.filled_by(8, seed => careless_loading(ferry, seed)).flat_map(it => it.moments) {
+    // Trying every parking on an open deck would take minutes.
+    moves = legal_moves(game)
+    if game.phase != :loading or moves.size > 60 { continue }
+    outcomes = moves.map(move => game.after(move) else panic("an illegal move"))
+    is_forced = outcomes.all(next => not newly_shut_out(game, next).is_empty())
+
+    for next in outcomes {
+      var expected = copy game.earnings
+      for vehicle in newly_shut_out(game, next) {
+        if owner_of(vehicle) == game.turn { seen.add(is_forced) }
+        if is_forced or owner_of(vehicle) != game.turn {
+          expected[vehicle] = 20 * length_of(vehicle)
+        }
+      }
+
+      expect next.earnings == expected
+    }
+  }
+
+  expect seen.has(true) and seen.has(false)
 }
 
 // This is an open question in README.md, and the test goes if the rule changes.

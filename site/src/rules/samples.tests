@@ -102,3 +102,21 @@ fn nearness_to_bow(move: Move) -> Int {
 }
 
 pub fn random_game(ferry: Deck, seed: Int) -> List<Game> { random_history(ferry, seed).moments }
+
+// The loading of a game in which both players park anywhere, so that the stern is soon crowded.
+pub fn careless_loading(ferry: Deck, seed: Int) -> History {
+  var rng = random.new(seed), history = History(ferry)
+  while history.latest().phase == :loading {
+    moves = legal_moves(history.latest())
+    if not history.play(moves[rng.below(moves.size)]) { panic("a listed move was refused") }
+  }
+
+  history
+}
+
+pub fn newly_shut_out(before: Game, after: Game) -> List<Vehicle> {
+  all_vehicles.filter(vehicle => {
+    before.position.layout.places[vehicle] != :shut_out
+      and after.position.layout.places[vehicle] == :shut_out
+  })
+}
