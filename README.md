@@ -75,8 +75,12 @@ covers what the page draws.
 - **A player who has a legal maneuver must make one.** No move passes, the turn never skips such a
   player, and the game doesn't end while there is one. Whoever has the turn can move, in both halves.
 - A vehicle is shut out exactly when it has nowhere left to park. That pays the top fare if the rival
-  did it, and nothing otherwise. A parking changes no other earnings. It can still force the rival
-  into a shut-out on the next move, as in the first open question.
+  did it or it was forced, and nothing otherwise. A parking changes no other earnings, and lowers no
+  score.
+- **Whatever the rival has done, the player to load has a parking that leaves none of their own
+  vehicles unpaid on the quay.** One that they chose to shut out earlier stays unpaid.
+- **A parking never pays whoever makes it, if they could have parked without shutting anything out.**
+  This is about the one move. It can still set up a forced shut-out that suits them.
 - Whoever parks last is due to start the race. Each turn is counted, even one that's missed.
 - An exit earns that round's fare for each square, and an earlier round pays more until the fare is 1.
   Whatever is still aboard has earned nothing.
@@ -135,7 +139,8 @@ covers what the page draws.
 - Adding up the scores, and who wins.
 - The estimate and the computer's play. The estimate is a rough guess, and so is a search that hasn't
   reached the end.
-- All that the page draws and says, its controls, and saving. If two tabs save within a few
+- That a parking pays each side what the page says it will.
+- All else that the page draws and says, its controls, and saving. If two tabs save within a few
   milliseconds of each other, one's change can be lost.
 
 ## The code

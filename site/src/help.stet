@@ -21,8 +21,13 @@ pub view HelpDialog(on.close) {
         "A turn needs room to straighten up. A van or a trailer also needs the square inside the bend."
       </li>
       <li>
-        "Leave room for the queue. If you shut out a vehicle of your own, it earns nothing. If you "
-        "shut out your rival's, they're paid its top fare."
+        "Leave room for the queue. If you choose to shut out a vehicle of your own, it earns nothing. "
+        "If you shut out your rival's, they're paid its top fare."
+      </li>
+      <li>
+        "A shut-out is forced if every place, for every vehicle that you have waiting, would shut "
+        "something out. Then each vehicle that's shut out earns its top fare, whoever owns it and "
+        "wherever you park."
       </li>
     </ul>
     <h3>"2. Race"</h3>

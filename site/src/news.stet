@@ -1,5 +1,5 @@
 // Puts a move into words, given the game before and after it.
-import ./rules/fleet { all_vehicles, name_of }
+import ./rules/fleet { Player, all_vehicles, name_of }
 import ./rules/game { Game }
 import ./rules/road { end_of }
 import ./words { listed, place_name }
@@ -39,15 +39,18 @@ pub fn notices(before: Game, after: Game) -> List<Text> {
   found
 }
 
-// The end of a sentence that says who a parking shuts out, and what that pays the rival.
+// The end of a sentence that says who a parking shuts out, and what that pays each side.
 pub fn shut_out_by(before: Game, after: Game) -> Text? {
   losers = all_vehicles.filter(vehicle => {
     before.position.is_waiting(vehicle) and after.position.layout.places[vehicle] == :shut_out
   })
 
   if losers.is_empty() { return none }
-  rival = before.turn.rival()
-  refunds = after.score(rival) - before.score(rival)
+  payments = Player.all.filter_map(player => {
+    refunds = after.score(player) - before.score(player)
+    if refunds > 0 { "{player.title} {refunds}" } else { none }
+  })
+
   names = if losers.size > 3 { "{losers.size} vehicles" } else { listed(losers.map(name_of)) }
-  if refunds > 0 { "{names}, which pays {rival.title} {refunds}." } else { "{names}." }
+  if payments.is_empty() { "{names}." } else { "{names}, which pays {listed(payments)}." }
 }

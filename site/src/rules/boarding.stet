@@ -2,7 +2,7 @@
 // as often as it likes.
 import ./deck { is_aboard, stern_ramp }
 import ./geometry { Length, Pose, Square, Steer }
-import ./road { Road, Route, end_of }
+import ./road { Road, Route, end_of, keeps_clear_of }
 
 // A vehicle that's waiting at the foot of the stern ramp.
 pub fn at_stern(lane: Int, length: Length) -> Pose {
@@ -139,6 +139,23 @@ pub proof fn same_ways_to_park(a: Road, b: Road, length: Length) {
   }
 
   prove every square: Square { a.is_free(square) == b.is_free(square) }
+}
+
+// One more vehicle on the deck closes the ways that cross it, and no others.
+pub proof fn fewer_ways_to_park(before: Road, after: Road, added: Pose, length: Length) {
+  require before.deck == after.deck and before.ramp == after.ramp
+  require every pose: Pose {
+    after.others.has(pose) == (before.others.has(pose) or pose == added)
+  }
+
+  claim every route: Route {
+    is_way_to_park(after, length, route)
+      == (is_way_to_park(before, length, route) and keeps_clear_of(route, added))
+  }
+
+  prove every square: Square {
+    after.is_free(square) == (before.is_free(square) and not added.covers(square))
+  }
 }
 
 // The first vehicle aboard can drive straight in, along a lane that has no fixture near the stern.

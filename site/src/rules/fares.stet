@@ -24,10 +24,10 @@ pub proof fn earlier_pays_more(earlier: Size, later: Size) {
   claim fare_after(earlier) >= fare_after(later)
 }
 
-// Whoever shuts a vehicle out is paid nothing for it. Their own earns nothing, and their rival's is
-// paid as if it had been first ashore.
-pub fn refund(vehicle: Vehicle, shut_out_by: Player) -> Int {
-  if owner_of(vehicle) == shut_out_by { 0 } else { top_fare * length_of(vehicle) }
+// A vehicle that's shut out is paid as if it had been first ashore, unless its owner shut it out
+// when they didn't have to.
+pub fn refund(vehicle: Vehicle, shut_out_by: Player, is_forced: Bool) -> Int {
+  if owner_of(vehicle) == shut_out_by and not is_forced { 0 } else { top_fare * length_of(vehicle) }
 }
 
 expect fare_after(0) == 20 and fare_after(1) == 20 and fare_after(2) == 19 and fare_after(99) == 1

@@ -172,12 +172,23 @@ fn Game.after_parking(self, vehicle: Vehicle, pose: Pose) -> Game? {
     }
   }
 
-  // The rival gets the top fare for each vehicle that this shuts out, and no other earnings change.
+  // That's when each of its ways to park crossed this place.
   claim if result is some(next) {
     every other: Vehicle {
-      is_shut_out = @position.is_waiting(other) and next.position.layout.places[other] == :shut_out
+      is_shut_out_between(self, next, other)
+        == (other != vehicle
+          and @position.is_waiting(other)
+          and not @position.has_way_past(other, pose))
+    }
+  }
+
+  // Each vehicle that this shuts out gets the top fare, if it's the rival's or the shut-out was
+  // forced. No other earnings change.
+  claim if result is some(next) {
+    every other: Vehicle {
+      is_paid = owner_of(other) != @turn or not @position.can_spare_all(@turn)
       next.earnings[other]
-        == if is_shut_out and owner_of(other) != @turn {
+        == if is_shut_out_between(self, next, other) and is_paid {
           top_fare * length_of(other)
         } else {
           @earnings[other]
@@ -189,18 +200,21 @@ fn Game.after_parking(self, vehicle: Vehicle, pose: Pose) -> Game? {
   if not @position.is_waiting(vehicle) { return none }
   route = try @position.ways_to_park(vehicle).first_where(way => end_of(way) == pose)
 
-  var position = @position, earnings = @earnings
-  position.layout.park(vehicle, route)
+  var position = @position.with_parked(vehicle, route)
+  spec parked = position
   unfitting = position.shut_out_unfitting()
-  for at, other in unfitting {
-    invariant every each: Vehicle {
-      earnings[each]
-        == if unfitting[..at].has(each) { refund(each, @turn) } else { @earnings[each] }
-    }
-
-    earnings[other] = refund(other, @turn)
+  prove every other: Vehicle {
+    unfitting.has(other) == (parked.is_waiting(other) and not parked.has_way_to_park(other))
   }
 
+  prove every other: Vehicle {
+    unfitting.has(other)
+      == (other != vehicle
+        and @position.is_waiting(other)
+        and not @position.has_way_past(other, pose))
+  }
+
+  earnings = @refunded(unfitting)
   last_drive = Drive { vehicle, route }
   for turn in [@turn.rival(), @turn] {
     if position.has_queue(turn) { return Game { position, turn, earnings, last_drive } }
@@ -209,8 +223,42 @@ fn Game.after_parking(self, vehicle: Vehicle, pose: Pose) -> Game? {
   race_on(position, @turn, 0, earnings, last_drive)
 }
 
+// The earnings once the player to load has shut these vehicles out.
+fn Game.refunded(self, losers: [Vehicle]) -> [Int; vehicle_count] {
+  claim every vehicle: Vehicle {
+    result[vehicle]
+      == if losers.has(vehicle) {
+        refund(vehicle, @turn, not @position.can_spare_all(@turn))
+      } else {
+        @earnings[vehicle]
+      }
+  }
+
+  // Trying the other parkings is slow, and only matters to the player's own vehicles.
+  is_forced = losers.any(loser => owner_of(loser) == @turn) and @position.must_shut_out(@turn)
+  var earnings = @earnings
+  for at, loser in losers {
+    invariant every each: Vehicle {
+      earnings[each]
+        == if losers[..at].has(each) { refund(each, @turn, is_forced) } else { @earnings[each] }
+    }
+
+    earnings[loser] = refund(loser, @turn, is_forced)
+  }
+
+  earnings
+}
+
 spec fn is_shut_out_between(before: Game, after: Game, vehicle: Vehicle) -> Bool {
   before.position.is_waiting(vehicle) and after.position.layout.places[vehicle] == :shut_out
+}
+
+spec fn leaves_no_own_unpaid(game: Game, next: Game) -> Bool {
+  every own: Vehicle {
+    if owner_of(own) == game.turn and is_shut_out_between(game, next, own) {
+      next.earnings[own] == top_fare * length_of(own)
+    }
+  }
 }
 
 // Whatever the rival has done, the player to load has a parking that leaves none of their own
@@ -218,31 +266,50 @@ spec fn is_shut_out_between(before: Game, after: Game, vehicle: Vehicle) -> Bool
 pub proof fn nobody_has_to_lose_a_fare(game: Game) {
   require game.phase == :loading
   claim any vehicle: Vehicle {
-    any pose: Pose {
-      game.after_parking(vehicle, pose) is some(next) and every own: Vehicle {
-        if owner_of(own) == game.turn and is_shut_out_between(game, next, own) {
-          next.earnings[own] == top_fare * length_of(own)
+    any route: Route {
+      game.position.is_open_to(game.turn, vehicle, route)
+        and if game.after_parking(vehicle, end_of(route)) returns outcome {
+          outcome is some(next) and leaves_no_own_unpaid(game, next)
         }
-      }
+    }
+  }
+
+  prove any vehicle: Vehicle {
+    any route: Route {
+      game.position.is_open_to(game.turn, vehicle, route)
+        and (not game.position.can_spare_all(game.turn)
+          or game.position.leaves_room(vehicle, end_of(route)))
     }
   }
 }
 
-// A parking never pays whoever makes it, and never costs the rival. This is about the one move: a
-// wall can still pay on the next, by leaving the rival no parking but one that shuts vehicles out.
-pub proof fn shutting_out_never_pays(game: Game, vehicle: Vehicle, pose: Pose, next: Game) {
-  require game.after_parking(vehicle, pose) is some(found) and identical(found, next)
+// A player who could have parked without shutting anything out is paid nothing for what they do
+// instead.
+pub proof fn chosen_shut_out_never_pays(
+  game: Game,
+  harmless: (Vehicle, Pose),
+  taken: (Vehicle, Pose),
+  next: Game,
+) {
+  require game.after_parking(harmless.0, harmless.1) is some(spared)
+    and every other: Vehicle { not is_shut_out_between(game, spared, other) }
+  require game.after_parking(taken.0, taken.1) is some(found) and identical(found, next)
   claim next.score(game.turn) == game.score(game.turn)
-  claim next.score(game.turn.rival()) >= game.score(game.turn.rival())
+
+  prove game.position.leaves_room(harmless.0, harmless.1)
+  prove game.position.can_spare_all(game.turn)
+  prove every own: Vehicle {
+    if owner_of(own) == game.turn { next.earnings[own] == game.earnings[own] }
+  }
+}
+
+// A parking never lowers a score, whether it was forced or not.
+pub proof fn parking_costs_nobody(game: Game, vehicle: Vehicle, pose: Pose, next: Game) {
+  require game.after_parking(vehicle, pose) is some(found) and identical(found, next)
+  claim every player: Player { next.score(player) >= game.score(player) }
 
   // The prover is slow to find this by itself.
-  prove every other: Vehicle {
-    if owner_of(other) == game.turn {
-      next.earnings[other] == game.earnings[other]
-    } else {
-      next.earnings[other] >= game.earnings[other]
-    }
-  }
+  prove every other: Vehicle { next.earnings[other] >= game.earnings[other] }
 }
 
 fn Game.after_maneuver(self, vehicle: Vehicle, maneuver: Maneuver) -> Game? {

@@ -1,7 +1,8 @@
 import ./fleet { all_vehicles }
 import ./poses { pose }
 import ./samples {
-  careless_loading, full_load, legal_moves, newly_shut_out, played, random_game, written_moves,
+  careless_loading, full_load, legal_moves, newly_shut_out, played, random_game, wall,
+  written_moves,
 }
 
 const straight_on = Maneuver { steer: :straight }
@@ -100,7 +101,7 @@ test "every parking on a crowded deck pays by whether the player had a way to sh
   set_time_limit(2m)
   ferry = each(Deck.puffin, Deck.selkie, Deck.fulmar)
   var seen = Set<Bool>()
-  for game in List.filled_by(8, seed => careless_loading(ferry, seed)).flat_map(it => it.moments) {
+  for game in List.filled_by(12, seed => careless_loading(ferry, seed)).flat_map(it => it.moments) {
     // Trying every parking on an open deck would take minutes.
     moves = legal_moves(game)
     if game.phase != :loading or moves.size > 60 { continue }
@@ -123,12 +124,13 @@ test "every parking on a crowded deck pays by whether the player had a way to sh
   expect seen.has(true) and seen.has(false)
 }
 
-// This is an open question in README.md, and the test goes if the rule changes.
-test "a wall can leave the rival no parking but one that pays whoever built it" {
-  game = played(written_moves("R4 A5–A6, B4 G1–G2, R1 B1–B4"))
+test "however a walled-in player parks, they're paid for the three vehicles that it costs them" {
+  game = played(written_moves(wall))
   expect game.turn == :blue and not game.position.layout.places.has(:shut_out)
 
   replies = legal_moves(game).map(move => game.after(move) else panic("an illegal move"))
   expect replies.map(next => next.score(:red)).min() == 120
-  expect replies.all(next => next.score(:blue) == 0)
+
+  // Blue gets its trailer, a van or a car aboard.
+  expect Set.of(replies.map(next => next.score(:blue))) == Set.of([160, 180, 200])
 }

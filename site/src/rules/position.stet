@@ -1,14 +1,17 @@
 // All that decides which moves there are, whoever's turn it is.
-import ./boarding { fits_on_empty_deck, is_way_to_park, same_ways_to_park, ways_to_park }
+import ./boarding {
+  fits_on_empty_deck, fewer_ways_to_park, is_way_to_park, same_ways_to_park, ways_to_park,
+}
 import ./deck { Deck }
 import ./distances { Distances }
 import ./fleet { Player, Vehicle, all_vehicles, length_of, owner_of }
-import ./layout { Layout }
+import ./geometry { Pose }
+import ./layout { Layout, is_moved }
 import ./maneuver {
   Maneuver, all_maneuvers, is_legal_maneuver, maneuvers_on, same_maneuver_same_route,
   straight_run_is_short,
 }
-import ./road { Route }
+import ./road { Route, end_of, keeps_clear_of }
 
 // Without a limit on detours, whoever led could plug the ramp and shuffle about for ever.
 pub const detours_each = 2
@@ -65,6 +68,7 @@ pub fn Position.shut_out_unfitting(edit self) -> List<Vehicle> {
     result.has(vehicle) == (old @is_waiting(vehicle) and not @has_way_to_park(vehicle))
   }
 
+  claim every vehicle: Vehicle { @has_way_to_park(vehicle) == old @has_way_to_park(vehicle) }
   claim every vehicle: Vehicle {
     @layout.places[vehicle]
       == if result.has(vehicle) { :shut_out } else { old @layout.places[vehicle] }
@@ -93,6 +97,91 @@ pub fn Position.can_park(self, vehicle: Vehicle) -> Bool {
   claim result == @has_way_to_park(vehicle)
 
   not @ways_to_park(vehicle).is_empty()
+}
+
+// The vehicle would still have somewhere to park, with another one standing in this pose.
+pub spec fn Position.has_way_past(self, vehicle: Vehicle, pose: Pose) -> Bool {
+  opaque
+
+  any route: Route {
+    @is_way_to_park(vehicle, route) and keeps_clear_of(route, pose)
+  }
+}
+
+pub spec fn Position.leaves_room(self, vehicle: Vehicle, pose: Pose) -> Bool {
+  every other: Vehicle {
+    if other != vehicle and @is_waiting(other) { @has_way_past(other, pose) }
+  }
+}
+
+pub spec fn Position.is_open_to(self, player: Player, vehicle: Vehicle, route: Route) -> Bool {
+  owner_of(vehicle) == player and @is_waiting(vehicle) and @is_way_to_park(vehicle, route)
+}
+
+// The player has a parking that would shut out no vehicle of either side.
+pub spec fn Position.can_spare_all(self, player: Player) -> Bool {
+  opaque
+
+  any vehicle: Vehicle {
+    any route: Route {
+      @is_open_to(player, vehicle, route) and @leaves_room(vehicle, end_of(route))
+    }
+  }
+}
+
+// Whether every parking that's open to the player would shut something out.
+pub fn Position.must_shut_out(self, player: Player) -> Bool {
+  claim result == not @can_spare_all(player)
+
+  not player.fleet().any(vehicle => @is_waiting(vehicle) and @can_leave_room(vehicle))
+}
+
+fn Position.can_leave_room(self, vehicle: Vehicle) -> Bool {
+  proved require @is_waiting(vehicle)
+  claim result == any route: Route {
+    @is_way_to_park(vehicle, route) and @leaves_room(vehicle, end_of(route))
+  }
+
+  routes = @ways_to_park(vehicle)
+  for at, route in routes {
+    invariant every tried in routes[..at] { not @leaves_room(vehicle, end_of(tried)) }
+
+    unfitting = @with_parked(vehicle, route).unfitting()
+    if unfitting.is_empty() { return true }
+    prove unfitting.has(unfitting[0])
+    prove not @leaves_room(vehicle, end_of(route))
+  }
+
+  false
+}
+
+// The vehicle has driven aboard, and nothing has been shut out yet.
+pub fn Position.with_parked(self, vehicle: Vehicle, route: Route) -> Position {
+  proved require @is_waiting(vehicle) and @is_way_to_park(vehicle, route)
+  claim is_moved(@layout, result.layout, vehicle, :parked(end_of(route)))
+  claim result.detours == @detours and result.is_same_ferry(self)
+  claim every other: Vehicle {
+    if other != vehicle {
+      result.has_way_to_park(other) == @has_way_past(other, end_of(route))
+    }
+  }
+
+  var next = self
+  next.layout.park(vehicle, route)
+  prove every other: Vehicle {
+    if other != vehicle {
+      next.has_way_to_park(other) == @has_way_past(other, end_of(route))
+    }
+  } by {
+    fewer_ways_to_park(
+      @layout.road_in(other),
+      next.layout.road_in(other),
+      end_of(route),
+      length_of(other),
+    )
+  }
+
+  next
 }
 
 pub fn Position.allows(self, vehicle: Vehicle, maneuver: Maneuver) -> Bool {

@@ -47,6 +47,10 @@ pub spec fn passes_over(route: Route, square: Square) -> Bool {
   }
 }
 
+pub spec fn keeps_clear_of(route: Route, pose: Pose) -> Bool {
+  every square: Square { not (pose.covers(square) and passes_over(route, square)) }
+}
+
 // The squares that it passes over, some of them more than once.
 pub fn squares_of(route: Route) -> List<Square> {
   claim every square: Square { result.has(square) == passes_over(route, square) }
