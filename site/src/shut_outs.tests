@@ -10,6 +10,8 @@ import ./words { place_name, square_name }
 
 with test_tabs
 
+const no_choice = "Every place shuts something out, so you lose no fare by it."
+
 // Points at a place that lies across the ship.
 fn point(tab: BrowserTab, vehicle: Str, square: Str) {
   if tab.is_visible("Lengthwise") { tab.click("Lengthwise") }
@@ -25,15 +27,15 @@ fn park(tab: BrowserTab, vehicle: Str, square: Str) {
 
 test "after a wall, each vehicle that's shut out earns its top fare" {
   tab = open_saved(written_moves(wall))
+  expect tab.is_visible(no_choice)
   point(tab, "Blue car 5", "A2")
-  expect tab.is_visible("Park at A2–A3")
-  warning = advice(tab)
+  expect tab.is_visible("Park at A2–A3") and tab.is_visible(no_choice)
+  expect advice(tab) == "Parking here shuts out 6 vehicles, which pays Red 160 and Blue 200."
 
   park(tab, "Blue car 5", "A2")
   expect scores(tab) == ["160", "200"]
   expect fleet(tab, "red") == "B1–B4, out +60, out +60, A5–A6, out +40"
   expect fleet(tab, "blue") == "out +80, out +60, out +60, G1–G2, A2–A3"
-  expect warning == "Parking here shuts out 6 vehicles, which pays Red 160 and Blue 200."
   expect tab.is_visible("Blue shut out 6 vehicles, which pays Red 160 and Blue 200.")
 }
 
@@ -52,9 +54,10 @@ test "a forced shut-out can be undone, and a last place that shuts out nothing p
   expect fleet(tab, "red") == "B1–B4, out +60, out +60, A5–A6, quay"
   expect fleet(tab, "blue") == "out +80, out +60, out +60, G1–G2, A1–A2"
   tab.click("Undo")
-  expect scores(tab) == ["0", "0"]
+  expect scores(tab) == ["0", "0"] and tab.is_visible(no_choice)
 
   park(tab, "Blue car 5", "A1")
+  expect heading(tab) == "Red to load" and not tab.is_visible(no_choice)
   park(tab, "Red car 5", "A3")
   expect fleet(tab, "red") == "B1–B4, out +60, out +60, A5–A6, A3–A4"
   expect scores(tab) == ["120", "200"] and heading(tab) == "Red to move"
@@ -67,6 +70,7 @@ test "a shut-out is still forced if the player takes a place that shuts out more
   )
 
   tab = open_saved(written_moves(tight_deck))
+  expect tab.is_visible(no_choice)
   point(tab, "Red van 2", square)
   expect tab.is_visible("Park at {place}") and advice(tab) == "Parking here shuts out {outcome}"
   park(tab, "Red van 2", square)
@@ -76,12 +80,22 @@ test "a shut-out is still forced if the player takes a place that shuts out more
 test "a shut-out isn't forced if another of the player's vehicles could have avoided it" {
   tab = open_saved(written_moves(room_for_a_van))
   point(tab, "Red trailer 1", "A4")
+  expect not tab.is_visible(no_choice)
   expect advice(tab)
     == "Parking here shuts out Red van 2, Red van 3 and Blue trailer 1, which pays Blue 80."
 
   park(tab, "Red trailer 1", "A4")
   expect fleet(tab, "red") == "A3–A6, out +0, out +0, F2–F3, B6–C6"
   expect scores(tab) == ["0", "80"]
+}
+
+test "the rules say what a forced shut-out pays" {
+  tab = open_saved([])
+  tab.click("Rules")
+  expect tab.has_text(
+    css(".help"),
+    "each vehicle that's shut out earns its top fare, whoever owns it",
+  )
 }
 
 // What a sentence such as "…, which pays Red 60 and Blue 80." gives a player.

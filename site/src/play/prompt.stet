@@ -50,7 +50,12 @@ view RacePrompt(vehicle: Vehicle) {
 }
 
 view ParkingPrompt(vehicle: Vehicle) {
+  live is_forced = session.game.position.must_shut_out(session.game.turn)
+
   <h2>"{session.game.turn.title} to load"</h2>
+  if @is_forced {
+    <p class="forced">"Every place shuts something out, so you lose no fare by it."</p>
+  }
   if controls.preview is some(next) and shut_out_by(session.game, next) is some(outcome) {
     <p class="advice danger">"Parking here shuts out {outcome}"</p>
   } else if advisor.escape_of(vehicle) is some(escape) {
