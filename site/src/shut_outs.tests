@@ -89,6 +89,19 @@ test "a shut-out isn't forced if another of the player's vehicles could have avo
   expect scores(tab) == ["0", "80"]
 }
 
+// Red does better to have its own van shut out for 60 than to bring it aboard.
+test "the hint, the estimate and the computer go by what a forced shut-out pays" {
+  tab = open_saved(written_moves(tight_deck))
+  tab.click("Hint")
+  expect tab.is_visible("Park at C2–C4") and tab.texts(css(".balance strong")) == ["Red by 12"]
+  tab.close()
+
+  setup = `{"skill":"NAME","side":"blue"}`.replace("NAME", each("bosun", "captain"))
+  watched = open_saved(written_moves(tight_deck), setup)
+  wait(2s)
+  expect fleet(watched, "red") == "C6–F6, C2–C4, out +60, A5–B5, E3–F3"
+}
+
 test "the rules say what a forced shut-out pays" {
   tab = open_saved([])
   tab.click("Rules")

@@ -1,10 +1,10 @@
 import ../rules/deck { Deck }
 import ../rules/poses { pose }
-import ../rules/samples { full_load, played }
+import ../rules/samples { full_load, played, wall, written_moves }
 import ./loader { estimate }
 
-fn duel(chart: Chart, ferry: Deck, red: Skill, blue: Skill, luck: Size) -> Game {
-  var game = Game(ferry)
+fn duel(chart: Chart, start: Game, red: Skill, blue: Skill, luck: Size) -> Game {
+  var game = start
   while choose_move(chart, game, if game.turn == :red { red } else { blue }, luck) is some(move) {
     game = game.after(move) else panic("the computer made an illegal move")
   }
@@ -31,14 +31,20 @@ test "the computer doesn't shut the queue out when it needn't" {
   expect not next.position.layout.places.has(:shut_out)
 }
 
+test "a wall at the stern doesn't win between equals" {
+  ferry = each(Deck.puffin, Deck.selkie, Deck.fulmar)
+  end = duel(Chart(ferry), played(written_moves(wall), ferry), :bosun, :bosun, 0)
+  expect end.phase == :over and end.winner() != :red
+}
+
 test "the computer plays legally to the end, and the bosun outscores the deckhand" {
   set_time_limit(2m)
   var bosun_lead = 0
   for ferry in Deck.all {
     chart = Chart(ferry)
     for luck in 0..2 {
-      first = duel(chart, ferry, :bosun, :deckhand, luck)
-      second = duel(chart, ferry, :deckhand, :bosun, luck)
+      first = duel(chart, Game(ferry), :bosun, :deckhand, luck)
+      second = duel(chart, Game(ferry), :deckhand, :bosun, luck)
       expect first.phase == :over and second.phase == :over
       bosun_lead += first.score(:red)
         - first.score(:blue)
