@@ -123,6 +123,17 @@ test "a parking counts for as long as its vehicle stays put, and a tie goes to t
   expect story(tab, "Red car 4 at A2–B2") == ["B5 waited for it in round 3"]
 }
 
+// B3 stands on one of R5's equally blocked ways ashore, but not on the one that's shown.
+const game_t =
+  "R2 F2–F4, B3 A3–A5, R1 B3–E3, B4 E1–F1, R5 A1–A2, R2 F2–H2, B4 E1–E2, R2 F2–F4, B4 D1–E1, "
+    + "R5 D2–E2, B3 E5–G5, R2 ashore, B3 ashore, R5 ashore, B4 ashore, R1 ashore"
+
+test "a vehicle on a way that isn't shown gets no blame, and isn't said to have been in nobody's way" {
+  tab = open_saved(written_moves(game_t))
+  expect heading(tab) == "Blue wins, 263 to 143" and rows(tab).has("B3 A3–A5 0 0")
+  expect story(tab, "Blue van 3 at A3–A5") == ["No delay counts against this parking."]
+}
+
 // This goes by the decks that the game went through, where the page goes by the moves.
 fn has_stayed_put(history: History, vehicle: Vehicle, delay: Delay) -> Bool {
   places = history.moments[..delay.turn.moment + 1].map(it => it.position.layout.places[vehicle])
