@@ -58,10 +58,10 @@ test "no parking is the most awkward if every delay came after its blocker had m
   expect rows(tab) == ["R4 A2–B2 0 0", "B4 A3–B3 0 0", "R5 H5–H6 0 0", "B5 A4–A5 0 0"]
 }
 
-test "a parking that held nobody up says so, and still leads to its vehicle's later delays" {
+test "a parking with no delay against it says so, and still leads to its vehicle's later delays" {
   tab = open_saved(written_moves(game_a))
   expect story(tab, "Red car 5 at H5–H6") == [
-    "It held nobody up from here.",
+    "No delay counts against this parking.",
     "After it moved",
     "R4 waited for it in round 3",
     "B4 waited for it in rounds 2, 3",
@@ -167,12 +167,7 @@ test "in any game, a parking's row and story blame it for just the delays before
     expect table.has("{short_name(vehicle)} {place_name(pose)} {blamed.size - own} {own}")
 
     var lines = waits(blamed)
-    if named.is_empty() {
-      lines.push("It never held anyone up.")
-    } else if blamed.is_empty() {
-      lines.push("It held nobody up from here.")
-    }
-
+    if blamed.is_empty() { lines.push("No delay counts against this parking.") }
     if not later.is_empty() { lines += ["After it moved"] + waits(later) }
     expect story(tab, "{name_of(vehicle)} at {place_name(pose)}") == lines
   }
