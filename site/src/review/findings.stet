@@ -66,12 +66,11 @@ view ParkingStory(drive: Drive) {
   <h3>
     "On move {session.destination}, {name_of(drive.vehicle)} parked at {place_name(end_of(drive.route))}"
   </h3>
-  if not @holdups.before_moving.is_empty() {
-    <Victims delays={@holdups.before_moving}/>
-  } else if @holdups.after_moving.is_empty() {
-    <p class="muted">"It never held anyone up."</p>
+  if @holdups.before_moving.is_empty() {
+    // It may still have stood on a way ashore that wasn't the one shown.
+    <p class="muted">"No delay counts against this parking."</p>
   } else {
-    <p class="muted">"It held nobody up from here."</p>
+    <Victims delays={@holdups.before_moving}/>
   }
   if not @holdups.after_moving.is_empty() {
     <h4>"After it moved"</h4>
