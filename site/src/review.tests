@@ -5,7 +5,7 @@ import ./rules/fleet { all_vehicles, name_of }
 import ./rules/game { Move }
 import ./rules/maneuver { Maneuver }
 import ./rules/poses { pose }
-import ./rules/samples { full_load, random_history }
+import ./rules/samples { full_load, game_g, random_history, written_moves }
 import ./steps { heading, move, open_saved, scores }
 
 with test_tabs
@@ -190,6 +190,17 @@ test "the end of a game points to the most awkward parking" {
   wait(2s)
   expect findings(tab)[0] == "On move 5, Red van 2 parked at F5–H5"
     and tab.count(css(".banner")) == 0
+}
+
+test "a gridlock points to the most awkward parking too" {
+  tab = open_saved(written_moves(game_g))
+  expect heading(tab) == "A draw, at 0 each" and tab.is_visible("Gridlock") and on_deck(tab) == 10
+  expect tab.is_visible(
+    "The most awkward parking was Red trailer 1 at E1–H1. It held Blue up 25 times."
+  )
+  tab.click("See that parking")
+  wait(2s)
+  expect findings(tab)[0] == "On move 5, Red trailer 1 parked at E1–H1"
 }
 
 test "against the computer, the cheer goes to whoever won" {

@@ -41,6 +41,12 @@ pub const tight_deck = "R5 E3–F3, B2 A1–C1, R4 A5–B5, B3 D2–D4, R1 C6–
 // Each place for Red's trailer shuts something out, but there's one for a van that doesn't.
 pub const room_for_a_van = "R5 B6–C6, B3 B2–B4, R4 F2–F3, B2 D5–F5"
 
+// All ten vehicles are stuck at the end of this game.
+pub const game_g =
+  "R4 H3–H4, B2 G2–G4, R5 G5–G6, B5 E3–F3, R1 E1–H1, B4 E6–F6, R3 D1–D3, B3 D5–F5, R2 D4–F4, "
+    + "B1 C2–C5, B4 A5–A6, R5 F6–G6, B4 A5–B5, R5 H5–H6, B4 A2–A3, R4 H2–H3, B2 G3–G5, R4 E2–F2, "
+    + "B4 B1–C1, R5 G2–H2"
+
 pub fn played(moves: [Move], ferry: Deck = :puffin) -> Game {
   var game = Game(ferry)
   for move in moves { game = game.after(move) else panic("an illegal move") }
