@@ -2,11 +2,12 @@
 import test_tabs { BrowserTab, css, wait }
 import ./engine/chart { Chart }
 import ./review/delays { Delay, find_delays }
+import ./review/tally
 import ./rules/deck { Deck }
 import ./rules/fleet { Vehicle, all_vehicles, name_of, owner_of }
 import ./rules/history { History }
 import ./rules/layout { Place }
-import ./rules/samples { random_history, short_name, written_moves }
+import ./rules/samples { random_ending, random_history, short_name, written_moves }
 import ./steps { heading, open_saved }
 import ./words { place_name }
 
@@ -171,4 +172,20 @@ test "in any game, a parking's row and story blame it for just the delays before
     if not later.is_empty() { lines += ["After it moved"] + waits(later) }
     expect story(tab, "{name_of(vehicle)} at {place_name(pose)}") == lines
   }
+}
+
+test "however a game ends, the page names its most awkward parking once, and leads to its story" {
+  set_time_limit(2m)
+  ferry = each(Deck.puffin, Deck.selkie, Deck.fulmar)
+  history = random_ending(ferry, each(false, true))
+  worst = tally.most_awkward(history, find_delays(Chart(ferry), history)) else panic("no delays")
+  (name, rival) = (name_of(worst.vehicle), owner_of(worst.vehicle).rival().title)
+  times = worst.rival_delays.with_noun("time", "times")
+
+  tab = open_saved(history.moves, setup: `{"deck":"NAME"}`.replace("NAME", ferry.name))
+  expect tab.texts(css("p")).filter(text => text.contains("awkward"))
+    == ["The most awkward parking was {name} at {worst.place}. It held {rival} up {times}."]
+  tab.click("See that parking")
+  wait(2s)
+  expect tab.texts(css(".findings h3")) == ["On move {worst.move}, {name} parked at {worst.place}"]
 }

@@ -5,8 +5,8 @@ import ./rules/fleet { all_vehicles, name_of }
 import ./rules/game { Move }
 import ./rules/maneuver { Maneuver }
 import ./rules/poses { pose }
-import ./rules/samples { full_load, game_g, random_history, written_moves }
-import ./steps { heading, move, open_saved, scores }
+import ./rules/samples { full_load, game_g, random_ending, random_history, written_moves }
+import ./steps { heading, is_on_screen, move, open_saved, scores }
 
 with test_tabs
 
@@ -143,9 +143,7 @@ test "a blocker that had moved is said to have, and is still linked to its parki
 
 test "a gridlock is explained, down to who each stuck vehicle was waiting for" {
   set_time_limit(2m)
-  var seed = 0
-  while not random_history(:puffin, seed).latest().is_gridlocked() { seed += 1 }
-  history = random_history(:puffin, seed)
+  history = random_ending(:puffin, true)
 
   tab = open_saved(history.moves)
   expect tab.is_visible("Gridlock")
@@ -192,15 +190,28 @@ test "the end of a game points to the most awkward parking" {
     and tab.count(css(".banner")) == 0
 }
 
+const game_g_naming =
+  "The most awkward parking was Red trailer 1 at E1–H1. It held Blue up 25 times."
+
 test "a gridlock points to the most awkward parking too" {
   tab = open_saved(written_moves(game_g))
   expect heading(tab) == "A draw, at 0 each" and tab.is_visible("Gridlock") and on_deck(tab) == 10
-  expect tab.is_visible(
-    "The most awkward parking was Red trailer 1 at E1–H1. It held Blue up 25 times."
-  )
+  expect tab.is_visible(game_g_naming)
   tab.click("See that parking")
   wait(2s)
   expect findings(tab)[0] == "On move 5, Red trailer 1 parked at E1–H1"
+}
+
+test "on any screen, a gridlock's most awkward parking is in sight, and so is each stuck vehicle" {
+  set_time_limit(2m)
+  tab = open_saved(written_moves(game_g))
+  for (width, height) in [(1280, 800), (800, 390), (390, 800), (320, 640)] {
+    tab.resize(width, height)
+    stuck = tab.bounding_boxes(css("[data-vehicle]"))
+    naming = [tab.bounding_box(css("p", text: game_g_naming)), tab.bounding_box("See that parking")]
+    expect stuck.size == 10 and stuck.all(box => naming.all(it => not it.overlaps(box)))
+    expect (stuck + naming).all(box => is_on_screen(box, width, height))
+  }
 }
 
 test "against the computer, the cheer goes to whoever won" {

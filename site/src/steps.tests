@@ -1,6 +1,6 @@
 // Steps and questions that the page's tests share.
 import json
-import test_tabs { BrowserTab, css, open_tab, wait }
+import test_tabs { BoundingBox, BrowserTab, css, open_tab, wait }
 import ./rules/game { Move }
 
 // Few frames make for quick tests.
@@ -63,6 +63,10 @@ pub fn heading(tab: BrowserTab) -> Text { tab.texts(css(".prompt h2, .result h2"
 pub fn advice(tab: BrowserTab) -> Text { tab.texts(css(".prompt .advice")).join("") }
 
 pub fn scores(tab: BrowserTab) -> List<Text> { tab.texts(css(".score")) }
+
+pub fn is_on_screen(box: BoundingBox, width: Int, height: Int) -> Bool {
+  0.0 <= box.x <= F64(width) - box.width and 0.0 <= box.y <= F64(height) - box.height
+}
 
 // Plays the race that follows `load_fully`, to its end unless it's given fewer moves.
 pub fn race(tab: BrowserTab, moves: Size = 12) {

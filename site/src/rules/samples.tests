@@ -103,6 +103,13 @@ pub fn random_history(ferry: Deck, seed: Int) -> History {
   history
 }
 
+// The first random game that ends in gridlock, or else the first that doesn't.
+pub fn random_ending(ferry: Deck, is_gridlocked: Bool) -> History {
+  var seed = 0
+  while random_history(ferry, seed).latest().is_gridlocked() != is_gridlocked { seed += 1 }
+  random_history(ferry, seed)
+}
+
 fn nearness_to_bow(move: Move) -> Int {
   if move is :park(_, place) { place.aligned().back().x } else { 0 }
 }
