@@ -21,5 +21,4 @@
 :global(.pier-below) .banner { top: 42%; }
 strong { color: var(--signal); font-size: 1.4em; line-height: 1.2; }
 p { margin: 0; }
-span { white-space: nowrap; }
-button { margin-top: 0.3em; background: var(--signal); color: #3d2b00; pointer-events: auto; }
+.banner :global(button) { margin-top: 0.3em; background: var(--signal); color: #3d2b00; pointer-events: auto; }

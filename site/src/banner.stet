@@ -1,8 +1,7 @@
 // What's said across the deck while it's empty, at the start of a game and at its end.
 import ./play/controls
+import ./review/awkward_parking { AwkwardParking }
 import ./review/inquiry
-import ./review/tally { most_awkward }
-import ./rules/fleet { name_of, owner_of }
 import ./session
 
 pub view Banner() {
@@ -19,19 +18,9 @@ pub view Banner() {
 }
 
 view Finale() {
-  live worst = most_awkward(session.history, inquiry.delays)
-
   <div class="banner">
     <strong>{cheer()}</strong>
-    if @worst is some(tally) {
-      <p>
-        "The most awkward parking was {name_of(tally.vehicle)} at "
-        <span>{tally.place}</span>
-        ". It held {owner_of(tally.vehicle).rival().title} up "
-        "{tally.rival_delays.with_noun("time", "times")}."
-      </p>
-      <button on.click={inquiry.show_parking(tally.vehicle)}>"See that parking"</button>
-    }
+    if inquiry.worst_parking is some(worst) { <AwkwardParking worst={worst}/> }
   </div>
 }
 

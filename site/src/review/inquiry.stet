@@ -3,6 +3,7 @@ import ../rules/fleet { Vehicle }
 import ../rules/game { Drive }
 import ../session
 import ./delays { Delay, find_delays, parking_of }
+import ./tally { Tally, most_awkward }
 import ./turns { Turn, race_turns }
 
 type Subject = delay((Vehicle, Size)) | parking(Vehicle)
@@ -16,6 +17,8 @@ pub live delays: List<Delay> = if session.is_reviewing {
 } else {
   []
 }
+
+pub live worst_parking: Tally? = most_awkward(session.history, @delays)
 
 // A delay is only shown over the deck that it happened on, so stepping away from it drops it.
 pub live delay: Delay? = match @subject {

@@ -2,7 +2,9 @@
 import widgets/tabs
 import ../session
 import ../words { verdict }
+import ./awkward_parking { AwkwardParking }
 import ./findings { Findings }
+import ./inquiry
 import ./parkings { Parkings }
 import ./stepper { Stepper }
 import ./timeline { Timeline }
@@ -25,6 +27,10 @@ pub view ReviewPanel() {
     </div>
     <button class="primary" on.click={session.start(session.setup)}>"Play again"</button>
   </section>
+  // After any other game this is in the banner, which here would cover the stuck vehicles.
+  if @end.is_gridlocked() and inquiry.worst_parking is some(worst) {
+    <div class="awkward"><AwkwardParking worst={worst}/></div>
+  }
   <Stepper/>
   <div>
     <tabs.Tabs

@@ -1,0 +1,2 @@
+p { margin: 0; }
+span { white-space: nowrap; }
