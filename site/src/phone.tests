@@ -1,6 +1,6 @@
 import test_tabs { css }
-import ./rules/samples { random_history }
-import ./steps { new_game, open_page, open_saved }
+import ./rules/samples { game_g, random_history, wall, written_moves }
+import ./steps { is_on_screen, new_game, open_page, open_saved }
 
 with test_tabs
 
@@ -26,4 +26,12 @@ test "on a phone, nothing in the table of parkings is cut off" {
   tab.click("Parkings")
   expect tab.count(css("tbody tr")) == 10
   expect not tab.overflows_horizontally(css("html, td, th"))
+}
+
+test "at 320 pixels, the whole header is on the screen" {
+  set_time_limit(2m)
+  tab = open_saved(each([], written_moves(wall), written_moves(game_g)))
+  tab.resize(320, 640)
+  expect tab.bounding_boxes(css(".masthead > *")).all(box => is_on_screen(box, 320, 640))
+  expect not tab.overflows_horizontally(css("html"))
 }
