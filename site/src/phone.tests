@@ -1,5 +1,5 @@
-import test_tabs { css }
-import ./rules/samples { game_g, random_history, wall, written_moves }
+import test_tabs { BrowserTab, css }
+import ./rules/samples { full_load, game_g, random_history, wall, written_moves }
 import ./steps { is_on_screen, new_game, open_page, open_saved }
 
 with test_tabs
@@ -34,4 +34,22 @@ test "at 320 pixels, the whole header is on the screen" {
   tab.resize(320, 640)
   expect tab.bounding_boxes(css(".masthead > *")).all(box => is_on_screen(box, 320, 640))
   expect not tab.overflows_horizontally(css("html"))
+}
+
+// The narrowest and the widest of each of the page's three layouts.
+const screens = [(320, 640), (896, 1200), (568, 320), (896, 414), (897, 600), (1920, 1080)]
+
+fn open_at_each_stage() -> BrowserTab {
+  open_saved(each([], written_moves(wall), full_load(), written_moves(game_g)))
+}
+
+test "on any screen and at any stage, no control or text is cut off at the side" {
+  set_time_limit(3m)
+  tab = open_at_each_stage()
+  for (width, height) in screens {
+    tab.resize(width, height)
+    boxes = tab.bounding_boxes(css("h1, h2, p, button, input"))
+    expect boxes.all(box => box.x >= 0.0 and box.x + box.width <= F64(width))
+    expect not tab.overflows_horizontally(css("html, .masthead, .masthead > *, .panel"))
+  }
 }
