@@ -13,7 +13,9 @@
   border-bottom: 1px solid var(--border);
 }
 
-h1 { margin: 0 auto 0 0; font-size: 1.2rem; font-weight: 800; white-space: nowrap; }
+/* If the font is too wide, the title wraps and the buttons keep their size. */
+h1 { margin: 0 auto 0 0; font-size: 1.2rem; font-weight: 800; }
+.masthead button { flex: none; }
 
 .panel {
   grid-area: panel;
@@ -36,4 +38,8 @@ h1 { margin: 0 auto 0 0; font-size: 1.2rem; font-weight: 800; white-space: nowra
 @media (max-width: 56rem) and (orientation: landscape) {
   .game { grid-template-columns: minmax(0, 1fr) 21rem; }
   h1 { font-size: 0.95rem; }
+}
+
+@media (max-width: 22rem) {
+  .masthead { gap: 0; padding-inline: 0.75rem 0.5rem; }
 }
