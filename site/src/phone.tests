@@ -53,3 +53,10 @@ test "on any screen and at any stage, no control or text is cut off at the side"
     expect not tab.overflows_horizontally(css("html, .masthead, .masthead > *, .panel"))
   }
 }
+
+test "on a small phone, the prompt's buttons can be seen when every place shuts something out" {
+  set_time_limit(2m)
+  tab = open_saved(written_moves(wall))
+  tab.resize(320, 640)
+  expect not tab.bounding_box("Hint").overlaps(tab.bounding_box(css(".scoreboard")))
+}
