@@ -60,3 +60,18 @@ test "on a small phone, the prompt's buttons can be seen when every place shuts 
   tab.resize(320, 640)
   expect not tab.bounding_box("Hint").overlaps(tab.bounding_box(css(".scoreboard")))
 }
+
+test "on any screen and at any stage, each part of the panel has room for all that's in it" {
+  set_time_limit(3m)
+  tab = open_at_each_stage()
+  for (width, height) in screens {
+    tab.resize(width, height)
+
+    // Pointing at a move adds a button, and may lengthen the advice.
+    tab.press("h")
+    for i, part in tab.bounding_boxes(css(".panel > *")) {
+      contents = tab.bounding_boxes(css(".panel > :nth-child({i + 1}) :is(h2, p, button)"))
+      expect contents.all(box => box.y + box.height <= part.y + part.height)
+    }
+  }
+}
