@@ -21,6 +21,7 @@ h1 { margin: 0 auto 0 0; font-size: 1.2rem; font-weight: 800; }
   grid-area: panel;
   display: grid;
   grid-template-columns: minmax(0, 1fr);
+  grid-auto-rows: max-content;
   align-content: start;
   gap: 0.9rem;
   padding: 0.9rem 1rem;
