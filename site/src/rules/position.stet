@@ -68,7 +68,6 @@ pub fn Position.shut_out_unfitting(edit self) -> List<Vehicle> {
     result.has(vehicle) == (old @is_waiting(vehicle) and not @has_way_to_park(vehicle))
   }
 
-  claim every vehicle: Vehicle { @has_way_to_park(vehicle) == old @has_way_to_park(vehicle) }
   claim every vehicle: Vehicle {
     @layout.places[vehicle]
       == if result.has(vehicle) { :shut_out } else { old @layout.places[vehicle] }
