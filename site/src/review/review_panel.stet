@@ -27,6 +27,7 @@ pub view ReviewPanel() {
     </div>
     <button class="primary" on.click={session.start(session.setup)}>"Play again"</button>
   </section>
+
   // After any other game this is in the banner, which here would cover the stuck vehicles.
   if @end.is_gridlocked() and inquiry.worst_parking is some(worst) {
     <div class="awkward"><AwkwardParking worst={worst}/></div>
