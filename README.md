@@ -20,8 +20,11 @@ shows the place and a second takes it. As you point, the page estimates who will
 ring. The page searches the race as you go, and says so when it has seen to the end.
 
 **Review.** A chart shows each turn on which a vehicle was held up. Pick one to see the deck as it
-was, the route, who stood in it, and the parking that each of them came from. You can play on from
-any moment.
+was, the route, who stood in it, and the parking that each of them came from.
+
+**Try.** "Play from here" starts a side game at any moment of the review, and "Try another place"
+starts one just before a parking. Finish it by hand or with "Play it out", and it's compared with
+the real game, which stays as it was.
 
 Hint and Undo work in both halves. The keyboard works there and in the review, and its keys are under
 Rules. The game is saved in the browser, and every tab shows the same one.
@@ -58,6 +61,38 @@ The brief leaves the details open, so these are the page's own.
 - The most awkward parking is the one with the highest "Held rival", and the earliest of them in a
   tie. If all are 0, none is named. After a gridlock it's named under the result, and not across the
   deck, where it would cover the stuck vehicles.
+
+## Tries
+
+A *try* is a side game that branches from a finished game, the *real game*. It has the same ferry,
+players and rules. **The race differs too, so one try doesn't prove a parking better.**
+
+- "Play from here" starts a try at the moment shown. "Try another place", in a parking's story, starts
+  one just before that parking, with its vehicle picked. The person makes that one move, even if it's
+  the computer's turn, and may pick another vehicle for it. Both also work in a finished try's review,
+  and start a separate try.
+- One of the real game's parkings is *open* in a try if its vehicle is still waiting, can reach the
+  same squares, facing either way, and would shut out no vehicle that this parking didn't shut out
+  then. A player's *old parking* is the earliest of theirs that's open.
+- A person gets a button for their old parking, or is told that they have none, and may park
+  elsewhere. The computer makes its old parking, and chooses as usual if it has none. Shut-outs are
+  paid by the try's own deck.
+- "Play it out" plays both sides to the end, and goes straight to the result. Each side makes its old
+  parking when it has one, and otherwise moves as the Bosun would. Undo, a reload or going to another
+  game meanwhile calls it off, and none of its moves are kept.
+- A finished try has its own review, and is compared with the real game, even if it came from another
+  try. That gives both results, the first move that differs in its vehicle or where that stops, who
+  gained, and what each vehicle earned. The gain is the change in the lead. Which way a vehicle faces,
+  and which lane it goes ashore by, make no difference.
+- The page lists the real game and its tries. You can go to any of them at any time, and an unfinished
+  try resumes where it was left. Deleting the try that's shown returns to the real game.
+- Six tries are kept at most, and a seventh is refused. A try keeps its number, and a new one takes the
+  lowest that's free.
+- Undo in a try stops at its start. In the real game, it's off while there are tries. Play again and
+  New game discard the real game and its tries.
+- Tries are saved with the game, and every tab shows the same one. A saved try is replayed up to the
+  first move that the rules refuse. If the saved real game doesn't replay to its end, it opens without
+  its tries.
 
 ## What's proved
 
