@@ -47,6 +47,11 @@ pub const game_g =
     + "B1 C2–C5, B4 A5–A6, R5 F6–G6, B4 A5–B5, R5 H5–H6, B4 A2–A3, R4 H2–H3, B2 G3–G5, R4 E2–F2, "
     + "B4 B1–C1, R5 G2–H2"
 
+// Red's car 5 shuts out the five vehicles that are left, and Blue wins.
+pub const game_t =
+  "R2 F2–F4, B3 A3–A5, R1 B3–E3, B4 E1–F1, R5 A1–A2, R2 F2–H2, B4 E1–E2, R2 F2–F4, B4 D1–E1, "
+    + "R5 D2–E2, B3 E5–G5, R2 ashore, B3 ashore, R5 ashore, B4 ashore, R1 ashore"
+
 pub fn played(moves: [Move], ferry: Deck = :puffin) -> Game {
   var game = Game(ferry)
   for move in moves { game = game.after(move) else panic("an illegal move") }
