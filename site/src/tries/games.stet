@@ -1,4 +1,5 @@
 // The real game, and the tries that branch from it. Nothing outside this file can change one.
+import json { Json }
 import ../rules/deck { Deck }
 import ../rules/fleet { Vehicle }
 import ../rules/game { Move }
@@ -12,6 +13,9 @@ pub type Slot = Int where 0 <= it < max_tries
 // The first `start` moves came from another game. With a `vehicle`, the try is of another place for
 // it, and the next move is a person's whoever's turn it is.
 pub data Try { history: History, start: Size, vehicle: Vehicle? }
+
+// Its numbers can be anything, so that a bad one doesn't make the real game unreadable too.
+pub data SavedTry is Json { slot: Int, start: Int, vehicle: Int?, moves: List<Move> }
 
 // `shown` is none while the real game is.
 pub type Games {
@@ -42,6 +46,52 @@ pub fn Games.new(take real: History) -> Games {
   claim identical(result.real, real) and not result.has_tries()
 
   Games { real }
+}
+
+pub fn Games.saved_tries(self) -> List<SavedTry> {
+  var saved = List<SavedTry>()
+  for slot, kept in @tries {
+    trial = kept else continue
+    saved.push(SavedTry {
+      slot,
+      start: trial.start,
+      vehicle: trial.vehicle,
+      moves: trial.history.moves,
+    })
+  }
+
+  saved
+}
+
+// A try's moves go through the rules again, as the real game's have.
+pub fn Games.restored(take real: History, saved: [SavedTry], shown: Int?) -> Games {
+  claim identical(result.real, real)
+
+  var games = Games { real }
+  if games.real.latest().phase != :over { return games }
+  for kept in saved {
+    slot = Slot.of(kept.slot) else continue
+    games.tries[slot] = replayed(ferry_of(games.real), kept)
+  }
+
+  if shown is some(slot) { games.go_to(Slot.of(slot)) }
+  games
+}
+
+// A try that the rules cut short of its start begins where they stopped it.
+fn replayed(ferry: Deck, saved: SavedTry) -> Try {
+  claim result.history.moves.is_prefix_of(saved.moves)
+  claim if saved.moves.get(result.history.moves.size) is some(refused) {
+    result.history.latest().after(refused) is none
+  }
+
+  history = History.replayed(ferry, saved.moves)
+  if not (0 <= saved.start <= history.moves.size) {
+    return Try { start: history.moves.size, history, vehicle: none }
+  }
+
+  vehicle = if saved.vehicle is some(number) { Vehicle.of(number) } else { none }
+  Try { history, start: saved.start, vehicle }
 }
 
 pub fn Games.has_tries(self) -> Bool {

@@ -16,6 +16,36 @@ test "a seventh try is refused, and a new one takes the lowest slot that's free"
   expect games.tries.map(trial => trial?.start) == [0, 1, 9, 3, none, 5]
 }
 
+test "a saved try is replayed up to the first move that the rules refuse" {
+  moves = written_moves(game_t)
+  games = Games.restored(
+    finished().real,
+    [
+      SavedTry { slot: 0, start: 2, vehicle: 0, moves: moves[..4] + moves[5..] },
+      SavedTry { slot: 3, start: 2, vehicle: 0, moves: moves[..1] + moves[2..] },
+      SavedTry { slot: 5, start: 2, vehicle: 10, moves },
+      SavedTry { slot: 6, start: 2, vehicle: none, moves },
+    ],
+    3,
+  )
+
+  expect games.real.moves == moves and games.shown == 3
+  expect games.saved_tries() == [
+    SavedTry { slot: 0, start: 2, vehicle: 0, moves: moves[..4] },
+    SavedTry { slot: 3, start: 1, vehicle: none, moves: moves[..1] },
+    SavedTry { slot: 5, start: 2, vehicle: none, moves },
+  ]
+}
+
+test "the real game is shown if the saved try isn't there, or the game isn't finished" {
+  moves = written_moves(game_t)
+  saved = [SavedTry { slot: 0, start: 2, vehicle: none, moves }]
+  expect Games.restored(finished().real, saved, each(-1, 1, 6)).shown is none
+
+  cut_short = Games.restored(History.replayed(:puffin, moves[..15]), saved, 0)
+  expect cut_short.shown is none and not cut_short.has_tries()
+}
+
 type Step = start(u8) | play(u8) | finish | undo | go_to(Slot?) | delete(Slot)
 type Steps = List<Step> where it.size <= 24
 
@@ -67,4 +97,7 @@ test "each step changes just the game that it's meant for" (steps: Steps) {
     expect games.shown == shown and games.real.moves == model[none]
     for slot in 0..max_tries { expect games.tries[slot]?.history.moves == model.get(slot) }
   }
+
+  again = Games.restored(games.real, games.saved_tries(), games.shown)
+  expect again.shown == shown and again.saved_tries() == games.saved_tries()
 }
