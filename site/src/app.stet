@@ -10,6 +10,8 @@ import ./play/scoreboard { Scoreboard }
 import ./review/review_panel { ReviewPanel }
 import ./session
 import ./stage { Stage }
+import ./tries/game_list { GameList }
+import ./tries/try_bar { TryBar }
 
 view Page() {
   var is_setting_up = false
@@ -32,6 +34,7 @@ view Page() {
     </header>
     <Stage/>
     <div class="panel">
+      if session.games.has_tries() { <TryBar/> }
       if session.is_reviewing {
         <ReviewPanel/>
       } else {
@@ -39,6 +42,7 @@ view Page() {
         <Scoreboard/>
         <ForecastPanel/>
       }
+      if session.games.has_tries() { <GameList/> }
     </div>
     if @is_setting_up { <NewGameDialog on.close={@is_setting_up = false}/> }
     if @is_helping { <HelpDialog on.close={@is_helping = false}/> }

@@ -1,4 +1,4 @@
-// The game that's on the page, and the move that's being played out.
+// The real game and its tries, the one that's on the page, and the move that's being played out.
 import json { Json }
 import storage
 import widgets/toasts
@@ -9,6 +9,7 @@ import ./rules/game { Drive, Game, Move }
 import ./rules/history { History }
 import ./scene/motion { duration_ms }
 import ./setup { Setup }
+import ./tries/games { Games, SavedTry, Slot, max_tries }
 
 // The computer waits this long before a move, and longer while the ferry crosses.
 const thinking_time = 300ms
@@ -17,13 +18,19 @@ const crossing_time = 1700ms
 // It waits this long again once it has chosen.
 const listening_time = 100ms
 
-data Saved is Json { setup: Setup, moves: List<Move> = [] }
+data Saved is Json {
+  setup: Setup,
+  moves: List<Move> = [],
+  tries: List<SavedTry> = [],
+  shown: Int? = none,
+}
 
 live saved =
   storage.slot("game", Saved { setup: Setup { skill: :deckhand } }, on.outside_change: restore())
 
 pub var setup = @saved.found?.setup else Setup { ..@saved.value.setup, seed: new_seed() }
-pub var history = History.replayed(@setup.deck, @saved.value.moves)
+pub var games = games_in(@saved.value)
+pub live history: History = @games.history()
 
 live ferry = @setup.deck
 pub live chart = Frozen.of(Chart(@ferry))
@@ -52,38 +59,49 @@ live latest_own_move = @history.moments[..@history.moves.size].find_last_where(
   moment => @setup.computer_for(moment.turn) is none
 )
 
-pub live can_undo = @latest_own_move is not none
+pub live can_undo = @latest_own_move is some(count) and count >= @games.fixed_moves()
 
 fn new_seed() -> u16 { u16(Random.below(65_536)) }
 
 pub fn start(chosen: Setup) {
   settle()
   @setup = Setup { ..chosen, seed: new_seed() }
-  @history = History(chosen.deck)
+  @games = Games(History(chosen.deck))
   save()
 }
 
-fn save() { @saved.set(Saved { setup: @setup, moves: @history.moves }) }
+fn games_in(kept: Saved) -> Games {
+  Games.restored(History.replayed(kept.setup.deck, kept.moves), kept.tries, kept.shown)
+}
+
+fn as_saved() -> Saved {
+  Saved {
+    setup: @setup,
+    moves: @games.real.moves,
+    tries: @games.saved_tries(),
+    shown: @games.shown,
+  }
+}
+
+fn save() { @saved.set(as_saved()) }
 
 // Follows the game if another tab plays it. A new move is driven here too, so that this tab's
 // computer doesn't answer it early, and its notices are seen whichever tab made it.
 fn restore() {
-  if @saved.value == Saved { setup: @setup, moves: @history.moves } { return }
-  known_moves = @history.moves.size
+  if @saved.value == as_saved() { return }
+  (known_game, known_moves) = (@games.shown, @history.moves.size)
   settle()
   @setup = @saved.value.setup
-  @history = History.replayed(@setup.deck, @saved.value.moves)
-  if @history.moves.size > known_moves { show_drive() }
+  @games = games_in(@saved.value)
+  if @games.shown == known_game and @history.moves.size > known_moves { show_drive() }
 }
 
 // Takes back a person's latest move, and any that the computer has made since.
 pub fn undo() {
-  if @latest_own_move is some(count) { rewind(count) }
-}
-
-fn rewind(count: Size) {
+  if not @can_undo { return }
+  count = @latest_own_move else return
   settle()
-  @history.rewind(count)
+  @games.rewind(count)
   save()
 }
 
@@ -93,14 +111,14 @@ pub fn play(move: Move) {
 }
 
 fn make(move: Move) {
-  if not @history.play(move) { return }
+  if not @games.play(move) { return }
   save()
   show_drive()
 }
 
 task play_for_computer {
   run while @computer is not none
-  restart on @setup, @history.moves
+  restart on @setup, @games.shown, @history.moves
 
   is_race_start = @game.phase == :racing and @history.moves.last() is some(:park(_, _))
   await sleep(if is_race_start { crossing_time } else { thinking_time })
@@ -133,8 +151,37 @@ pub fn replay(index: Size) {
   show_drive()
 }
 
-// Takes the game up again from the moment that's being viewed.
-pub fn play_on() { rewind(@destination) }
+// Starts a try from the moment that's being viewed.
+pub fn play_on() {
+  if not @is_reviewing { return }
+  if not @games.start_try(@destination, none) {
+    return toasts.show(
+      "At most {max_tries} tries are kept. Delete one to start another.",
+      kind: :warning,
+    )
+  }
+
+  turn_to_shown()
+}
+
+// Shows the try in this slot, or the real game if there's none.
+pub fn go_to(slot: Slot?) {
+  @games.go_to(slot)
+  turn_to_shown()
+}
+
+pub fn delete_try(slot: Slot) {
+  if @games.shown == slot { settle() }
+  @games.delete(slot)
+  save()
+}
+
+// The control that was pressed may be far down the panel, or gone.
+fn turn_to_shown() {
+  settle()
+  save()
+  Window.focus("try-bar")
+}
 
 action show_drive() {
   restart if running

@@ -16,6 +16,7 @@
 }
 
 .signboard strong { color: var(--signal); }
+.signboard mark { margin-inline-start: -0.35em; padding: 0 0.4em; border-radius: 0.3em; background: var(--signal); color: #3d2b00; font-weight: 700; }
 
 .caption {
   position: absolute;

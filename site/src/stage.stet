@@ -5,6 +5,7 @@ import ./news { describe_move }
 import ./review/inquiry
 import ./rules/fares { fare_after, round_after }
 import ./session
+import ./words { game_name }
 
 pub view Stage() {
   <div class="stage" class.pier-below={session.setup.deck.exit_ramp().side == :south}>
@@ -18,6 +19,7 @@ pub view Stage() {
 // Shows how far the game has got, and what an exit pays now.
 view Signboard() {
   <p class="signboard">
+    if session.games.shown is some(slot) { <mark>{game_name(slot)}</mark> }
     match session.game.phase {
       :loading => {
         <span>"Loading"</span>

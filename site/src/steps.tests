@@ -62,6 +62,17 @@ pub fn heading(tab: BrowserTab) -> Text { tab.texts(css(".prompt h2, .result h2"
 
 pub fn advice(tab: BrowserTab) -> Text { tab.texts(css(".prompt .advice")).join("") }
 
+// Each line of the list of games.
+pub fn listed_games(tab: BrowserTab) -> List<Text> { tab.texts(css(".game-list li")) }
+
+// What the deck is marked as, which is nothing for the real game.
+pub fn try_mark(tab: BrowserTab) -> Text { tab.texts(css(".signboard mark")).join("") }
+
+pub fn play_from(tab: BrowserTab, count: Int) {
+  tab.type("Move", "{count}")
+  tab.click("Play from here")
+}
+
 pub fn scores(tab: BrowserTab) -> List<Text> { tab.texts(css(".score")) }
 
 pub fn is_on_screen(box: BoundingBox, width: Int, height: Int) -> Bool {

@@ -1,6 +1,7 @@
 // How the page says things.
 import ./rules/game { Game }
 import ./rules/geometry { Pose, Square }
+import ./tries/games { Slot }
 
 pub fn column_name(x: Int) -> Text { "{Char(u8(65 + x))}" }
 
@@ -20,6 +21,10 @@ pub fn listed(names: [Text]) -> Text {
 }
 
 expect listed(["a"]) == "a" and listed(["a", "b", "c"]) == "a, b and c"
+
+pub fn game_name(shown: Slot?) -> Text {
+  if shown is some(slot) { "Try {slot + 1}" } else { "Real game" }
+}
 
 pub fn verdict(game: Game) -> Text {
   winner = game.winner() else return "A draw, at {game.score(:red)} each"

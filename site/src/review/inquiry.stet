@@ -37,7 +37,7 @@ pub live parking: Drive? = match @subject {
 }
 
 task forget_between_games {
-  restart on session.is_reviewing
+  restart on session.is_reviewing, session.games.shown
 
   @subject = none
 }

@@ -1,0 +1,117 @@
+// Starting, keeping and deleting tries. The numbered cases are those of the ticket that added them.
+import json
+import test_tabs { BrowserTab, css, wait }
+import ./rules/samples { game_g, game_t, written_moves }
+import ./steps {
+  fleet, heading, listed_games, move, new_game, open_page, open_saved, play_from, try_mark,
+}
+
+with test_tabs
+
+const too_many = "At most 6 tries are kept. Delete one to start another."
+
+fn try_the_last_move(tab: BrowserTab) {
+  play_from(tab, 15)
+  tab.click(css(".prompt .primary"))
+  wait(2s)
+}
+
+test "a try is marked, and Undo stops at its start" {
+  tab = open_saved(written_moves(game_t))
+  expect try_mark(tab) == "" and listed_games(tab) == []
+  play_from(tab, 4)
+  expect try_mark(tab) == "Try 1" and heading(tab) == "Red to load" and tab.is_disabled("Undo")
+  move(tab, "Red car 5", "A1")
+  for _ in 0..2 { tab.press("u") }
+  expect fleet(tab, "blue") == "quay, quay, A3–A5, E1–F1, quay" and tab.is_disabled("Undo")
+  expect fleet(tab, "red") == "B3–E3, F2–F4, quay, quay, quay"
+}
+
+test "the real game has no Undo until its last try is deleted" {
+  tab = open_saved(written_moves(game_t))
+  play_from(tab, 4)
+  tab.click("Go to the real game")
+  tab.press("u")
+  expect try_mark(tab) == "" and tab.is_visible("16 / 16") and tab.is_disabled("Undo")
+  tab.click("Delete Try 1")
+  tab.click("Undo")
+  expect heading(tab) == "Red to move" and listed_games(tab) == []
+}
+
+test "case 7: six tries are kept at most, and a new game discards them" {
+  set_time_limit(2m)
+  tab = open_saved(written_moves(game_t))
+  for _ in 0..6 { try_the_last_move(tab) }
+  six = listed_games(tab)
+  expect six.size == 7 and not tab.is_visible(too_many)
+
+  play_from(tab, 15)
+  expect tab.is_visible(too_many) and listed_games(tab) == six and try_mark(tab) == "Try 6"
+
+  // Deleting another try leaves the review where it was.
+  tab.click("Delete Try 3")
+  expect listed_games(tab).size == 6 and tab.is_visible("15 / 16")
+  try_the_last_move(tab)
+  expect listed_games(tab) == six and try_mark(tab) == "Try 3"
+
+  if each(true, false) { tab.click("Play again") } else { new_game(tab, []) }
+  tab.reload()
+  expect heading(tab) == "Red to load" and listed_games(tab) == [] and try_mark(tab) == ""
+}
+
+test "deleting the try that's shown returns to the real game in every tab, even during a drive" {
+  tab = open_saved(written_moves(game_t))
+  other = open_page()
+  play_from(tab, 2)
+  wait(1s)
+  other.click("G2")
+  wait(200ms)
+  expect heading(tab) == "Red trailer 1 is on its way"
+  tab.click("Delete Try 1")
+  wait(200ms)
+  for each_tab in [tab, other] {
+    expect heading(each_tab) == "Blue wins, 263 to 143" and each_tab.is_visible("16 / 16")
+  }
+}
+
+test "the computer's answer stays in its own try, and waits there" {
+  tab = open_saved(written_moves(game_g), setup: `{"skill":"deckhand"}`)
+  play_from(tab, 4)
+  tab.click("Go to the real game")
+  play_from(tab, 1)
+  wait(each(0ms, 350ms))
+  tab.click("Go to Try 1")
+  wait(3s)
+  expect heading(tab) == "Red to load" and tab.count(css("[data-vehicle]")) == 4
+  tab.click("Go to Try 2")
+  expect tab.count(css("[data-vehicle]")) == 1
+  wait(3s)
+  expect tab.count(css("[data-vehicle]")) == 2 and tab.is_disabled("Undo")
+}
+
+test "what the review was looking into doesn't follow it to another game" {
+  tab = open_saved(written_moves(game_t))
+  try_the_last_move(tab)
+  tab.click("See that parking")
+  count = tab.value("Move")
+  expect tab.count(css(".findings h3")) == 1
+  tab.click("Go to the real game")
+  tab.type("Move", count)
+  expect tab.count(css(".findings h3")) == 0
+}
+
+test "a saved try opens as far as its moves are legal" {
+  moves = written_moves(game_t)
+  tab = open_page()
+  tab.store(
+    :local,
+    "game",
+    `{"setup":{},"moves":REAL,"tries":[{"slot":1,"start":2,"moves":TRIED}],"shown":1}`
+      .replace("REAL", json.encode(moves))
+      .replace("TRIED", json.encode(moves[..3] + moves[4..])),
+  )
+  tab.reload()
+  expect try_mark(tab) == "Try 2" and heading(tab) == "Blue to load"
+  expect tab.count(css("[data-vehicle]")) == 3
+  expect listed_games(tab) == ["Real game: Blue wins, 263 to 143", "Try 2: unfinished"]
+}

@@ -1,0 +1,48 @@
+// Lists the real game and its tries.
+import icons { Icon }
+import ../rules/history { History }
+import ../session
+import ../words { game_name, verdict }
+import ./games { Slot }
+
+pub view GameList() {
+  <section id="game-list" class="game-list" aria-label="Games" tabindex="-1">
+    <h3>"The real game and its tries"</h3>
+    <ul>
+      <Entry slot={none} history={session.games.real}/>
+      for slot, kept in session.games.tries key slot {
+        if kept is some(trial) { <Entry slot={slot} history={trial.history}/> }
+      }
+    </ul>
+  </section>
+}
+
+view Entry(slot: Slot?, history: History) {
+  <li>
+    <button
+      class="plain entry"
+      aria-label="Go to {if slot is none { "the real game" } else { game_name(slot) }}"
+      aria-description={outcome(history)}
+      aria-current={session.games.shown == slot}
+      on.click={session.go_to(slot)}
+    >
+      <strong>"{game_name(slot)}: "</strong>
+      {outcome(history)}
+    </button>
+    if slot is some(doomed) {
+      // The second half of a double click would land on the next try's button.
+      <button
+        class="ghost icon"
+        aria-label="Delete {game_name(doomed)}"
+        data-tip="Delete"
+        on.click={if event.click_count <= 1 { session.delete_try(doomed) }}
+      >
+        <Icon name={icons.trash_2}/>
+      </button>
+    }
+  </li>
+}
+
+fn outcome(history: History) -> Text {
+  if history.latest().phase == :over { verdict(history.latest()) } else { "unfinished" }
+}
