@@ -3,8 +3,9 @@ import json { Json }
 import storage
 import widgets/toasts
 import ./engine/chart { Chart }
-import ./engine/opponent { choose_move }
+import ./engine/opponent { Skill, choose_move }
 import ./news { notices }
+import ./rules/fleet { Vehicle }
 import ./rules/game { Drive, Game, Move }
 import ./rules/history { History }
 import ./scene/motion { duration_ms }
@@ -52,14 +53,25 @@ pub live game: Game = @history.moments[@moment]
 
 pub live is_reviewing = @viewed is not none or @game.phase == :over
 live awaits_move = @driving is none and not @is_reviewing
-pub live computer = if @awaits_move { @setup.computer_for(@game.turn) } else { none }
+pub live computer = if @awaits_move { computer_after(@moment) } else { none }
 pub live takes_moves = @awaits_move and @computer is none
 
-live latest_own_move = @history.moments[..@history.moves.size].find_last_where(
-  moment => @setup.computer_for(moment.turn) is none
-)
+live latest_own_move: Size? = find_latest_own_move()
+pub live can_undo = @latest_own_move is not none
 
-pub live can_undo = @latest_own_move is some(count) and count >= @games.fixed_moves()
+// Who makes the next move after this many, unless it's a person.
+fn computer_after(count: Size) -> Skill? {
+  if @games.vehicle_to_try(count) is not none { return none }
+  @setup.computer_for(@history.moments[count].turn)
+}
+
+fn find_latest_own_move() -> Size? {
+  for count in reverse @games.fixed_moves()..@history.moves.size {
+    if computer_after(count) is none { return count }
+  }
+
+  none
+}
 
 fn new_seed() -> u16 { u16(Random.below(65_536)) }
 
@@ -98,7 +110,6 @@ fn restore() {
 
 // Takes back a person's latest move, and any that the computer has made since.
 pub fn undo() {
-  if not @can_undo { return }
   count = @latest_own_move else return
   settle()
   @games.rewind(count)
@@ -152,9 +163,14 @@ pub fn replay(index: Size) {
 }
 
 // Starts a try from the moment that's being viewed.
-pub fn play_on() {
+pub fn play_on() { start_try(@destination, none) }
+
+// Starts a try just before the parking that's at this position in the history.
+pub fn try_another_place(index: Size) { start_try(index, @history.moves[index].vehicle()) }
+
+fn start_try(count: Size, vehicle: Vehicle?) {
   if not @is_reviewing { return }
-  if not @games.start_try(@destination, none) {
+  if not @games.start_try(count, vehicle) {
     return toasts.show(
       "At most {max_tries} tries are kept. Delete one to start another.",
       kind: :warning,

@@ -73,6 +73,15 @@ pub fn play_from(tab: BrowserTab, count: Int) {
   tab.click("Play from here")
 }
 
+// The parking is named as in "Red trailer 1 at B3–E3".
+pub fn try_another_place(tab: BrowserTab, parking: Str) {
+  tab.click("Parkings")
+  tab.click(parking)
+  tab.click("Try another place")
+}
+
+pub fn picked(tab: BrowserTab) -> Text { tab.name_of(css(`.fleet [aria-pressed="true"]`)) }
+
 pub fn scores(tab: BrowserTab) -> List<Text> { tab.texts(css(".score")) }
 
 pub fn is_on_screen(box: BoundingBox, width: Int, height: Int) -> Bool {

@@ -31,9 +31,10 @@ pub live movable: List<Vehicle> = if session.takes_moves {
   []
 }
 
-// The longest of those is in hand until another is picked.
-pub live vehicle: Vehicle? = match @picked {
-  some(chosen) if @movable.has(chosen) => chosen
+// The longest of those is in hand until another is picked, unless a try starts with its own.
+pub live vehicle: Vehicle? = match (@picked, session.games.vehicle_to_try(session.moment)) {
+  (some(chosen), _) if @movable.has(chosen) => chosen
+  (_, some(tried)) if @movable.has(tried) => tried
   else => @movable.first()
 }
 
@@ -50,6 +51,12 @@ pub live must_detour =
 pub live aim: Choice? = choice_at(try @cursor)
 live aimed_move = @aim?.move
 pub live preview: Game? = session.game.after(try @aimed_move)
+
+task forget_between_games {
+  restart on session.games.shown
+
+  @picked = none
+}
 
 fn choice_at(square: Square) -> Choice? {
   if @is_loading { return parking_at(@choices, square, @is_lengthwise) }

@@ -15,3 +15,4 @@ h4 { margin: 0.2rem 0 0; font-size: inherit; }
 ul { display: grid; gap: 0.25rem; margin: 0; padding: 0; list-style: none; }
 li { display: flex; align-items: baseline; gap: 0.4rem; margin: 0; }
 .round { padding-inline: 0.15em; }
+.retry { justify-self: start; }

@@ -76,6 +76,9 @@ view ParkingStory(drive: Drive) {
     <h4>"After it moved"</h4>
     <Victims delays={@holdups.after_moving}/>
   }
+  <button class="small retry" on.click={session.try_another_place(session.destination - 1)}>
+    "Try another place"
+  </button>
 }
 
 view Victims(delays: List<Delay>) {

@@ -114,6 +114,12 @@ pub fn Games.fixed_moves(self) -> Size {
   @shown_try()?.start else if @has_tries() { @real.moves.size } else { 0 }
 }
 
+// The vehicle that a person is to find another place for, after `count` moves of the shown game.
+pub fn Games.vehicle_to_try(self, count: Size) -> Vehicle? {
+  trial = try @shown_try()
+  if count == trial.start { trial.vehicle } else { none }
+}
+
 // Makes a move in the game that's shown. Returns false if it isn't legal.
 pub fn Games.play(edit self, move: Move) -> Bool {
   claim result == (old @history().latest().after(move) is not none)
