@@ -249,7 +249,7 @@ fn Game.refunded(self, losers: [Vehicle]) -> [Int; vehicle_count] {
   earnings
 }
 
-spec fn is_shut_out_between(before: Game, after: Game, vehicle: Vehicle) -> Bool {
+pub spec fn is_shut_out_between(before: Game, after: Game, vehicle: Vehicle) -> Bool {
   before.position.is_waiting(vehicle) and after.position.layout.places[vehicle] == :shut_out
 }
 

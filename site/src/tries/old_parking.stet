@@ -1,0 +1,74 @@
+// Finds the parking of the real game that a player can make again in a try.
+import ../rules/fleet { Vehicle, all_vehicles }
+import ../rules/game { Game, Move, is_shut_out_between }
+import ../rules/geometry { Pose }
+import ../rules/history { History }
+
+// The real game's move at `index` parked this vehicle on these squares. The player to load can do
+// the same now, and it would shut out no vehicle that it didn't then.
+spec fn is_open(real: History, index: Size, game: Game, vehicle: Vehicle, pose: Pose) -> Bool {
+  real.moves[index] is :park(parked, place)
+    and parked == vehicle
+    and pose.stands_as(place)
+    and game.after(:park(vehicle, pose)) is some(next)
+    and every other: Vehicle {
+      if is_shut_out_between(game, next, other) {
+        is_shut_out_between(real.moments[index], real.moments[index + 1], other)
+      }
+    }
+}
+
+spec fn is_closed(real: History, index: Size, game: Game) -> Bool {
+  every vehicle: Vehicle {
+    every pose: Pose { not is_open(real, index, game, vehicle, pose) }
+  }
+}
+
+// The earliest parking that's open to whoever has the turn.
+pub fn old_parking(real: History, game: Game) -> Move? {
+  claim if result is none {
+    every index in 0..real.moves.size { is_closed(real, index, game) }
+  }
+
+  claim if result is some(move) {
+    move is :park(vehicle, pose) and any index in 0..real.moves.size {
+      is_open(real, index, game, vehicle, pose)
+        and every earlier in 0..index { is_closed(real, earlier, game) }
+    }
+  }
+
+  for index in 0..real.moves.size {
+    if repeated(real, index, game) is some(move) { return move }
+  }
+
+  none
+}
+
+fn repeated(real: History, index: Size, game: Game) -> Move? {
+  require index < real.moves.size
+  claim if result is none { is_closed(real, index, game) }
+  claim if result is some(move) {
+    move is :park(vehicle, pose) and is_open(real, index, game, vehicle, pose)
+  }
+
+  :park(vehicle, place) = real.moves[index] else return none
+  lost_then = newly_shut_out(real.moments[index], real.moments[index + 1])
+
+  // The way in may now be from the other end.
+  for pose in [place, place.flipped()] {
+    next = game.after(:park(vehicle, pose)) else continue
+    if newly_shut_out(game, next).all(lost => lost_then.has(lost)) { return :park(vehicle, pose) }
+  }
+
+  none
+}
+
+fn newly_shut_out(before: Game, after: Game) -> List<Vehicle> {
+  claim every vehicle: Vehicle {
+    result.has(vehicle) == is_shut_out_between(before, after, vehicle)
+  }
+
+  all_vehicles.filter(vehicle => {
+    before.position.is_waiting(vehicle) and after.position.layout.places[vehicle] == :shut_out
+  })
+}
