@@ -1,7 +1,7 @@
 // One press of a key or a button makes one move, or takes back one.
 import test_tabs { BrowserTab, css, wait }
-import ./rules/samples { full_load, random_history }
-import ./steps { heading, open_saved, scores }
+import ./rules/samples { full_load, game_g, random_history, written_moves }
+import ./steps { heading, open_saved, play_from, scores }
 
 with test_tabs
 
@@ -73,4 +73,20 @@ test "every key that undoes takes back one move, however long it's held" {
     hold(tab, key)
     expect moves_saved(tab) == 9 - undone
   }
+}
+
+test "an old parking's button makes one parking, on a double click or under a held key" {
+  set_time_limit(2m)
+  tab = open_saved(written_moves(game_g))
+  tab.set_reduced_motion(true)
+  play_from(tab, 2)
+  button = css(".as-before button")
+  tab.double_click(button)
+  for made, key in ["enter", "space"] {
+    expect tab.count(css("[data-vehicle]")) == 3 + made
+    tab.focus(button)
+    hold(tab, key)
+  }
+
+  expect tab.count(css("[data-vehicle]")) == 5
 }

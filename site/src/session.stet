@@ -11,6 +11,7 @@ import ./rules/history { History }
 import ./scene/motion { duration_ms }
 import ./setup { Setup }
 import ./tries/games { Games, SavedTry, Slot, max_tries }
+import ./tries/old_parking { old_parking }
 
 // The computer waits this long before a move, and longer while the ferry crosses.
 const thinking_time = 300ms
@@ -133,13 +134,21 @@ task play_for_computer {
 
   is_race_start = @game.phase == :racing and @history.moves.last() is some(:park(_, _))
   await sleep(if is_race_start { crossing_time } else { thinking_time })
-  luck = Size(@setup.seed) + @history.moves.size
-  move = choose_move(@chart.value, @game, @computer else return, luck) else return
+  move = computer_move(@history, @computer else return) else return
 
   // The page hears nothing while it chooses. An Undo or a new game in another tab has to get
   // through and restart this task, or the move would be saved over it.
   await sleep(listening_time)
   make(move)
+}
+
+// The next move in a line of play of the game that's shown. It's none once that's over.
+fn computer_move(line: History, skill: Skill) -> Move? {
+  if @games.shown is not none and old_parking(@games.real, line.latest()) is some(move) {
+    return move
+  }
+
+  choose_move(@chart.value, line.latest(), skill, Size(@setup.seed) + line.moves.size)
 }
 
 // Drops any drive that's under way, and shows the game as it stands.

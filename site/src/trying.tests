@@ -1,9 +1,26 @@
 // Playing a try. The numbered cases are those of the ticket that added tries.
-import test_tabs { css, wait }
+import test_tabs { BrowserTab, becomes_true, css, wait }
 import ./rules/samples { game_g, game_t, written_moves }
-import ./steps { fleet, heading, move, open_saved, picked, try_another_place, try_mark }
+import ./steps {
+  fleet, heading, listed_games, move, open_saved, picked, scores, try_another_place, try_mark,
+}
 
 with test_tabs
+
+fn as_before(tab: BrowserTab) -> Text { tab.texts(css(".as-before")).join("") }
+
+// The parking is given as in "B4 at E6–F6".
+fn park_as_before(tab: BrowserTab, parking: Str) {
+  tab.click("Park {parking} as before")
+  wait(2s)
+}
+
+// Moves Red's trailer in game G to the place that's centered on this square.
+fn try_trailer_at(tab: BrowserTab, square: Str) {
+  try_another_place(tab, "Red trailer 1 at E1–H1")
+  tab.click(square)
+  wait(2s)
+}
 
 test "a try of another place starts just before the parking, with its vehicle picked" {
   tab = open_saved(written_moves(game_t))
@@ -35,4 +52,74 @@ test "the person makes that one move for the computer, even after a reload or an
   tab.click("Undo")
   wait(3s)
   expect heading(tab) == "Blue to load" and picked(tab) == "Blue van 3" and tab.is_disabled("Undo")
+}
+
+test "the real game has no old parkings" {
+  tab = open_saved(written_moves(game_g)[..4])
+  expect heading(tab) == "Red to load" and as_before(tab) == ""
+}
+
+test "an old parking says what it will shut out, and is paid by the try's own deck" {
+  tab = open_saved(written_moves(game_t))
+  try_another_place(tab, "Red trailer 1 at B3–E3")
+  tab.click("Lengthwise")
+  move(tab, "Red trailer 1", "G2")
+  expect as_before(tab) == "Park B4 at E1–F1 as before"
+  park_as_before(tab, "B4 at E1–F1")
+  expect as_before(tab)
+    == "Park R5 at A1–A2 as before It shuts out 5 vehicles, which pays Blue 180."
+  park_as_before(tab, "R5 at A1–A2")
+  expect scores(tab) == ["0", "180"] and as_before(tab) == ""
+}
+
+test "case 4: a player with no old parking is told so, and their try waits for them" {
+  tab = open_saved(written_moves(game_g))
+  try_trailer_at(tab, "C6")
+  for parking in ["B3 at D5–F5", "R3 at D1–D3", "B1 at C2–C5"] { park_as_before(tab, parking) }
+  wait(5s)
+  expect heading(tab) == "Red to load"
+    and as_before(tab) == "Red has no old parking that's still open."
+  left = fleet(tab, "red")
+
+  tab.click("Go to the real game")
+  expect listed_games(tab) == ["Real game: A draw, at 0 each", "Try 1: unfinished"]
+  tab.click("Go to Try 1")
+  expect heading(tab) == "Red to load" and fleet(tab, "red") == left
+  for _ in 0..4 { tab.click("Undo") }
+  expect tab.is_disabled("Undo") and tab.count(css("[data-vehicle]")) == 4
+}
+
+test "case 5: a parking that would shut out another vehicle can only be made by hand" {
+  tab = open_saved(written_moves(game_g))
+  try_trailer_at(tab, "B4")
+  for parking in ["B4 at E6–F6", "R3 at D1–D3"] { park_as_before(tab, parking) }
+  expect as_before(tab) == "Blue has no old parking that's still open."
+  move(tab, "Blue van 3", "E5")
+  expect fleet(tab, "blue") == "out +0, G2–G4, D5–F5, E6–F6, E3–F3"
+}
+
+test "case 6: the computer makes its old parkings" {
+  set_time_limit(2m)
+  tab = open_saved(written_moves(game_g), setup: `{"skill":"captain"}`)
+  try_another_place(tab, "Blue van 3 at D5–F5")
+  move(tab, "Blue van 3", "B1")
+  tab.click("Park R2 at D4–F4 as before")
+  expect becomes_true(5s, () => fleet(tab, "blue") == "C2–C5, G2–G4, A1–C1, E6–F6, E3–F3")
+  expect heading(tab) == "The captain is thinking…"
+  expect becomes_true(5s, () => heading(tab) == "Red to move")
+
+  tab.click("Go to the real game")
+  try_trailer_at(tab, "B6")
+  wait(3s)
+  expect fleet(tab, "red").starts_with("A6–D6")
+  expect fleet(tab, "blue") == "quay, G2–G4, quay, E6–F6, E3–F3"
+}
+
+test "the computer chooses as usual if it has no old parking" {
+  tab = open_saved(written_moves(game_g), setup: `{"skill":"bosun"}`)
+  try_trailer_at(tab, "B4")
+  wait(3s)
+  park_as_before(tab, "R3 at D1–D3")
+  wait(3s)
+  expect tab.count(css("[data-vehicle]")) == 8 and not fleet(tab, "blue").contains("D5–F5")
 }

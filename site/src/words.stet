@@ -1,4 +1,5 @@
 // How the page says things.
+import ./rules/fleet { Vehicle, number_of, owner_of }
 import ./rules/game { Game }
 import ./rules/geometry { Pose, Square }
 import ./tries/games { Slot }
@@ -14,6 +15,11 @@ pub fn place_name(pose: Pose) -> Text {
 
 expect place_name(Pose { front: Square { x: 5, y: 0 }, heading: :north, length: 3 }) == "F1–F3"
 expect place_name(Pose { front: Square { x: 7, y: 5 }, heading: :east, length: 2 }) == "G6–H6"
+
+// A vehicle's name as its token has it, such as R4.
+pub fn short_name(vehicle: Vehicle) -> Text {
+  "{owner_of(vehicle).title.first_bytes(1)}{number_of(vehicle)}"
+}
 
 pub fn listed(names: [Text]) -> Text {
   last = names.last() else return ""

@@ -102,11 +102,10 @@ pub fn propose(move: Move) {
 pub fn press(square: Square) {
   point_at(square)
   if session.game.position.layout.vehicle_on(square) is some(occupant) { return pick(occupant) }
-  if @aim is some(choice) { make(choice) }
+  if @aim is some(choice) { make(choice.move) }
 }
 
-pub fn make(choice: Choice) {
-  move = choice.move
+pub fn make(take move: Move) {
   @picked = none
   @pointed_at = none
   session.play(move)

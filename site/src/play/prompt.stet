@@ -5,6 +5,7 @@ import ../news { shut_out_by }
 import ../rules/escape { Escape }
 import ../rules/fleet { Vehicle, length_of, name_of }
 import ../session
+import ../tries/as_before { AsBefore }
 import ../words { place_name }
 import ./choices { Choice }
 import ./controls
@@ -53,6 +54,7 @@ view ParkingPrompt(vehicle: Vehicle) {
   live is_forced = session.game.position.must_shut_out(session.game.turn)
 
   <h2>"{session.game.turn.title} to load"</h2>
+  if session.games.shown is not none { <AsBefore/> }
   if @is_forced {
     <p class="forced">"Every place shuts something out, so you lose no fare by it."</p>
   }
@@ -83,7 +85,7 @@ view ParkingPrompt(vehicle: Vehicle) {
 
 // The second half of a double click would land on the button for the next move.
 view MoveButton(choice: Choice, label: Str) {
-  <button class="primary" on.click={if event.click_count <= 1 { controls.make(choice) }}>
+  <button class="primary" on.click={if event.click_count <= 1 { controls.make(choice.move) }}>
     {label}
   </button>
 }

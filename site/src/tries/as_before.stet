@@ -1,0 +1,23 @@
+// Offers the player their old parking, or says that they have none.
+import ../news { shut_out_by }
+import ../play/controls
+import ../session
+import ../words { place_name, short_name }
+import ./old_parking { old_parking }
+
+pub view AsBefore() {
+  live found = old_parking(session.games.real, session.game)
+  live outcome = shut_out_by(session.game, try session.game.after(try @found))
+
+  <div class="as-before">
+    if @found is some(:park(vehicle, pose)) {
+      // The second half of a double click would make the next player's too.
+      <button on.click={if event.click_count <= 1 { controls.make(:park(vehicle, pose)) }}>
+        "Park {short_name(vehicle)} at {place_name(pose)} as before"
+      </button>
+      if @outcome is some(outcome) { <p class="danger">"It shuts out {outcome}"</p> }
+    } else {
+      <p class="muted">"{session.game.turn.title} has no old parking that's still open."</p>
+    }
+  </div>
+}
