@@ -53,7 +53,11 @@ pub live moment: Size = @destination - if @driving is none { 0 } else { 1 }
 pub live game: Game = @history.moments[@moment]
 
 pub live is_reviewing = @viewed is not none or @game.phase == :over
-live awaits_move = @driving is none and not @is_reviewing
+
+// While a try is being played out, the page goes on showing it as it was.
+pub var is_playing_out = false
+
+live awaits_move = @driving is none and not @is_reviewing and not @is_playing_out
 pub live computer = if @awaits_move { computer_after(@moment) } else { none }
 pub live takes_moves = @awaits_move and @computer is none
 
@@ -102,11 +106,21 @@ fn save() { @saved.set(as_saved()) }
 // computer doesn't answer it early, and its notices are seen whichever tab made it.
 fn restore() {
   if @saved.value == as_saved() { return }
-  (known_game, known_moves) = (@games.shown, @history.moves.size)
+  (known_game, known_moves) = (@games.shown, copy @history.moves)
+  was_playing_out = @is_playing_out
   settle()
   @setup = @saved.value.setup
   @games = games_in(@saved.value)
-  if @games.shown == known_game and @history.moves.size > known_moves { show_drive() }
+  if @games.shown != known_game { return }
+
+  added = @history.moves.strip_prefix(known_moves) else return
+
+  // A try that has been played out goes straight to its result in this tab too.
+  if @games.shown is not none and not @can_play_out and added.size > 1 { return }
+
+  // The other tab's computer doesn't know that this one is playing the try out, and may move.
+  @is_playing_out = was_playing_out and @can_play_out
+  if not added.is_empty() and not @is_playing_out { show_drive() }
 }
 
 // Takes back a person's latest move, and any that the computer has made since.
@@ -142,6 +156,35 @@ task play_for_computer {
   make(move)
 }
 
+pub live can_play_out = @games.shown is not none and @history.latest().phase != :over
+
+pub fn play_it_out() {
+  if not @can_play_out { return }
+  settle()
+  @is_playing_out = true
+}
+
+task play_both_sides {
+  run while @is_playing_out
+  restart on @history.moves
+
+  var line = copy @history
+  while line.latest().phase != :over {
+    // The page draws and hears its events between moves.
+    await sleep(1ms)
+    move = computer_move(line, :bosun) else panic("an unfinished game has no move")
+    if not line.play(move) { panic("the computer chose an illegal move") }
+  }
+
+  await sleep(listening_time)
+  for move in line.moves[@history.moves.size..] {
+    if not @games.play(move) { panic("a try changed while it was played out") }
+  }
+
+  @is_playing_out = false
+  save()
+}
+
 // The next move in a line of play of the game that's shown. It's none once that's over.
 fn computer_move(line: History, skill: Skill) -> Move? {
   if @games.shown is not none and old_parking(@games.real, line.latest()) is some(move) {
@@ -151,11 +194,12 @@ fn computer_move(line: History, skill: Skill) -> Move? {
   choose_move(@chart.value, line.latest(), skill, Size(@setup.seed) + line.moves.size)
 }
 
-// Drops any drive that's under way, and shows the game as it stands.
+// Drops any drive or playing out that's under way, and shows the game as it stands.
 fn settle() {
   show_drive.stop()
   @driving = none
   @viewed = none
+  @is_playing_out = false
 }
 
 pub fn show(count: Int) {
@@ -211,12 +255,12 @@ fn turn_to_shown() {
 action show_drive() {
   restart if running
 
-  await play_out(@history.moments[@destination].last_drive else return)
+  await animate(@history.moments[@destination].last_drive else return)
   if @viewed is not none { return }
   for notice in notices(@history.moments[@moment - 1], @game) { toasts.show(notice) }
 }
 
-fn play_out(drive: Drive) {
+fn animate(drive: Drive) {
   if Window.matches_media("(prefers-reduced-motion: reduce)") { return }
   @driving = drive
   @progress = 0.0

@@ -80,6 +80,13 @@ pub fn try_another_place(tab: BrowserTab, parking: Str) {
   tab.click("Try another place")
 }
 
+// Moves Red's trailer in game G to the place that's centered on this square.
+pub fn try_trailer_at(tab: BrowserTab, square: Str) {
+  try_another_place(tab, "Red trailer 1 at E1–H1")
+  tab.click(square)
+  wait(2s)
+}
+
 pub fn picked(tab: BrowserTab) -> Text { tab.name_of(css(`.fleet [aria-pressed="true"]`)) }
 
 pub fn scores(tab: BrowserTab) -> List<Text> { tab.texts(css(".score")) }

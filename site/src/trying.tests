@@ -3,6 +3,7 @@ import test_tabs { BrowserTab, becomes_true, css, wait }
 import ./rules/samples { game_g, game_t, written_moves }
 import ./steps {
   fleet, heading, listed_games, move, open_saved, picked, scores, try_another_place, try_mark,
+  try_trailer_at,
 }
 
 with test_tabs
@@ -12,13 +13,6 @@ fn as_before(tab: BrowserTab) -> Text { tab.texts(css(".as-before")).join("") }
 // The parking is given as in "B4 at E6–F6".
 fn park_as_before(tab: BrowserTab, parking: Str) {
   tab.click("Park {parking} as before")
-  wait(2s)
-}
-
-// Moves Red's trailer in game G to the place that's centered on this square.
-fn try_trailer_at(tab: BrowserTab, square: Str) {
-  try_another_place(tab, "Red trailer 1 at E1–H1")
-  tab.click(square)
   wait(2s)
 }
 

@@ -105,7 +105,7 @@ pub fn press(square: Square) {
   if @aim is some(choice) { make(choice.move) }
 }
 
-pub fn make(take move: Move) {
+pub fn make(move: Move) {
   @picked = none
   @pointed_at = none
   session.play(move)

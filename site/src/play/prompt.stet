@@ -20,6 +20,8 @@ pub view Prompt() {
       }
     } else if session.driving is some(drive) {
       <h2>"{name_of(drive.vehicle)} is on its way"</h2>
+    } else if session.is_playing_out {
+      <h2>"Playing it out…"</h2>
     } else if session.computer is some(skill) {
       <h2>"The {skill.name} is thinking…"</h2>
     }

@@ -16,6 +16,11 @@ pub view TryBar() {
         <small class="muted">" Undo is off while it has tries."</small>
       }
     </p>
+    if session.can_play_out and not session.is_playing_out {
+      <button class="small" on.click={if event.click_count <= 1 { session.play_it_out() }}>
+        "Play it out"
+      </button>
+    }
     <button class="small" on.click={Window.focus("game-list")}>"All games"</button>
   </section>
 }

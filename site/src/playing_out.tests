@@ -1,0 +1,84 @@
+// Playing a try out. The numbered cases are those of the ticket that added tries.
+import test_tabs { BrowserTab, css, wait }
+import ./rules/samples { game_g, written_moves }
+import ./steps {
+  heading, listed_games, new_game, open_page, open_saved, play_from, try_another_place, try_mark,
+  try_trailer_at,
+}
+
+with test_tabs
+
+fn play_it_out(tab: BrowserTab) {
+  tab.click("Play it out")
+  wait(500ms)
+}
+
+fn parkings(tab: BrowserTab) -> List<Text> {
+  tab.click("Parkings")
+  tab.click(css(".parkings th:first-child button"))
+  tab.texts(css(".parkings tbody td:nth-child(2)"))
+}
+
+test "case 3: both sides make their old parkings, and then race as the bosun would" {
+  set_time_limit(2m)
+  tab = open_saved(written_moves(game_g), setup: each(`{}`, `{"skill":"deckhand"}`))
+  expect not tab.is_visible("Play it out")
+  try_trailer_at(tab, "B6")
+  play_it_out(tab)
+  expect heading(tab) == "Blue wins, 182 to 176" and tab.is_visible("35 / 35")
+  expect not tab.is_visible("Play it out")
+
+  play_from(tab, 10)
+  play_it_out(tab)
+  expect try_mark(tab) == "Try 2" and heading(tab) == "Blue wins, 182 to 176"
+
+  tab.click("Delete Try 1")
+  tab.reload()
+  expect try_mark(tab) == "Try 2" and tab.is_visible("35 / 35")
+  expect listed_games(tab) == ["Real game: A draw, at 0 each", "Try 2: Blue wins, 182 to 176"]
+  expect parkings(tab)[4..]
+    == ["R1 A6–D6", "B4 E6–F6", "R3 D1–D3", "B3 D5–F5", "R2 D4–F4", "B1 C2–C5"]
+}
+
+test "a try can be played out during a drive, and when a side has no old parking" {
+  set_time_limit(2m)
+  tab = open_saved(written_moves(game_g))
+  try_another_place(tab, "Red trailer 1 at E1–H1")
+  tab.click("C6")
+  play_it_out(tab)
+  expect tab.is_visible("Play again") and tab.is_disabled("Next move")
+  expect parkings(tab)[4..8] == ["R1 B6–E6", "B3 D5–F5", "R3 D1–D3", "B1 C2–C5"]
+}
+
+test "the page answers while a try is played out, and whatever leaves the try calls that off" {
+  set_time_limit(2m)
+  tab = open_saved(written_moves(game_g))
+  other = open_page()
+  try_trailer_at(tab, "B6")
+  tab.click("Play it out")
+  wait(5ms)
+  expect heading(tab) == "Playing it out…" and tab.is_disabled("Blue car 4")
+
+  (control, expected) = each(
+    ("Undo", "Red to load"),
+    ("Go to the real game", "A draw, at 0 each"),
+    ("Delete Try 1", "A draw, at 0 each"),
+    ("New game", "Red to load"),
+  )
+  presser = if each(true, false) { tab } else { other }
+  if control == "New game" { new_game(presser, []) } else { presser.click(control) }
+  wait(2s)
+  expect heading(tab) == expected and heading(other) == expected
+  expect listed_games(tab).all(line => not line.contains("wins"))
+}
+
+test "another tab's computer doesn't call off playing out, wherever its move falls" {
+  set_time_limit(2m)
+  tab = open_saved(written_moves(game_g), setup: `{"skill":"deckhand"}`)
+  other = open_page()
+  play_from(tab, 5)
+  wait(each(200ms, 290ms, 350ms))
+  play_it_out(tab)
+  expect tab.is_visible("Play again") and heading(other) == heading(tab)
+  expect other.value("Move") == tab.value("Move")
+}
