@@ -3,7 +3,8 @@ import json
 import test_tabs { BrowserTab, css, wait }
 import ./rules/samples { game_g, game_t, written_moves }
 import ./steps {
-  fleet, heading, listed_games, move, new_game, open_page, open_saved, play_from, try_mark,
+  comparison, fleet, heading, listed_games, move, new_game, open_page, open_saved, play_from,
+  try_mark,
 }
 
 with test_tabs
@@ -42,7 +43,15 @@ test "case 7: six tries are kept at most, and a new game discards them" {
   set_time_limit(2m)
   tab = open_saved(written_moves(game_t))
   for _ in 0..6 { try_the_last_move(tab) }
+  expect comparison(tab) == [
+    "Neither side gained on the real game",
+    "Real game: Blue wins, 263 to 143.",
+    "This try: Blue wins, 263 to 143.",
+    "No move differs.",
+  ]
+
   six = listed_games(tab)
+  expect six[6] == "Try 6: Blue wins, 263 to 143 No move differs"
   expect six.size == 7 and not tab.is_visible(too_many)
 
   play_from(tab, 15)
@@ -113,5 +122,6 @@ test "a saved try opens as far as its moves are legal" {
   tab.reload()
   expect try_mark(tab) == "Try 2" and heading(tab) == "Blue to load"
   expect tab.count(css("[data-vehicle]")) == 3
-  expect listed_games(tab) == ["Real game: Blue wins, 263 to 143", "Try 2: unfinished"]
+  expect listed_games(tab)
+    == ["Real game: Blue wins, 263 to 143", "Try 2: unfinished No move differs yet"]
 }

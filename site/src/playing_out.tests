@@ -2,8 +2,8 @@
 import test_tabs { BrowserTab, css, wait }
 import ./rules/samples { game_g, written_moves }
 import ./steps {
-  heading, listed_games, new_game, open_page, open_saved, play_from, try_another_place, try_mark,
-  try_trailer_at,
+  comparison, heading, listed_games, new_game, open_page, open_saved, play_from, try_another_place,
+  try_mark, try_trailer_at,
 }
 
 with test_tabs
@@ -27,15 +27,24 @@ test "case 3: both sides make their old parkings, and then race as the bosun wou
   play_it_out(tab)
   expect heading(tab) == "Blue wins, 182 to 176" and tab.is_visible("35 / 35")
   expect not tab.is_visible("Play it out")
+  compared: List<Text> = [
+    "Blue does 6 better than in the real game",
+    "Real game: A draw, at 0 each.",
+    "This try: Blue wins, 182 to 176.",
+    "The first difference is move 5: R1 A6–D6, where the real game had R1 E1–H1.",
+  ]
+  expect comparison(tab) == compared
 
   play_from(tab, 10)
   play_it_out(tab)
   expect try_mark(tab) == "Try 2" and heading(tab) == "Blue wins, 182 to 176"
+  expect comparison(tab) == compared
 
   tab.click("Delete Try 1")
   tab.reload()
   expect try_mark(tab) == "Try 2" and tab.is_visible("35 / 35")
-  expect listed_games(tab) == ["Real game: A draw, at 0 each", "Try 2: Blue wins, 182 to 176"]
+  expect listed_games(tab)
+    == ["Real game: A draw, at 0 each", "Try 2: Blue wins, 182 to 176 R1 A6–D6 on move 5"]
   expect parkings(tab)[4..]
     == ["R1 A6–D6", "B4 E6–F6", "R3 D1–D3", "B3 D5–F5", "R2 D4–F4", "B1 C2–C5"]
 }

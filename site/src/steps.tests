@@ -65,6 +65,8 @@ pub fn advice(tab: BrowserTab) -> Text { tab.texts(css(".prompt .advice")).join(
 // Each line of the list of games.
 pub fn listed_games(tab: BrowserTab) -> List<Text> { tab.texts(css(".game-list li")) }
 
+pub fn comparison(tab: BrowserTab) -> List<Text> { tab.texts(css(".comparison > *")) }
+
 // What the deck is marked as, which is nothing for the real game.
 pub fn try_mark(tab: BrowserTab) -> Text { tab.texts(css(".signboard mark")).join("") }
 

@@ -76,7 +76,8 @@ test "case 4: a player with no old parking is told so, and their try waits for t
   left = fleet(tab, "red")
 
   tab.click("Go to the real game")
-  expect listed_games(tab) == ["Real game: A draw, at 0 each", "Try 1: unfinished"]
+  expect listed_games(tab)
+    == ["Real game: A draw, at 0 each", "Try 1: unfinished R1 B6–E6 on move 5"]
   tab.click("Go to Try 1")
   expect heading(tab) == "Red to load" and fleet(tab, "red") == left
   for _ in 0..4 { tab.click("Undo") }

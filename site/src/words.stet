@@ -2,6 +2,7 @@
 import ./rules/fleet { Vehicle, number_of, owner_of }
 import ./rules/game { Game }
 import ./rules/geometry { Pose, Square }
+import ./tries/comparison { Stop }
 import ./tries/games { Slot }
 
 pub fn column_name(x: Int) -> Text { "{Char(u8(65 + x))}" }
@@ -19,6 +20,10 @@ expect place_name(Pose { front: Square { x: 7, y: 5 }, heading: :east, length: 2
 // A vehicle's name as its token has it, such as R4.
 pub fn short_name(vehicle: Vehicle) -> Text {
   "{owner_of(vehicle).title.first_bytes(1)}{number_of(vehicle)}"
+}
+
+pub fn stop_name(stop: Stop) -> Text {
+  "{short_name(stop.vehicle)} {stop.place.map(place_name) else "ashore"}"
 }
 
 pub fn listed(names: [Text]) -> Text {

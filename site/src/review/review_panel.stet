@@ -1,6 +1,7 @@
 // The result, and the review of how it came about.
 import widgets/tabs
 import ../session
+import ../tries/comparison_panel { Comparison, EarningsTable }
 import ../words { verdict }
 import ./awkward_parking { AwkwardParking }
 import ./findings { Findings }
@@ -12,10 +13,14 @@ import ./timeline { Timeline }
 table Sheet | title: Str {
   delays    | "Delays"
   parkings  | "Parkings"
+  earnings  | "Earnings"
 }
 
 pub view ReviewPanel() {
-  var sheet = Sheet.delays
+  var chosen = Sheet.delays
+  live is_try = session.games.shown is not none
+  live sheets = Sheet.all.filter(it => it != :earnings or @is_try)
+  live sheet: Sheet = if @sheets.has(@chosen) { @chosen } else { :delays }
   live end = session.history.latest()
 
   <section class="result" class.red={@end.winner() == :red} class.blue={@end.winner() == :blue}>
@@ -27,6 +32,7 @@ pub view ReviewPanel() {
     </div>
     <button class="primary" on.click={session.start(session.setup)}>"Play again"</button>
   </section>
+  if @is_try { <Comparison/> }
 
   // After any other game this is in the banner, which here would cover the stuck vehicles.
   if @end.is_gridlocked() and inquiry.worst_parking is some(worst) {
@@ -37,9 +43,9 @@ pub view ReviewPanel() {
     <tabs.Tabs
       id="review"
       aria-label="Review"
-      items={Sheet.all}
+      items={@sheets}
       selected={@sheet}
-      on.select={@sheet = value}
+      on.select={@chosen = value}
     >
       view label(item) { {item.title} }
     </tabs.Tabs>
@@ -47,6 +53,7 @@ pub view ReviewPanel() {
       match @sheet {
         :delays => <Timeline/>
         :parkings => <Parkings/>
+        :earnings => <EarningsTable/>
       }
     </tabs.Panel>
   </div>

@@ -5,3 +5,4 @@ li { display: flex; align-items: center; margin: 0; border-radius: 0.5rem; }
 li:has([aria-current="true"]) { background: color-mix(in srgb, var(--signal) 28%, transparent); }
 .entry { display: block; flex: 1; min-width: 0; padding: 0.35rem 0.6rem; border-radius: inherit; font-size: 0.85rem; text-align: start; white-space: normal; }
 .icon { flex: none; }
+small { display: block; }

@@ -2,7 +2,8 @@
 import icons { Icon }
 import ../rules/history { History }
 import ../session
-import ../words { game_name, verdict }
+import ../words { game_name, stop_name, verdict }
+import ./comparison { first_difference, stop_of }
 import ./games { Slot }
 
 pub view GameList() {
@@ -18,16 +19,19 @@ pub view GameList() {
 }
 
 view Entry(slot: Slot?, history: History) {
+  live details = if slot is none { "" } else { difference(history) }
+
   <li>
     <button
       class="plain entry"
       aria-label="Go to {if slot is none { "the real game" } else { game_name(slot) }}"
-      aria-description={outcome(history)}
+      aria-description="{outcome(history)}. {@details}"
       aria-current={session.games.shown == slot}
       on.click={session.go_to(slot)}
     >
       <strong>"{game_name(slot)}: "</strong>
       {outcome(history)}
+      if slot is not none { <small class="muted">{@details}</small> }
     </button>
     if slot is some(doomed) {
       // The second half of a double click would land on the next try's button.
@@ -45,4 +49,13 @@ view Entry(slot: Slot?, history: History) {
 
 fn outcome(history: History) -> Text {
   if history.latest().phase == :over { verdict(history.latest()) } else { "unfinished" }
+}
+
+fn difference(tried: History) -> Text {
+  if first_difference(session.games.real, tried) is some(index)
+      and stop_of(tried, index) is some(stop) {
+    return "{stop_name(stop)} on move {index + 1}"
+  }
+
+  if tried.latest().phase == :over { "No move differs" } else { "No move differs yet" }
 }
