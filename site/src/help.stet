@@ -5,6 +5,7 @@ import ./keys
 import ./rules/fares { top_fare }
 import ./rules/position { detours_each }
 import ./session
+import ./tries/games { max_tries }
 
 pub view HelpDialog(on.close) {
   <dialog.Dialog class="help" aria-label="How to play" on.close={on.close()}>
@@ -46,6 +47,37 @@ pub view HelpDialog(on.close) {
       </li>
       <li>
         "The game ends when nobody can move, and whoever has earned more wins. Anything that's stuck aboard earns nothing."
+      </li>
+    </ul>
+    <h3>"3. Try another parking"</h3>
+    <ul>
+      <li>
+        "A try is a side game that leaves the finished one, the real game, as it was. In a review, "
+        "“Play from here” starts one at the moment shown. “Try another place”, in a parking's story, "
+        "starts one just before that parking. You make that move, even if it's the computer's turn."
+      </li>
+      <li>
+        "A parking from the real game is open if its vehicle is still waiting, can reach the same "
+        "squares, and would shut out no vehicle that it didn't then. Your old parking is the earliest "
+        "of yours that's open. You may park as before or elsewhere, and the computer parks as before "
+        "if it can. Shut-outs are paid by the try's own deck."
+      </li>
+      <li>
+        "“Play it out” finishes a try. Each side makes its old parking when it has one, and otherwise "
+        "moves as the Bosun would."
+      </li>
+      <li>
+        "A finished try is compared with the real game: the results, the first move that differs, who "
+        "gained on the lead, and what each vehicle earned. The race differs too, so one try doesn't "
+        "prove a parking better."
+      </li>
+      <li>
+        "Up to {max_tries} tries are saved with the game. “All games” leads to the list, where you can "
+        "go to any game or delete a try."
+      </li>
+      <li>
+        "Undo in a try stops at its start, and is off in the real game while it has tries. Play again "
+        "and New game discard the real game and its tries."
       </li>
     </ul>
     <details>

@@ -105,3 +105,10 @@ test "the rules open and close, and the shortcuts rest meanwhile" {
   press_each(tab, "r escape")
   expect not tab.is_visible("If you can move, you must.") and tab.is_visible("Lengthwise")
 }
+
+test "the rules explain tries" {
+  tab = open_duel()
+  tab.click("Rules")
+  expect tab.is_visible("3. Try another parking")
+    and tab.has_text(css(".help"), "Up to 6 tries are saved")
+}
