@@ -1,6 +1,6 @@
 import test_tabs { css, wait }
 import ./rules/samples { full_load, random_history }
-import ./steps { open_saved }
+import ./steps { open_saved, open_with_tries }
 
 with test_tabs
 
@@ -8,6 +8,22 @@ test "random clicks and keys never break the page, at any stage of a game" {
   set_time_limit(3m)
   moves = each(full_load()[..3], full_load()[..], random_history(:puffin, 0).moves[..])
   tab = open_saved(moves, setup: `{"skill":"deckhand"}`)
+  for _ in 0..4 {
+    tab.run_random_steps(15)
+    wait(2s)
+  }
+
+  expect tab.texts(css("h1")) == ["Last On, First Off"]
+}
+
+test "random clicks and keys never break the page in a try" {
+  set_time_limit(3m)
+  real = random_history(:puffin, 0).moves
+  tab = open_with_tries(
+    real,
+    [real[..each(3, real.size)], full_load()],
+    setup: `{"skill":"deckhand"}`,
+  )
   for _ in 0..4 {
     tab.run_random_steps(15)
     wait(2s)

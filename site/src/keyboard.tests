@@ -1,6 +1,8 @@
 import test_tabs { BrowserTab, css, wait }
-import ./rules/samples { full_load, random_history }
-import ./steps { fleet, heading, load_fully, new_game, open_duel, open_saved, scores }
+import ./rules/samples { full_load, game_g, random_history, written_moves }
+import ./steps {
+  comparison, fleet, heading, listed_games, load_fully, new_game, open_duel, open_saved, scores,
+}
 
 with test_tabs
 
@@ -111,4 +113,35 @@ test "the rules explain tries" {
   tab.click("Rules")
   expect tab.is_visible("3. Try another parking")
     and tab.has_text(css(".help"), "Up to 6 tries are saved")
+}
+
+// Presses Tab until the control has the focus, and then Enter.
+fn reach_and_press(tab: BrowserTab, control: Str) {
+  for _ in 0..30 {
+    if tab.is_focused(control) { return press_each(tab, "enter") }
+    tab.press("tab")
+  }
+
+  panic("Tab doesn't reach {control}")
+}
+
+test "tries can be started, played, compared and deleted by keys alone" {
+  set_time_limit(2m)
+  tab = open_saved(written_moves(game_g))
+  reach_and_press(tab, "See that parking")
+  reach_and_press(tab, "Try another place")
+  press_each(tab, "left left left down down down enter")
+  reach_and_press(tab, "Park B4 at E6–F6 as before")
+  reach_and_press(tab, "Play it out")
+  expect comparison(tab)[0] == "Blue does 6 better than in the real game"
+
+  press_each(tab, ", ".repeat(25))
+  expect tab.is_visible("10 / 35")
+  reach_and_press(tab, "Play from here")
+  reach_and_press(tab, "Play it out")
+  reach_and_press(tab, "All games")
+  reach_and_press(tab, "Delete Try 1")
+  expect listed_games(tab)[1..] == ["Try 2: Blue wins, 182 to 176 R1 A6–D6 on move 5"]
+  reach_and_press(tab, "Go to the real game")
+  expect heading(tab) == "A draw, at 0 each"
 }

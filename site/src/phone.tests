@@ -1,6 +1,9 @@
-import test_tabs { BrowserTab, css }
-import ./rules/samples { full_load, game_g, random_history, wall, written_moves }
-import ./steps { is_on_screen, new_game, open_page, open_saved }
+import test_tabs { BrowserTab, css, wait }
+import ./rules/deck { Deck }
+import ./rules/samples { full_load, game_g, game_t, random_history, wall, written_moves }
+import ./steps {
+  heading, is_on_screen, listed_games, new_game, open_page, open_saved, open_with_tries,
+}
 
 with test_tabs
 
@@ -73,5 +76,67 @@ test "on any screen and at any stage, each part of the panel has room for all th
       contents = tab.bounding_boxes(css(".panel > :nth-child({i + 1}) :is(h2, p, button)"))
       expect contents.all(box => box.y + box.height <= part.y + part.height)
     }
+  }
+}
+
+// The first try is at an old parking that shuts vehicles out, and the rest are finished.
+fn open_six_tries() -> BrowserTab {
+  real = written_moves(game_t)
+  open_with_tries(real, List.filled(1, real[..4]) + List.filled(5, written_moves(game_g)))
+}
+
+fn is_in_panel(tab: BrowserTab, target: Str) -> Bool {
+  panel = tab.bounding_box(css(".panel"))
+  tab.bounding_boxes(target).all(box => is_on_screen(box, 320, 640) and box.y >= panel.y)
+}
+
+test "at 320 pixels, with six tries, the old parking, the list and the comparison can be used" {
+  set_time_limit(2m)
+  tab = open_six_tries()
+  tab.resize(320, 640)
+  expect is_in_panel(tab, css(".as-before > *, .try-bar > *"))
+  tab.click("Park R5 at A1–A2 as before")
+  wait(8s)
+  expect heading(tab) == "Red to move"
+
+  tab.click("All games")
+  expect listed_games(tab).size == 7 and is_in_panel(tab, css(".game-list button"))
+  tab.click("Go to Try 6")
+  expect heading(tab) == "A draw, at 0 each" and is_in_panel(tab, css(".try-bar, .comparison"))
+  tab.click("Earnings")
+  expect tab.count(css(".earnings tbody tr")) == 10
+  expect not tab.overflows_horizontally(css("html, .panel, .comparison, .earnings, td, th, li"))
+  tab.click("Delete Try 6")
+  expect heading(tab) == "Blue wins, 263 to 143" and listed_games(tab).size == 6
+}
+
+test "on any screen, nothing about tries is cut off at the side" {
+  set_time_limit(3m)
+  tab = open_six_tries()
+  tab.click(each("Go to Try 1", "Go to Try 2", "Go to the real game"))
+  for (width, height) in screens {
+    tab.resize(width, height)
+    boxes = tab.bounding_boxes(css("h2, h3, p, button"))
+    expect boxes.all(box => box.x >= 0.0 and box.x + box.width <= F64(width))
+    expect not tab.overflows_horizontally(css("html, .panel, .try-bar, .game-list li"))
+  }
+}
+
+test "on any screen and any ferry, a try's mark is in sight and covers no square" {
+  set_time_limit(3m)
+  ferry = each(Deck.all)
+  history = random_history(ferry, 0)
+  race_start = history.moments.find_where(game => game.phase == :racing) else panic("no race")
+  tab = open_with_tries(
+    history.moves,
+    [history.moves[..race_start]],
+    setup: `{"deck":"NAME"}`.replace("NAME", ferry.name),
+  )
+  for (width, height) in screens {
+    tab.resize(width, height)
+    mark = tab.bounding_box(css(".try-mark"))
+    expect is_on_screen(mark, width, height)
+    expect tab.bounding_boxes(css(".signboard, .board [role=button]"))
+      .all(box => not box.overlaps(mark))
   }
 }

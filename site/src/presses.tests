@@ -1,7 +1,7 @@
 // One press of a key or a button makes one move, or takes back one.
 import test_tabs { BrowserTab, css, wait }
 import ./rules/samples { full_load, game_g, random_history, written_moves }
-import ./steps { heading, open_saved, play_from, scores }
+import ./steps { heading, listed_games, open_saved, open_with_tries, play_from, scores }
 
 with test_tabs
 
@@ -89,4 +89,27 @@ test "an old parking's button makes one parking, on a double click or under a he
   }
 
   expect tab.count(css("[data-vehicle]")) == 5
+}
+
+test "a double click deletes one try" {
+  set_time_limit(2m)
+  moves = written_moves(game_g)
+  tab = open_with_tries(moves, List.filled(4, moves[..1]))
+  tab.resize(1280, 1600)
+  tab.double_click("Delete Try 2")
+  expect listed_games(tab).size == 4
+}
+
+test "a double click on a game in the list doesn't go on to press Play again" {
+  set_time_limit(2m)
+  moves = written_moves(game_g)
+  tab = open_with_tries(moves, List.filled(6, moves))
+  tab.resize(320, 640)
+  again = tab.bounding_box("Play again")
+  tab.click("All games")
+  entry = tab.bounding_box("Go to Try 1")
+  expect entry.overlaps(again)
+  tab.point_at("Go to Try 1", entry.width - 5.0, max(again.y - entry.y, 0.0) + 5.0)
+  tab.double_click("Go to Try 1")
+  expect listed_games(tab).size == 7
 }

@@ -1,6 +1,6 @@
 .stage { grid-area: stage; position: relative; overflow: hidden; background: var(--sea); }
 
-.signboard {
+.signboard, .try-mark {
   position: absolute;
   top: 0.75rem;
   left: 0.75rem;
@@ -16,7 +16,8 @@
 }
 
 .signboard strong { color: var(--signal); }
-.signboard mark { margin-inline-start: -0.35em; padding: 0 0.4em; border-radius: 0.3em; background: var(--signal); color: #3d2b00; font-weight: 700; }
+
+.try-mark { right: 0.75rem; left: auto; background: var(--signal); color: #3d2b00; font-weight: 700; }
 
 .caption {
   position: absolute;
@@ -41,5 +42,7 @@
   /* There's only room for one notice, on the pier's side. Screen readers still get the caption. */
   .signboard { inset: 0.4rem auto auto 0.4rem; }
   .pier-below .signboard { inset: auto auto 0.4rem 0.4rem; }
+  .try-mark { inset: 0.4rem 0.4rem auto auto; }
+  .pier-below .try-mark { inset: auto 0.4rem 0.4rem auto; }
   .caption { clip-path: inset(50%); }
 }

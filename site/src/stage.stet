@@ -12,6 +12,7 @@ pub view Stage() {
     <Board/>
     <Banner/>
     <Signboard/>
+    if session.games.shown is some(slot) { <p class="try-mark">{game_name(slot)}</p> }
     <Caption/>
   </div>
 }
@@ -19,7 +20,6 @@ pub view Stage() {
 // Shows how far the game has got, and what an exit pays now.
 view Signboard() {
   <p class="signboard">
-    if session.games.shown is some(slot) { <mark>{game_name(slot)}</mark> }
     match session.game.phase {
       :loading => {
         <span>"Loading"</span>

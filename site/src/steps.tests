@@ -2,6 +2,7 @@
 import json
 import test_tabs { BoundingBox, BrowserTab, css, open_tab, wait }
 import ./rules/game { Move }
+import ./tries/games { SavedTry }
 
 // Few frames make for quick tests.
 pub fn open_page() -> BrowserTab {
@@ -27,6 +28,25 @@ pub fn open_duel() -> BrowserTab {
 pub fn open_saved(moves: [Move], setup: Str = `{}`) -> BrowserTab {
   tab = open_page()
   tab.store(:local, "game", "\{\"setup\":{setup},\"moves\":{json.encode(moves)}}")
+  tab.reload()
+  tab.set_frame_rate(5)
+  tab
+}
+
+// Opens the page on a finished game, with a try from its start for each list of moves. The first of
+// those is shown.
+pub fn open_with_tries(real: [Move], tries: [List<Move>], setup: Str = `{}`) -> BrowserTab {
+  var saved = List<SavedTry>()
+  for slot, moves in tries {
+    saved.push(SavedTry { slot, start: 0, vehicle: none, moves })
+  }
+
+  tab = open_page()
+  tab.store(
+    :local,
+    "game",
+    "\{\"setup\":{setup},\"moves\":{json.encode(real)},\"tries\":{json.encode(saved)},\"shown\":0}",
+  )
   tab.reload()
   tab.set_frame_rate(5)
   tab
@@ -68,7 +88,7 @@ pub fn listed_games(tab: BrowserTab) -> List<Text> { tab.texts(css(".game-list l
 pub fn comparison(tab: BrowserTab) -> List<Text> { tab.texts(css(".comparison > *")) }
 
 // What the deck is marked as, which is nothing for the real game.
-pub fn try_mark(tab: BrowserTab) -> Text { tab.texts(css(".signboard mark")).join("") }
+pub fn try_mark(tab: BrowserTab) -> Text { tab.texts(css(".try-mark")).join("") }
 
 pub fn play_from(tab: BrowserTab, count: Int) {
   tab.type("Move", "{count}")

@@ -66,6 +66,9 @@ view ParkingStory(drive: Drive) {
   <h3>
     "On move {session.destination}, {name_of(drive.vehicle)} parked at {place_name(end_of(drive.route))}"
   </h3>
+  <button class="small retry" on.click={session.try_another_place(session.destination - 1)}>
+    "Try another place"
+  </button>
   if @holdups.before_moving.is_empty() {
     // It may still have stood on a way ashore that wasn't the one shown.
     <p class="muted">"No delay counts against this parking."</p>
@@ -76,9 +79,6 @@ view ParkingStory(drive: Drive) {
     <h4>"After it moved"</h4>
     <Victims delays={@holdups.after_moving}/>
   }
-  <button class="small retry" on.click={session.try_another_place(session.destination - 1)}>
-    "Try another place"
-  </button>
 }
 
 view Victims(delays: List<Delay>) {

@@ -34,12 +34,11 @@ view Entry(slot: Slot?, history: History) {
       if slot is not none { <small class="muted">{@details}</small> }
     </button>
     if slot is some(doomed) {
-      // The second half of a double click would land on the next try's button.
       <button
         class="ghost icon"
         aria-label="Delete {game_name(doomed)}"
         data-tip="Delete"
-        on.click={if event.click_count <= 1 { session.delete_try(doomed) }}
+        on.click={session.delete_try(doomed)}
       >
         <Icon name={icons.trash_2}/>
       </button>

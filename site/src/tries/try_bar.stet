@@ -17,9 +17,7 @@ pub view TryBar() {
       }
     </p>
     if session.can_play_out and not session.is_playing_out {
-      <button class="small" on.click={if event.click_count <= 1 { session.play_it_out() }}>
-        "Play it out"
-      </button>
+      <button class="small" on.click={session.play_it_out()}>"Play it out"</button>
     }
     <button class="small" on.click={Window.focus("game-list")}>"All games"</button>
   </section>
