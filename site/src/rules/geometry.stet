@@ -80,6 +80,15 @@ pub fn Pose.aligned(self) -> Pose {
   if @heading is :east | :south { self } else { @flipped() }
 }
 
+// There are just two ways to stand on the same squares.
+pub proof fn stands_either_way(a: Pose, b: Pose) {
+  require a.stands_as(b)
+  claim a == b or a == b.flipped()
+  claim a.aligned() == b.aligned()
+
+  prove b.covers(a.front) and b.covers(a.back()) and a.covers(b.front) and a.covers(b.back())
+}
+
 // One step of a drive. Going straight takes a vehicle one square on. In a turn it goes right round
 // the corner, and straightens up with its back on the square where its front was.
 pub fn Pose.stepped(self, steer: Steer) -> Pose {

@@ -2,7 +2,7 @@
 import fields
 import ../rules/fleet { Player, Vehicle, all_vehicles, owner_of, vehicle_count }
 import ../rules/game { Game }
-import ../rules/geometry { Pose, Square }
+import ../rules/geometry { Pose, Square, stands_either_way }
 import ../rules/history { History }
 
 // Where a move left its vehicle, whichever way it faced. With no place, it went ashore.
@@ -29,6 +29,14 @@ pub fn first_difference(real: History, tried: History) -> Size? {
   claim every index in 0..(result else tried.moves.size) { is_same_move(real, tried, index) }
   claim if result is some(index) {
     index < tried.moves.size and not is_same_move(real, tried, index)
+  }
+
+  prove every a: Pose {
+    every b: Pose {
+      if a.stands_as(b) { a.aligned() == b.aligned() }
+    }
+  } by {
+    stands_either_way(a, b)
   }
 
   for index in 0..tried.moves.size {

@@ -1,7 +1,7 @@
 // Finds the parking of the real game that a player can make again in a try.
 import ../rules/fleet { Vehicle, all_vehicles }
 import ../rules/game { Game, Move, is_shut_out_between }
-import ../rules/geometry { Pose }
+import ../rules/geometry { Pose, stands_either_way }
 import ../rules/history { History }
 
 // The real game's move at `index` parked this vehicle on these squares. The player to load can do
@@ -53,6 +53,12 @@ fn repeated(real: History, index: Size, game: Game) -> Move? {
 
   :park(vehicle, place) = real.moves[index] else return none
   lost_then = newly_shut_out(real.moments[index], real.moments[index + 1])
+
+  prove every pose: Pose {
+    if pose.stands_as(place) { pose == place or pose == place.flipped() }
+  } by {
+    stands_either_way(pose, place)
+  }
 
   // The way in may now be from the other end.
   for pose in [place, place.flipped()] {
