@@ -26,8 +26,8 @@ was, the route, who stood in it, and the parking that each of them came from.
 starts one just before a parking. Finish it by hand or with "Play it out", and it's compared with
 the real game, which stays as it was.
 
-Hint and Undo work in both halves. The keyboard works there and in the review, and its keys are under
-Rules. The game is saved in the browser, and every tab shows the same one.
+Hint and Undo work in both halves. The keyboard works there, in the review and in tries, and its keys
+are under Rules. The game is saved in the browser, and every tab shows the same one.
 
 ## The rules
 
@@ -82,10 +82,11 @@ players and rules. **The race differs too, so one try doesn't prove a parking be
   game meanwhile calls it off, and none of its moves are kept.
 - A finished try has its own review, and is compared with the real game, even if it came from another
   try. That gives both results, the first move that differs in its vehicle or where that stops, who
-  gained, and what each vehicle earned. The gain is the change in the lead. Which way a vehicle faces,
-  and which lane it goes ashore by, make no difference.
-- The page lists the real game and its tries. You can go to any of them at any time, and an unfinished
-  try resumes where it was left. Deleting the try that's shown returns to the real game.
+  gained, and under Earnings what each vehicle earned. The gain is the change in the lead. Which way a
+  vehicle faces, and which lane it goes ashore by, make no difference.
+- The page lists the real game and its tries at the foot of the panel, where "All games" leads. You can
+  go to any of them at any time, and an unfinished try resumes where it was left. Deleting the try
+  that's shown returns to the real game.
 - Six tries are kept at most, and a seventh is refused. A try keeps its number, and a new one takes the
   lowest that's free.
 - Undo in a try stops at its start. In the real game, it's off while there are tries. Play again and
@@ -151,6 +152,21 @@ covers what the page draws.
 - The most awkward parking has the highest "Held rival", and is the earliest in a tie. There's none
   exactly when all are 0.
 
+**Tries,** in games.stet, old_parking.stet and comparison.stet in site/src/tries:
+
+- **Starting a try, playing in it, undoing or deleting it changes neither the real game nor another
+  try.** While it has tries, the real game is finished, and no move or Undo changes it. Saving them
+  and reading them back is only tested.
+- **Every try is a legal game** on the real game's ferry, whoever or whatever made its moves, so all
+  that's proved of a game above holds for it. A saved try is replayed up to the first move that the
+  rules refuse.
+- A new try has the shown game's moves up to its start, and is refused exactly when there are six.
+- A player's old parking is the earliest of theirs that's open, and there's none only if none is open.
+- **The comparison's figures are the two games' earnings,** vehicle by vehicle, and the gain is the
+  change in the lead. The first different move is the first that differs in its vehicle or in the
+  squares where that stops. That the page compares the right two games, and reviews the one that's
+  shown, is only tested.
+
 **The search,** in site/src/engine:
 
 - **When it says that it has seen to the end, its result is best play.** Each player can force at
@@ -162,6 +178,7 @@ covers what the page draws.
 
 - A forecast or a review panics if its chart is of another ferry, or has no way out for a vehicle.
 - The computer's moves and saved moves go through the same rules as yours.
+- An Undo past a try's start, or in a real game that has tries, would panic. The page offers neither.
 
 ## What's only tested
 
@@ -175,6 +192,7 @@ covers what the page draws.
 - The estimate and the computer's play. The estimate is a rough guess, and so is a search that hasn't
   reached the end.
 - That a parking pays each side what the page says it will.
+- Who makes each move in a try, that the computer parks as before, and Play it out.
 - All else that the page draws and says, its controls, and saving. If two tabs save within a few
   milliseconds of each other, one's change can be lost.
 
@@ -186,10 +204,11 @@ covers what the page draws.
 | engine/ | The search, the estimate and the computer's dispatchers |
 | scene/ | The ferry, the vehicles and the marks on the deck, in SVG |
 | play/, advice/, review/ | Choosing a move, the forecast, and the review |
+| tries/ | The real game with its tries, old parkings, the comparison, and their views |
 | A folder's proofs/ | Lemmas for the file of the same name |
-| session.stet, app.stet | The game that's on the page, and the page's frame |
+| session.stet, app.stet | The games that are on the page, and the page's frame |
 
 The page uses Stet's look, icons, dialogs, tabs, toasts, tooltips, shortcuts and data table. It leaves
 out extra/undo, since the review needs every moment of the game anyway, and Undo just cuts that list
 short. The chart of delays isn't a data table, since it has a column for each round and nothing to
-sort.
+sort. Nor is the list of games, whose rows are buttons in a fixed order.
