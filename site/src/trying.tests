@@ -53,7 +53,7 @@ test "the real game has no old parkings" {
   expect heading(tab) == "Red to load" and as_before(tab) == ""
 }
 
-test "an old parking says what it will shut out, and is paid by the try's own deck" {
+test "an old parking says what it will shut out and pay, and then does" {
   tab = open_saved(written_moves(game_t))
   try_another_place(tab, "Red trailer 1 at B3–E3")
   tab.click("Lengthwise")
