@@ -19,8 +19,8 @@ shows the place and a second takes it. As you point, the page estimates who will
 **Race.** The yellow ramp opens, and whoever was last on moves first. Click a vehicle, and then a
 ring. The page searches the race as you go, and says so when it has seen to the end.
 
-**Review.** A chart shows each turn on which a vehicle was held up. Pick one to see the deck as it
-was, the route, who stood in it, and the parking that each of them came from.
+**Review.** A chart shows when each vehicle was held up, with one bar for each wait. Pick one to see
+the deck as it was, the route, who stood in it, and the parking that each of them came from.
 
 **Try.** "Play from here" starts a side game at any moment of the review, and "Try another place"
 starts one just before a parking. Finish it by hand or with "Play it out", and it's compared with
@@ -62,6 +62,22 @@ The brief leaves the details open, so these are the page's own.
   tie. If all are 0, none is named. After a gridlock it's named under the result, and not across the
   deck, where it would cover the stuck vehicles.
 
+## Waits
+
+A *wait* is a run of one vehicle's delays, in consecutive rounds, behind the same vehicles. A lone
+delay is a wait of one round.
+
+- The chart draws a wait as one bar across its rounds, with the number of blockers written once. It's
+  one thing to click, and one stop for the arrow keys.
+- Picking a wait shows the deck and route of its first round, and tells its story once.
+- A parking's story lists waits in order, each as a link, as in "R4 waited for it in rounds 4, 6–8".
+- "Held rival", "Held own" and the most awkward parking count rounds, not waits.
+- **A blocker that moves, and is still in the way, doesn't end a wait.** The lines about the blockers
+  are those of the first round, so the story goes on to say who moved after that.
+- A parking still answers only for the rounds before its vehicle moved. If that first move came during
+  a wait, the parking's story lists the wait in two parts, with the second under "After it moved". Each
+  part's link shows just its own rounds, from the first of them, and marks the whole bar.
+
 ## Tries
 
 A *try* is a side game that branches from a finished game, the *real game*. It has the same ferry,
@@ -89,8 +105,9 @@ players and rules. **The race differs too, so one try doesn't prove a parking be
   that's shown returns to the real game.
 - Six tries are kept at most, and a seventh is refused. A try keeps its number, and a new one takes the
   lowest that's free.
-- Undo in a try stops at its start. In the real game, it's off while there are tries. Play again and
-  New game discard the real game and its tries.
+- Undo in a try stops at its start. In the real game, it's off while there are tries.
+- A finished try has "Back to the real game" beside its result, which keeps every try. Only the real
+  game has Play again. That and New game discard the real game and its tries.
 - Tries are saved with the game, and every tab shows the same one. A saved try is replayed up to the
   first move that the rules refuse. If the saved real game doesn't replay to its end, it opens without
   its tries.
