@@ -52,6 +52,14 @@ pub const game_t =
   "R2 F2–F4, B3 A3–A5, R1 B3–E3, B4 E1–F1, R5 A1–A2, R2 F2–H2, B4 E1–E2, R2 F2–F4, B4 D1–E1, "
     + "R5 D2–E2, B3 E5–G5, R2 ashore, B3 ashore, R5 ashore, B4 ashore, R1 ashore"
 
+// Red's van 2 waits behind Red's car 5 for the first eight rounds.
+pub const game_w =
+  "R5 F2–G2, B4 G5–G6, R2 C2–E2, B3 B1–D1, R1 A3–A6, B5 B5–C5, R4 F3–G3, R4 F5–F6, B4 G4–G5, "
+    + "R4 C6–D6, B4 C4–D4, R4 G5–G6, B5 E3–E4, R1 B6–E6, B3 A1–A3, R4 G3–G4, B5 E3–F3, R1 H2–H5, "
+    + "B4 F4–F5, R1 H1–H4, B3 B4–D4, R5 ashore, B5 F2–F3, R1 C1–F1, B3 C4–E4, R1 ashore, "
+    + "B5 ashore, R4 F1–G1, B4 G3–H3, R2 E2–G2, B4 H1–H2, R4 ashore, B3 F4–F6, R2 ashore, "
+    + "B4 F1–G1, B4 ashore, B3 F3–H3, B3 F1–F3, B3 ashore"
+
 pub fn played(moves: [Move], ferry: Deck = :puffin) -> Game {
   var game = Game(ferry)
   for move in moves { game = game.after(move) else panic("an illegal move") }

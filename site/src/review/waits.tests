@@ -1,0 +1,54 @@
+import ../engine/chart { Chart }
+import ../rules/deck { Deck }
+import ../rules/fleet { all_vehicles }
+import ../rules/history { History }
+import ../rules/samples { game_w, random_history, short_name, written_moves }
+import ./delays { find_delays }
+
+fn summary(wait: Wait) -> Text {
+  blockers = wait.first().escape.blockers.map(short_name).join(" ")
+  "{short_name(wait.vehicle())} {wait.first_round()}-{wait.last_round()} by {blockers}"
+}
+
+test "a wait ends at a gap, or when a blocker comes or goes" {
+  delays = find_delays(Chart(:puffin), History.replayed(:puffin, written_moves(game_w)))
+  waits = waits_in(delays).map(summary)
+  expect delays.size == 38 and waits.size == 25
+  expect waits.filter(it => it.starts_with("R2") or it.starts_with("R4")) == [
+    "R2 1-8 by R5",
+    "R2 9-9 by B5",
+    "R2 10-10 by R1 B5",
+    "R2 13-13 by R4",
+    "R4 4-4 by R5",
+    "R4 6-8 by R5",
+  ]
+}
+
+expect waits_in([]).is_empty()
+
+// Who held the vehicle up in this round. It's empty if nobody did.
+fn blockers_in(delays: [Delay], vehicle: Vehicle, round: Int) -> Text {
+  delay = delays.first_where(it => it.escape.vehicle == vehicle and it.turn.round() == round)
+    else return ""
+  delay.escape.blockers.sorted().map(short_name).join(" ")
+}
+
+test "in any game, the waits are the longest runs of rounds behind the same vehicles" {
+  set_time_limit(2m)
+  ferry = each(Deck.all)
+  history = random_history(ferry, each(0..3))
+  delays = find_delays(Chart(ferry), history)
+
+  var runs = List<Text>()
+  for vehicle in all_vehicles {
+    for first in 1..=history.latest().round() + 1 {
+      blockers = blockers_in(delays, vehicle, first)
+      if blockers == "" or blockers == blockers_in(delays, vehicle, first - 1) { continue }
+      var last = first
+      while blockers_in(delays, vehicle, last + 1) == blockers { last += 1 }
+      runs.push("{short_name(vehicle)} {first}-{last} by {blockers}")
+    }
+  }
+
+  expect runs.size < delays.size and waits_in(delays).map(summary) == runs
+}
