@@ -1,12 +1,14 @@
 import test_tabs { BrowserTab, css, wait }
 import ./engine/chart { Chart }
 import ./review/delays { find_delays }
+import ./review/waits { waits_in }
 import ./rules/fleet { all_vehicles, name_of }
 import ./rules/game { Move }
 import ./rules/maneuver { Maneuver }
 import ./rules/poses { pose }
 import ./rules/samples { full_load, game_g, random_ending, random_history, written_moves }
-import ./steps { heading, is_on_screen, move, open_saved, scores }
+import ./steps { findings, heading, is_on_screen, lane, move, on_deck, open_saved, scores }
+import ./words { rounds_name }
 
 with test_tabs
 
@@ -27,8 +29,6 @@ fn finished_game() -> List<Move> {
     :drive(7, Maneuver { steer: :left }),
   ]
 }
-
-fn on_deck(tab: BrowserTab) -> Int { tab.count(css("[data-vehicle]")) }
 
 fn caption(tab: BrowserTab) -> Text { tab.texts(css(".caption")).join("") }
 
@@ -70,12 +70,6 @@ test "playing again from the middle of a review starts with an empty deck" {
   expect heading(tab) == "Red to load" and on_deck(tab) == 0
 }
 
-fn lane(tab: BrowserTab, vehicle: Str) -> List<Text> {
-  tab.texts(css(`[data-lane="NAME"] > *`.replace("NAME", vehicle)))
-}
-
-fn findings(tab: BrowserTab) -> List<Text> { tab.texts(css(".findings h3, .findings li")) }
-
 fn is_marked(tab: BrowserTab, blocker: Str) -> Bool {
   tab.count(css(`[data-blocker="NAME"] .clash`.replace("NAME", blocker))) > 0
 }
@@ -83,7 +77,7 @@ fn is_marked(tab: BrowserTab, blocker: Str) -> Bool {
 test "the timeline has each vehicle's blockers, moves and fare, round by round" {
   tab = open_saved(finished_game())
   expect lane(tab, "Red trailer 1") == ["R1", "+76", "", "✓"]
-  expect lane(tab, "Red van 2") == ["R2", "+51", "3", "3", "1", "✓"]
+  expect lane(tab, "Red van 2") == ["R2", "+51", "3", "1", "✓"]
   expect lane(tab, "Blue van 3") == ["B3", "+42", "4", "3", "2", "›", "", "›", "✓"]
 }
 
@@ -220,14 +214,14 @@ test "against the computer, the cheer goes to whoever won" {
   expect tab.texts(css(".banner strong")) == [cheer]
 }
 
-test "the arrow keys go through the delays" {
+test "the arrow keys go through the waits" {
   tab = open_saved(finished_game())
   tab.click("Red van 2, held up in round 3")
   tab.press("right")
   expect findings(tab)[0] == "In round 1, Red van 3 was held up by"
   tab.press("left")
   tab.press("left")
-  expect tab.is_focused("Red van 2, held up in round 2")
+  expect tab.is_focused("Red van 2, held up in rounds 1–2")
   expect tab.count(css(`.timeline button[tabindex="0"]`)) == 1
 }
 
@@ -256,19 +250,19 @@ test "a vehicle that was shut out has its refund in the timeline" {
   expect lane(tab, "Red van 2") == ["R2", "+0", "shut out, and left on the quay"]
 }
 
-test "a delay on a missed turn is shown in that turn's round" {
+test "a wait that starts on a missed turn is shown in that turn's round" {
   set_time_limit(2m)
   chart = Chart(:puffin)
   for seed in 0..100 {
     history = random_history(:puffin, seed)
-    delay = find_delays(chart, history).first_where(it => {
-      game = history.moments[it.turn.moment]
-      game.phase == :racing and game.round() != it.turn.round()
+    found = waits_in(find_delays(chart, history)).first_where(it => {
+      game = history.moments[it.first().turn.moment]
+      game.phase == :racing and game.round() != it.first_round()
     }) else continue
 
     tab = open_saved(history.moves)
-    tab.click("{name_of(delay.escape.vehicle)}, held up in round {delay.turn.round()}")
-    expect tab.texts(css(".signboard span")) == ["Round {delay.turn.round()}"]
+    tab.click("{name_of(found.vehicle())}, held up in {rounds_name(found)}")
+    expect tab.texts(css(".signboard span")) == ["Round {found.first_round()}"]
     return
   }
 

@@ -82,6 +82,15 @@ pub fn heading(tab: BrowserTab) -> Text { tab.texts(css(".prompt h2, .result h2"
 
 pub fn advice(tab: BrowserTab) -> Text { tab.texts(css(".prompt .advice")).join("") }
 
+pub fn on_deck(tab: BrowserTab) -> Int { tab.count(css("[data-vehicle]")) }
+
+// A vehicle's row in the chart of delays.
+pub fn lane(tab: BrowserTab, vehicle: Str) -> List<Text> {
+  tab.texts(css(`[data-lane="NAME"] > *`.replace("NAME", vehicle)))
+}
+
+pub fn findings(tab: BrowserTab) -> List<Text> { tab.texts(css(".findings h3, .findings li")) }
+
 // Each line of the list of games.
 pub fn listed_games(tab: BrowserTab) -> List<Text> { tab.texts(css(".game-list li")) }
 

@@ -1,4 +1,5 @@
 // How the page says things.
+import ./review/waits { Wait }
 import ./rules/fleet { Vehicle, number_of, owner_of }
 import ./rules/game { Game }
 import ./rules/geometry { Pose, Square }
@@ -32,6 +33,22 @@ pub fn listed(names: [Text]) -> Text {
 }
 
 expect listed(["a"]) == "a" and listed(["a", "b", "c"]) == "a, b and c"
+
+pub fn round_noun(count: Size) -> Str {
+  if count == 1 { "round" } else { "rounds" }
+}
+
+// A wait's rounds, as in "4" or "6–8".
+pub fn round_numbers(wait: Wait) -> Text {
+  if wait.delays.size == 1 {
+    "{wait.first_round()}"
+  } else {
+    "{wait.first_round()}–{wait.last_round()}"
+  }
+}
+
+// A wait's rounds, as in "round 4" or "rounds 6–8".
+pub fn rounds_name(wait: Wait) -> Text { "{round_noun(wait.delays.size)} {round_numbers(wait)}" }
 
 pub fn game_name(shown: Slot?) -> Text {
   if shown is some(slot) { "Try {slot + 1}" } else { "Real game" }

@@ -1,26 +1,27 @@
-// The story of one delay, or of one parking.
+// The story of one wait, or of one parking.
 import ../rules/fleet { Vehicle, name_of }
 import ../rules/game { Drive }
 import ../rules/road { end_of }
 import ../session
 import ../token { Token }
-import ../words { place_name }
+import ../words { place_name, rounds_name }
 import ./delays { Delay, holdups_by, parking_of, round_of_arrival }
 import ./inquiry
+import ./waits { Wait }
 
 pub view Findings() {
   // On a phone this would be out of sight, below the chart.
   task come_into_view {
-    restart on inquiry.delay?.id(), inquiry.parking?.vehicle
+    restart on inquiry.wait?.id(), inquiry.parking?.vehicle
 
-    if inquiry.delay is none and inquiry.parking is none { return }
+    if inquiry.wait is none and inquiry.parking is none { return }
     await next_draw()
     Window.scroll_into_view("findings")
   }
 
   <section id="findings" class="findings" aria-label="Findings" aria-live="polite" tabindex="-1">
-    if inquiry.delay is some(delay) {
-      <DelayStory delay={delay}/>
+    if inquiry.wait is some(wait) {
+      <WaitStory wait={wait}/>
     } else if inquiry.parking is some(drive) {
       <ParkingStory drive={drive}/>
     } else if inquiry.delays.is_empty() {
@@ -33,8 +34,10 @@ pub view Findings() {
   </section>
 }
 
-view DelayStory(delay: Delay) {
-  <h3>"In round {delay.turn.round()}, {name_of(delay.escape.vehicle)} was held up by"</h3>
+view WaitStory(wait: Wait) {
+  delay = wait.first()
+
+  <h3>"In {rounds_name(wait)}, {name_of(wait.vehicle())} was held up by"</h3>
   <ul>
     for blocker in delay.escape.blockers {
       <li>
@@ -101,7 +104,7 @@ view Waits(victim: Vehicle, delays: List<Delay>) {
         <button
           class="link round"
           aria-label="{name_of(victim)} in round {delay.turn.round()}"
-          on.click={inquiry.show_delay(delay)}
+          on.click={inquiry.show_wait(Wait(delay))}
         >
           "{delay.turn.round()}"
         </button>

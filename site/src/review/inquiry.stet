@@ -5,8 +5,9 @@ import ../session
 import ./delays { Delay, find_delays, parking_of }
 import ./tally { Tally, most_awkward }
 import ./turns { Turn, race_turns }
+import ./waits { Wait, waits_in }
 
-type Subject = delay((Vehicle, Size)) | parking(Vehicle)
+type Subject = wait(vehicle: Vehicle, first_round: Int, last_round: Int) | parking(Vehicle)
 
 var subject: Subject? = none
 
@@ -18,17 +19,30 @@ pub live delays: List<Delay> = if session.is_reviewing {
   []
 }
 
+pub live waits: List<Wait> = waits_in(@delays)
+
 pub live worst_parking: Tally? = most_awkward(session.history, @delays)
 
-// A delay is only shown over the deck that it happened on, so stepping away from it drops it.
-pub live delay: Delay? = match @subject {
-  some(:delay(id)) if session.driving is none =>
-    @delays.first_where(it => it.id() == id and it.turn.moment == session.moment)
+// A wait is only shown over the deck of its first round, so stepping away from that drops it.
+pub live wait: Wait? = match @subject {
+  some(:wait(vehicle, first_round, last_round)) if session.driving is none =>
+    waits_in(@delays.filter(it => {
+      it.escape.vehicle == vehicle and first_round <= it.turn.round() <= last_round
+    })).first_where(it => it.first().turn.moment == session.moment)
   else => none
 }
 
-// The delay at which the Tab key stops.
-pub live tab_stop = @delay?.id() else @delays.map(it => it.id()).min() else (0, 0)
+// The delay whose deck and route are shown.
+pub live delay: Delay? = @wait?.first()
+
+// The chart's bar that's picked. A link in a parking's story may show only some of its rounds.
+pub live picked_bar: Wait? = match @wait {
+  some(shown) => @waits.first_where(it => it.covers(shown.vehicle(), shown.first_round()))
+  none => none
+}
+
+// The bar at which the Tab key stops.
+pub live tab_stop = if @picked_bar is some(bar) { some(bar.id()) } else { @waits.first()?.id() }
 
 pub live parking: Drive? = match @subject {
   some(:parking(vehicle)) if parking_of(session.history, vehicle) == session.destination - 1 =>
@@ -42,9 +56,9 @@ task forget_between_games {
   @subject = none
 }
 
-pub fn show_delay(chosen: Delay) {
-  @subject = :delay(chosen.id())
-  session.show(chosen.turn.moment)
+pub fn show_wait(chosen: Wait) {
+  @subject = :wait(chosen.vehicle(), chosen.first_round(), chosen.last_round())
+  session.show(chosen.first().turn.moment)
 }
 
 pub fn show_parking(vehicle: Vehicle) {

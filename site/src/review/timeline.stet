@@ -3,9 +3,10 @@ import ../rules/fleet { Vehicle, all_vehicles, name_of, owner_of }
 import ../rules/game { Game }
 import ../session
 import ../token { Token }
-import ./delays { Delay }
+import ../words { rounds_name }
 import ./inquiry
 import ./turns { Turn }
+import ./waits { Wait }
 
 pub view Timeline() {
   live rounds = inquiry.turns.last()?.round() else 1
@@ -44,10 +45,10 @@ view Lane(vehicle: Vehicle) {
 }
 
 view Cell(vehicle: Vehicle, turn: Turn) {
-  live found = inquiry.delays.first_where(it => it.escape.vehicle == vehicle and it.turn == turn)
+  live found = inquiry.waits.first_where(it => it.covers(vehicle, turn.round()))
 
-  if @found is some(delay) {
-    <DelayButton delay={delay}/>
+  if @found is some(wait) {
+    if wait.first_round() == turn.round() { <Bar wait={wait}/> }
   } else if turn.moved == vehicle {
     has_left = session.history.moments[turn.moment + 1].position.layout.places[vehicle] == :ashore
     <span class="cell moved">
@@ -58,28 +59,28 @@ view Cell(vehicle: Vehicle, turn: Turn) {
   }
 }
 
-view DelayButton(delay: Delay) {
+view Bar(wait: Wait) {
   <button
     class="plain cell delayed"
-    aria-label="{name_of(delay.escape.vehicle)}, held up in round {delay.turn.round()}"
-    aria-pressed={inquiry.delay?.id() == delay.id()}
-    id="delay-{delay.escape.vehicle}-{delay.turn.number}"
-    tabindex={if inquiry.tab_stop == delay.id() { 0 } else { -1 }}
-    on.keydown.left.prevent={step_from(delay, -1)}
-    on.keydown.right.prevent={step_from(delay, 1)}
-    on.click={inquiry.show_delay(delay)}
+    style.grid-column="span {wait.delays.size}"
+    aria-label="{name_of(wait.vehicle())}, held up in {rounds_name(wait)}"
+    aria-pressed={inquiry.picked_bar?.id() == wait.id()}
+    id="wait-{wait.vehicle()}-{wait.first_round()}"
+    tabindex={if inquiry.tab_stop == wait.id() { 0 } else { -1 }}
+    on.keydown.left.prevent={step_from(wait, -1)}
+    on.keydown.right.prevent={step_from(wait, 1)}
+    on.click={inquiry.show_wait(wait)}
   >
-    "{delay.escape.blockers.size}"
+    "{wait.first().escape.blockers.size}"
   </button>
 }
 
-// The Tab key stops at one delay, and the arrow keys go through the rest, row by row.
-fn step_from(delay: Delay, offset: Int) {
-  in_rows = inquiry.delays.sorted_by(it => it.id())
-  index = in_rows.find_where(it => it.id() == delay.id()) else return
-  next = in_rows[(index + offset).floor_mod(in_rows.size)]
-  inquiry.show_delay(next)
-  Window.focus("delay-{next.escape.vehicle}-{next.turn.number}")
+// The Tab key stops at one wait, and the arrow keys go through the rest, row by row.
+fn step_from(wait: Wait, offset: Int) {
+  index = inquiry.waits.find_where(it => it.id() == wait.id()) else return
+  next = inquiry.waits[(index + offset).floor_mod(inquiry.waits.size)]
+  inquiry.show_wait(next)
+  Window.focus("wait-{next.vehicle()}-{next.first_round()}")
 }
 
 fn outcome(end: Game, vehicle: Vehicle) -> Text {

@@ -23,6 +23,8 @@ pub fn Wait.first_round(self) -> Int { @first().turn.round() }
 
 pub fn Wait.last_round(self) -> Int { @last().turn.round() }
 
+pub fn Wait.id(self) -> (Vehicle, Int, Int) { (@vehicle(), @first_round(), @last_round()) }
+
 pub fn Wait.covers(self, vehicle: Vehicle, round: Int) -> Bool {
   vehicle == @vehicle() and @first_round() <= round <= @last_round()
 }

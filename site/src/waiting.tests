@@ -1,0 +1,79 @@
+// How the review shows waits. The numbered cases are those of the ticket that added them.
+import test_tabs { BrowserTab, css }
+import ./rules/samples { game_w, written_moves }
+import ./steps { findings, heading, lane, open_saved }
+
+with test_tabs
+
+const long_bar = "Red van 2, held up in rounds 1–8"
+
+fn open_w() -> BrowserTab { open_saved(written_moves(game_w)) }
+
+// What a screen reader hears for each bar in a vehicle's row.
+fn bars(tab: BrowserTab, vehicle: Str) -> List<Text> {
+  row = `[data-lane="NAME"]`.replace("NAME", vehicle)
+  List.filled_by(tab.count(css("{row} button")), i => {
+    tab.name_of(css("{row} button:nth-of-type({i + 1})"))
+  })
+}
+
+fn picked_bar(tab: BrowserTab) -> Text { tab.name_of(css(`.timeline [aria-pressed="true"]`)) }
+
+test "case 1: the chart has one bar for each wait" {
+  tab = open_w()
+  expect heading(tab) == "Blue wins, 183 to 107" and tab.count(css(".timeline button")) == 25
+  expect bars(tab, "Red van 2") == [
+    long_bar,
+    "Red van 2, held up in round 9",
+    "Red van 2, held up in round 10",
+    "Red van 2, held up in round 13",
+  ]
+  expect lane(tab, "Red van 2")[2..] == ["1", "1", "2", "", "›", "1", "✓"]
+  expect bars(tab, "Red car 4")
+    == ["Red car 4, held up in round 4", "Red car 4, held up in rounds 6–8"]
+  expect lane(tab, "Red car 4")[2..8] == ["›", "›", "›", "1", "›", "1"]
+}
+
+test "case 2: a wait shows its first round, tells its story once, and is one stop for the keys" {
+  tab = open_w()
+  tab.click(long_bar)
+  expect picked_bar(tab) == long_bar and tab.is_visible("7 / 39") and tab.is_visible("Round 1")
+  expect tab.count(css(".needed")) == 5
+  for square in ["D2", "E1", "E2", "F1", "F2"] {
+    expect tab.count(css(`.needed[data-square="NAME"]`.replace("NAME", square))) == 1
+  }
+
+  expect findings(tab)
+    == ["In rounds 1–8, Red van 2 was held up by", "R5 was still there from its parking on move 1"]
+
+  tab.press("right")
+  expect findings(tab)[0] == "In round 9, Red van 2 was held up by"
+  tab.press("left")
+  expect findings(tab)[0] == "In rounds 1–8, Red van 2 was held up by" and tab.is_focused(long_bar)
+  expect tab.name_of(css(`.timeline button[tabindex="0"]`)) == long_bar
+
+  // The wait goes on, but its route isn't shown over any other deck.
+  tab.type("Move", "9")
+  expect findings(tab) == [] and tab.count(css(`.timeline [aria-pressed="true"]`)) == 0
+}
+
+fn is_near(a: F64, b: F64) -> Bool { (a - b).abs() < 0.5 }
+
+test "cases 2 and 6: on a small phone, a bar lies under its rounds, and is picked at either end" {
+  set_time_limit(2m)
+  tab = open_w()
+  tab.resize(320, 640)
+  rounds = tab.bounding_boxes(css(".rounds span"))
+  cells = tab.bounding_boxes(css(`[data-lane="Red van 2"] .cell`))
+  expect cells.size == 7
+  for i, (first, last) in [(1, 8), (9, 9), (10, 10), (11, 11), (12, 12), (13, 13), (14, 14)] {
+    expect is_near(cells[i].x, rounds[first].x)
+    expect is_near(cells[i].x + cells[i].width, rounds[last].x + rounds[last].width)
+  }
+
+  expect not tab.overflows_horizontally(css("html, .panel, .timeline"))
+  tab.point_at(long_bar, each(2.0, cells[0].width - 2.0), 10.0)
+  tab.pointer_down()
+  tab.pointer_up()
+  expect picked_bar(tab) == long_bar and tab.is_visible("7 / 39")
+}
