@@ -7,18 +7,13 @@ import ./rules/deck { Deck }
 import ./rules/fleet { Vehicle, all_vehicles, name_of, owner_of }
 import ./rules/history { History }
 import ./rules/layout { Place }
-import ./rules/samples { random_ending, random_history, short_name, written_moves }
-import ./steps { heading, open_saved }
+import ./rules/samples { game_s, random_ending, random_history, short_name, written_moves }
+import ./steps { findings, heading, open_saved, picked_bar, rows, story }
 import ./words { place_name }
 
 with test_tabs
 
 // In each game, the fourth parking shuts out the vans and trailers.
-
-// R5 only gets in anyone's way once it has driven to F2–G2.
-const game_a =
-  "R4 A2–B2, B4 A3–B3, R5 H5–H6, B5 A4–A5, B5 C5–D5, R5 F2–G2, B5 D5–E5, R4 C2–D2, B5 E5–F5, "
-    + "R5 ashore, B4 ashore, R4 ashore, B5 ashore"
 
 // R5 is in the way both before and after it moves.
 const game_b =
@@ -37,22 +32,8 @@ const game_d =
 
 fn most_awkward(tab: BrowserTab) -> List<Text> { tab.texts(css(".banner p, .banner button")) }
 
-// Each row of the Parkings table, as its parking, "Held rival" and "Held own".
-fn rows(tab: BrowserTab) -> List<Text> {
-  tab.click("Parkings")
-  tab.texts(css("tbody td")).chunks(4).map(cells => cells[1..].join(" "))
-}
-
-// All that a parking's story says below its title.
-fn story(tab: BrowserTab, parking: Str) -> List<Text> {
-  tab.click("Parkings")
-  tab.click(parking)
-  wait(2s)
-  tab.texts(css(".findings :is(p, h4, li)"))
-}
-
 test "no parking is the most awkward if every delay came after its blocker had moved" {
-  tab = open_saved(written_moves(game_a))
+  tab = open_saved(written_moves(game_s))
   expect heading(tab) == "Red wins, 270 to 66"
   expect tab.texts(css(".banner strong")) == ["Well dispatched, Red!"]
   expect most_awkward(tab) == []
@@ -60,16 +41,16 @@ test "no parking is the most awkward if every delay came after its blocker had m
 }
 
 test "a parking with no delay against it says so, and still leads to its vehicle's later delays" {
-  tab = open_saved(written_moves(game_a))
+  tab = open_saved(written_moves(game_s))
   expect story(tab, "Red car 5 at H5–H6") == [
     "No delay counts against this parking.",
     "After it moved",
     "R4 waited for it in round 3",
-    "B4 waited for it in rounds 2, 3",
+    "B4 waited for it in rounds 2–3",
   ]
 
-  tab.click("Blue car 4 in round 2")
-  expect tab.texts(css(".findings h3")) == ["In round 2, Blue car 4 was held up by"]
+  tab.click("Blue car 4 in rounds 2–3")
+  expect tab.texts(css(".findings h3")) == ["In rounds 2–3, Blue car 4 was held up by"]
   expect tab.texts(css(".findings li"))
     == ["R5 drove there in round 1, after its parking on move 3"]
   expect tab.texts(css(".caption")) == ["Red car 5 reversed to F2–G2."]
@@ -100,6 +81,22 @@ test "a parking's story has its own waits first, and the later ones apart" {
     "After it moved",
     "R4 waited for it in round 2",
   ]
+}
+
+test "each part of a wait that the blocker's first move divides leads to its own rounds" {
+  tab = open_saved(written_moves(game_c))
+  (round, moves, line) = each(
+    (1, "5", "R5 was still there from its parking on move 3"),
+    (2, "7", "R5 drove there in round 1, after its parking on move 3"),
+  )
+  _ = story(tab, "Red car 5 at F2–G2")
+  tab.click("Red car 4 in round {round}")
+  expect findings(tab) == ["In round {round}, Red car 4 was held up by", line]
+
+  tab.click("Delays")
+  expect tab.value("Move") == moves and picked_bar(tab) == "Red car 4, held up in rounds 1–2"
+  tab.click("Red car 4, held up in rounds 1–2")
+  expect findings(tab)[0] == "In rounds 1–2, Red car 4 was held up by" and tab.value("Move") == "5"
 }
 
 test "a vehicle that comes back to where it parked has still moved" {
@@ -143,11 +140,26 @@ fn has_stayed_put(history: History, vehicle: Vehicle, delay: Delay) -> Bool {
 
 fn waits(delays: [Delay]) -> List<Text> {
   all_vehicles.filter_map(victim => {
-    rounds = delays.filter(it => it.escape.vehicle == victim).map(it => "{it.turn.round()}")
-    if rounds.is_empty() { return none }
-    noun = if rounds.size == 1 { "round" } else { "rounds" }
-    "{short_name(victim)} waited for it in {noun} {rounds.join(", ")}"
+    own = delays.filter(it => it.escape.vehicle == victim)
+    first = try own.first()
+    var rounds = "{first.turn.round()}"
+    for i in 1..own.size {
+      if not carries_on(own, i) {
+        rounds.add(", {own[i].turn.round()}")
+      } else if not carries_on(own, i + 1) {
+        rounds.add("–{own[i].turn.round()}")
+      }
+    }
+
+    "{short_name(victim)} waited for it in {if own.size == 1 { "round" } else { "rounds" }} {rounds}"
   })
+}
+
+// This delay of a vehicle's came a round after its last, behind the same vehicles.
+fn carries_on(delays: [Delay], i: Int) -> Bool {
+  i < delays.size
+    and delays[i].turn.number == delays[i - 1].turn.number + 2
+    and delays[i].escape.blockers.sorted() == delays[i - 1].escape.blockers.sorted()
 }
 
 test "in any game, a parking's row and story blame it for just the delays before its vehicle moved" {

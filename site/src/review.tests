@@ -160,11 +160,12 @@ test "the parkings are ranked by how often they held the rival up, and each can 
   expect tab.texts(css("tbody tr:nth-child(2) td")) == ["9", "R1 C3–F3", "6", "3"]
   expect tab.count(css("tbody tr")) == 10
 
+  // Blue's car 4 was in Blue's way too in round 1, so their next round is another wait.
   tab.click("Red trailer 1 at C3–F3")
   wait(2s)
   expect findings(tab) == [
     "On move 9, Red trailer 1 parked at C3–F3",
-    "R2 waited for it in rounds 1, 2",
+    "R2 waited for it in rounds 1–2",
     "R3 waited for it in round 1",
     "B1 waited for it in rounds 1, 2",
     "B2 waited for it in rounds 1, 2",

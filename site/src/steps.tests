@@ -91,6 +91,22 @@ pub fn lane(tab: BrowserTab, vehicle: Str) -> List<Text> {
 
 pub fn findings(tab: BrowserTab) -> List<Text> { tab.texts(css(".findings h3, .findings li")) }
 
+pub fn picked_bar(tab: BrowserTab) -> Text { tab.name_of(css(`.timeline [aria-pressed="true"]`)) }
+
+// Each row of the Parkings table, as its parking, "Held rival" and "Held own".
+pub fn rows(tab: BrowserTab) -> List<Text> {
+  tab.click("Parkings")
+  tab.texts(css("tbody td")).chunks(4).map(cells => cells[1..].join(" "))
+}
+
+// All that a parking's story says below its title.
+pub fn story(tab: BrowserTab, parking: Str) -> List<Text> {
+  tab.click("Parkings")
+  tab.click(parking)
+  wait(2s)
+  tab.texts(css(".findings :is(p, h4, li)"))
+}
+
 // Each line of the list of games.
 pub fn listed_games(tab: BrowserTab) -> List<Text> { tab.texts(css(".game-list li")) }
 

@@ -1,7 +1,7 @@
 // How the review shows waits. The numbered cases are those of the ticket that added them.
 import test_tabs { BrowserTab, css }
-import ./rules/samples { game_w, written_moves }
-import ./steps { findings, heading, lane, open_saved }
+import ./rules/samples { game_s, game_w, written_moves }
+import ./steps { findings, heading, lane, open_saved, picked_bar, rows, story }
 
 with test_tabs
 
@@ -16,8 +16,6 @@ fn bars(tab: BrowserTab, vehicle: Str) -> List<Text> {
     tab.name_of(css("{row} button:nth-of-type({i + 1})"))
   })
 }
-
-fn picked_bar(tab: BrowserTab) -> Text { tab.name_of(css(`.timeline [aria-pressed="true"]`)) }
 
 test "case 1: the chart has one bar for each wait" {
   tab = open_w()
@@ -55,6 +53,49 @@ test "case 2: a wait shows its first round, tells its story once, and is one sto
   // The wait goes on, but its route isn't shown over any other deck.
   tab.type("Move", "9")
   expect findings(tab) == [] and tab.count(css(`.timeline [aria-pressed="true"]`)) == 0
+}
+
+test "case 3: a parking's story links to each wait, and its figures still count rounds" {
+  tab = open_w()
+  expect tab.texts(css(".banner p"))
+    == ["The most awkward parking was Red car 5 at F2–G2. It held Blue up 9 times."]
+  expect rows(tab)[0] == "R5 F2–G2 9 14"
+  expect story(tab, "Red car 5 at F2–G2") == [
+    "R1 waited for it in rounds 5, 8",
+    "R2 waited for it in rounds 1–8",
+    "R4 waited for it in rounds 4, 6–8",
+    "B4 waited for it in rounds 3, 4–5, 7",
+    "B5 waited for it in rounds 1, 2, 4, 6–7",
+  ]
+  expect tab.texts(css(".findings li:nth-child(4) button")) == ["3", "4–5", "7"]
+
+  tab.click("Blue car 4 in rounds 4–5")
+  expect tab.is_visible("14 / 39")
+  expect findings(tab) == [
+    "In rounds 4–5, Blue car 4 was held up by",
+    "R5 was still there from its parking on move 1",
+    "B5 drove there in round 3, after its parking on move 6",
+  ]
+}
+
+fn expect_waits_of_s(tab: BrowserTab) {
+  expect heading(tab) == "Red wins, 270 to 66" and tab.count(css(".timeline button")) == 2
+  expect bars(tab, "Red car 4") == ["Red car 4, held up in round 3"]
+  expect bars(tab, "Blue car 4") == ["Blue car 4, held up in rounds 2–3"]
+}
+
+test "case 4: a wait behind a vehicle that had moved counts against no parking" {
+  tab = open_saved(written_moves(game_s))
+  expect_waits_of_s(tab)
+  tab.click("Blue car 4, held up in rounds 2–3")
+  expect tab.is_visible("6 / 13")
+  expect findings(tab)[1..] == ["R5 drove there in round 1, after its parking on move 3"]
+  expect story(tab, "Red car 5 at H5–H6") == [
+    "No delay counts against this parking.",
+    "After it moved",
+    "R4 waited for it in round 3",
+    "B4 waited for it in rounds 2–3",
+  ]
 }
 
 fn is_near(a: F64, b: F64) -> Bool { (a - b).abs() < 0.5 }

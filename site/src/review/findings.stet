@@ -4,10 +4,10 @@ import ../rules/game { Drive }
 import ../rules/road { end_of }
 import ../session
 import ../token { Token }
-import ../words { place_name, rounds_name }
+import ../words { place_name, round_noun, round_numbers, rounds_name }
 import ./delays { Delay, holdups_by, parking_of, round_of_arrival }
 import ./inquiry
-import ./waits { Wait }
+import ./waits { Wait, waits_in }
 
 pub view Findings() {
   // On a phone this would be out of sight, below the chart.
@@ -84,6 +84,7 @@ view ParkingStory(drive: Drive) {
   }
 }
 
+// A wait during which the blocker first moved has a part in each of the story's two lists.
 view Victims(delays: List<Delay>) {
   live victims = Set.of(delays.map(delay => delay.escape.vehicle).sorted())
 
@@ -98,15 +99,15 @@ view Waits(victim: Vehicle, delays: List<Delay>) {
   <li>
     <Token vehicle={victim}/>
     <span>
-      " waited for it in {if delays.size == 1 { "round" } else { "rounds" }} "
-      for i, delay in delays key delay.turn.number {
+      " waited for it in {round_noun(delays.size)} "
+      for i, wait in waits_in(delays) key wait.first_round() {
         if i > 0 { ", " }
         <button
           class="link round"
-          aria-label="{name_of(victim)} in round {delay.turn.round()}"
-          on.click={inquiry.show_wait(Wait(delay))}
+          aria-label="{name_of(victim)} in {rounds_name(wait)}"
+          on.click={inquiry.show_wait(wait)}
         >
-          "{delay.turn.round()}"
+          {round_numbers(wait)}
         </button>
       }
     </span>

@@ -52,6 +52,11 @@ pub const game_t =
   "R2 F2–F4, B3 A3–A5, R1 B3–E3, B4 E1–F1, R5 A1–A2, R2 F2–H2, B4 E1–E2, R2 F2–F4, B4 D1–E1, "
     + "R5 D2–E2, B3 E5–G5, R2 ashore, B3 ashore, R5 ashore, B4 ashore, R1 ashore"
 
+// Red's car 5 only gets in anyone's way once it has driven to F2–G2.
+pub const game_s =
+  "R4 A2–B2, B4 A3–B3, R5 H5–H6, B5 A4–A5, B5 C5–D5, R5 F2–G2, B5 D5–E5, R4 C2–D2, B5 E5–F5, "
+    + "R5 ashore, B4 ashore, R4 ashore, B5 ashore"
+
 // Red's van 2 waits behind Red's car 5 for the first eight rounds.
 pub const game_w =
   "R5 F2–G2, B4 G5–G6, R2 C2–E2, B3 B1–D1, R1 A3–A6, B5 B5–C5, R4 F3–G3, R4 F5–F6, B4 G4–G5, "
