@@ -83,6 +83,17 @@ test "a parking's story has its own waits first, and the later ones apart" {
   ]
 }
 
+test "a wait goes on if its blockers move and are still in the way, and its story says so" {
+  tab = open_saved(written_moves(game_b))
+  tab.click("Red car 4, held up in rounds 1–2")
+  expect tab.texts(css(".findings :is(h3, li, p)")) == [
+    "In rounds 1–2, Red car 4 was held up by",
+    "R5 was still there from its parking on move 3",
+    "B4 drove there in round 1, after its parking on move 2",
+    "That was in round 1. R5 and B4 then moved, but stayed in the way.",
+  ]
+}
+
 test "each part of a wait that the blocker's first move divides leads to its own rounds" {
   tab = open_saved(written_moves(game_c))
   (round, moves, line) = each(

@@ -43,6 +43,7 @@ test "case 2: a wait shows its first round, tells its story once, and is one sto
 
   expect findings(tab)
     == ["In rounds 1–8, Red van 2 was held up by", "R5 was still there from its parking on move 1"]
+  expect tab.count(css(".findings p")) == 0
 
   tab.press("right")
   expect findings(tab)[0] == "In round 9, Red van 2 was held up by"

@@ -4,7 +4,7 @@ import ../rules/game { Drive }
 import ../rules/road { end_of }
 import ../session
 import ../token { Token }
-import ../words { place_name, round_noun, round_numbers, rounds_name }
+import ../words { listed, place_name, round_noun, round_numbers, rounds_name, short_name }
 import ./delays { Delay, holdups_by, parking_of, round_of_arrival }
 import ./inquiry
 import ./waits { Wait, waits_in }
@@ -36,6 +36,7 @@ pub view Findings() {
 
 view WaitStory(wait: Wait) {
   delay = wait.first()
+  movers = wait.moved_blockers(session.history).map(short_name)
 
   <h3>"In {rounds_name(wait)}, {name_of(wait.vehicle())} was held up by"</h3>
   <ul>
@@ -53,6 +54,11 @@ view WaitStory(wait: Wait) {
       </li>
     }
   </ul>
+  if not movers.is_empty() {
+    <p>
+      "That was in round {wait.first_round()}. {listed(movers)} then moved, but stayed in the way."
+    </p>
+  }
 }
 
 view ParkingLink(vehicle: Vehicle) {

@@ -1,5 +1,6 @@
 // Joins up the delays that a vehicle spent behind the same blockers.
 import ../rules/fleet { Vehicle }
+import ../rules/history { History }
 import ./delays { Delay }
 
 // A run of one vehicle's delays, in consecutive rounds, behind the same vehicles.
@@ -27,6 +28,12 @@ pub fn Wait.id(self) -> (Vehicle, Int, Int) { (@vehicle(), @first_round(), @last
 
 pub fn Wait.covers(self, vehicle: Vehicle, round: Int) -> Bool {
   vehicle == @vehicle() and @first_round() <= round <= @last_round()
+}
+
+// The blockers that didn't stay where the first round has them.
+pub fn Wait.moved_blockers(self, history: History) -> List<Vehicle> {
+  meanwhile = history.moves[@first().turn.moment..@last().turn.moment]
+  @first().escape.blockers.filter(blocker => meanwhile.any(move => move.vehicle() == blocker))
 }
 
 fn Wait.goes_on_with(self, delay: Delay) -> Bool {

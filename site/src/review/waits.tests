@@ -3,7 +3,7 @@ import ../rules/deck { Deck }
 import ../rules/fleet { all_vehicles }
 import ../rules/history { History }
 import ../rules/samples { game_w, random_history, short_name, written_moves }
-import ./delays { find_delays }
+import ./delays { find_delays, round_of_arrival }
 
 fn summary(wait: Wait) -> Text {
   blockers = wait.first().escape.blockers.map(short_name).join(" ")
@@ -51,4 +51,19 @@ test "in any game, the waits are the longest runs of rounds behind the same vehi
   }
 
   expect runs.size < delays.size and waits_in(delays).map(summary) == runs
+}
+
+test "a blocker is said to have moved unless its first round's place and line hold throughout" {
+  set_time_limit(2m)
+  ferry = each(Deck.all)
+  history = random_history(ferry, each(0..3))
+  for wait in waits_in(find_delays(Chart(ferry), history)) {
+    first = wait.first()
+    changed = first.escape.blockers.filter(blocker => wait.delays.any(delay => {
+      delay.escape.layout.places[blocker] != first.escape.layout.places[blocker]
+        or round_of_arrival(history, delay, blocker) != round_of_arrival(history, first, blocker)
+    }))
+
+    expect wait.moved_blockers(history) == changed
+  }
 }
