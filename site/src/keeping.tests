@@ -63,7 +63,14 @@ test "case 7: six tries are kept at most, and a new game discards them" {
   try_the_last_move(tab)
   expect listed_games(tab) == six and try_mark(tab) == "Try 3"
 
-  if each(true, false) { tab.click("Play again") } else { new_game(tab, []) }
+  if each(true, false) {
+    tab.click("Back to the real game")
+    expect listed_games(tab) == six
+    tab.click("Play again")
+  } else {
+    new_game(tab, [])
+  }
+
   tab.reload()
   expect heading(tab) == "Red to load" and listed_games(tab) == [] and try_mark(tab) == ""
 }

@@ -55,7 +55,7 @@ test "a try can be played out during a drive, and when a side has no old parking
   try_another_place(tab, "Red trailer 1 at E1–H1")
   tab.click("C6")
   play_it_out(tab)
-  expect tab.is_visible("Play again") and tab.is_disabled("Next move")
+  expect tab.is_visible("Back to the real game") and tab.is_disabled("Next move")
   expect parkings(tab)[4..8] == ["R1 B6–E6", "B3 D5–F5", "R3 D1–D3", "B1 C2–C5"]
 }
 
@@ -88,6 +88,6 @@ test "another tab's computer doesn't call off playing out, wherever its move fal
   play_from(tab, 5)
   wait(each(200ms, 290ms, 350ms))
   play_it_out(tab)
-  expect tab.is_visible("Play again") and heading(other) == heading(tab)
+  expect tab.is_visible("Back to the real game") and heading(other) == heading(tab)
   expect other.value("Move") == tab.value("Move")
 }

@@ -1,7 +1,7 @@
 // One press of a key or a button makes one move, or takes back one.
 import test_tabs { BrowserTab, css, wait }
 import ./rules/samples { full_load, game_g, random_history, written_moves }
-import ./steps { heading, listed_games, open_saved, open_with_tries, play_from, scores }
+import ./steps { heading, listed_games, open_saved, open_with_tries, play_from, scores, try_mark }
 
 with test_tabs
 
@@ -100,16 +100,39 @@ test "a double click deletes one try" {
   expect listed_games(tab).size == 4
 }
 
-test "a double click on a game in the list doesn't go on to press Play again" {
+test "a double click on a game in the list doesn't go on to press the button beside its result" {
+  set_time_limit(2m)
+  (tries, game, button, mark) = each(
+    (6, "Go to Try 1", "Back to the real game", "Try 1"),
+    (4, "Go to the real game", "Play again", ""),
+  )
+  moves = written_moves(game_g)
+  tab = open_with_tries(moves, List.filled(tries, moves))
+  tab.resize(320, 640)
+  tab.click(game)
+  beside = tab.bounding_box(button)
+  tab.click("All games")
+  entry = tab.bounding_box(game)
+  expect entry.overlaps(beside)
+  (top, bottom) = (max(entry.y, beside.y), min(entry.y + entry.height, beside.y + beside.height))
+  tab.point_at(game, entry.width - 5.0, (top + bottom) / 2.0 - entry.y)
+  tab.double_click(game)
+  expect listed_games(tab).size == tries + 1 and try_mark(tab) == mark
+}
+
+test "Back to the real game doesn't go on to press Play again, which takes its place" {
   set_time_limit(2m)
   moves = written_moves(game_g)
-  tab = open_with_tries(moves, List.filled(6, moves))
-  tab.resize(320, 640)
-  again = tab.bounding_box("Play again")
-  tab.click("All games")
-  entry = tab.bounding_box("Go to Try 1")
-  expect entry.overlaps(again)
-  tab.point_at("Go to Try 1", entry.width - 5.0, max(again.y - entry.y, 0.0) + 5.0)
-  tab.double_click("Go to Try 1")
-  expect listed_games(tab).size == 7
+  tab = open_with_tries(moves, [moves])
+  tab.resize(1280, 800)
+  back = tab.bounding_box("Back to the real game")
+  match each("double click", "enter", "space") {
+    "double click" => tab.double_click("Back to the real game")
+    key => {
+      tab.focus("Back to the real game")
+      hold(tab, key)
+    }
+  }
+
+  expect listed_games(tab).size == 2 and back.overlaps(tab.bounding_box("Play again"))
 }

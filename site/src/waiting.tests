@@ -1,7 +1,10 @@
 // How the review shows waits. The numbered cases are those of the ticket that added them.
 import test_tabs { BrowserTab, css }
 import ./rules/samples { game_s, game_w, written_moves }
-import ./steps { findings, heading, lane, open_saved, picked_bar, rows, story }
+import ./steps {
+  findings, heading, is_on_screen, lane, listed_games, move, open_saved, picked_bar, play_from,
+  rows, story, try_mark,
+}
 
 with test_tabs
 
@@ -97,6 +100,35 @@ test "case 4: a wait behind a vehicle that had moved counts against no parking" 
     "R4 waited for it in round 3",
     "B4 waited for it in rounds 2–3",
   ]
+}
+
+fn finish_a_try_of_s() -> BrowserTab {
+  tab = open_saved(written_moves(game_s))
+  play_from(tab, 12)
+  move(tab, "Blue car 5", "Ramp F")
+  tab
+}
+
+test "case 5: a finished try has waits too, and leads back to the real game" {
+  tab = finish_a_try_of_s()
+  expect_waits_of_s(tab)
+  expect try_mark(tab) == "Try 1" and not tab.is_visible("Play again")
+  tab.click("Back to the real game")
+  expect try_mark(tab) == "" and tab.is_visible("Play again")
+  expect not tab.is_visible("Back to the real game")
+  tab.reload()
+  expect try_mark(tab) == ""
+  expect listed_games(tab)
+    == ["Real game: Red wins, 270 to 66", "Try 1: Red wins, 270 to 66 No move differs"]
+}
+
+test "case 6: the way back to the real game fits a small phone" {
+  set_time_limit(2m)
+  tab = finish_a_try_of_s()
+  tab.resize(320, 640)
+  back = tab.bounding_box("Back to the real game")
+  expect is_on_screen(back, 320, 640) and not back.overlaps(tab.bounding_box(css(".result h2")))
+  expect not tab.overflows_horizontally(css("html, .panel, .result"))
 }
 
 fn is_near(a: F64, b: F64) -> Bool { (a - b).abs() < 0.5 }

@@ -30,7 +30,11 @@ pub view ReviewPanel() {
         <p class="muted">"It ended in gridlock, and what's still aboard earns nothing."</p>
       }
     </div>
-    <button class="primary" on.click={session.start(session.setup)}>"Play again"</button>
+    if @is_try {
+      <button class="primary" on.click={session.go_to(none)}>"Back to the real game"</button>
+    } else {
+      <button class="primary" on.click={session.start(session.setup)}>"Play again"</button>
+    }
   </section>
   if @is_try { <Comparison/> }
 
