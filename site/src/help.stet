@@ -76,9 +76,23 @@ pub view HelpDialog(on.close) {
         "go to any game or delete a try."
       </li>
       <li>
-        "Undo in a try stops at its start, and is off in the real game while it has tries. Play again "
-        "and New game discard the real game and its tries."
+        "Undo in a try stops at its start, and is off in the real game while it has tries. “Back to "
+        "the real game”, beside a try's result, keeps every try. Play again and New game discard the "
+        "real game and its tries."
       </li>
+    </ul>
+    <h3>"Waits in the review"</h3>
+    <ul>
+      <li>
+        "A wait is a run of rounds in which one vehicle was held up by the same vehicles. The Delays "
+        "chart draws it as one bar, marked with how many were in the way. Pick it to see the deck "
+        "and the route in its first round."
+      </li>
+      <li>
+        "A parking's story lists the waits behind its vehicle. Any rounds after that vehicle first "
+        "moved are listed apart, even if a wait went on."
+      </li>
+      <li>"“Held rival”, “Held own” and the most awkward parking count rounds, not waits."</li>
     </ul>
     <details>
       <summary>"Keyboard"</summary>

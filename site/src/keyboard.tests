@@ -115,6 +115,13 @@ test "the rules explain tries" {
     and tab.has_text(css(".help"), "Up to 6 tries are saved")
 }
 
+test "the rules explain waits" {
+  tab = open_duel()
+  tab.click("Rules")
+  expect tab.is_visible("Waits in the review")
+    and tab.has_text(css(".help"), "count rounds, not waits")
+}
+
 // Presses Tab until the control has the focus, and then Enter.
 fn reach_and_press(tab: BrowserTab, control: Str) {
   for _ in 0..30 {
