@@ -151,7 +151,7 @@ covers what the page draws.
   only tested, and so is turning a click into a move. A player can't choose which way a vehicle faces
   there, which makes no difference to the race.
 
-**The review,** in delays.stet, turns.stet and tally.stet in site/src/review:
+**The review,** in delays.stet, waits.stet, turns.stet and tally.stet in site/src/review:
 
 - **Each blocker in a delay stood on that delay's route,** at that moment of the game. Every other
   vehicle that stood on it is named too, and each has a parking to link to.
@@ -161,11 +161,16 @@ covers what the page draws.
 - A delay's deck is the one for its turn: after the moves of all earlier turns, and before the rest.
   It was its owner's turn, and the vehicle didn't move.
 - Each turn on which a vehicle stayed put with someone on its route has one delay for it, and only one.
+- **Every delay is in exactly one wait, and no wait covers a round in which its vehicle wasn't held
+  up.** A wait's delays are one vehicle's, in consecutive rounds, behind the same vehicles. That each
+  wait is as long as it can be, that they're in order, and who is said to have moved during one, are
+  only tested.
 - **A parking is blamed for a delay exactly when its vehicle, still unmoved, stood on that route.**
   So the route crossed a square that it parked on. "Held rival" and "Held own" count those delays,
   and no others.
 - Every delay that names a vehicle is in just one of the two lists that its parking's story is drawn
-  from. A blocker that's said to have driven there in some round did, and hadn't moved since.
+  from. A blocker that's said to have driven there in some round did, and hadn't moved again before
+  the deck that's shown.
 - The most awkward parking has the highest "Held rival", and is the earliest in a tie. There's none
   exactly when all are 0.
 
