@@ -90,7 +90,7 @@ test "a wait goes on if its blockers move and are still in the way, and its stor
     "In rounds 1–2, Red car 4 was held up by",
     "R5 was still there from its parking on move 3",
     "B4 drove there in round 1, after its parking on move 2",
-    "That was in round 1. R5 and B4 then moved, but stayed in the way.",
+    "The deck shows round 1. R5 and B4 then moved, but stayed in the way.",
   ]
 }
 

@@ -56,7 +56,7 @@ view WaitStory(wait: Wait) {
   </ul>
   if not movers.is_empty() {
     <p>
-      "That was in round {wait.first_round()}. {listed(movers)} then moved, but stayed in the way."
+      "The deck shows round {wait.first_round()}. {listed(movers)} then moved, but stayed in the way."
     </p>
   }
 }
