@@ -25,10 +25,13 @@ pub live worst_parking: Tally? = most_awkward(session.history, @delays)
 
 // A wait is only shown over the deck of its first round, so stepping away from that drops it.
 pub live wait: Wait? = match @subject {
-  some(:wait(vehicle, first_round, last_round)) if session.driving is none =>
-    waits_in(@delays.filter(it => {
+  some(:wait(vehicle, first_round, last_round)) if session.driving is none => {
+    chosen = @delays.filter(it => {
       it.escape.vehicle == vehicle and first_round <= it.turn.round() <= last_round
-    })).first_where(it => it.first().turn.moment == session.moment)
+    })
+
+    waits_in(chosen).first_where(it => it.first().turn.moment == session.moment)
+  }
   else => none
 }
 
