@@ -117,7 +117,8 @@ players and rules. **The race differs too, so one try doesn't prove a parking be
 `stet prove` shows these for every call that returns. None of it says that a call can't panic, or
 covers what the page draws.
 
-**The game,** in site/src/rules:
+**The game,** in site/src/rules. The proofs take two things as given, and both are only tested: how a
+vehicle steps and turns, and the distances that decide which maneuvers are detours.
 
 - **No square is shared,** nothing is parked on a funnel, on a ramp or over the side, and no vehicle
   changes length.
@@ -138,39 +139,44 @@ covers what the page draws.
 - An exit earns that round's fare for each square, and an earlier round pays more until the fare is 1.
   Whatever is still aboard has earned nothing.
 - Each player starts with two detours, spends one on each detour and on nothing else, and can't take
-  a third. The distances that decide what a detour is are only tested.
+  a third.
 - **Every game ends,** in fewer than 15,000 moves. Real ones are far shorter.
-- A history starts with a new game, and each moment is what the rules make of the one before and its
-  move. Saved moves are replayed up to the first that the rules refuse.
+- Each deck that you can step back to is the one that the moves so far led to, from an empty ferry.
+  Saved moves are replayed up to the first that the rules refuse.
 
 **The moves on offer,** in play/choices.stet:
 
 - The vehicles that can be picked are just those of the player's that have a legal move.
 - A vehicle's choices are all of its legal moves, and no others. Each maneuver has a square of its
   own, on the deck or at the ramp's foot, with no vehicle on it. That each place can be pointed at is
-  only tested, and so is turning a click into a move. A player can't choose which way a vehicle faces
-  there, which makes no difference to the race.
+  only tested, and so is turning a click into a move. A player can't choose which way a parked vehicle
+  faces, which makes no difference to the race.
 
-**The review,** in delays.stet, waits.stet, turns.stet and tally.stet in site/src/review:
+**The review,** in delays.stet, waits.stet, turns.stet and tally.stet in site/src/review. Whether a
+vehicle was held up, and by whom, depends on the route that's chosen for it on that turn. That this is
+a quickest way, and the one with the fewest blockers, is only tested.
 
 - **Each blocker in a delay stood on that delay's route,** at that moment of the game. Every other
   vehicle that stood on it is named too, and each has a parking to link to.
 - **The route leads from the vehicle's place to the shore,** by maneuvers that it could drive on an
-  empty deck. So do the forecast's routes. That it's a quickest way, and the one with the fewest
-  blockers, is only tested.
+  empty deck. So do the forecast's routes.
 - A delay's deck is the one for its turn: after the moves of all earlier turns, and before the rest.
   It was its owner's turn, and the vehicle didn't move.
-- Each turn on which a vehicle stayed put with someone on its route has one delay for it, and only one.
+- A vehicle has exactly one delay for each of its owner's turns on which it stayed put with someone on
+  its route.
 - **Every delay is in exactly one wait, and no wait covers a round in which its vehicle wasn't held
   up.** A wait's delays are one vehicle's, in consecutive rounds, behind the same vehicles. That each
   wait is as long as it can be, that they're in order, and who is said to have moved during one, are
   only tested.
-- **A parking is blamed for a delay exactly when its vehicle, still unmoved, stood on that route.**
+- A wait's blockers stood on the route that it shows **in its first round.** Its later rounds may have
+  other routes, so a blocker that "stayed in the way" may have left the one that's shown.
+- **A parking is blamed for a delay exactly when its vehicle, still unmoved, stood on the delay's route.**
   So the route crossed a square that it parked on. "Held rival" and "Held own" count those delays,
   and no others.
-- Every delay that names a vehicle is in just one of the two lists that its parking's story is drawn
-  from. A blocker that's said to have driven there in some round did, and hadn't moved again before
-  the deck that's shown.
+- Each delay behind a vehicle either counts against its parking or belongs under "After it moved", and
+  never both.
+- A blocker that's said to have driven there in some round did, and hadn't moved again before the deck
+  that's shown.
 - The most awkward parking has the highest "Held rival", and is the earliest in a tie. There's none
   exactly when all are 0.
 
@@ -191,10 +197,10 @@ covers what the page draws.
 
 **The search,** in site/src/engine:
 
-- **When it says that it has seen to the end, its result is best play.** Each player can force at
-  least that result whatever the other does, and the suggested move keeps it. This is proved of the
-  race as race_model.stet plays it on the search's chart of maneuvers. That this is the same race as
-  the rules' is only tested.
+- **When it says that it has seen to the end, its result is best play, by its own copy of the race's
+  rules.** Each player can force at least that result whatever the other does, and the suggested move
+  keeps it. That the copy, in race_model.stet and chart.stet, agrees with the game's rules is only
+  tested.
 
 ## What's checked as it runs
 
