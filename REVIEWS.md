@@ -58,3 +58,47 @@ shown. I also checked each round of each wait in 3,000 generated games against t
 Two gaps that README.md names did no harm. Undo won all 51 races against another tab's computer, which
 I timed 2 ms apart around its move. In 14 forced shut-outs from random loadings, the player who set it
 up won by 5 at most, given the rival's best parking and the Bosun's play from there.
+
+## 2027-01-09, a second review, of commit 6d2e441
+
+The code is as it was for the review above, so its bugs stand. I looked elsewhere.
+
+I wrote a separate model of the rules, and compared the released page with it in Chromium, over 416
+random games on the three ferries. They agreed on every result and chart of delays, and at about
+17,000 positions on the number of rings and dots and on "Who blocks whom". 3,600 results that were
+"Searched to the end" matched a full solve. So did the old parkings and comparisons of 150 tries that
+were played out. None of 2,289 loading hints left a vehicle unpaid.
+
+I also tried 25 window sizes, forced colors, blocked storage, a frozen tab, sorting both tables,
+double clicks on the dialogs' buttons, a game with one vehicle aboard and one of 72 moves. On a
+processor slowed four times, the long game opened with five tries in under a second. I found no panic.
+
+### Bug
+
+**The deck all but vanishes in a narrow window that's wider than it's tall.**
+
+- *Input.* Open the page at 360 by 340 pixels, as on a phone with a split screen.
+- *What it did.* The panel takes 336 pixels, and the whole ferry gets the other 24. A square is under
+  2 pixels wide, so none can be read or tapped, and nothing scrolls to a larger deck. A square is 6
+  pixels at 412 by 380. At 320 by 256, which is a window of 1280 by 1024 zoomed to 400%, no deck is
+  drawn at all, and the page scrolls sideways.
+- *The right answer.* A deck that can be seen and played on, since the owner asks for the page to fit
+  320 pixels. At 360 by 361, barely taller, the deck is above the panel and its squares are 18 pixels.
+
+### For the owner to decide
+
+Both follow rules that the owner has set, but each can mislead a player.
+
+- **In a try, the computer can throw away its own fares, and the comparison credits the new parking.**
+  As Red against the Captain on the Puffin, park R4 A5–A6 and R1 B1–B4. The Captain answers B1 G1–G4
+  and B4 A1–A2. That's a forced shut-out of all four vans, which pays each side 120, and my game ended
+  "Blue wins, 254 to 232". Now try R1 one square along, at B2–B5. The Captain could shut out nothing,
+  but it parks B4 A1–A2 as before, so its vans earn 0 and Red's still earn 120. After Play it out,
+  "Red does 126 better than in the real game", and 120 of that is the Captain's gift. An old parking
+  lost a fare that it had been paid in 1 of the 150 tries.
+- **"It would block nobody" is said of a parking that closes a vehicle's only clear way.** On the
+  Puffin, park R5 E1–F1 and B3 C4–E4, and point R1 at G1–G4. The advice ends "It would block nobody",
+  while B3's row turns from "clear in 1 move" to "behind R5". B3 could have left by lane G, where R1
+  would stand. A clear vehicle became blocked in 28 of the 1,180 times that I saw this advice. The
+  owner had "It never held anyone up" reworded for the same reason, but has since said that the
+  loading advice stays.
