@@ -1,6 +1,6 @@
 // How the review shows waits. The numbered cases are those of the ticket that added them.
 import test_tabs { BrowserTab, css }
-import ./rules/samples { game_s, game_w, written_moves }
+import ./rules/samples { game_s, game_v, game_w, written_moves }
 import ./steps {
   findings, heading, is_on_screen, lane, listed_games, move, open_saved, picked_bar, play_from,
   rows, story, try_mark,
@@ -80,6 +80,44 @@ test "case 3: a parking's story links to each wait, and its figures still count 
     "R5 was still there from its parking on move 1",
     "B5 drove there in round 3, after its parking on move 6",
   ]
+}
+
+// Whether the route that's shown takes in all of these squares.
+fn is_shaded(tab: BrowserTab, squares: [Str]) -> Bool {
+  squares.all(it => tab.count(css(`.needed[data-square="NAME"]`.replace("NAME", it))) == 1)
+}
+
+test "a new route starts a new wait, though the blockers are the same" {
+  tab = open_saved(written_moves(game_v))
+  expect heading(tab) == "Blue wins, 219 to 200"
+  expect bars(tab, "Blue van 2")
+    == ["round 1", "round 2", "rounds 3–4", "round 5", "round 6", "round 7"].map(
+      rounds => "Blue van 2, held up in {rounds}"
+    )
+
+  tab.click("Blue van 2, held up in round 2")
+  expect tab.is_visible("10 / 32") and is_shaded(tab, ["B2", "C2", "D2", "E2"])
+  expect tab.texts(css(".findings :is(li, p)")) == ["R4 was still there from its parking on move 3"]
+
+  tab.click("Blue van 2, held up in rounds 3–4")
+  expect tab.is_visible("12 / 32") and is_shaded(tab, ["B1", "C1", "D1", "E1"])
+  expect tab.texts(css(".findings :is(li, p)")) == [
+    "R4 was still there from its parking on move 3",
+    "The deck shows round 3. R4 then moved, but stayed in the way.",
+  ]
+}
+
+test "a parking's story splits a wait at a new route, and at its vehicle's first move" {
+  tab = open_saved(written_moves(game_v))
+  expect story(tab, "Red car 4 at B2–B3").filter(it => it.starts_with("B2") or it.contains("After"))
+    == ["B2 waited for it in rounds 1, 2, 3", "After it moved", "B2 waited for it in rounds 4, 5"]
+}
+
+test "a blocker that moves along the same route doesn't end a wait" {
+  tab = open_saved(written_moves(game_v))
+  tab.click("Red van 3, held up in rounds 3–6")
+  expect tab.texts(css(".findings p"))
+    == ["The deck shows round 3. B5 then moved, but stayed in the way."]
 }
 
 fn expect_waits_of_s(tab: BrowserTab) {

@@ -65,6 +65,13 @@ pub const game_w =
     + "B5 ashore, R4 F1–G1, B4 G3–H3, R2 E2–G2, B4 H1–H2, R4 ashore, B3 F4–F6, R2 ashore, "
     + "B4 F1–G1, B4 ashore, B3 F3–H3, B3 F1–F3, B3 ashore"
 
+// Blue's van 2 is behind Red's car 4 alone in rounds 2 to 4, and its route changes after round 2.
+pub const game_v =
+  "R3 H1–H3, B4 G5–H5, R4 B2–B3, B5 E4–F4, R2 B4–B6, B2 A3–A5, R5 E1–F1, R3 F3–H3, B5 C4–C5, "
+    + "R5 ashore, B5 E2–F2, R2 E4–G4, B4 D2–D3, R4 C1–D1, B5 F1–F2, R4 D1–E1, B4 D3–E3, R2 B2–B4, "
+    + "B5 ashore, R2 B2–D2, B4 E2–E3, R3 ashore, B2 B5–D5, R4 F1–G1, B2 C5–E5, R4 ashore, "
+    + "B2 ashore, B4 E1–E2, B4 E1–F1, R2 C2–E2, B4 ashore, R2 ashore"
+
 pub fn played(moves: [Move], ferry: Deck = :puffin) -> Game {
   var game = Game(ferry)
   for move in moves { game = game.after(move) else panic("an illegal move") }
