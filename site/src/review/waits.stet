@@ -11,6 +11,16 @@ pub type Wait { pub readonly delays: List<Delay> }
       and delay.turn.round() == @delays[0].turn.round() + i
       and delay.escape.blockers == @delays[0].escape.blockers
   }
+  // The page shows the first round's route and blockers. In every round, those are just the other
+  // vehicles that stand on that route.
+  claim every delay in @delays {
+    shown = @delays[0].escape
+    every other: Vehicle {
+      shown.blockers.has(other)
+        == (other != shown.vehicle
+          and any square in shown.squares { delay.escape.layout.places[other].covers(square) })
+    }
+  }
 
 pub fn Wait.new(delay: Delay) -> Wait { Wait { delays: [delay] } }
 
