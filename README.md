@@ -64,16 +64,17 @@ The brief leaves the details open, so these are the page's own.
 
 ## Waits
 
-A *wait* is a run of one vehicle's delays, in consecutive rounds, behind the same vehicles. A lone
-delay is a wait of one round.
+A *wait* is a run of one vehicle's delays, in consecutive rounds, behind the same vehicles and on
+the same route, square for square. A new route starts a new wait, and a lone delay is a wait of one
+round.
 
 - The chart draws a wait as one bar across its rounds, with the number of blockers written once. It's
   one thing to click, and one stop for the arrow keys.
-- Picking a wait shows the deck and route of its first round, and tells its story once.
+- Picking a wait shows its route over the deck of its first round, and tells its story once.
 - A parking's story lists waits in order, each as a link, as in "R4 waited for it in rounds 4, 6–8".
 - "Held rival", "Held own" and the most awkward parking count rounds, not waits.
-- **A blocker that moves, and is still in the way, doesn't end a wait.** The lines about the blockers
-  are those of the first round, so the story goes on to say who moved after that.
+- **A blocker that moves doesn't end a wait, if the route and the blockers stay the same.** The lines
+  about the blockers are those of the first round, so the story goes on to say who moved after that.
 - A parking still answers only for the rounds before its vehicle moved. If that first move came during
   a wait, the parking's story lists the wait in two parts, with the second under "After it moved". Each
   part's link shows just its own rounds, from the first of them, and marks the whole bar.
@@ -165,11 +166,11 @@ a quickest way, and the one with the fewest blockers, is only tested.
 - A vehicle has exactly one delay for each of its owner's turns on which it stayed put with someone on
   its route.
 - **Every delay is in exactly one wait, and no wait covers a round in which its vehicle wasn't held
-  up.** A wait's delays are one vehicle's, in consecutive rounds, behind the same vehicles. That each
-  wait is as long as it can be, that they're in order, and who is said to have moved during one, are
-  only tested.
-- A wait's blockers stood on the route that it shows **in its first round.** Its later rounds may have
-  other routes, so a blocker that "stayed in the way" may have left the one that's shown.
+  up.** A wait's delays are one vehicle's, in consecutive rounds, behind the same vehicles and on the
+  same route. That each wait is as long as it can be, that they're in order, and who is said to have
+  moved during one, are only tested.
+- **In every round of a wait, the vehicles that it names are exactly the others on the route that it
+  shows.**
 - **A parking is blamed for a delay exactly when its vehicle, still unmoved, stood on the delay's route.**
   So the route crossed a square that it parked on. "Held rival" and "Held own" count those delays,
   and no others.

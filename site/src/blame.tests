@@ -166,11 +166,13 @@ fn waits(delays: [Delay]) -> List<Text> {
   })
 }
 
-// This delay of a vehicle's came a round after its last, behind the same vehicles.
+// This delay of a vehicle's came a round after its last, behind the same vehicles and on the
+// same route.
 fn carries_on(delays: [Delay], i: Int) -> Bool {
   i < delays.size
     and delays[i].turn.number == delays[i - 1].turn.number + 2
     and delays[i].escape.blockers.sorted() == delays[i - 1].escape.blockers.sorted()
+    and Set.of(delays[i].escape.squares) == Set.of(delays[i - 1].escape.squares)
 }
 
 test "in any game, a parking's row and story blame it for just the delays before its vehicle moved" {

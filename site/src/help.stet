@@ -84,9 +84,9 @@ pub view HelpDialog(on.close) {
     <h3>"Waits in the review"</h3>
     <ul>
       <li>
-        "A wait is a run of rounds in which one vehicle was held up by the same vehicles. The Delays "
-        "chart draws it as one bar, marked with how many were in the way. Pick it to see the deck "
-        "and the route in its first round."
+        "A wait is a run of rounds in which one vehicle was held up by the same vehicles, on the "
+        "same route. A new route starts a new wait. The Delays chart draws a wait as one bar, marked "
+        "with how many were in the way. Pick it to see the route, and the deck in its first round."
       </li>
       <li>
         "A parking's story lists the waits behind its vehicle. Any rounds after that vehicle first "

@@ -1,15 +1,17 @@
-// Joins up the delays that a vehicle spent behind the same blockers.
+// Joins up the delays that a vehicle spent behind the same blockers, on the same route.
 import ../rules/fleet { Vehicle }
 import ../rules/history { History }
 import ./delays { Delay }
 
-// A run of one vehicle's delays, in consecutive rounds, behind the same vehicles.
+// A run of one vehicle's delays, in consecutive rounds, behind the same vehicles and on the same
+// route.
 pub type Wait { pub readonly delays: List<Delay> }
   claim not @delays.is_empty()
   claim every i, delay in @delays {
     delay.escape.vehicle == @delays[0].escape.vehicle
       and delay.turn.round() == @delays[0].turn.round() + i
       and delay.escape.blockers == @delays[0].escape.blockers
+      and delay.escape.squares == @delays[0].escape.squares
   }
   // The page shows the first round's route and blockers. In every round, those are just the other
   // vehicles that stand on that route.
@@ -50,6 +52,7 @@ fn Wait.goes_on_with(self, delay: Delay) -> Bool {
   delay.escape.vehicle == @vehicle()
     and delay.turn.round() == @last_round() + 1
     and delay.escape.blockers == @first().escape.blockers
+    and delay.escape.squares == @first().escape.squares
 }
 
 // The waits come vehicle by vehicle, and each vehicle's in order of time.
@@ -75,7 +78,14 @@ pub fn waits_in(delays: [Delay]) -> List<Wait> {
     invariant identical(waits.flat_map(wait => wait.delays), in_rows[..done])
 
     if waits.last() is some(wait) and wait.goes_on_with(delay) {
+      spec earlier = waits[..waits.size - 1]
+      spec run = wait.delays
+      prove identical(earlier.flat_map(it => it.delays) + run, in_rows[..done])
       waits[waits.size - 1].delays.push(delay)
+      prove identical(
+        waits.flat_map(it => it.delays),
+        earlier.flat_map(it => it.delays) + run + [delay],
+      )
     } else {
       waits.push(Wait(delay))
     }

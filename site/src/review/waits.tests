@@ -1,8 +1,9 @@
 import ../engine/chart { Chart }
 import ../rules/deck { Deck }
 import ../rules/fleet { all_vehicles }
+import ../rules/geometry { Square }
 import ../rules/history { History }
-import ../rules/samples { game_w, random_history, short_name, written_moves }
+import ../rules/samples { game_v, game_w, random_history, short_name, written_moves }
 import ./delays { find_delays, round_of_arrival }
 
 fn summary(wait: Wait) -> Text {
@@ -26,27 +27,32 @@ test "a wait ends at a gap, or when a blocker comes or goes" {
 
 expect waits_in([]).is_empty()
 
-// Who held the vehicle up in this round. It's empty if nobody did.
-fn blockers_in(delays: [Delay], vehicle: Vehicle, round: Int) -> Text {
-  delay = delays.first_where(it => it.escape.vehicle == vehicle and it.turn.round() == round)
-    else return ""
-  delay.escape.blockers.sorted().map(short_name).join(" ")
+// Who held the vehicle up in this round, and the squares of its route in any order.
+fn holdup_in(delays: [Delay], vehicle: Vehicle, round: Int) -> (Text, Set<Square>)? {
+  delay = try delays.first_where(it => it.escape.vehicle == vehicle and it.turn.round() == round)
+  (delay.escape.blockers.sorted().map(short_name).join(" "), Set.of(delay.escape.squares))
 }
 
-test "in any game, the waits are the longest runs of rounds behind the same vehicles" {
+test "in any game, the waits are the longest runs of rounds behind the same vehicles on one route" {
   set_time_limit(2m)
-  ferry = each(Deck.all)
-  history = random_history(ferry, each(0..3))
-  delays = find_delays(Chart(ferry), history)
+
+  // Few random games have a route that changes behind the same vehicles, as one does in game V.
+  history = if each(true, false) {
+    random_history(each(Deck.all), each(0..3))
+  } else {
+    History.replayed(:puffin, written_moves(game_v))
+  }
+
+  delays = find_delays(Chart(history.latest().position.layout.deck), history)
 
   var runs = List<Text>()
   for vehicle in all_vehicles {
     for first in 1..=history.latest().round() + 1 {
-      blockers = blockers_in(delays, vehicle, first)
-      if blockers == "" or blockers == blockers_in(delays, vehicle, first - 1) { continue }
+      holdup = holdup_in(delays, vehicle, first) else continue
+      if holdup_in(delays, vehicle, first - 1) == holdup { continue }
       var last = first
-      while blockers_in(delays, vehicle, last + 1) == blockers { last += 1 }
-      runs.push("{short_name(vehicle)} {first}-{last} by {blockers}")
+      while holdup_in(delays, vehicle, last + 1) == holdup { last += 1 }
+      runs.push("{short_name(vehicle)} {first}-{last} by {holdup.0}")
     }
   }
 
