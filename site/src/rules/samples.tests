@@ -72,6 +72,11 @@ pub const game_v =
     + "B5 ashore, R2 B2–D2, B4 E2–E3, R3 ashore, B2 B5–D5, R4 F1–G1, B2 C5–E5, R4 ashore, "
     + "B2 ashore, B4 E1–E2, B4 E1–F1, R2 C2–E2, B4 ashore, R2 ashore"
 
+// Blue's car 4 makes a forced shut-out of all four vans, which pays each side 120.
+pub const game_f =
+  "R4 A5–A6, B1 G1–G4, R1 B1–B4, B4 A1–A2, R5 A3–A4, R1 C1–F1, B1 ashore, R1 ashore, B4 E1–F1, "
+    + "R5 E2–F2, B4 ashore, R5 ashore, R4 E1–F1, R4 ashore"
+
 pub fn played(moves: [Move], ferry: Deck = :puffin) -> Game {
   var game = Game(ferry)
   for move in moves { game = game.after(move) else panic("an illegal move") }

@@ -1,0 +1,63 @@
+// Play again asks before it discards a try.
+import test_tabs { BrowserTab, css, wait }
+import ./rules/samples { game_f, written_moves }
+import ./steps { heading, listed_games, move, open_saved, play_from }
+
+with test_tabs
+
+const result_of_f = "Blue wins, 276 to 260"
+const back = "Back to the real game"
+
+fn finish_a_try_of_f() -> BrowserTab {
+  tab = open_saved(written_moves(game_f))
+  play_from(tab, 13)
+  move(tab, "Red car 4", "Ramp F")
+  tab
+}
+
+// Taps this point of the window, whatever is there, and lets a second go by.
+fn tap_at(tab: BrowserTab, x: F64, y: F64) {
+  page = tab.bounding_box(css("html"))
+  tab.finger_down(css("html"), x - page.x, y - page.y)
+  tab.finger_up()
+  wait(1s)
+}
+
+fn expect_kept(tab: BrowserTab, tries: Int) {
+  expect heading(tab) == result_of_f and listed_games(tab).size == tries + 1
+  tab.reload()
+  expect heading(tab) == result_of_f and listed_games(tab).size == tries + 1
+}
+
+test "slow taps where Back to the real game gives way to Play again discard nothing" {
+  set_time_limit(2m)
+  tab = finish_a_try_of_f()
+  tab.resize(320, 640)
+  first = tab.bounding_box(back)
+  tab.click(back)
+  second = tab.bounding_box("Play again")
+  expect first.overlaps(second)
+  (top, bottom) = (max(first.y, second.y), min(first.y + first.height, second.y + second.height))
+  tab.click("Go to Try 1")
+  wait(1s)
+
+  for _ in 0..6 {
+    tap_at(tab, second.x + second.width / 2.0, (top + bottom) / 2.0)
+  }
+
+  expect_kept(tab, 1)
+}
+
+test "slow presses of one key discard nothing, from either button" {
+  set_time_limit(2m)
+  tab = finish_a_try_of_f()
+  (button, key) = (each(back, "Play again"), each("enter", "space"))
+  if button != back { tab.click(back) }
+  tab.focus(button)
+  for _ in 0..6 {
+    tab.press(key)
+    wait(1s)
+  }
+
+  expect_kept(tab, 1)
+}
