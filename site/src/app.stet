@@ -1,4 +1,5 @@
 import icons { Icon }
+import widgets/dialog
 import widgets/toasts
 import widgets/tooltips
 import ./advice/forecast_panel { ForecastPanel }
@@ -11,7 +12,12 @@ import ./review/review_panel { ReviewPanel }
 import ./session
 import ./stage { Stage }
 import ./tries/game_list { GameList }
+import ./tries/games { Games }
 import ./tries/try_bar { TryBar }
+
+// Play again never discards a try without asking, and only New game has another way to start a game.
+claim before session.start_over() { Games.try_count returned 0 or dialog.confirm returned true }
+claim never uses session.start except [session.start_over, NewGameDialog]
 
 view Page() {
   var is_setting_up = false

@@ -1,7 +1,7 @@
 // Play again asks before it discards a try.
 import test_tabs { BrowserTab, css, wait }
 import ./rules/samples { game_f, written_moves }
-import ./steps { heading, listed_games, move, open_saved, play_from }
+import ./steps { heading, listed_games, move, open_saved, open_with_tries, play_from }
 
 with test_tabs
 
@@ -46,6 +46,37 @@ test "slow taps where Back to the real game gives way to Play again discard noth
   }
 
   expect_kept(tab, 1)
+}
+
+fn open_f_with_tries(count: Size) -> BrowserTab {
+  moves = written_moves(game_f)
+  tab = open_with_tries(moves, List.filled(count, moves))
+  tab.click(back)
+  wait(1s)
+  tab
+}
+
+// A finger may land a little to either side of where it did before.
+const slip = 12.0
+
+test "in any window, however it's scrolled, taps on any part of Play again discard nothing" {
+  set_time_limit(3m)
+  tab = open_f_with_tries(2)
+  (width, height) =
+    each((320, 256), (320, 320), (320, 400), (320, 640), (412, 380), (568, 320), (1280, 800))
+  tab.resize(width, height)
+  for scroll in [0.0, 30.0] {
+    for across in [0.0, 0.5, 1.0] {
+      tab.hover("Play again")
+      tab.scroll_by("Play again", 0.0, scroll)
+      wait(1s)
+      box = tab.bounding_box("Play again")
+      (x, y) = (box.x + 2.0 + across * (box.width - 4.0), box.y + box.height - 2.0)
+      for aside in [0.0, -slip, 0.0, slip] { tap_at(tab, x + aside, y) }
+      tab.press("escape")
+      expect listed_games(tab).size == 3
+    }
+  }
 }
 
 test "slow presses of one key discard nothing, from either button" {

@@ -87,6 +87,8 @@ pub fn start(chosen: Setup) {
   save()
 }
 
+pub fn start_over() { start(@setup) }
+
 fn games_in(kept: Saved) -> Games {
   Games.restored(History.replayed(kept.setup.deck, kept.moves), kept.tries, kept.shown)
 }

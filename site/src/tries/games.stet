@@ -100,6 +100,12 @@ pub fn Games.has_tries(self) -> Bool {
   @tries.any(trial => trial is not none)
 }
 
+pub fn Games.try_count(self) -> Size {
+  claim (result > 0) == @has_tries()
+
+  @tries.count(trial => trial is not none)
+}
+
 pub fn Games.shown_try(self) -> read Try? {
   if @tries[try @shown] is some(trial) { trial } else { none }
 }
