@@ -109,6 +109,10 @@ players and rules. **The race differs too, so one try doesn't prove a parking be
 - Undo in a try stops at its start. In the real game, it's off while there are tries.
 - A finished try has "Back to the real game" beside its result, which keeps every try. Only the real
   game has Play again. That and New game discard the real game and its tries.
+- **While there are tries, Play again asks first,** and says how many would go. Only Discard does so,
+  and Cancel or Escape keeps everything. Cancel has the focus, and Discard is never where Play again
+  was, so pressing again loses nothing. The question goes if another tab starts a new game, or changes
+  the games in any other way. New game doesn't ask.
 - Tries are saved with the game, and every tab shows the same one. A saved try is replayed up to the
   first move that the rules refuse. If the saved real game doesn't replay to its end, it opens without
   its tries.
@@ -195,6 +199,12 @@ a quickest way, and the one with the fewest blockers, is only tested.
   change in the lead. The first different move is the first that differs in its vehicle or in the
   squares where that stops. That the page compares the right two games, and reviews the one that's
   shown, is only tested.
+
+**Play again,** in app.stet:
+
+- **It starts a new game only if it has counted no tries, or its question was answered with Discard.**
+  Only New game has another way to start one. What the question says, where its buttons are, and that
+  another tab's change takes it away, are only tested.
 
 **The search,** in site/src/engine:
 

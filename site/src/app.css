@@ -28,6 +28,9 @@ h1 { margin: 0 auto 0 0; font-size: 1.2rem; font-weight: 800; }
   overflow-y: auto;
 }
 
+/* Play again is always at the window's right, so Discard keeps to the left, clear of another tap. */
+.game :global(.confirm-buttons) { flex-direction: row-reverse; justify-content: space-between; }
+
 /* On a narrow screen the deck stays at the top, and the panel scrolls under it. */
 @media (max-width: 56rem) and (orientation: portrait) {
   .game { grid-template: "masthead" auto "stage" auto "panel" minmax(0, 1fr) / minmax(0, 1fr); }

@@ -15,7 +15,8 @@ import ./tries/game_list { GameList }
 import ./tries/games { Games }
 import ./tries/try_bar { TryBar }
 
-// Play again never discards a try without asking, and only New game has another way to start a game.
+// Play again never discards a try without asking, and only New game has another way to start a
+// game.
 claim before session.start_over() { Games.try_count returned 0 or dialog.confirm returned true }
 claim never uses session.start except [session.start_over, NewGameDialog]
 
@@ -52,6 +53,7 @@ view Page() {
     </div>
     if @is_setting_up { <NewGameDialog on.close={@is_setting_up = false}/> }
     if @is_helping { <HelpDialog on.close={@is_helping = false}/> }
+    <dialog.ConfirmDialog/>
     <toasts.ToastList/>
     <tooltips.Tooltips/>
   </main>

@@ -1,7 +1,9 @@
 // Play again asks before it discards a try.
 import test_tabs { BrowserTab, css, wait }
 import ./rules/samples { game_f, written_moves }
-import ./steps { heading, listed_games, move, open_saved, open_with_tries, play_from }
+import ./steps {
+  heading, listed_games, move, new_game, open_page, open_saved, open_with_tries, play_from,
+}
 
 with test_tabs
 
@@ -17,9 +19,16 @@ fn finish_a_try_of_f() -> BrowserTab {
 
 // Taps this point of the window, whatever is there, and lets a second go by.
 fn tap_at(tab: BrowserTab, x: F64, y: F64) {
-  page = tab.bounding_box(css("html"))
-  tab.finger_down(css("html"), x - page.x, y - page.y)
-  tab.finger_up()
+  front = css(if tab.count(css("dialog")) == 0 { "html" } else { "dialog" })
+  box = tab.bounding_box(front)
+
+  // A test can't tap a dialog's backdrop or its rounded edge, neither of which has a control.
+  (left, top, edge) = (x - box.x, y - box.y, 5.0)
+  if front == css("html") or (edge < left < box.width - edge and edge < top < box.height - edge) {
+    tab.finger_down(front, left, top)
+    tab.finger_up()
+  }
+
   wait(1s)
 }
 
@@ -91,4 +100,55 @@ test "slow presses of one key discard nothing, from either button" {
   }
 
   expect_kept(tab, 1)
+}
+
+fn question(tab: BrowserTab) -> Text { tab.texts(css("dialog h2")).join("") }
+
+test "Play again says how many tries would go, and Cancel or Escape keeps them" {
+  (count, asked) =
+    each((1, "Discard 1 try and play again?"), (2, "Discard 2 tries and play again?"))
+  tab = open_f_with_tries(count)
+  tab.click("Play again")
+  expect question(tab) == asked
+  if each(true, false) { tab.click("Cancel") } else { tab.press("escape") }
+  expect question(tab) == "" and tab.is_focused("Play again")
+  expect_kept(tab, count)
+}
+
+test "choosing to discard the tries starts a new game, and with no tries there's no question" {
+  tab = open_f_with_tries(2)
+  if each(true, false) {
+    tab.click("Play again")
+    tab.click("Discard")
+  } else {
+    for name in ["Try 1", "Try 2"] { tab.click("Delete {name}") }
+    tab.click("Play again")
+  }
+
+  expect question(tab) == "" and heading(tab) == "Red to load"
+  tab.reload()
+  expect heading(tab) == "Red to load" and listed_games(tab) == []
+}
+
+test "the question goes if another tab starts a new game, and that game stays" {
+  tab = open_f_with_tries(2)
+  other = open_page()
+  tab.click("Play again")
+  new_game(other, ["Selkie"])
+  move(other, "Red car 4", "D3")
+  expect question(tab) == ""
+  tab.reload()
+  expect heading(tab) == "Blue to load" and tab.is_visible("SELKIE")
+}
+
+test "the question goes if another tab adds a try, and counts that one when it's asked again" {
+  tab = open_f_with_tries(2)
+  other = open_page()
+  tab.click("Play again")
+  play_from(other, 13)
+  other.click("Go to the real game")
+  wait(1s)
+  expect question(tab) == ""
+  tab.click("Play again")
+  expect question(tab) == "Discard 3 tries and play again?"
 }

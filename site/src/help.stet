@@ -78,7 +78,8 @@ pub view HelpDialog(on.close) {
       <li>
         "Undo in a try stops at its start, and is off in the real game while it has tries. “Back to "
         "the real game”, beside a try's result, keeps every try. Play again and New game discard the "
-        "real game and its tries."
+        "real game and its tries. While there are tries, Play again asks first, and says how many "
+        "would go."
       </li>
     </ul>
     <h3>"Waits in the review"</h3>

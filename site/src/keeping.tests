@@ -67,6 +67,7 @@ test "case 7: six tries are kept at most, and a new game discards them" {
     tab.click("Back to the real game")
     expect listed_games(tab) == six
     tab.click("Play again")
+    tab.click("Discard")
   } else {
     new_game(tab, [])
   }

@@ -118,6 +118,7 @@ test "a double click on a game in the list doesn't go on to press the button bes
   tab.point_at(game, entry.width - 5.0, (top + bottom) / 2.0 - entry.y)
   tab.double_click(game)
   expect listed_games(tab).size == tries + 1 and try_mark(tab) == mark
+  expect tab.count(css("dialog")) == 0
 }
 
 test "Back to the real game doesn't go on to press Play again, which takes its place" {
@@ -135,4 +136,5 @@ test "Back to the real game doesn't go on to press Play again, which takes its p
   }
 
   expect listed_games(tab).size == 2 and back.overlaps(tab.bounding_box("Play again"))
+  expect tab.count(css("dialog")) == 0
 }

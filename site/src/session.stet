@@ -1,6 +1,7 @@
 // The real game and its tries, the one that's on the page, and the move that's being played out.
 import json { Json }
 import storage
+import widgets/dialog
 import widgets/toasts
 import ./engine/chart { Chart }
 import ./engine/opponent { Skill, choose_move }
@@ -87,7 +88,23 @@ pub fn start(chosen: Setup) {
   save()
 }
 
-pub fn start_over() { start(@setup) }
+pub action play_again() {
+  skip if running
+
+  tries = @games.try_count()
+  if tries == 0 or await agrees_to_discard(tries) { start_over() }
+}
+
+fn agrees_to_discard(tries: Size) -> Bool {
+  await dialog.confirm(
+    "Discard {tries.with_noun("try", "tries")} and play again?",
+    detail: "The real game would go too, and there's no Undo.",
+    accept: "Discard",
+    is_destructive: true,
+  )
+}
+
+fn start_over() { start(@setup) }
 
 fn games_in(kept: Saved) -> Games {
   Games.restored(History.replayed(kept.setup.deck, kept.moves), kept.tries, kept.shown)
@@ -108,6 +125,10 @@ fn save() { @saved.set(as_saved()) }
 // computer doesn't answer it early, and its notices are seen whichever tab made it.
 fn restore() {
   if @saved.value == as_saved() { return }
+
+  // If Play again is asking, that's about the games as they were.
+  play_again.stop()
+
   (known_game, known_moves) = (@games.shown, copy @history.moves)
   was_playing_out = @is_playing_out
   settle()

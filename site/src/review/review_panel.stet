@@ -33,7 +33,7 @@ pub view ReviewPanel() {
     if @is_try {
       <button class="primary" on.click={session.go_to(none)}>"Back to the real game"</button>
     } else {
-      <button class="primary" on.click={session.start_over()}>"Play again"</button>
+      <button class="primary" on.click={session.play_again()}>"Play again"</button>
     }
   </section>
   if @is_try { <Comparison/> }
