@@ -1,9 +1,9 @@
 // Playing a try. The numbered cases are those of the ticket that added tries.
 import test_tabs { BrowserTab, becomes_true, css, wait }
-import ./rules/samples { game_g, game_t, written_moves }
+import ./rules/samples { game_f, game_g, game_t, written_moves }
 import ./steps {
-  fleet, heading, listed_games, move, open_saved, picked, scores, try_another_place, try_mark,
-  try_trailer_at,
+  fleet, heading, listed_games, move, on_deck, open_saved, picked, scores, try_another_place,
+  try_mark, try_trailer_at,
 }
 
 with test_tabs
@@ -117,4 +117,49 @@ test "the computer chooses as usual if it has no old parking" {
   park_as_before(tab, "R3 at D1–D3")
   wait(3s)
   expect tab.count(css("[data-vehicle]")) == 8 and not fleet(tab, "blue").contains("D5–F5")
+}
+
+// Stands Red's trailer across the deck in game F, on the place whose second square is this one.
+fn try_trailer_of_f_at(tab: BrowserTab, square: Str) {
+  try_another_place(tab, "Red trailer 1 at B1–B4")
+  tab.click("Lengthwise")
+  move(tab, "Red trailer 1", square)
+}
+
+test "a shut-out that's no longer forced can only be made by hand, and then pays just the rival" {
+  tab = open_saved(written_moves(game_f))
+  try_trailer_of_f_at(tab, "B3")
+  expect fleet(tab, "red").starts_with("B2–B5")
+  expect as_before(tab) == "Blue has no old parking that's still open."
+  move(tab, "Blue car 4", "A1")
+  tab.reload()
+  expect fleet(tab, "blue").contains("A1–A2") and scores(tab) == ["120", "0"]
+}
+
+test "neither the computer nor Play it out repeats a shut-out that's no longer forced" {
+  set_time_limit(2m)
+  is_played_out = each(true, false)
+  tab = open_saved(
+    written_moves(game_f),
+    setup: if is_played_out { `{}` } else { `{"skill":"captain"}` },
+  )
+  try_trailer_of_f_at(tab, "B3")
+  if is_played_out {
+    tab.click("Play it out")
+    wait(1s)
+    tab.type("Move", "4")
+  } else {
+    expect becomes_true(5s, () => heading(tab) == "Red to load")
+  }
+
+  caption = tab.texts(css(".caption"))[0]
+  expect on_deck(tab) == 4 and caption.starts_with("Blue") and not caption.contains("A1–A2")
+}
+
+test "a shut-out that's still forced is offered, and pays both sides" {
+  tab = open_saved(written_moves(game_f))
+  try_trailer_of_f_at(tab, "B2")
+  expect fleet(tab, "red").starts_with("B1–B4")
+  park_as_before(tab, "B4 at A1–A2")
+  expect scores(tab) == ["120", "120"]
 }
