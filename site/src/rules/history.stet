@@ -102,3 +102,19 @@ pub proof fn parkings_come_first(history: History) {
       and (move is :park(_, _) or history.moments[i + 1].phase != :loading)
   }
 }
+
+// A vehicle that's shut out stays so, and its earnings never change again.
+pub proof fn shut_out_is_final(history: History, count: Size) {
+  require count <= history.moves.size
+  claim every earlier in 0..=count {
+    (before, after) = (history.moments[earlier], history.moments[count])
+    every vehicle: Vehicle {
+      if before.position.layout.places[vehicle] == :shut_out {
+        after.position.layout.places[vehicle] == :shut_out
+          and after.earnings[vehicle] == before.earnings[vehicle]
+      }
+    }
+  }
+
+  if count > 0 { shut_out_is_final(history, count - 1) }
+}

@@ -2,7 +2,7 @@
 import ../rules/fleet { Vehicle, all_vehicles }
 import ../rules/game { Game, Move, is_shut_out_between }
 import ../rules/geometry { Pose, stands_either_way }
-import ../rules/history { History }
+import ../rules/history { History, shut_out_is_final }
 
 // The real game's move at `index` parked this vehicle on these squares. The player to load can do
 // the same now, and it would shut out no vehicle that it didn't then.
@@ -37,6 +37,16 @@ pub fn old_parking(real: History, game: Game) -> Move? {
     }
   }
 
+  // Nothing that it shuts out earns less than it did by the end of the real game.
+  claim if result is some(move) and game.after(move) is some(next) {
+    every vehicle: Vehicle {
+      if is_shut_out_between(game, next, vehicle) {
+        next.earnings[vehicle] >= real.latest().earnings[vehicle]
+      }
+    }
+  }
+
+  proof shut_out_is_final(real, real.moves.size)
   for index in 0..real.moves.size {
     if repeated(real, index, game) is some(move) { return move }
   }
