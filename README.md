@@ -90,10 +90,12 @@ players and rules. **The race differs too, so one try doesn't prove a parking be
   and start a separate try.
 - One of the real game's parkings is *open* in a try if its vehicle is still waiting, can reach the
   same squares, facing either way, and would shut out no vehicle that this parking didn't shut out
-  then. A player's *old parking* is the earliest of theirs that's open.
+  then. It isn't open if it would leave unpaid a vehicle that it shut out and paid then, as when a
+  shut-out is no longer forced. Only the vehicles that it would shut out now count for that. A player's
+  *old parking* is the earliest of theirs that's open.
 - A person gets a button for their old parking, or is told that they have none, and may park
-  elsewhere. The computer makes its old parking, and chooses as usual if it has none. Shut-outs are
-  paid by the try's own deck.
+  anywhere by hand. The computer makes its old parking, and chooses as usual if it has none. Shut-outs
+  are paid by the try's own deck.
 - "Play it out" plays both sides to the end, and goes straight to the result. Each side makes its old
   parking when it has one, and otherwise moves as the Bosun would. Undo, a reload or going to another
   game meanwhile calls it off, and none of its moves are kept.
@@ -195,6 +197,7 @@ a quickest way, and the one with the fewest blockers, is only tested.
   rules refuse.
 - A new try has the shown game's moves up to its start, and is refused exactly when there are six.
 - A player's old parking is the earliest of theirs that's open, and there's none only if none is open.
+- **An old parking never shuts out, unpaid, a vehicle that was paid in the real game.**
 - **The comparison's figures are the two games' earnings,** vehicle by vehicle, and the gain is the
   change in the lead. The first different move is the first that differs in its vehicle or in the
   squares where that stops. That the page compares the right two games, and reviews the one that's

@@ -58,9 +58,10 @@ pub view HelpDialog(on.close) {
       </li>
       <li>
         "A parking from the real game is open if its vehicle is still waiting, can reach the same "
-        "squares, and would shut out no vehicle that it didn't then. Your old parking is the earliest "
-        "of yours that's open. You may park as before or elsewhere, and the computer parks as before "
-        "if it can. Shut-outs are paid by the try's own deck."
+        "squares, and would shut out no vehicle that it didn't then. It isn't open if it would "
+        "leave unpaid a vehicle that it shut out and paid then. Your old parking is the earliest of "
+        "yours that's open. You may park as before or elsewhere, and the computer parks as before if "
+        "it can. Shut-outs are paid by the try's own deck."
       </li>
       <li>
         "“Play it out” finishes a try. Each side makes its old parking when it has one, and otherwise "

@@ -5,7 +5,8 @@ import ../rules/geometry { Pose, stands_either_way }
 import ../rules/history { History, shut_out_is_final }
 
 // The real game's move at `index` parked this vehicle on these squares. The player to load can do
-// the same now, and it would shut out no vehicle that it didn't then.
+// the same now. It would shut out no vehicle that it didn't then, and leave none unpaid that it
+// paid.
 spec fn is_open(real: History, index: Size, game: Game, vehicle: Vehicle, pose: Pose) -> Bool {
   real.moves[index] is :park(parked, place)
     and parked == vehicle
@@ -14,6 +15,7 @@ spec fn is_open(real: History, index: Size, game: Game, vehicle: Vehicle, pose: 
     and every other: Vehicle {
       if is_shut_out_between(game, next, other) {
         is_shut_out_between(real.moments[index], real.moments[index + 1], other)
+          and (next.earnings[other] > 0 or real.moments[index + 1].earnings[other] == 0)
       }
     }
 }
@@ -62,7 +64,8 @@ fn repeated(real: History, index: Size, game: Game) -> Move? {
   }
 
   :park(vehicle, place) = real.moves[index] else return none
-  lost_then = newly_shut_out(real.moments[index], real.moments[index + 1])
+  then = real.moments[index + 1]
+  lost_then = newly_shut_out(real.moments[index], then)
 
   prove every pose: Pose {
     if pose.stands_as(place) { pose == place or pose == place.flipped() }
@@ -73,7 +76,11 @@ fn repeated(real: History, index: Size, game: Game) -> Move? {
   // The way in may now be from the other end.
   for pose in [place, place.flipped()] {
     next = game.after(:park(vehicle, pose)) else continue
-    if newly_shut_out(game, next).all(lost => lost_then.has(lost)) { return :park(vehicle, pose) }
+    is_no_worse = newly_shut_out(game, next).all(lost => {
+      lost_then.has(lost) and (next.earnings[lost] > 0 or then.earnings[lost] == 0)
+    })
+
+    if is_no_worse { return :park(vehicle, pose) }
   }
 
   none

@@ -1,7 +1,7 @@
 import random
 import ../rules/deck { Deck }
 import ../rules/samples {
-  careless_loading, game_g, game_t, legal_moves, played, short_name, written_moves,
+  careless_loading, game_f, game_g, game_t, legal_moves, played, short_name, written_moves,
 }
 import ../words { place_name }
 
@@ -28,6 +28,27 @@ test "a parking isn't open if it's out of reach, or would shut out another vehic
   expect old_parking_after(game_g, "{g_opening}, R1 A4–D4, B4 E6–F6, R3 D1–D3") == "none"
 }
 
+test "wherever game F's trailer is tried, Blue's old parking never leaves a van unpaid" {
+  real = History.replayed(:puffin, written_moves(game_f))
+  start = real.moments[2]
+  var offers = Set<Text>()
+  for tried in legal_moves(start).filter(move => move.vehicle() == real.moves[2].vehicle()) {
+    game = start.after(tried) else panic("a listed move was refused")
+    found = old_parking(real, game)
+    expect written(found) == written(slow_old_parking(real, game))
+    offers.add(written(found))
+
+    next = game.after(found else continue) else panic("an illegal parking")
+    expect samples.newly_shut_out(game, next).all(lost => next.earnings[lost] > 0)
+  }
+
+  expect offers == Set.of(["B4 A1–A2", "none"])
+}
+
+test "a parking that paid for a shut-out is open if it now shuts nothing out" {
+  expect old_parking_after(game_f, "R4 A5–A6, B1 G1–G4, R1 H1–H4") == "B4 A1–A2"
+}
+
 // Goes through every legal move, for each of the real game's in turn.
 fn slow_old_parking(real: History, game: Game) -> Move? {
   for index, earlier in real.moves {
@@ -35,7 +56,10 @@ fn slow_old_parking(real: History, game: Game) -> Move? {
     for move in legal_moves(game) {
       if written(move) != written(earlier) { continue }
       next = game.after(move) else panic("a listed move was refused")
-      if samples.newly_shut_out(game, next).all(lost => lost_then.has(lost)) { return move }
+      lost_now = samples.newly_shut_out(game, next)
+      paid_then = lost_then.filter(lost => real.moments[index + 1].earnings[lost] > 0)
+      if lost_now.any(lost => paid_then.has(lost) and next.earnings[lost] == 0) { continue }
+      if lost_now.all(lost => lost_then.has(lost)) { return move }
     }
   }
 
