@@ -1,11 +1,19 @@
 // The page can be played in any window of at least 320 by 256.
 import test_tabs { BrowserTab, css }
-import ./steps { findings, heading, move, open_duel, story }
+import ./rules/deck { Deck }
+import ./rules/samples { random_ending }
+import ./steps { findings, heading, move, new_game, open_duel, open_with_tries, story }
 
 with test_tabs
 
 fn expect_playable(tab: BrowserTab) {
-  expect tab.bounding_boxes(css(".board [role=button]")).all(square => square.width >= 16.0)
+  stage = tab.bounding_box(css(".stage"))
+  for square in tab.bounding_boxes(css(".board [role=button]")) {
+    expect square.width >= 16.0
+    expect stage.x <= square.x <= stage.x + stage.width - square.width
+    expect stage.y <= square.y <= stage.y + stage.height - square.height
+  }
+
   expect not tab.overflows_horizontally(css("html, .masthead, .panel"))
 }
 
@@ -32,4 +40,49 @@ test "in a small window that's wider than it's tall, game F can be played and re
   expect_playable(tab)
   tab.click("Try another place")
   expect heading(tab) == "Red to load"
+}
+
+// Each side of every width and height at which the layout changes, and some between.
+const widths = [320, 400, 538, 539, 690, 896, 897]
+const heights = [256, 320, 399, 400, 538, 897]
+
+// A try has the most on its deck and in its panel.
+fn open_a_try_at_each_stage(ferry: Deck) -> BrowserTab {
+  history = random_ending(ferry, false)
+  race_start = history.moments.find_where(game => game.phase == :racing) else panic("no race")
+  open_with_tries(
+    history.moves,
+    [history.moves[..each(0, race_start, history.moves.size)]],
+    setup: `{"deck":"NAME"}`.replace("NAME", ferry.name),
+  )
+}
+
+test "in any window, on each ferry and at each stage, the squares are large enough and in view" {
+  set_time_limit(3m)
+  tab = open_a_try_at_each_stage(each(Deck.all))
+  for width in widths {
+    for height in heights {
+      tab.resize(width, height)
+      expect_playable(tab)
+    }
+  }
+}
+
+test "a notice over the deck never takes a press from the square under it" {
+  set_time_limit(2m)
+  tab = open_duel()
+  new_game(tab, ["Selkie"])
+  tab.resize(690, 256)
+  expect tab.bounding_box(css(".signboard")).overlaps(tab.bounding_box("A1"))
+  tab.finger_down("A1", 8.0, 5.0)
+  tab.finger_up()
+  expect tab.is_visible("Park at A1–D1")
+}
+
+test "in the smallest window, no dialog scrolls sideways" {
+  set_time_limit(2m)
+  tab = open_duel()
+  tab.resize(320, 256)
+  tab.click(each("New game", "Rules"))
+  expect not tab.overflows_horizontally(css("dialog, dialog :is(form, fieldset, div)"))
 }
