@@ -29,6 +29,11 @@ the real game, which stays as it was.
 Hint and Undo work in both halves. The keyboard works there, in the review and in tries, and its keys
 are under Rules. The game is saved in the browser, and every tab shows the same one.
 
+In any window of at least 320 by 256 pixels, every square is at least 16 pixels wide, and the page
+never scrolls sideways. The deck goes above the panel in a narrow upright window, and in any that's
+under 539 pixels wide. If such a window is wider than it's tall, and under 400 pixels tall, the whole
+page scrolls down.
+
 ## The rules
 
 The brief leaves the details open, so these are the page's own.

@@ -31,17 +31,30 @@ h1 { margin: 0 auto 0 0; font-size: 1.2rem; font-weight: 800; }
 /* Play again is always at the window's right, so Discard keeps to the left, clear of another tap. */
 .game :global(.confirm-buttons) { flex-direction: row-reverse; justify-content: space-between; }
 
-/* On a narrow screen the deck stays at the top, and the panel scrolls under it. */
-@media (max-width: 56rem) and (orientation: portrait) {
+@media (max-width: 56rem) and (orientation: landscape) {
+  .game { grid-template-columns: minmax(0, 1fr) 21rem; }
+  h1 { font-size: 0.95rem; }
+}
+
+/* On a narrow screen the deck stays at the top, and the panel scrolls under it. To go beside the
+   panel, it needs 203 pixels for its squares to be 16 wide. stage.css has the same queries. */
+@media (max-width: 56rem) and (orientation: portrait), (width < calc(21rem + 203px)) {
   .game { grid-template: "masthead" auto "stage" auto "panel" minmax(0, 1fr) / minmax(0, 1fr); }
   .masthead { padding-block: 0.3rem; }
   h1 { font-size: 1rem; }
   .panel { gap: 0.6rem; padding: 0.6rem 0.75rem 1rem; }
 }
 
-@media (max-width: 56rem) and (orientation: landscape) {
-  .game { grid-template-columns: minmax(0, 1fr) 21rem; }
-  h1 { font-size: 0.95rem; }
+/* If it's short too, that would leave the panel a slit, so the whole page scrolls. */
+@media (width < calc(21rem + 203px)) and (orientation: landscape) and (height < 25rem) {
+  .game { grid-template-rows: auto auto auto; height: auto; }
+}
+
+/* In a window this small, full-sized toasts would bury the deck. They let presses through too. */
+@media (width < calc(21rem + 203px)) and (height < 25rem) {
+  .game :global(.toasts) { pointer-events: none; }
+  .game :global(.toast) { padding: 0.1rem 0.25rem 0.1rem 0.5rem; font-size: 0.72rem; line-height: 1.2; pointer-events: none; }
+  .game :global(.toast-dismiss) { min-height: 0; pointer-events: auto; }
 }
 
 @media (max-width: 22rem) {

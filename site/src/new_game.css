@@ -13,3 +13,5 @@
 .ferries button[aria-pressed="true"] { border-color: var(--primary); }
 .ferries small { color: var(--muted-foreground); }
 .ferries :global(svg) { width: 100%; height: auto; margin-bottom: 0.25rem; border-radius: 0.35rem; background: var(--sea); }
+
+.segmented { flex-wrap: wrap; }

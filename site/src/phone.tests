@@ -39,8 +39,10 @@ test "at 320 pixels, the whole header is on the screen" {
   expect not tab.overflows_horizontally(css("html"))
 }
 
-// The narrowest and the widest of each of the page's three layouts.
-const screens = [(320, 640), (896, 1200), (568, 320), (896, 414), (897, 600), (1920, 1080)]
+// The narrowest and the widest of each of the page's four layouts.
+const screens = [
+  (320, 256), (538, 399), (320, 640), (896, 1200), (568, 320), (896, 414), (897, 600), (1920, 1080),
+]
 
 fn open_at_each_stage() -> BrowserTab {
   open_saved(each([], written_moves(wall), full_load(), written_moves(game_g)))
