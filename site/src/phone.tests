@@ -1,8 +1,8 @@
 import test_tabs { BrowserTab, css, wait }
 import ./rules/deck { Deck }
-import ./rules/samples { full_load, game_g, game_t, random_history, wall, written_moves }
+import ./rules/samples { full_load, game_g, game_t, game_w, random_history, wall, written_moves }
 import ./steps {
-  heading, is_on_screen, listed_games, new_game, open_page, open_saved, open_with_tries,
+  findings, heading, is_on_screen, listed_games, new_game, open_page, open_saved, open_with_tries,
 }
 
 with test_tabs
@@ -29,6 +29,24 @@ test "on a phone, nothing in the table of parkings is cut off" {
   tab.click("Parkings")
   expect tab.count(css("tbody tr")) == 10
   expect not tab.overflows_horizontally(css("html, td, th"))
+}
+
+test "on the narrowest phones, a parking's whole place shows, and either end opens its story" {
+  set_time_limit(2m)
+  tab = open_saved(written_moves(game_w))
+  tab.resize(each(320, 344), 640)
+  tab.click("Parkings")
+  expect tab.texts(css("tbody tr:first-child td")) == ["1", "R5 F2–G2", "9", "14"]
+  expect tab.count(css("tbody tr")) == 7
+  expect not tab.overflows_horizontally(css("html, .panel, .parkings, td, th"))
+
+  link = "Red car 5 at F2–G2"
+  tab.hover(link)
+  box = tab.bounding_box(link)
+  tab.finger_down(link, each(2.0, box.width - 2.0), box.height / 2.0)
+  tab.finger_up()
+  wait(2s)
+  expect findings(tab)[0] == "On move 1, Red car 5 parked at F2–G2"
 }
 
 test "at 320 pixels, the whole header is on the screen" {
