@@ -77,6 +77,20 @@ test "on any screen and at any stage, no control or text is cut off at the side"
   }
 }
 
+test "on any screen, each of a try's tables shows all of every cell, with no scrolling sideways" {
+  set_time_limit(3m)
+  moves = random_history(:puffin, 0).moves
+  tab = open_with_tries(moves, [moves])
+  tab.click(each("Parkings", "Earnings"))
+  expect tab.count(css("tbody tr")) == 10
+
+  // A test's browser has no scroll bar, which would leave 305 pixels of 320.
+  for (width, height) in screens[..] + [(305, 640), (344, 640), (360, 640)] {
+    tab.resize(width, height)
+    expect not tab.overflows_horizontally(css("html, .panel, .data-table, td, th, th span"))
+  }
+}
+
 test "on a small phone, the prompt's buttons can be seen when every place shuts something out" {
   set_time_limit(2m)
   tab = open_saved(written_moves(wall))
