@@ -32,7 +32,7 @@ are under Rules. The game is saved in the browser, and every tab shows the same 
 In any window of at least 320 by 256 pixels, every square is at least 16 pixels wide, and the page
 never scrolls sideways. The deck goes above the panel in a narrow upright window, and in any that's
 under 539 pixels wide. If such a window is wider than it's tall, and under 400 pixels tall, the whole
-page scrolls down.
+page scrolls down. Each row of the Parkings table is whole at any of these sizes.
 
 ## The rules
 
@@ -240,6 +240,7 @@ a quickest way, and the one with the fewest blockers, is only tested.
   reached the end.
 - That a parking pays each side what the page says it will.
 - Who makes each move in a try, that the computer parks as before, and Play it out.
+- That the page fits small windows, which is measured at some 50 sizes.
 - All else that the page draws and says, its controls, and saving. If two tabs save within a few
   milliseconds of each other, one's change can be lost.
 
