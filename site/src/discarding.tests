@@ -57,6 +57,26 @@ test "slow taps where Back to the real game gives way to Play again discard noth
   expect_kept(tab, 1)
 }
 
+test "however the panel is scrolled, slow taps on Back to the real game delete no try" {
+  set_time_limit(3m)
+  moves = written_moves(game_f)
+  tab = open_with_tries(moves, List.filled(6, moves))
+  (width, height) = each((320, 400), (568, 320))
+  tab.resize(width, height)
+  for scroll in [30.0, 45.0, 60.0] {
+    tab.click("Go to Try 1")
+    tab.scroll_by(css(".try-bar"), 0.0, scroll)
+    wait(1s)
+    box = tab.bounding_box(back)
+    for _ in 0..4 {
+      tap_at(tab, box.x + box.width - 20.0, box.y + box.height / 2.0)
+    }
+
+    tab.press("escape")
+    expect listed_games(tab).size == 7
+  }
+}
+
 fn open_f_with_tries(count: Size) -> BrowserTab {
   moves = written_moves(game_f)
   tab = open_with_tries(moves, List.filled(count, moves))
