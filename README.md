@@ -114,8 +114,9 @@ players and rules. **The race differs too, so one try doesn't prove a parking be
 - Six tries are kept at most, and a seventh is refused. A try keeps its number, and a new one takes the
   lowest that's free.
 - Undo in a try stops at its start. In the real game, it's off while there are tries.
-- A finished try has "Back to the real game" beside its result, which keeps every try. Only the real
-  game has Play again. That and New game discard the real game and its tries.
+- A finished try has "Back to the real game" beside its result, which keeps every try, and doesn't
+  scroll the panel. Only the real game has Play again. That and New game discard the real game and its
+  tries.
 - **While there are tries, Play again asks first,** and says how many would go. Only Discard does so,
   and Cancel or Escape keeps everything. Cancel has the focus, and Discard is never where Play again
   was, so pressing again loses nothing. The question goes if another tab starts a new game, or changes

@@ -262,6 +262,12 @@ pub fn go_to(slot: Slot?) {
   turn_to_shown()
 }
 
+// The focus stays on the result, since a scroll would bring other buttons under the finger.
+pub fn leave_try() {
+  @games.go_to(none)
+  turn_to_shown(focus: "result")
+}
+
 pub fn delete_try(slot: Slot) {
   if @games.shown == slot { settle() }
   @games.delete(slot)
@@ -269,10 +275,10 @@ pub fn delete_try(slot: Slot) {
 }
 
 // The control that was pressed may be far down the panel, or gone.
-fn turn_to_shown() {
+fn turn_to_shown(focus: Str = "try-bar") {
   settle()
   save()
-  Window.focus("try-bar")
+  Window.focus(focus)
 }
 
 action show_drive() {

@@ -23,7 +23,14 @@ pub view ReviewPanel() {
   live sheet: Sheet = if @sheets.has(@chosen) { @chosen } else { :delays }
   live end = session.history.latest()
 
-  <section class="result" class.red={@end.winner() == :red} class.blue={@end.winner() == :blue}>
+  <section
+    id="result"
+    class="result"
+    class.red={@end.winner() == :red}
+    class.blue={@end.winner() == :blue}
+    aria-label="Result"
+    tabindex="-1"
+  >
     <div>
       <h2>{verdict(@end)}</h2>
       if @end.is_gridlocked() {
@@ -31,7 +38,7 @@ pub view ReviewPanel() {
       }
     </div>
     if @is_try {
-      <button class="primary" on.click={session.go_to(none)}>"Back to the real game"</button>
+      <button class="primary" on.click={session.leave_try()}>"Back to the real game"</button>
     } else {
       <button class="primary" on.click={session.play_again()}>"Play again"</button>
     }
