@@ -102,8 +102,9 @@ players and rules. **The race differs too, so one try doesn't prove a parking be
   anywhere by hand. The computer makes its old parking, and chooses as usual if it has none. Shut-outs
   are paid by the try's own deck.
 - "Play it out" plays both sides to the end, and goes straight to the result. Each side makes its old
-  parking when it has one, and otherwise moves as the Bosun would. Undo, a reload or going to another
-  game meanwhile calls it off, and none of its moves are kept.
+  parking when it has one, and otherwise moves as the Bosun would. A reload or going to another game
+  meanwhile calls it off, and none of its moves are kept. So does Undo, if the try has a move of yours
+  to take back.
 - A finished try has its own review, and is compared with the real game, even if it came from another
   try. That gives both results, the first move that differs in its vehicle or where that stops, who
   gained, and under Earnings what each vehicle earned. The gain is the change in the lead. Which way a
@@ -212,8 +213,8 @@ a quickest way, and the one with the fewest blockers, is only tested.
 **Play again,** in app.stet:
 
 - **It starts a new game only if it has counted no tries, or its question was answered with Discard.**
-  Only New game has another way to start one. What the question says, where its buttons are, and that
-  another tab's change takes it away, are only tested.
+  Nothing else but New game calls the code that starts one. What the question says, where its buttons
+  are, and that another tab's change takes it away, are only tested.
 
 **The search,** in site/src/engine:
 

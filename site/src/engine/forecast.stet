@@ -35,6 +35,7 @@ fn quickest_ways(chart: Chart, from: Size) -> List<Way> {
   spot = chart.spots[from]
   var ways = List<Way>()
   for link in spot.links {
+    // Each way so far is one maneuver, and then a way ashore from where that stops.
     invariant every way in ways { is_way_ashore(chart.deck, spot.pose, way.legs) }
 
     if link.is_detour or chart.maneuvers_after(link) >= spot.maneuvers_to_go { continue }

@@ -78,6 +78,7 @@ pub fn waits_in(delays: [Delay]) -> List<Wait> {
     invariant identical(waits.flat_map(wait => wait.delays), in_rows[..done])
 
     if waits.last() is some(wait) and wait.goes_on_with(delay) {
+      // Adding to the last wait adds to the end of all the waits' delays.
       spec earlier = waits[..waits.size - 1]
       spec run = wait.delays
       prove identical(earlier.flat_map(it => it.delays) + run, in_rows[..done])
