@@ -126,6 +126,11 @@ players and rules. **The race differs too, so one try doesn't prove a parking be
   first move that the rules refuse. If the saved real game doesn't replay to its end, it opens without
   its tries.
 
+## Limits
+
+- Delete removes a try at once, with no question and no Undo.
+- The banner at the end of a game may be clipped in the smallest windows.
+
 ## What's proved
 
 `stet prove` shows these for every call that returns. None of it says that a call can't panic, or
