@@ -1,13 +1,13 @@
 import test_tabs { css, wait }
 import ./rules/samples { full_load, random_history }
-import ./steps { open_saved, open_with_tries }
+import ./steps { open_saved, tries_of }
 
 with test_tabs
 
 test "random clicks and keys never break the page, at any stage of a game" {
   set_time_limit(3m)
   moves = each(full_load()[..3], full_load()[..], random_history(:puffin, 0).moves[..])
-  tab = open_saved(moves, setup: `{"skill":"deckhand"}`)
+  tab = open_saved(moves, rival: :deckhand)
   for _ in 0..4 {
     tab.run_random_steps(15)
     wait(2s)
@@ -19,11 +19,10 @@ test "random clicks and keys never break the page, at any stage of a game" {
 test "random clicks and keys never break the page in a try" {
   set_time_limit(3m)
   real = random_history(:puffin, 0).moves
-  tab = open_with_tries(
-    real,
-    [real[..each(3, real.size)], full_load()],
-    setup: `{"skill":"deckhand"}`,
-  )
+  tab = open_saved(real, rival: :deckhand, tries: tries_of([
+    real[..each(3, real.size)],
+    full_load(),
+  ]))
   for _ in 0..4 {
     tab.run_random_steps(15)
     wait(2s)

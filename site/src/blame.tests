@@ -2,11 +2,10 @@
 import test_tabs { BrowserTab, css, wait }
 import ./engine/chart { Chart }
 import ./review/delays { Delay, find_delays }
-import ./review/tally
+import ./review/tally { most_awkward }
 import ./rules/deck { Deck }
 import ./rules/fleet { Vehicle, all_vehicles, name_of, owner_of }
 import ./rules/history { History }
-import ./rules/layout { Place }
 import ./rules/samples { game_s, random_ending, random_history, short_name, written_moves }
 import ./steps { findings, heading, open_saved, picked_bar, rows, story }
 import ./words { place_name }
@@ -30,13 +29,13 @@ const game_d =
   "R4 A2–B2, B4 A3–B3, R5 F2–G2, B5 A4–A5, B4 H1–H2, R5 D1–D2, B4 F3–G3, R5 F2–G2, B4 F3–F4, "
     + "R5 ashore, B4 ashore, R4 ashore, B5 G2–H2, B5 ashore"
 
-fn most_awkward(tab: BrowserTab) -> List<Text> { tab.texts(css(".banner p, .banner button")) }
+fn banner_naming(tab: BrowserTab) -> List<Text> { tab.texts(css(".banner p, .banner button")) }
 
 test "no parking is the most awkward if every delay came after its blocker had moved" {
   tab = open_saved(written_moves(game_s))
   expect heading(tab) == "Red wins, 270 to 66"
   expect tab.texts(css(".banner strong")) == ["Well dispatched, Red!"]
-  expect most_awkward(tab) == []
+  expect banner_naming(tab) == []
   expect rows(tab) == ["R4 A2–B2 0 0", "B4 A3–B3 0 0", "R5 H5–H6 0 0", "B5 A4–A5 0 0"]
 }
 
@@ -63,7 +62,7 @@ test "a parking with no delay against it says so, and still leads to its vehicle
 
 test "the parkings are ranked only by the delays from before their vehicles moved" {
   tab = open_saved(written_moves(game_b))
-  expect most_awkward(tab) == [
+  expect banner_naming(tab) == [
     "The most awkward parking was Red car 5 at F2–G2. It held Blue up 1 time.",
     "See that parking",
   ]
@@ -124,7 +123,7 @@ test "a vehicle that comes back to where it parked has still moved" {
 
 test "a parking counts for as long as its vehicle stays put, and a tie goes to the earlier one" {
   tab = open_saved(written_moves(game_d))
-  expect most_awkward(tab) == [
+  expect banner_naming(tab) == [
     "The most awkward parking was Red car 4 at A2–B2. It held Blue up 1 time.",
     "See that parking",
   ]
@@ -180,7 +179,7 @@ test "in any game, a parking's row and story blame it for just the delays before
   ferry = each(Deck.puffin, Deck.selkie, Deck.fulmar)
   history = random_history(ferry, each(0..2))
   delays = find_delays(Chart(ferry), history)
-  tab = open_saved(history.moves, setup: `{"deck":"NAME"}`.replace("NAME", ferry.name))
+  tab = open_saved(history.moves, ferry)
   table = rows(tab)
 
   for move in history.moves {
@@ -203,11 +202,11 @@ test "however a game ends, the page names its most awkward parking once, and lea
   set_time_limit(2m)
   ferry = each(Deck.puffin, Deck.selkie, Deck.fulmar)
   history = random_ending(ferry, each(false, true))
-  worst = tally.most_awkward(history, find_delays(Chart(ferry), history)) else panic("no delays")
+  worst = most_awkward(history, find_delays(Chart(ferry), history)) else panic("no delays")
   (name, rival) = (name_of(worst.vehicle), owner_of(worst.vehicle).rival().title)
   times = worst.rival_delays.with_noun("time", "times")
 
-  tab = open_saved(history.moves, setup: `{"deck":"NAME"}`.replace("NAME", ferry.name))
+  tab = open_saved(history.moves, ferry)
   expect tab.texts(css("p")).filter(text => text.contains("awkward"))
     == ["The most awkward parking was {name} at {worst.place}. It held {rival} up {times}."]
   tab.click("See that parking")

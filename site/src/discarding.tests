@@ -59,8 +59,7 @@ test "slow taps where Back to the real game gives way to Play again discard noth
 
 test "however the panel is scrolled, slow taps on Back to the real game delete no try" {
   set_time_limit(3m)
-  moves = written_moves(game_f)
-  tab = open_with_tries(moves, List.filled(6, moves))
+  tab = open_with_tries(game_f, 6)
   (width, height) = each((320, 400), (568, 320))
   tab.resize(width, height)
   for scroll in [30.0, 45.0, 60.0] {
@@ -78,8 +77,7 @@ test "however the panel is scrolled, slow taps on Back to the real game delete n
 }
 
 fn open_f_with_tries(count: Size) -> BrowserTab {
-  moves = written_moves(game_f)
-  tab = open_with_tries(moves, List.filled(count, moves))
+  tab = open_with_tries(game_f, count)
   tab.click(back)
   wait(1s)
   tab

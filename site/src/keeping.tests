@@ -1,11 +1,11 @@
 // Starting, keeping and deleting tries. The numbered cases are those of the ticket that added them.
-import json
 import test_tabs { BrowserTab, css, wait }
 import ./rules/samples { game_g, game_t, written_moves }
 import ./steps {
   comparison, fleet, heading, listed_games, move, new_game, open_page, open_saved, play_from,
   try_mark,
 }
+import ./tries/games { SavedTry }
 
 with test_tabs
 
@@ -92,7 +92,7 @@ test "deleting the try that's shown returns to the real game in every tab, even 
 }
 
 test "the computer's answer stays in its own try, and waits there" {
-  tab = open_saved(written_moves(game_g), setup: `{"skill":"deckhand"}`)
+  tab = open_saved(written_moves(game_g), rival: :deckhand)
   play_from(tab, 4)
   tab.click("Go to the real game")
   play_from(tab, 1)
@@ -119,15 +119,8 @@ test "what the review was looking into doesn't follow it to another game" {
 
 test "a saved try opens as far as its moves are legal" {
   moves = written_moves(game_t)
-  tab = open_page()
-  tab.store(
-    :local,
-    "game",
-    `{"setup":{},"moves":REAL,"tries":[{"slot":1,"start":2,"moves":TRIED}],"shown":1}`
-      .replace("REAL", json.encode(moves))
-      .replace("TRIED", json.encode(moves[..3] + moves[4..])),
-  )
-  tab.reload()
+  broken = SavedTry { slot: 1, start: 2, vehicle: none, moves: moves[..3] + moves[4..] }
+  tab = open_saved(moves, tries: [broken])
   expect try_mark(tab) == "Try 2" and heading(tab) == "Blue to load"
   expect tab.count(css("[data-vehicle]")) == 3
   expect listed_games(tab)

@@ -2,7 +2,7 @@ import test_tabs { BrowserTab, css, wait }
 import ./rules/deck { Deck }
 import ./rules/samples { full_load, game_g, game_t, game_w, random_history, wall, written_moves }
 import ./steps {
-  findings, heading, is_on_screen, listed_games, new_game, open_page, open_saved, open_with_tries,
+  findings, heading, is_on_screen, listed_games, new_game, open_page, open_saved, tries_of,
 }
 
 with test_tabs
@@ -80,7 +80,7 @@ test "on any screen and at any stage, no control or text is cut off at the side"
 test "on any screen, each of a try's tables shows all of every cell, with no scrolling sideways" {
   set_time_limit(3m)
   moves = random_history(:puffin, 0).moves
-  tab = open_with_tries(moves, [moves])
+  tab = open_saved(moves, tries: tries_of([moves]))
   tab.click(each("Parkings", "Earnings"))
   expect tab.count(css("tbody tr")) == 10
 
@@ -116,7 +116,10 @@ test "on any screen and at any stage, each part of the panel has room for all th
 // The first try is at an old parking that shuts vehicles out, and the rest are finished.
 fn open_six_tries() -> BrowserTab {
   real = written_moves(game_t)
-  open_with_tries(real, List.filled(1, real[..4]) + List.filled(5, written_moves(game_g)))
+  open_saved(
+    real,
+    tries: tries_of(List.filled(1, real[..4]) + List.filled(5, written_moves(game_g))),
+  )
 }
 
 fn is_in_panel(tab: BrowserTab, target: Str) -> Bool {
@@ -161,11 +164,7 @@ test "on any screen and any ferry, a try's mark is in sight and covers no square
   ferry = each(Deck.all)
   history = random_history(ferry, 0)
   race_start = history.moments.find_where(game => game.phase == :racing) else panic("no race")
-  tab = open_with_tries(
-    history.moves,
-    [history.moves[..race_start]],
-    setup: `{"deck":"NAME"}`.replace("NAME", ferry.name),
-  )
+  tab = open_saved(history.moves, ferry, tries: tries_of([history.moves[..race_start]]))
   for (width, height) in screens {
     tab.resize(width, height)
     mark = tab.bounding_box(css(".try-mark"))

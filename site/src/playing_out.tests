@@ -1,5 +1,6 @@
 // Playing a try out. The numbered cases are those of the ticket that added tries.
 import test_tabs { BrowserTab, css, wait }
+import ./engine/opponent { Skill }
 import ./rules/samples { game_g, written_moves }
 import ./steps {
   comparison, heading, listed_games, new_game, open_page, open_saved, play_from, try_another_place,
@@ -21,7 +22,7 @@ fn parkings(tab: BrowserTab) -> List<Text> {
 
 test "case 3: both sides make their old parkings, and then race as the bosun would" {
   set_time_limit(2m)
-  tab = open_saved(written_moves(game_g), setup: each(`{}`, `{"skill":"deckhand"}`))
+  tab = open_saved(written_moves(game_g), rival: each(none, some(Skill.deckhand)))
   expect not tab.is_visible("Play it out")
   try_trailer_at(tab, "B6")
   play_it_out(tab)
@@ -83,7 +84,7 @@ test "the page answers while a try is played out, and whatever leaves the try ca
 
 test "another tab's computer doesn't call off playing out, wherever its move falls" {
   set_time_limit(2m)
-  tab = open_saved(written_moves(game_g), setup: `{"skill":"deckhand"}`)
+  tab = open_saved(written_moves(game_g), rival: :deckhand)
   other = open_page()
   play_from(tab, 5)
   wait(each(200ms, 290ms, 350ms))

@@ -1,7 +1,9 @@
 // One press of a key or a button makes one move, or takes back one.
 import test_tabs { BrowserTab, css, wait }
 import ./rules/samples { full_load, game_g, random_history, written_moves }
-import ./steps { heading, listed_games, open_saved, open_with_tries, play_from, scores, try_mark }
+import ./steps {
+  heading, listed_games, open_saved, open_with_tries, play_from, scores, tries_of, try_mark,
+}
 
 with test_tabs
 
@@ -94,7 +96,7 @@ test "an old parking's button makes one parking, on a double click or under a he
 test "a double click deletes one try" {
   set_time_limit(2m)
   moves = written_moves(game_g)
-  tab = open_with_tries(moves, List.filled(4, moves[..1]))
+  tab = open_saved(moves, tries: tries_of(List.filled(4, moves[..1])))
   tab.resize(1280, 1600)
   tab.double_click("Delete Try 2")
   expect listed_games(tab).size == 4
@@ -106,8 +108,7 @@ test "a double click on a game in the list doesn't go on to press the button bes
     (6, "Go to Try 1", "Back to the real game", "Try 1"),
     (4, "Go to the real game", "Play again", ""),
   )
-  moves = written_moves(game_g)
-  tab = open_with_tries(moves, List.filled(tries, moves))
+  tab = open_with_tries(game_g, tries)
   tab.resize(320, 640)
   tab.click(game)
   beside = tab.bounding_box(button)
@@ -123,8 +124,7 @@ test "a double click on a game in the list doesn't go on to press the button bes
 
 test "Back to the real game doesn't go on to press Play again, which takes its place" {
   set_time_limit(2m)
-  moves = written_moves(game_g)
-  tab = open_with_tries(moves, [moves])
+  tab = open_with_tries(game_g, 1)
   tab.resize(1280, 800)
   back = tab.bounding_box("Back to the real game")
   match each("double click", "enter", "space") {

@@ -1,6 +1,6 @@
 import test_tabs { BrowserTab, css, wait }
 import ./rules/deck { Deck }
-import ./rules/fleet as vehicles { name_of }
+import ./rules/fleet as fleets { name_of }
 import ./rules/game { Move }
 import ./rules/maneuver { all_maneuvers }
 import ./rules/samples { full_load, legal_moves, random_history }
@@ -64,7 +64,7 @@ test "each vehicle has a ring for every maneuver that the rules accept" {
   game = history.moments[count]
   expect game.phase == :racing
 
-  tab = open_saved(history.moves[..count], setup: `{"deck":"NAME"}`.replace("NAME", ferry.name))
+  tab = open_saved(history.moves[..count], ferry)
   for vehicle in game.turn.fleet() {
     accepted = all_maneuvers().filter_map(maneuver => game.after(:drive(vehicle, maneuver)))
     routes = Set.of(accepted.filter_map(next => next.last_drive?.route))

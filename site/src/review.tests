@@ -2,7 +2,7 @@ import test_tabs { BrowserTab, css, wait }
 import ./engine/chart { Chart }
 import ./review/delays { find_delays }
 import ./review/waits { waits_in }
-import ./rules/fleet { all_vehicles, name_of }
+import ./rules/fleet { Player, all_vehicles, name_of }
 import ./rules/game { Move }
 import ./rules/maneuver { Maneuver }
 import ./rules/poses { pose }
@@ -210,8 +210,8 @@ test "on any screen, a gridlock's most awkward parking is in sight, and so is ea
 }
 
 test "against the computer, the cheer goes to whoever won" {
-  (side, cheer) = each(("red", "You win!"), ("blue", "The bosun wins"))
-  tab = open_saved(finished_game(), setup: `{"skill":"bosun","side":"SIDE"}`.replace("SIDE", side))
+  (side, cheer) = each((Player.red, "You win!"), (Player.blue, "The bosun wins"))
+  tab = open_saved(finished_game(), rival: :bosun, side: side)
   expect tab.texts(css(".banner strong")) == [cheer]
 }
 

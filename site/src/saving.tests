@@ -1,7 +1,8 @@
 import test_tabs { BrowserTab, becomes_true, css, wait }
 import ./rules/samples { full_load, random_history }
 import ./steps {
-  fleet, heading, load_fully, move, new_game, open_duel, open_page, open_saved, scores,
+  fleet, heading, listed_games, load_fully, move, new_game, open_duel, open_page, open_saved,
+  scores, try_mark,
 }
 
 with test_tabs
@@ -65,7 +66,7 @@ test "two tabs show one game, and their computers don't both add a move" {
 }
 
 test "a tab that was left open doesn't cut a drive short, or keep the computer's move to itself" {
-  tab = open_saved(full_load()[..8], setup: `{"skill":"deckhand"}`)
+  tab = open_saved(full_load()[..8], rival: :deckhand)
   open_page().hide()
   tab.click("D3")
   wait(700ms)
@@ -97,14 +98,14 @@ test "at any stage of a game, a player sees the same with a second tab open as w
   set_time_limit(2m)
   history = random_history(:puffin, 1)
   count = each(0, 8, 30)
-  setup = `{"skill":"deckhand","side":"SIDE"}`.replace("SIDE", history.moments[count].turn.name)
+  side = history.moments[count].turn
 
-  tab = open_saved(history.moves[..count], setup)
+  tab = open_saved(history.moves[..count], rival: :deckhand, side: side)
   alone = sights_of_play(tab)
   tab.close()
   expect alone.count(text => text.ends_with("is on its way")) >= 3
 
-  again = open_saved(history.moves[..count], setup)
+  again = open_saved(history.moves[..count], rival: :deckhand, side: side)
   other = open_page()
   if each(true, false) { other.hide() }
   expect sights_of_play(again) == alone
@@ -124,4 +125,25 @@ test "a saved game is only followed as far as its moves are legal" {
   tab.store(:local, "game", "not a game")
   tab.reload()
   expect heading(tab) == "Red to load" and fleet(tab, "red") == empty_fleet
+}
+
+// The other tests save games through today's types, so this one spells out what browsers hold.
+test "a game and its try open from the text that the page has always saved" {
+  moves = `[{"park":[0,{"front":{"x":0,"y":4},"heading":"south","length":4}]},`
+    + `{"drive":[0,{"in_reverse":true,"before":0,"steer":"right","after":1}]},`
+    + `{"drive":[0,{"in_reverse":true,"before":1,"steer":"left","after":0}]}]`
+  tab = open_page()
+  tab.store(
+    :local,
+    "game",
+    `{"setup":{"deck":"puffin","skill":"bosun","side":"blue"},"moves":`
+      + moves
+      + `,"tries":[{"slot":1,"start":0,"moves":`
+      + moves
+      + `}],"shown":1}`,
+  )
+  tab.reload()
+  expect try_mark(tab) == "Try 2" and tab.is_visible("You win!")
+  expect listed_games(tab)
+    == ["Real game: Blue wins, 280 to 76", "Try 2: Blue wins, 280 to 76 No move differs"]
 }

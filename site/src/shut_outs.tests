@@ -1,5 +1,6 @@
 // What a shut-out pays, and what the page says of it.
 import test_tabs { BrowserTab, css, wait }
+import ./engine/opponent { Skill }
 import ./rules/deck { Deck }
 import ./rules/fleet as fleets { Player, name_of }
 import ./rules/samples {
@@ -96,8 +97,8 @@ test "the hint, the estimate and the computer go by what a forced shut-out pays"
   expect tab.is_visible("Park at C2–C4") and tab.texts(css(".balance strong")) == ["Red by 12"]
   tab.close()
 
-  setup = `{"skill":"NAME","side":"blue"}`.replace("NAME", each("bosun", "captain"))
-  watched = open_saved(written_moves(tight_deck), setup)
+  rival = each(Skill.bosun, Skill.captain)
+  watched = open_saved(written_moves(tight_deck), rival: rival, side: :blue)
   wait(2s)
   expect fleet(watched, "red") == "C6–F6, C2–C4, out +60, A5–B5, E3–F3"
 }
@@ -130,7 +131,7 @@ test "in any game, a shut-out pays each side what the advice and the notice say"
     :park(vehicle, pose) = move else break
     game = history.moments[count]
     if newly_shut_out(game, history.moments[count + 1]).is_empty() { continue }
-    tab = open_saved(history.moves[..count], setup: `{"deck":"NAME"}`.replace("NAME", ferry.name))
+    tab = open_saved(history.moves[..count], ferry)
     if not pose.heading.is_lengthwise() { tab.click("Lengthwise") }
     tab.click(name_of(vehicle))
     square = square_name(pose.aligned().squares()[(pose.length - 1) / 2])

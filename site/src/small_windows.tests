@@ -2,7 +2,7 @@
 import test_tabs { BrowserTab, css }
 import ./rules/deck { Deck }
 import ./rules/samples { random_ending }
-import ./steps { findings, heading, move, new_game, open_duel, open_with_tries, story }
+import ./steps { findings, heading, move, new_game, open_duel, open_saved, story, tries_of }
 
 with test_tabs
 
@@ -50,11 +50,8 @@ const heights = [256, 320, 399, 400, 538, 897]
 fn open_a_try_at_each_stage(ferry: Deck) -> BrowserTab {
   history = random_ending(ferry, false)
   race_start = history.moments.find_where(game => game.phase == :racing) else panic("no race")
-  open_with_tries(
-    history.moves,
-    [history.moves[..each(0, race_start, history.moves.size)]],
-    setup: `{"deck":"NAME"}`.replace("NAME", ferry.name),
-  )
+  tried = history.moves[..each(0, race_start, history.moves.size)]
+  open_saved(history.moves, ferry, tries: tries_of([tried]))
 }
 
 test "in any window, on each ferry and at each stage, the squares are large enough and in view" {

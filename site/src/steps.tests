@@ -1,7 +1,12 @@
 // Steps and questions that the page's tests share.
 import json
 import test_tabs { BoundingBox, BrowserTab, css, open_tab, wait }
+import ./engine/opponent { Skill }
+import ./rules/deck { Deck }
+import ./rules/fleet { Player }
 import ./rules/game { Move }
+import ./rules/samples { written_moves }
+import ./setup { Setup }
 import ./tries/games { SavedTry }
 
 // Few frames make for quick tests.
@@ -24,32 +29,40 @@ pub fn open_duel() -> BrowserTab {
   tab
 }
 
-// Opens the page on a game that was saved after these moves.
-pub fn open_saved(moves: [Move], setup: Str = `{}`) -> BrowserTab {
+// Opens the page on a game that was saved after these moves, or on the first of its tries. With no
+// `rival`, it's between friends.
+pub fn open_saved(
+  moves: [Move],
+  ferry: Deck = :puffin,
+  rival: Skill? = none,
+  side: Player = :red,
+  tries: List<SavedTry> = [],
+) -> BrowserTab {
+  var fields: List<Text> = [
+    `"setup":` + json.encode(Setup { deck: ferry, skill: rival, side }),
+    `"moves":` + json.encode(moves),
+  ]
+
+  if tries.first() is some(shown) {
+    fields += [`"tries":` + json.encode(tries), `"shown":` + json.encode(shown.slot)]
+  }
+
   tab = open_page()
-  tab.store(:local, "game", "\{\"setup\":{setup},\"moves\":{json.encode(moves)}}")
+  tab.store(:local, "game", "\{{fields.join(",")}}")
   tab.reload()
   tab.set_frame_rate(5)
   tab
 }
 
-// Opens the page on a finished game, with a try from its start for each list of moves. The first of
-// those is shown.
-pub fn open_with_tries(real: [Move], tries: [List<Move>], setup: Str = `{}`) -> BrowserTab {
-  var saved = List<SavedTry>()
-  for slot, moves in tries {
-    saved.push(SavedTry { slot, start: 0, vehicle: none, moves })
-  }
+// A try for each list of moves, which branches from the real game's start.
+pub fn tries_of(lines: [List<Move>]) -> List<SavedTry> {
+  List.filled_by(lines.size, slot => SavedTry { slot, start: 0, vehicle: none, moves: lines[slot] })
+}
 
-  tab = open_page()
-  tab.store(
-    :local,
-    "game",
-    "\{\"setup\":{setup},\"moves\":{json.encode(real)},\"tries\":{json.encode(saved)},\"shown\":0}",
-  )
-  tab.reload()
-  tab.set_frame_rate(5)
-  tab
+// Opens the page on a finished try. This many are kept, and each repeats the real game.
+pub fn open_with_tries(game: Str, count: Size) -> BrowserTab {
+  moves = written_moves(game)
+  open_saved(moves, tries: tries_of(List.filled(count, moves)))
 }
 
 // Picks a vehicle and a square, in either half of the game.

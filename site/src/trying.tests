@@ -31,7 +31,7 @@ test "a try of another place starts just before the parking, with its vehicle pi
 }
 
 test "the person makes that one move for the computer, even after a reload or an Undo" {
-  tab = open_saved(written_moves(game_g), setup: `{"skill":"captain"}`)
+  tab = open_saved(written_moves(game_g), rival: :captain)
   try_another_place(tab, "Blue van 3 at D5–F5")
   for _ in 0..2 {
     wait(3s)
@@ -95,7 +95,7 @@ test "case 5: a parking that would shut out another vehicle can only be made by 
 
 test "case 6: the computer makes its old parkings" {
   set_time_limit(2m)
-  tab = open_saved(written_moves(game_g), setup: `{"skill":"captain"}`)
+  tab = open_saved(written_moves(game_g), rival: :captain)
   try_another_place(tab, "Blue van 3 at D5–F5")
   move(tab, "Blue van 3", "B1")
   tab.click("Park R2 at D4–F4 as before")
@@ -111,7 +111,7 @@ test "case 6: the computer makes its old parkings" {
 }
 
 test "the computer chooses as usual if it has no old parking" {
-  tab = open_saved(written_moves(game_g), setup: `{"skill":"bosun"}`)
+  tab = open_saved(written_moves(game_g), rival: :bosun)
   try_trailer_at(tab, "B4")
   wait(3s)
   park_as_before(tab, "R3 at D1–D3")
@@ -139,10 +139,7 @@ test "a shut-out that's no longer forced can only be made by hand, and then pays
 test "neither the computer nor Play it out repeats a shut-out that's no longer forced" {
   set_time_limit(2m)
   is_played_out = each(true, false)
-  tab = open_saved(
-    written_moves(game_f),
-    setup: if is_played_out { `{}` } else { `{"skill":"captain"}` },
-  )
+  tab = open_saved(written_moves(game_f), rival: if is_played_out { none } else { :captain })
   try_trailer_of_f_at(tab, "B3")
   if is_played_out {
     tab.click("Play it out")
