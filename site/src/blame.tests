@@ -6,9 +6,11 @@ import ./review/tally { most_awkward }
 import ./rules/deck { Deck }
 import ./rules/fleet { Vehicle, all_vehicles, name_of, owner_of }
 import ./rules/history { History }
-import ./rules/samples { game_s, random_ending, random_history, short_name, written_moves }
-import ./steps { findings, heading, open_saved, picked_bar, rows, story }
-import ./words { place_name }
+import ./rules/samples { game_s, game_t, random_ending, random_history, written_moves }
+import ./steps {
+  caption, findings, heading, is_marked, open_saved, parking_rows, picked_bar, story,
+}
+import ./words { place_name, short_name }
 
 with test_tabs
 
@@ -36,7 +38,7 @@ test "no parking is the most awkward if every delay came after its blocker had m
   expect heading(tab) == "Red wins, 270 to 66"
   expect tab.texts(css(".banner strong")) == ["Well dispatched, Red!"]
   expect banner_naming(tab) == []
-  expect rows(tab) == ["R4 A2–B2 0 0", "B4 A3–B3 0 0", "R5 H5–H6 0 0", "B5 A4–A5 0 0"]
+  expect parking_rows(tab) == ["R4 A2–B2 0 0", "B4 A3–B3 0 0", "R5 H5–H6 0 0", "B5 A4–A5 0 0"]
 }
 
 test "a parking with no delay against it says so, and still leads to its vehicle's later delays" {
@@ -52,8 +54,8 @@ test "a parking with no delay against it says so, and still leads to its vehicle
   expect tab.texts(css(".findings h3")) == ["In rounds 2–3, Blue car 4 was held up by"]
   expect tab.texts(css(".findings li"))
     == ["R5 drove there in round 1, after its parking on move 3"]
-  expect tab.texts(css(".caption")) == ["Red car 5 reversed to F2–G2."]
-  expect tab.count(css(`[data-blocker="Red car 5"] .clash`)) > 0
+  expect caption(tab) == "Red car 5 reversed to F2–G2."
+  expect is_marked(tab, "Red car 5")
 
   tab.click("parking on move 3")
   wait(2s)
@@ -66,7 +68,7 @@ test "the parkings are ranked only by the delays from before their vehicles move
     "The most awkward parking was Red car 5 at F2–G2. It held Blue up 1 time.",
     "See that parking",
   ]
-  expect rows(tab) == ["R5 F2–G2 1 1", "R4 A2–B2 0 0", "B4 A3–B3 0 0", "B5 A4–A5 0 0"]
+  expect parking_rows(tab) == ["R5 F2–G2 1 1", "R4 A2–B2 0 0", "B4 A3–B3 0 0", "B5 A4–A5 0 0"]
   expect tab.is_visible(
     "Each turn that a vehicle spent stuck behind this one counts once, but only if this one hadn't moved yet."
   )
@@ -111,7 +113,7 @@ test "each part of a wait that the blocker's first move divides leads to its own
 
 test "a vehicle that comes back to where it parked has still moved" {
   tab = open_saved(written_moves(game_c))
-  expect rows(tab) == ["R5 F2–G2 1 1", "R4 A2–B2 0 0", "B4 A3–B3 0 0", "B5 A4–A5 0 0"]
+  expect parking_rows(tab) == ["R5 F2–G2 1 1", "R4 A2–B2 0 0", "B4 A3–B3 0 0", "B5 A4–A5 0 0"]
   expect story(tab, "Red car 5 at F2–G2") == [
     "R4 waited for it in round 1",
     "B4 waited for it in round 1",
@@ -127,18 +129,14 @@ test "a parking counts for as long as its vehicle stays put, and a tie goes to t
     "The most awkward parking was Red car 4 at A2–B2. It held Blue up 1 time.",
     "See that parking",
   ]
-  expect rows(tab) == ["R4 A2–B2 1 0", "R5 F2–G2 1 1", "B4 A3–B3 0 0", "B5 A4–A5 0 0"]
+  expect parking_rows(tab) == ["R4 A2–B2 1 0", "R5 F2–G2 1 1", "B4 A3–B3 0 0", "B5 A4–A5 0 0"]
   expect story(tab, "Red car 4 at A2–B2") == ["B5 waited for it in round 3"]
 }
 
 // B3 stands on one of R5's equally blocked ways ashore, but not on the one that's shown.
-const game_t =
-  "R2 F2–F4, B3 A3–A5, R1 B3–E3, B4 E1–F1, R5 A1–A2, R2 F2–H2, B4 E1–E2, R2 F2–F4, B4 D1–E1, "
-    + "R5 D2–E2, B3 E5–G5, R2 ashore, B3 ashore, R5 ashore, B4 ashore, R1 ashore"
-
 test "a vehicle on a way that isn't shown gets no blame, and isn't said to have been in nobody's way" {
   tab = open_saved(written_moves(game_t))
-  expect heading(tab) == "Blue wins, 263 to 143" and rows(tab).has("B3 A3–A5 0 0")
+  expect heading(tab) == "Blue wins, 263 to 143" and parking_rows(tab).has("B3 A3–A5 0 0")
   expect story(tab, "Blue van 3 at A3–A5") == ["No delay counts against this parking."]
 }
 
@@ -148,7 +146,7 @@ fn has_stayed_put(history: History, vehicle: Vehicle, delay: Delay) -> Bool {
   places.all(place => place == :waiting or place == delay.escape.layout.places[vehicle])
 }
 
-fn waits(delays: [Delay]) -> List<Text> {
+fn wait_lines(delays: [Delay]) -> List<Text> {
   all_vehicles.filter_map(victim => {
     own = delays.filter(it => it.escape.vehicle == victim)
     first = try own.first()
@@ -180,7 +178,7 @@ test "in any game, a parking's row and story blame it for just the delays before
   history = random_history(ferry, each(0..2))
   delays = find_delays(Chart(ferry), history)
   tab = open_saved(history.moves, ferry)
-  table = rows(tab)
+  table = parking_rows(tab)
 
   for move in history.moves {
     :park(vehicle, pose) = move else break
@@ -191,9 +189,9 @@ test "in any game, a parking's row and story blame it for just the delays before
     own = blamed.count(it => owner_of(it.escape.vehicle) == owner_of(vehicle))
     expect table.has("{short_name(vehicle)} {place_name(pose)} {blamed.size - own} {own}")
 
-    var lines = waits(blamed)
+    var lines = wait_lines(blamed)
     if blamed.is_empty() { lines.push("No delay counts against this parking.") }
-    if not later.is_empty() { lines += ["After it moved"] + waits(later) }
+    if not later.is_empty() { lines += ["After it moved"] + wait_lines(later) }
     expect story(tab, "{name_of(vehicle)} at {place_name(pose)}") == lines
   }
 }

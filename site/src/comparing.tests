@@ -2,23 +2,18 @@
 import test_tabs { BrowserTab, css, wait }
 import ./rules/samples { game_t, written_moves }
 import ./steps {
-  comparison, heading, listed_games, move, open_page, open_saved, picked, try_another_place,
-  try_mark,
+  comparison, heading, listed_games, move, on_deck, open_page, open_saved, park_as_before, picked,
+  try_another_place, try_mark,
 }
 
 with test_tabs
 
 fn try_trailer_at_g1(tab: BrowserTab) {
   try_another_place(tab, "Red trailer 1 at B3–E3")
-  expect tab.count(css("[data-vehicle]")) == 2
-    and picked(tab) == "Red trailer 1"
-    and tab.is_disabled("Undo")
+  expect on_deck(tab) == 2 and picked(tab) == "Red trailer 1" and tab.is_disabled("Undo")
   tab.click("Lengthwise")
   move(tab, "Red trailer 1", "G2")
-  for parking in ["B4 at E1–F1", "R5 at A1–A2"] {
-    tab.click("Park {parking} as before")
-    wait(2s)
-  }
+  for parking in ["B4 at E1–F1", "R5 at A1–A2"] { park_as_before(tab, parking) }
 
   for (vehicle, square) in [
     ("Red trailer 1", "Ramp G"), ("Blue car 4", "Ramp F"), ("Red van 2", "Ramp F"),

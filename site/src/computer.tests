@@ -1,9 +1,7 @@
-import test_tabs { BrowserTab, becomes_true, css, wait }
-import ./steps { fleet, heading, move, new_game, open_page }
+import test_tabs { becomes_true, css, wait }
+import ./steps { fleet, heading, move, new_game, on_deck, open_page }
 
 with test_tabs
-
-fn parked(tab: BrowserTab) -> Int { tab.count(css("[data-vehicle]")) }
 
 test "the computer answers a move, and its vehicles can't be moved for it" {
   tab = open_page()
@@ -13,16 +11,16 @@ test "the computer answers a move, and its vehicles can't be moved for it" {
   expect becomes_true(2s, () => heading(tab) == "The deckhand is thinking…")
   expect tab.is_disabled("Blue car 4") and tab.is_disabled("Red car 5")
   tab.click("D5")
-  expect parked(tab) == 1
+  expect on_deck(tab) == 1
   wait(3s)
-  expect heading(tab) == "Red to load" and parked(tab) == 2
+  expect heading(tab) == "Red to load" and on_deck(tab) == 2
 }
 
 test "the computer loads first when the person is Blue, on the ferry that was chosen" {
   tab = open_page()
   new_game(tab, ["Selkie", "Captain", "Blue, loading last"])
   wait(3s)
-  expect heading(tab) == "Blue to load" and parked(tab) == 1
+  expect heading(tab) == "Blue to load" and on_deck(tab) == 1
   expect tab.texts(css(".ship-name")) == ["SELKIE"]
   expect tab.texts(css(".dispatcher .badge")) == ["Captain", "You"]
 }
@@ -33,7 +31,7 @@ test "a new game drops a move that's under way, and the computer's answer to it"
   wait(each(200ms, 1300ms, 1900ms))
   new_game(tab, [])
   wait(5s)
-  expect heading(tab) == "Red to load" and parked(tab) == 0 and tab.count(css(".moving")) == 0
+  expect heading(tab) == "Red to load" and on_deck(tab) == 0 and tab.count(css(".moving")) == 0
 }
 
 test "canceling the dialog leaves the game and its settings alone" {

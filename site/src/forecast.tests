@@ -1,38 +1,38 @@
-import test_tabs { BrowserTab, css, open_blank_tab, wait }
-import ./steps { advice, fleet, load_fully, move, open_duel, race }
+import test_tabs { BrowserTab, css, wait }
+import ./steps { advice, fleet, load_fully, move, on_deck, open_duel, open_touch_screen, race }
 
 with test_tabs
 
-fn rows(tab: BrowserTab) -> List<Text> { tab.texts(css(".sides li")) }
+fn forecast_rows(tab: BrowserTab) -> List<Text> { tab.texts(css(".sides li")) }
 
 fn estimate(tab: BrowserTab) -> List<Text> { tab.texts(css(".balance strong")) }
 
 test "the forecast follows the place that's pointed at, and drops it again" {
   tab = open_duel()
-  expect rows(tab) == [] and estimate(tab) == ["level"]
+  expect forecast_rows(tab) == [] and estimate(tab) == ["level"]
   move(tab, "Red van 2", "E5")
-  expect rows(tab) == ["R2 clear in 1 move"] and estimate(tab) == ["Red by 18"]
+  expect forecast_rows(tab) == ["R2 clear in 1 move"] and estimate(tab) == ["Red by 18"]
   expect tab.attribute(css(".bar .red"), "style").map(style => style.contains("60%")) == true
 
   // The trailer lies across both lanes to the ramp.
   tab.hover("F2")
-  expect rows(tab) == ["R2 behind B1", "B1 clear in 2 moves"]
+  expect forecast_rows(tab) == ["R2 behind B1", "B1 clear in 2 moves"]
   expect advice(tab)
     == "Here it's 2 moves from the shore, with a clear way. It would block 1 vehicle."
 
   // Now it only covers the F lane, and the van can take the G lane.
   tab.hover("D2")
-  expect rows(tab) == ["R2 clear in 1 move", "B1 clear in 1 move"]
+  expect forecast_rows(tab) == ["R2 clear in 1 move", "B1 clear in 1 move"]
   expect estimate(tab) == ["Blue by 6"]
 
   tab.hover("New game")
-  expect rows(tab) == ["R2 clear in 1 move"]
+  expect forecast_rows(tab) == ["R2 clear in 1 move"]
 }
 
 test "pointing at a vehicle draws its way ashore, and marks who's in it" {
   tab = open_duel()
   load_fully(tab)
-  expect rows(tab)[..5] == [
+  expect forecast_rows(tab)[..5] == [
     "R1 behind B4",
     "R2 behind R1 R5 B1 B4",
     "R3 behind R2 R4 R5 B2 B5",
@@ -78,9 +78,7 @@ test "a hint points at a move without making it, and hints alone can play a whol
 
 test "a row that was tapped doesn't keep its route on the deck for good" {
   set_time_limit(2m)
-  tab = open_blank_tab()
-  tab.add_touch_screen()
-  tab.visit("/")
+  tab = open_touch_screen()
   tab.tap("E5")
   tab.tap("E5")
   wait(5s)
@@ -90,5 +88,5 @@ test "a row that was tapped doesn't keep its route on the deck for good" {
   // This click moves no focus, as on a phone whose buttons never take it.
   tab.fire_event("A1", "click")
   wait(5s)
-  expect tab.count(css("[data-vehicle]")) == 4 and tab.count(css(".way")) == 0
+  expect on_deck(tab) == 4 and tab.count(css(".way")) == 0
 }

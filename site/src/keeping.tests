@@ -2,8 +2,8 @@
 import test_tabs { BrowserTab, css, wait }
 import ./rules/samples { game_g, game_t, written_moves }
 import ./steps {
-  comparison, fleet, heading, listed_games, move, new_game, open_page, open_saved, play_from,
-  try_mark,
+  comparison, fleet, heading, listed_games, move, new_game, on_deck, open_page, open_saved,
+  play_from, try_mark,
 }
 import ./tries/games { SavedTry }
 
@@ -99,11 +99,11 @@ test "the computer's answer stays in its own try, and waits there" {
   wait(each(0ms, 350ms))
   tab.click("Go to Try 1")
   wait(3s)
-  expect heading(tab) == "Red to load" and tab.count(css("[data-vehicle]")) == 4
+  expect heading(tab) == "Red to load" and on_deck(tab) == 4
   tab.click("Go to Try 2")
-  expect tab.count(css("[data-vehicle]")) == 1
+  expect on_deck(tab) == 1
   wait(3s)
-  expect tab.count(css("[data-vehicle]")) == 2 and tab.is_disabled("Undo")
+  expect on_deck(tab) == 2 and tab.is_disabled("Undo")
 }
 
 test "what the review was looking into doesn't follow it to another game" {
@@ -122,7 +122,7 @@ test "a saved try opens as far as its moves are legal" {
   broken = SavedTry { slot: 1, start: 2, vehicle: none, moves: moves[..3] + moves[4..] }
   tab = open_saved(moves, tries: [broken])
   expect try_mark(tab) == "Try 2" and heading(tab) == "Blue to load"
-  expect tab.count(css("[data-vehicle]")) == 3
+  expect on_deck(tab) == 3
   expect listed_games(tab)
     == ["Real game: Blue wins, 263 to 143", "Try 2: unfinished No move differs yet"]
 }

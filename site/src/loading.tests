@@ -1,5 +1,7 @@
-import test_tabs { css, open_blank_tab, wait }
-import ./steps { advice, fleet, heading, load_fully, move, new_game, open_duel, scores }
+import test_tabs { css, wait }
+import ./steps {
+  advice, fleet, heading, load_fully, move, new_game, open_duel, open_touch_screen, scores,
+}
 
 with test_tabs
 
@@ -60,9 +62,7 @@ test "a parking that shuts vehicles out is warned of, and then paid for" {
 }
 
 test "a finger's first tap shows the place, and its second parks there" {
-  tab = open_blank_tab()
-  tab.add_touch_screen()
-  tab.visit("/")
+  tab = open_touch_screen()
   tab.tap("D3")
   tab.tap("D4")
   expect heading(tab) == "Red to load" and tab.is_visible("Park at C4–F4")

@@ -1,6 +1,8 @@
 import test_tabs { BrowserTab, css, wait }
 import ./rules/deck { Deck }
-import ./rules/samples { full_load, game_g, game_t, game_w, random_history, wall, written_moves }
+import ./rules/samples {
+  full_load, game_g, game_t, game_w, race_start, random_history, wall, written_moves,
+}
 import ./steps {
   findings, heading, is_on_screen, listed_games, new_game, open_page, open_saved, tries_of,
 }
@@ -163,8 +165,7 @@ test "on any screen and any ferry, a try's mark is in sight and covers no square
   set_time_limit(3m)
   ferry = each(Deck.all)
   history = random_history(ferry, 0)
-  race_start = history.moments.find_where(game => game.phase == :racing) else panic("no race")
-  tab = open_saved(history.moves, ferry, tries: tries_of([history.moves[..race_start]]))
+  tab = open_saved(history.moves, ferry, tries: tries_of([history.moves[..race_start(history)]]))
   for (width, height) in screens {
     tab.resize(width, height)
     mark = tab.bounding_box(css(".try-mark"))

@@ -3,18 +3,13 @@ import test_tabs { BrowserTab, css, wait }
 import ./engine/opponent { Skill }
 import ./rules/samples { game_g, written_moves }
 import ./steps {
-  comparison, heading, listed_games, new_game, open_page, open_saved, play_from, try_another_place,
-  try_mark, try_trailer_at,
+  comparison, heading, listed_games, new_game, open_page, open_saved, play_from, play_it_out,
+  try_another_place, try_mark, try_trailer_at,
 }
 
 with test_tabs
 
-fn play_it_out(tab: BrowserTab) {
-  tab.click("Play it out")
-  wait(500ms)
-}
-
-fn parkings(tab: BrowserTab) -> List<Text> {
+fn parkings_in_order(tab: BrowserTab) -> List<Text> {
   tab.click("Parkings")
   tab.click(css(".parkings th:first-child button"))
   tab.texts(css(".parkings tbody td:nth-child(2)"))
@@ -46,7 +41,7 @@ test "case 3: both sides make their old parkings, and then race as the bosun wou
   expect try_mark(tab) == "Try 2" and tab.is_visible("35 / 35")
   expect listed_games(tab)
     == ["Real game: A draw, at 0 each", "Try 2: Blue wins, 182 to 176 R1 A6–D6 on move 5"]
-  expect parkings(tab)[4..]
+  expect parkings_in_order(tab)[4..]
     == ["R1 A6–D6", "B4 E6–F6", "R3 D1–D3", "B3 D5–F5", "R2 D4–F4", "B1 C2–C5"]
 }
 
@@ -57,7 +52,7 @@ test "a try can be played out during a drive, and when a side has no old parking
   tab.click("C6")
   play_it_out(tab)
   expect tab.is_visible("Back to the real game") and tab.is_disabled("Next move")
-  expect parkings(tab)[4..8] == ["R1 B6–E6", "B3 D5–F5", "R3 D1–D3", "B1 C2–C5"]
+  expect parkings_in_order(tab)[4..8] == ["R1 B6–E6", "B3 D5–F5", "R3 D1–D3", "B1 C2–C5"]
 }
 
 test "the page answers while a try is played out, and whatever leaves the try calls that off" {

@@ -2,17 +2,16 @@
 import test_tabs { BrowserTab, css, wait }
 import ./rules/samples { full_load, game_g, random_history, written_moves }
 import ./steps {
-  heading, listed_games, open_saved, open_with_tries, play_from, scores, tries_of, try_mark,
+  heading, hold, listed_games, on_deck, open_saved, open_with_tries, play_from, scores, tries_of,
+  try_mark,
 }
 
 with test_tabs
 
 test "holding U takes back one move, and not the whole game" {
   tab = open_saved(random_history(:puffin, 1).moves)
-  tab.key_down("u")
-  for _ in 0..45 { tab.key_repeat("u") }
-  tab.key_up("u")
-  expect heading(tab) == "Blue to move" and tab.count(css("[data-vehicle]")) == 1
+  hold(tab, "u", repeats: 45)
+  expect heading(tab) == "Blue to move" and on_deck(tab) == 1
 }
 
 test "a double click on the ramp doesn't drive the rival's vehicle ashore too" {
@@ -35,12 +34,6 @@ fn open_at_once(count: Size) -> BrowserTab {
   tab = open_saved(full_load()[..count])
   tab.set_reduced_motion(true)
   tab
-}
-
-fn hold(tab: BrowserTab, key: Str) {
-  tab.key_down(key)
-  for _ in 0..4 { tab.key_repeat(key) }
-  tab.key_up(key)
 }
 
 test "every control that makes a move makes one, on a double click or under a held key" {
@@ -85,12 +78,12 @@ test "an old parking's button makes one parking, on a double click or under a he
   button = css(".as-before button")
   tab.double_click(button)
   for made, key in ["enter", "space"] {
-    expect tab.count(css("[data-vehicle]")) == 3 + made
+    expect on_deck(tab) == 3 + made
     tab.focus(button)
     hold(tab, key)
   }
 
-  expect tab.count(css("[data-vehicle]")) == 5
+  expect on_deck(tab) == 5
 }
 
 test "a double click deletes one try" {

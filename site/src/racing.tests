@@ -4,7 +4,9 @@ import ./rules/fleet as fleets { name_of }
 import ./rules/game { Move }
 import ./rules/maneuver { all_maneuvers }
 import ./rules/samples { full_load, legal_moves, random_history }
-import ./steps { advice, fleet, heading, load_fully, move, open_duel, open_saved, race, scores }
+import ./steps {
+  advice, caption, fleet, heading, load_fully, move, on_deck, open_duel, open_saved, race, scores,
+}
 
 with test_tabs
 
@@ -18,8 +20,8 @@ test "an exit pays what the page said that it would, and the fare then falls" {
   tab.click("Drive ashore for 40")
   wait(2s)
   move(tab, "Red trailer 1", "Ramp F")
-  expect tab.texts(css(".caption")) == ["Red trailer 1 went ashore for 80."]
-  expect scores(tab) == ["80", "40"] and tab.count(css("[data-vehicle]")) == 8
+  expect caption(tab) == "Red trailer 1 went ashore for 80."
+  expect scores(tab) == ["80", "40"] and on_deck(tab) == 8
   expect tab.is_visible("Round 2") and tab.is_visible("19 a square")
   tab.click("Blue trailer 1")
   expect tab.texts(css(".pay")) == ["+76"]

@@ -1,4 +1,4 @@
-import test_tabs { BrowserTab, css, wait }
+import test_tabs { css, wait }
 import ./engine/chart { Chart }
 import ./review/delays { find_delays }
 import ./review/waits { waits_in }
@@ -7,7 +7,9 @@ import ./rules/game { Move }
 import ./rules/maneuver { Maneuver }
 import ./rules/poses { pose }
 import ./rules/samples { full_load, game_g, random_ending, random_history, written_moves }
-import ./steps { findings, heading, is_on_screen, lane, move, on_deck, open_saved, scores }
+import ./steps {
+  caption, findings, heading, is_marked, is_on_screen, lane, move, on_deck, open_saved, scores,
+}
 import ./words { rounds_name }
 
 with test_tabs
@@ -29,8 +31,6 @@ fn finished_game() -> List<Move> {
     :drive(7, Maneuver { steer: :left }),
   ]
 }
-
-fn caption(tab: BrowserTab) -> Text { tab.texts(css(".caption")).join("") }
 
 test "a finished game can be stepped through, and takes no moves meanwhile" {
   tab = open_saved(finished_game())
@@ -68,10 +68,6 @@ test "playing again from the middle of a review starts with an empty deck" {
   tab.click("Play again")
   wait(2s)
   expect heading(tab) == "Red to load" and on_deck(tab) == 0
-}
-
-fn is_marked(tab: BrowserTab, blocker: Str) -> Bool {
-  tab.count(css(`[data-blocker="NAME"] .clash`.replace("NAME", blocker))) > 0
 }
 
 test "the timeline has each vehicle's blockers, moves and fare, round by round" {

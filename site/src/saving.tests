@@ -1,8 +1,8 @@
 import test_tabs { BrowserTab, becomes_true, css, wait }
 import ./rules/samples { full_load, random_history }
 import ./steps {
-  fleet, heading, listed_games, load_fully, move, new_game, open_duel, open_page, open_saved,
-  scores, try_mark,
+  fleet, heading, listed_games, load_fully, move, new_game, on_deck, open_duel, open_page,
+  open_saved, scores, try_mark,
 }
 
 with test_tabs
@@ -23,7 +23,7 @@ test "the computer still answers after a reload in the middle of a drive" {
   tab.click("D3")
   tab.reload()
   wait(3s)
-  expect heading(tab) == "Red to load" and tab.count(css("[data-vehicle]")) == 2
+  expect heading(tab) == "Red to load" and on_deck(tab) == 2
 }
 
 test "undo takes back one move between friends, even while it's being driven" {
@@ -59,7 +59,7 @@ test "two tabs show one game, and their computers don't both add a move" {
   wait(3s)
   move(second, "Red car 5", "A6")
   wait(3s)
-  expect first.count(css("[data-vehicle]")) == 4
+  expect on_deck(first) == 4
   expect fleet(first, "red") == "quay, quay, quay, A1–B1, A6–B6"
   expect fleet(second, "red") == fleet(first, "red")
     and fleet(second, "blue") == fleet(first, "blue")
@@ -120,7 +120,7 @@ test "a saved game is only followed as far as its moves are legal" {
     `{"setup":{},"moves":[{"park":[3,PLACE]},{"park":[8,PLACE]}]}`.replace("PLACE", place),
   )
   tab.reload()
-  expect heading(tab) == "Blue to load" and tab.count(css("[data-vehicle]")) == 1
+  expect heading(tab) == "Blue to load" and on_deck(tab) == 1
 
   tab.store(:local, "game", "not a game")
   tab.reload()

@@ -6,7 +6,7 @@ import ./rules/fleet as fleets { Player, name_of }
 import ./rules/samples {
   careless_loading, newly_shut_out, room_for_a_van, tight_deck, wall, written_moves,
 }
-import ./steps { advice, fleet, heading, open_saved, scores }
+import ./steps { advice, fleet, heading, lane, open_saved, scores }
 import ./words { place_name, square_name }
 
 with test_tabs
@@ -44,8 +44,7 @@ test "a saved game that had a wall keeps its moves, and is scored as a forced sh
   race = "B4 ashore, R1 D4–G4, B5 F1–G1, R4 F3–G3, B5 ashore, R4 ashore, R1 ashore"
   tab = open_saved(written_moves("{wall}, B5 A2–A3, {race}"))
   expect heading(tab) == "Blue wins, 276 to 264" and tab.is_visible("11 / 11")
-  expect tab.texts(css(`[data-lane="Blue trailer 1"] > *`))
-    == ["B1", "+80", "shut out, and left on the quay"]
+  expect lane(tab, "Blue trailer 1") == ["B1", "+80", "shut out, and left on the quay"]
 }
 
 test "a forced shut-out can be undone, and a last place that shuts out nothing pays nothing" {

@@ -1,7 +1,7 @@
 // The page can be played in any window of at least 320 by 256.
 import test_tabs { BrowserTab, css }
 import ./rules/deck { Deck }
-import ./rules/samples { random_ending }
+import ./rules/samples { race_start, random_ending }
 import ./steps { findings, heading, move, new_game, open_duel, open_saved, story, tries_of }
 
 with test_tabs
@@ -49,8 +49,7 @@ const heights = [256, 320, 399, 400, 538, 897]
 // A try has the most on its deck and in its panel.
 fn open_a_try_at_each_stage(ferry: Deck) -> BrowserTab {
   history = random_ending(ferry, false)
-  race_start = history.moments.find_where(game => game.phase == :racing) else panic("no race")
-  tried = history.moves[..each(0, race_start, history.moves.size)]
+  tried = history.moves[..each(0, race_start(history), history.moves.size)]
   open_saved(history.moves, ferry, tries: tries_of([tried]))
 }
 

@@ -1,6 +1,6 @@
 // Steps and questions that the page's tests share.
 import json
-import test_tabs { BoundingBox, BrowserTab, css, open_tab, wait }
+import test_tabs { BoundingBox, BrowserTab, css, open_blank_tab, open_tab, wait }
 import ./engine/opponent { Skill }
 import ./rules/deck { Deck }
 import ./rules/fleet { Player }
@@ -99,7 +99,7 @@ pub fn on_deck(tab: BrowserTab) -> Int { tab.count(css("[data-vehicle]")) }
 
 // A vehicle's row in the chart of delays.
 pub fn lane(tab: BrowserTab, vehicle: Str) -> List<Text> {
-  tab.texts(css(`[data-lane="NAME"] > *`.replace("NAME", vehicle)))
+  tab.texts(css("[data-lane='{vehicle}'] > *"))
 }
 
 pub fn findings(tab: BrowserTab) -> List<Text> { tab.texts(css(".findings h3, .findings li")) }
@@ -107,7 +107,7 @@ pub fn findings(tab: BrowserTab) -> List<Text> { tab.texts(css(".findings h3, .f
 pub fn picked_bar(tab: BrowserTab) -> Text { tab.name_of(css(`.timeline [aria-pressed="true"]`)) }
 
 // Each row of the Parkings table, as its parking, "Held rival" and "Held own".
-pub fn rows(tab: BrowserTab) -> List<Text> {
+pub fn parking_rows(tab: BrowserTab) -> List<Text> {
   tab.click("Parkings")
   tab.texts(css("tbody td")).chunks(4).map(cells => cells[1..].join(" "))
 }
@@ -167,4 +167,35 @@ pub fn race(tab: BrowserTab, moves: Size = 12) {
   ][..moves] {
     move(tab, vehicle, square)
   }
+}
+
+pub fn caption(tab: BrowserTab) -> Text { tab.texts(css(".caption")).join("") }
+
+pub fn is_marked(tab: BrowserTab, blocker: Str) -> Bool {
+  tab.count(css("[data-blocker='{blocker}'] .clash")) > 0
+}
+
+// The parking is given as in "B4 at E6–F6".
+pub fn park_as_before(tab: BrowserTab, parking: Str) {
+  tab.click("Park {parking} as before")
+  wait(2s)
+}
+
+pub fn play_it_out(tab: BrowserTab) {
+  tab.click("Play it out")
+  wait(500ms)
+}
+
+pub fn hold(tab: BrowserTab, key: Str, repeats: Size = 4) {
+  tab.key_down(key)
+  for _ in 0..repeats { tab.key_repeat(key) }
+  tab.key_up(key)
+}
+
+// The page as it first opens, on a touch screen.
+pub fn open_touch_screen() -> BrowserTab {
+  tab = open_blank_tab()
+  tab.add_touch_screen()
+  tab.visit("/")
+  tab
 }

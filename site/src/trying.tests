@@ -2,24 +2,18 @@
 import test_tabs { BrowserTab, becomes_true, css, wait }
 import ./rules/samples { game_f, game_g, game_t, written_moves }
 import ./steps {
-  fleet, heading, listed_games, move, on_deck, open_saved, picked, scores, try_another_place,
-  try_mark, try_trailer_at,
+  caption, fleet, heading, listed_games, move, on_deck, open_saved, park_as_before, picked, scores,
+  try_another_place, try_mark, try_trailer_at,
 }
 
 with test_tabs
 
 fn as_before(tab: BrowserTab) -> Text { tab.texts(css(".as-before")).join("") }
 
-// The parking is given as in "B4 at E6–F6".
-fn park_as_before(tab: BrowserTab, parking: Str) {
-  tab.click("Park {parking} as before")
-  wait(2s)
-}
-
 test "a try of another place starts just before the parking, with its vehicle picked" {
   tab = open_saved(written_moves(game_t))
   try_another_place(tab, "Red van 2 at F2–F4")
-  expect picked(tab) == "Red van 2" and tab.count(css("[data-vehicle]")) == 0
+  expect picked(tab) == "Red van 2" and on_deck(tab) == 0
   tab.click("Red car 4")
   expect picked(tab) == "Red car 4"
 
@@ -27,7 +21,7 @@ test "a try of another place starts just before the parking, with its vehicle pi
   tab.click("Go to the real game")
   try_another_place(tab, "Red car 5 at A1–A2")
   expect try_mark(tab) == "Try 2" and picked(tab) == "Red car 5"
-  expect tab.count(css("[data-vehicle]")) == 4 and tab.is_disabled("Undo")
+  expect on_deck(tab) == 4 and tab.is_disabled("Undo")
 }
 
 test "the person makes that one move for the computer, even after a reload or an Undo" {
@@ -81,7 +75,7 @@ test "case 4: a player with no old parking is told so, and their try waits for t
   tab.click("Go to Try 1")
   expect heading(tab) == "Red to load" and fleet(tab, "red") == left
   for _ in 0..4 { tab.click("Undo") }
-  expect tab.is_disabled("Undo") and tab.count(css("[data-vehicle]")) == 4
+  expect tab.is_disabled("Undo") and on_deck(tab) == 4
 }
 
 test "case 5: a parking that would shut out another vehicle can only be made by hand" {
@@ -116,7 +110,7 @@ test "the computer chooses as usual if it has no old parking" {
   wait(3s)
   park_as_before(tab, "R3 at D1–D3")
   wait(3s)
-  expect tab.count(css("[data-vehicle]")) == 8 and not fleet(tab, "blue").contains("D5–F5")
+  expect on_deck(tab) == 8 and not fleet(tab, "blue").contains("D5–F5")
 }
 
 // Stands Red's trailer across the deck in game F, on the place whose second square is this one.
@@ -149,8 +143,9 @@ test "neither the computer nor Play it out repeats a shut-out that's no longer f
     expect becomes_true(5s, () => heading(tab) == "Red to load")
   }
 
-  caption = tab.texts(css(".caption"))[0]
-  expect on_deck(tab) == 4 and caption.starts_with("Blue") and not caption.contains("A1–A2")
+  expect on_deck(tab) == 4
+    and caption(tab).starts_with("Blue")
+    and not caption(tab).contains("A1–A2")
 }
 
 test "a shut-out that's still forced is offered, and pays both sides" {

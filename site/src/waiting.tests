@@ -2,8 +2,8 @@
 import test_tabs { BrowserTab, css }
 import ./rules/samples { game_s, game_v, game_w, written_moves }
 import ./steps {
-  findings, heading, is_on_screen, lane, listed_games, move, open_saved, picked_bar, play_from,
-  rows, story, try_mark,
+  findings, heading, is_on_screen, lane, listed_games, move, open_saved, parking_rows, picked_bar,
+  play_from, story, try_mark,
 }
 
 with test_tabs
@@ -14,7 +14,7 @@ fn open_w() -> BrowserTab { open_saved(written_moves(game_w)) }
 
 // What a screen reader hears for each bar in a vehicle's row.
 fn bars(tab: BrowserTab, vehicle: Str) -> List<Text> {
-  row = `[data-lane="NAME"]`.replace("NAME", vehicle)
+  row = "[data-lane='{vehicle}']"
   List.filled_by(tab.count(css("{row} button")), i => {
     tab.name_of(css("{row} button:nth-of-type({i + 1})"))
   })
@@ -39,11 +39,7 @@ test "case 2: a wait shows its first round, tells its story once, and is one sto
   tab = open_w()
   tab.click(long_bar)
   expect picked_bar(tab) == long_bar and tab.is_visible("7 / 39") and tab.is_visible("Round 1")
-  expect tab.count(css(".needed")) == 5
-  for square in ["D2", "E1", "E2", "F1", "F2"] {
-    expect tab.count(css(`.needed[data-square="NAME"]`.replace("NAME", square))) == 1
-  }
-
+  expect tab.count(css(".needed")) == 5 and is_shaded(tab, ["D2", "E1", "E2", "F1", "F2"])
   expect findings(tab)
     == ["In rounds 1–8, Red van 2 was held up by", "R5 was still there from its parking on move 1"]
   expect tab.count(css(".findings p")) == 0
@@ -63,7 +59,7 @@ test "case 3: a parking's story links to each wait, and its figures still count 
   tab = open_w()
   expect tab.texts(css(".banner p"))
     == ["The most awkward parking was Red car 5 at F2–G2. It held Blue up 9 times."]
-  expect rows(tab)[0] == "R5 F2–G2 9 14"
+  expect parking_rows(tab)[0] == "R5 F2–G2 9 14"
   expect story(tab, "Red car 5 at F2–G2") == [
     "R1 waited for it in rounds 5, 8",
     "R2 waited for it in rounds 1–8",
@@ -84,7 +80,7 @@ test "case 3: a parking's story links to each wait, and its figures still count 
 
 // Whether the route that's shown takes in all of these squares.
 fn is_shaded(tab: BrowserTab, squares: [Str]) -> Bool {
-  squares.all(it => tab.count(css(`.needed[data-square="NAME"]`.replace("NAME", it))) == 1)
+  squares.all(it => tab.count(css(".needed[data-square='{it}']")) == 1)
 }
 
 test "a new route starts a new wait, though the blockers are the same" {

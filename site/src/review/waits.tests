@@ -3,7 +3,8 @@ import ../rules/deck { Deck }
 import ../rules/fleet { all_vehicles }
 import ../rules/geometry { Square }
 import ../rules/history { History }
-import ../rules/samples { game_v, game_w, random_history, short_name, written_moves }
+import ../rules/samples { game_v, game_w, random_history, written_moves }
+import ../words { short_name }
 import ./delays { find_delays, round_of_arrival }
 
 fn summary(wait: Wait) -> Text {

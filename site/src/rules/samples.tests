@@ -1,8 +1,8 @@
 // Games that several files' tests share.
 import random
-import ../words { place_name }
+import ../words { place_name, short_name }
 import ./deck { Deck }
-import ./fleet { Vehicle, all_vehicles, number_of, owner_of }
+import ./fleet { Vehicle, all_vehicles }
 import ./game { Game, Move }
 import ./history { History }
 import ./poses { pose }
@@ -92,11 +92,6 @@ pub fn legal_moves(game: Game) -> List<Move> {
   })
 }
 
-// A vehicle's name as its token has it, such as R4.
-pub fn short_name(vehicle: Vehicle) -> Text {
-  "{owner_of(vehicle).title.first_bytes(1)}{number_of(vehicle)}"
-}
-
 // The moves of a game on the Puffin, given by where each vehicle stops, as in "R4 A2–B2, B4
 // ashore".
 pub fn written_moves(text: Str) -> List<Move> {
@@ -138,6 +133,11 @@ pub fn random_ending(ferry: Deck, is_gridlocked: Bool) -> History {
   var seed = 0
   while random_history(ferry, seed).latest().is_gridlocked() != is_gridlocked { seed += 1 }
   random_history(ferry, seed)
+}
+
+// The number of moves before the race.
+pub fn race_start(history: History) -> Size {
+  history.moments.find_where(game => game.phase == :racing) else panic("no race")
 }
 
 fn nearness_to_bow(move: Move) -> Int {

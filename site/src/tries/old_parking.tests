@@ -1,9 +1,9 @@
 import random
 import ../rules/deck { Deck }
 import ../rules/samples {
-  careless_loading, game_f, game_g, game_t, legal_moves, played, short_name, written_moves,
+  careless_loading, game_f, game_g, game_t, legal_moves, played, written_moves,
 }
-import ../words { place_name }
+import ../words { place_name, short_name }
 
 fn written(move: Move?) -> Text {
   some(:park(vehicle, pose)) = move else return "none"
