@@ -3,10 +3,7 @@ import ./engine/chart { Chart }
 import ./review/delays { find_delays }
 import ./review/waits { waits_in }
 import ./rules/fleet { Player, all_vehicles, name_of }
-import ./rules/game { Move }
-import ./rules/maneuver { Maneuver }
-import ./rules/poses { pose }
-import ./rules/samples { full_load, game_g, random_ending, random_history, written_moves }
+import ./rules/samples { full_deck, game_g, game_r, random_ending, random_history, written_moves }
 import ./steps {
   caption, findings, heading, is_marked, is_on_screen, lane, move, on_deck, open_saved, scores,
 }
@@ -14,26 +11,8 @@ import ./words { rounds_name }
 
 with test_tabs
 
-// The moves of `race` in steps.tests.
-fn finished_game() -> List<Move> {
-  full_load() + [
-    :drive(8, Maneuver { steer: :straight }),
-    :drive(3, Maneuver { steer: :straight }),
-    :drive(9, Maneuver { in_reverse: true, steer: :right, after: 2 }),
-    :drive(0, Maneuver { steer: :left }),
-    :drive(5, Maneuver { steer: :left, after: 1 }),
-    :drive(4, Maneuver { in_reverse: true, steer: :right, after: 3 }),
-    :drive(7, Maneuver { steer: :left, after: 1 }),
-    :drive(1, Maneuver { in_reverse: true, steer: :right, after: 3 }),
-    :drive(6, Maneuver { in_reverse: true, steer: :right, after: 4 }),
-    :drive(2, Maneuver { before: 2, steer: :left, after: 4 }),
-    :drive(7, Maneuver { steer: :right }),
-    :drive(7, Maneuver { steer: :left }),
-  ]
-}
-
 test "a finished game can be stepped through, and takes no moves meanwhile" {
-  tab = open_saved(finished_game())
+  tab = open_saved(written_moves(game_r))
   expect heading(tab) == "Red wins, 251 to 240" and tab.is_disabled("Next move")
   tab.click("Previous move")
   expect on_deck(tab) == 1 and caption(tab) == "Blue van 3 drove to E2–G2."
@@ -52,7 +31,7 @@ test "a finished game can be stepped through, and takes no moves meanwhile" {
 }
 
 test "the game can be taken up again from any moment" {
-  tab = open_saved(finished_game())
+  tab = open_saved(written_moves(game_r))
   tab.type("Move", "11")
   tab.click("Play from here")
   expect heading(tab) == "Red to move" and scores(tab) == ["0", "40"]
@@ -62,7 +41,7 @@ test "the game can be taken up again from any moment" {
 }
 
 test "playing again from the middle of a review starts with an empty deck" {
-  tab = open_saved(finished_game())
+  tab = open_saved(written_moves(game_r))
   tab.type("Move", "11")
   tab.click("Next move")
   tab.click("Play again")
@@ -71,14 +50,14 @@ test "playing again from the middle of a review starts with an empty deck" {
 }
 
 test "the timeline has each vehicle's blockers, moves and fare, round by round" {
-  tab = open_saved(finished_game())
+  tab = open_saved(written_moves(game_r))
   expect lane(tab, "Red trailer 1") == ["R1", "+76", "", "✓"]
   expect lane(tab, "Red van 2") == ["R2", "+51", "3", "1", "✓"]
   expect lane(tab, "Blue van 3") == ["B3", "+42", "4", "3", "2", "›", "", "›", "✓"]
 }
 
 test "a delay shows the deck as it was, with the route and just the blockers that are named" {
-  tab = open_saved(finished_game())
+  tab = open_saved(written_moves(game_r))
   tab.click("Red car 5, held up in round 1")
   expect findings(tab) == [
     "In round 1, Red car 5 was held up by",
@@ -99,7 +78,7 @@ test "a delay shows the deck as it was, with the route and just the blockers tha
 }
 
 test "a delay leads to a parking, and that to the delays that it caused" {
-  tab = open_saved(finished_game())
+  tab = open_saved(written_moves(game_r))
   tab.click("Red car 5, held up in round 1")
   tab.click("parking on move 4")
   wait(2s)
@@ -112,18 +91,9 @@ test "a delay leads to a parking, and that to the delays that it caused" {
 }
 
 test "a blocker that had moved is said to have, and is still linked to its parking" {
-  tab = open_saved(
-    finished_game()[..14] + [
-      :drive(5, Maneuver { steer: :left }),
-      :drive(4, Maneuver { in_reverse: true, steer: :right, after: 3 }),
-      :drive(5, Maneuver { steer: :straight }),
-      :drive(1, Maneuver { in_reverse: true, steer: :right, after: 3 }),
-      :drive(6, Maneuver { in_reverse: true, steer: :right, after: 4 }),
-      :drive(2, Maneuver { before: 2, steer: :left, after: 4 }),
-      :drive(7, Maneuver { before: 1, steer: :left, after: 3 }),
-    ]
-  )
-
+  moves = "{full_deck}, B4 ashore, R4 ashore, B5 ashore, R1 ashore, B1 F1–F4, R5 ashore, "
+    + "B1 ashore, R2 ashore, B2 ashore, R3 ashore, B3 ashore"
+  tab = open_saved(written_moves(moves))
   tab.click("Red van 2, held up in round 3")
   expect findings(tab)[1..] == [
     "R5 was still there from its parking on move 3",
@@ -146,7 +116,7 @@ test "a gridlock is explained, down to who each stuck vehicle was waiting for" {
 }
 
 test "the parkings are ranked by how often they held the rival up, and each can be replayed" {
-  tab = open_saved(finished_game())
+  tab = open_saved(written_moves(game_r))
   tab.click("Parkings")
 
   // Red's van 2 blocked Blue's van 2 for four rounds and van 3 for three, and Red's own van 3 for
@@ -170,7 +140,7 @@ test "the parkings are ranked by how often they held the rival up, and each can 
 }
 
 test "the end of a game points to the most awkward parking" {
-  tab = open_saved(finished_game())
+  tab = open_saved(written_moves(game_r))
   expect tab.texts(css(".banner strong, .banner p")) == [
     "Well dispatched, Red!",
     "The most awkward parking was Red van 2 at F5–H5. It held Blue up 7 times.",
@@ -207,12 +177,12 @@ test "on any screen, a gridlock's most awkward parking is in sight, and so is ea
 
 test "against the computer, the cheer goes to whoever won" {
   (side, cheer) = each((Player.red, "You win!"), (Player.blue, "The bosun wins"))
-  tab = open_saved(finished_game(), rival: :bosun, side: side)
+  tab = open_saved(written_moves(game_r), rival: :bosun, side: side)
   expect tab.texts(css(".banner strong")) == [cheer]
 }
 
 test "the arrow keys go through the waits" {
-  tab = open_saved(finished_game())
+  tab = open_saved(written_moves(game_r))
   tab.click("Red van 2, held up in round 3")
   tab.press("right")
   expect findings(tab)[0] == "In round 1, Red van 3 was held up by"
@@ -223,7 +193,7 @@ test "the arrow keys go through the waits" {
 }
 
 test "on the deck, the arrow keys point at a vehicle to show its way ashore" {
-  tab = open_saved(finished_game())
+  tab = open_saved(written_moves(game_r))
   tab.type("Move", "10")
   tab.focus("D3")
   for key in ["right", "right", "right", "right", "down"] { tab.press(key) }
@@ -232,16 +202,8 @@ test "on the deck, the arrow keys point at a vehicle to show its way ashore" {
 }
 
 test "a vehicle that was shut out has its refund in the timeline" {
-  tab = open_saved([
-    :park(3, pose(1, 1, :east, 2)),
-    :park(8, pose(1, 2, :east, 2)),
-    :park(4, pose(0, 4, :south, 2)),
-    :drive(3, Maneuver { before: 4, steer: :left, after: 1 }),
-    :drive(8, Maneuver { before: 4, steer: :left, after: 2 }),
-    :drive(4, Maneuver { steer: :left }),
-    :drive(4, Maneuver { before: 4, steer: :left, after: 4 }),
-  ])
-
+  moves = "R4 A2–B2, B4 A3–B3, R5 A4–A5, R4 ashore, B4 ashore, R5 A5–B5, R5 ashore"
+  tab = open_saved(written_moves(moves))
   expect heading(tab) == "Blue wins, 280 to 76"
   expect lane(tab, "Blue trailer 1") == ["B1", "+80", "shut out, and left on the quay"]
   expect lane(tab, "Red van 2") == ["R2", "+0", "shut out, and left on the quay"]

@@ -155,7 +155,7 @@ pub fn is_on_screen(box: BoundingBox, width: Int, height: Int) -> Bool {
   0.0 <= box.x <= F64(width) - box.width and 0.0 <= box.y <= F64(height) - box.height
 }
 
-// Plays the race that follows `load_fully`, to its end unless it's given fewer moves.
+// Plays game R's race, which follows `load_fully`, to its end unless it's given fewer moves.
 pub fn race(tab: BrowserTab, moves: Size = 12) {
   for (vehicle, square) in [
     ("Blue car 4", "Ramp F"), ("Red car 4", "Ramp G"),

@@ -32,6 +32,18 @@ pub fn full_load() -> List<Move> {
   ]
 }
 
+// The same loading, written out.
+pub const full_deck =
+  "R4 G1–G2, B4 F1–F2, R5 G4–H4, B5 G3–H3, R2 F5–H5, B2 F6–H6, R3 C6–E6, B3 C5–E5, R1 C3–F3, "
+    + "B1 C4–F4"
+
+expect written_moves(full_deck) == full_load()
+
+// All ten vehicles get ashore from that deck, and Red wins.
+pub const game_r = full_deck
+  + ", B4 ashore, R4 ashore, B5 ashore, R1 ashore, B1 ashore, R5 ashore, B3 E2–E4, R2 ashore, "
+  + "B2 ashore, R3 ashore, B3 E2–G2, B3 ashore"
+
 // Blue has only column A left, and each place there shuts vehicles out.
 pub const wall = "R4 A5–A6, B4 G1–G2, R1 B1–B4"
 
