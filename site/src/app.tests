@@ -1,6 +1,6 @@
 import test_tabs { css, wait }
 import ./rules/samples { full_load, random_history }
-import ./steps { open_saved, tries_of }
+import ./tests/helpers/opening { open_saved, tries_of }
 
 with test_tabs
 

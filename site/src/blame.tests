@@ -7,8 +7,9 @@ import ./rules/deck { Deck }
 import ./rules/fleet { Vehicle, all_vehicles, name_of, owner_of }
 import ./rules/history { History }
 import ./rules/samples { game_s, game_t, random_ending, random_history, written_moves }
-import ./steps {
-  caption, findings, heading, is_marked, open_saved, parking_rows, picked_bar, story,
+import ./tests/helpers/opening { open_saved }
+import ./tests/helpers/readings {
+  caption, findings, heading, is_marked, parking_rows, picked_bar, story,
 }
 import ./words { place_name, short_name }
 

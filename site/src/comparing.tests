@@ -1,33 +1,17 @@
 // A finished try beside the real game. The numbered cases are those of the ticket that added tries.
-import test_tabs { BrowserTab, css, wait }
+import test_tabs { css, wait }
 import ./rules/samples { game_t, written_moves }
-import ./steps {
-  comparison, heading, listed_games, move, on_deck, open_page, open_saved, park_as_before, picked,
-  try_another_place, try_mark,
-}
+import ./tests/helpers/opening { open_page, open_saved }
+import ./tests/helpers/readings { comparison, heading, listed_games, picked, try_mark }
+import ./tests/helpers/steps { finish_a_try_of_t, move, try_another_place }
 
 with test_tabs
-
-fn try_trailer_at_g1(tab: BrowserTab) {
-  try_another_place(tab, "Red trailer 1 at B3–E3")
-  expect on_deck(tab) == 2 and picked(tab) == "Red trailer 1" and tab.is_disabled("Undo")
-  tab.click("Lengthwise")
-  move(tab, "Red trailer 1", "G2")
-  for parking in ["B4 at E1–F1", "R5 at A1–A2"] { park_as_before(tab, parking) }
-
-  for (vehicle, square) in [
-    ("Red trailer 1", "Ramp G"), ("Blue car 4", "Ramp F"), ("Red van 2", "Ramp F"),
-    ("Blue van 3", "F3"), ("Red car 5", "H2"), ("Blue van 3", "Ramp F"), ("Red car 5", "Ramp G"),
-  ] {
-    move(tab, vehicle, square)
-  }
-}
 
 test "case 1: a try is compared with the real game, and has a review of its own" {
   set_time_limit(2m)
   tab = open_saved(written_moves(game_t))
   expect comparison(tab) == [] and not tab.is_visible("Earnings")
-  try_trailer_at_g1(tab)
+  finish_a_try_of_t(tab)
   expect heading(tab) == "Blue wins, 274 to 171"
   expect comparison(tab) == [
     "Red does 17 better than in the real game",
@@ -55,7 +39,7 @@ test "case 2: every tab follows the try, and the real game is as it was" {
   set_time_limit(2m)
   tab = open_saved(written_moves(game_t))
   review = tab.texts(css(".result, .stepper, .lane, .banner"))
-  try_trailer_at_g1(tab)
+  finish_a_try_of_t(tab)
   tab.reload()
   other = open_page()
   for each_tab in [tab, other] {
@@ -81,7 +65,7 @@ test "case 2: every tab follows the try, and the real game is as it was" {
 test "another place can be tried from a try's review, which leaves that try as it was" {
   set_time_limit(2m)
   tab = open_saved(written_moves(game_t))
-  try_trailer_at_g1(tab)
+  finish_a_try_of_t(tab)
   try_another_place(tab, "Blue car 4 at E1–F1")
   expect try_mark(tab) == "Try 2" and picked(tab) == "Blue car 4"
   move(tab, "Blue car 4", "H5")

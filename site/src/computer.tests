@@ -1,5 +1,7 @@
 import test_tabs { becomes_true, css, wait }
-import ./steps { fleet, heading, move, new_game, on_deck, open_page }
+import ./tests/helpers/opening { open_page }
+import ./tests/helpers/readings { fleet, heading, on_deck }
+import ./tests/helpers/steps { move, new_game }
 
 with test_tabs
 

@@ -1,36 +1,14 @@
 // Play again asks before it discards a try.
 import test_tabs { BrowserTab, css, wait }
-import ./rules/samples { game_f, written_moves }
-import ./steps {
-  heading, listed_games, move, new_game, open_page, open_saved, open_with_tries, play_from,
-}
+import ./rules/samples { game_f }
+import ./tests/helpers/opening { open_finished_try_of_f, open_page, open_with_tries }
+import ./tests/helpers/readings { heading, listed_games }
+import ./tests/helpers/steps { move, new_game, play_from, tap_at }
 
 with test_tabs
 
 const result_of_f = "Blue wins, 276 to 260"
 const back = "Back to the real game"
-
-fn finish_a_try_of_f() -> BrowserTab {
-  tab = open_saved(written_moves(game_f))
-  play_from(tab, 13)
-  move(tab, "Red car 4", "Ramp F")
-  tab
-}
-
-// Taps this point of the window, whatever is there, and lets a second go by.
-fn tap_at(tab: BrowserTab, x: F64, y: F64) {
-  front = css(if tab.count(css("dialog")) == 0 { "html" } else { "dialog" })
-  box = tab.bounding_box(front)
-
-  // A test can't tap a dialog's backdrop or its rounded edge, neither of which has a control.
-  (left, top, edge) = (x - box.x, y - box.y, 5.0)
-  if front == css("html") or (edge < left < box.width - edge and edge < top < box.height - edge) {
-    tab.finger_down(front, left, top)
-    tab.finger_up()
-  }
-
-  wait(1s)
-}
 
 fn expect_kept(tab: BrowserTab, tries: Int) {
   expect heading(tab) == result_of_f and listed_games(tab).size == tries + 1
@@ -40,7 +18,7 @@ fn expect_kept(tab: BrowserTab, tries: Int) {
 
 test "slow taps where Back to the real game gives way to Play again discard nothing" {
   set_time_limit(2m)
-  tab = finish_a_try_of_f()
+  tab = open_finished_try_of_f()
   tab.resize(320, 640)
   first = tab.bounding_box(back)
   tab.click(back)
@@ -108,7 +86,7 @@ test "in any window, however it's scrolled, taps on any part of Play again disca
 
 test "slow presses of one key discard nothing, from either button" {
   set_time_limit(2m)
-  tab = finish_a_try_of_f()
+  tab = open_finished_try_of_f()
   (button, key) = (each(back, "Play again"), each("enter", "space"))
   if button != back { tab.click(back) }
   tab.focus(button)

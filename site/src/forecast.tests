@@ -1,5 +1,7 @@
 import test_tabs { BrowserTab, css, wait }
-import ./steps { advice, fleet, load_fully, move, on_deck, open_duel, open_touch_screen, race }
+import ./tests/helpers/opening { open_duel, open_touch_screen }
+import ./tests/helpers/readings { advice, fleet, on_deck }
+import ./tests/helpers/steps { load_fully, move, race }
 
 with test_tabs
 

@@ -1,21 +1,14 @@
 // Starting, keeping and deleting tries. The numbered cases are those of the ticket that added them.
-import test_tabs { BrowserTab, css, wait }
+import test_tabs { css, wait }
 import ./rules/samples { game_g, game_t, written_moves }
-import ./steps {
-  comparison, fleet, heading, listed_games, move, new_game, on_deck, open_page, open_saved,
-  play_from, try_mark,
-}
+import ./tests/helpers/opening { open_page, open_saved }
+import ./tests/helpers/readings { comparison, fleet, heading, listed_games, on_deck, try_mark }
+import ./tests/helpers/steps { move, new_game, play_from, try_the_last_move_of_t }
 import ./tries/games { SavedTry }
 
 with test_tabs
 
 const too_many = "At most 6 tries are kept. Delete one to start another."
-
-fn try_the_last_move(tab: BrowserTab) {
-  play_from(tab, 15)
-  tab.click(css(".prompt .primary"))
-  wait(2s)
-}
 
 test "a try is marked, and Undo stops at its start" {
   tab = open_saved(written_moves(game_t))
@@ -42,7 +35,7 @@ test "the real game has no Undo until its last try is deleted" {
 test "case 7: six tries are kept at most, and a new game discards them" {
   set_time_limit(2m)
   tab = open_saved(written_moves(game_t))
-  for _ in 0..6 { try_the_last_move(tab) }
+  for _ in 0..6 { try_the_last_move_of_t(tab) }
   expect comparison(tab) == [
     "Neither side gained on the real game",
     "Real game: Blue wins, 263 to 143.",
@@ -60,7 +53,7 @@ test "case 7: six tries are kept at most, and a new game discards them" {
   // Deleting another try leaves the review where it was.
   tab.click("Delete Try 3")
   expect listed_games(tab).size == 6 and tab.is_visible("15 / 16")
-  try_the_last_move(tab)
+  try_the_last_move_of_t(tab)
   expect listed_games(tab) == six and try_mark(tab) == "Try 3"
 
   if each(true, false) {
@@ -108,7 +101,7 @@ test "the computer's answer stays in its own try, and waits there" {
 
 test "what the review was looking into doesn't follow it to another game" {
   tab = open_saved(written_moves(game_t))
-  try_the_last_move(tab)
+  try_the_last_move_of_t(tab)
   tab.click("See that parking")
   count = tab.value("Move")
   expect tab.count(css(".findings h3")) == 1

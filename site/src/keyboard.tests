@@ -1,15 +1,10 @@
-import test_tabs { BrowserTab, css, wait }
+import test_tabs { BrowserTab, css }
 import ./rules/samples { full_load, game_g, random_history, written_moves }
-import ./steps {
-  comparison, fleet, heading, listed_games, load_fully, new_game, open_duel, open_saved, scores,
-}
+import ./tests/helpers/opening { open_duel, open_saved }
+import ./tests/helpers/readings { comparison, fleet, heading, listed_games, scores }
+import ./tests/helpers/steps { load_fully, new_game, press_each }
 
 with test_tabs
-
-fn press_each(tab: BrowserTab, keys: Str) {
-  for key in keys.words() { tab.press(key) }
-  wait(2s)
-}
 
 test "a vehicle can be picked, rotated, placed and taken back by keys" {
   tab = open_duel()

@@ -1,7 +1,7 @@
 import test_tabs { css, wait }
-import ./steps {
-  advice, fleet, heading, load_fully, move, new_game, open_duel, open_touch_screen, scores,
-}
+import ./tests/helpers/opening { open_duel, open_touch_screen }
+import ./tests/helpers/readings { advice, fleet, heading, scores }
+import ./tests/helpers/steps { load_fully, move, new_game }
 
 with test_tabs
 

@@ -3,9 +3,9 @@ import ./rules/deck { Deck }
 import ./rules/samples {
   full_load, game_g, game_t, game_w, race_start, random_history, wall, written_moves,
 }
-import ./steps {
-  findings, heading, is_on_screen, listed_games, new_game, open_page, open_saved, tries_of,
-}
+import ./tests/helpers/opening { open_page, open_saved, tries_of }
+import ./tests/helpers/readings { findings, heading, is_on_screen, listed_games }
+import ./tests/helpers/steps { new_game }
 
 with test_tabs
 

@@ -2,9 +2,10 @@
 import test_tabs { BrowserTab, css, wait }
 import ./engine/opponent { Skill }
 import ./rules/samples { game_g, written_moves }
-import ./steps {
-  comparison, heading, listed_games, new_game, open_page, open_saved, play_from, play_it_out,
-  try_another_place, try_mark, try_trailer_at,
+import ./tests/helpers/opening { open_page, open_saved }
+import ./tests/helpers/readings { comparison, heading, listed_games, try_mark }
+import ./tests/helpers/steps {
+  new_game, play_from, play_it_out, try_another_place, try_trailer_of_g_at,
 }
 
 with test_tabs
@@ -19,7 +20,7 @@ test "case 3: both sides make their old parkings, and then race as the bosun wou
   set_time_limit(2m)
   tab = open_saved(written_moves(game_g), rival: each(none, some(Skill.deckhand)))
   expect not tab.is_visible("Play it out")
-  try_trailer_at(tab, "B6")
+  try_trailer_of_g_at(tab, "B6")
   play_it_out(tab)
   expect heading(tab) == "Blue wins, 182 to 176" and tab.is_visible("35 / 35")
   expect not tab.is_visible("Play it out")
@@ -59,7 +60,7 @@ test "the page answers while a try is played out, and whatever leaves the try ca
   set_time_limit(2m)
   tab = open_saved(written_moves(game_g))
   other = open_page()
-  try_trailer_at(tab, "B6")
+  try_trailer_of_g_at(tab, "B6")
   tab.click("Play it out")
   wait(5ms)
   expect heading(tab) == "Playing it out…" and tab.is_disabled("Blue car 4")

@@ -4,9 +4,9 @@ import ./rules/fleet as fleets { name_of }
 import ./rules/game { Move }
 import ./rules/maneuver { all_maneuvers }
 import ./rules/samples { full_load, legal_moves, random_history }
-import ./steps {
-  advice, caption, fleet, heading, load_fully, move, on_deck, open_duel, open_saved, race, scores,
-}
+import ./tests/helpers/opening { open_duel, open_saved }
+import ./tests/helpers/readings { advice, caption, fleet, heading, on_deck, scores }
+import ./tests/helpers/steps { load_fully, move, race }
 
 with test_tabs
 

@@ -4,9 +4,11 @@ import ./review/delays { find_delays }
 import ./review/waits { waits_in }
 import ./rules/fleet { Player, all_vehicles, name_of }
 import ./rules/samples { full_deck, game_g, game_r, random_ending, random_history, written_moves }
-import ./steps {
-  caption, findings, heading, is_marked, is_on_screen, lane, move, on_deck, open_saved, scores,
+import ./tests/helpers/opening { open_saved }
+import ./tests/helpers/readings {
+  caption, findings, heading, is_marked, is_on_screen, lane, on_deck, scores,
 }
+import ./tests/helpers/steps { move }
 import ./words { rounds_name }
 
 with test_tabs

@@ -1,13 +1,12 @@
 import test_tabs { BrowserTab, becomes_true, css, wait }
 import ./rules/samples { full_load, random_history }
-import ./steps {
-  fleet, heading, listed_games, load_fully, move, new_game, on_deck, open_duel, open_page,
-  open_saved, scores, try_mark,
+import ./tests/helpers/opening { open_duel, open_page, open_saved }
+import ./tests/helpers/readings {
+  empty_fleet, fleet, heading, listed_games, on_deck, scores, try_mark,
 }
+import ./tests/helpers/steps { load_fully, move, new_game }
 
 with test_tabs
-
-const empty_fleet = "quay, quay, quay, quay, quay"
 
 test "a game in the middle of its race comes back after a reload" {
   tab = open_duel()

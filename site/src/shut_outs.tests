@@ -6,7 +6,8 @@ import ./rules/fleet as fleets { Player, name_of }
 import ./rules/samples {
   careless_loading, newly_shut_out, room_for_a_van, tight_deck, wall, written_moves,
 }
-import ./steps { advice, fleet, heading, lane, open_saved, scores }
+import ./tests/helpers/opening { open_saved }
+import ./tests/helpers/readings { advice, fleet, heading, lane, scores }
 import ./words { place_name, square_name }
 
 with test_tabs

@@ -2,7 +2,9 @@
 import test_tabs { BrowserTab, css }
 import ./rules/deck { Deck }
 import ./rules/samples { race_start, random_ending }
-import ./steps { findings, heading, move, new_game, open_duel, open_saved, story, tries_of }
+import ./tests/helpers/opening { open_duel, open_saved, tries_of }
+import ./tests/helpers/readings { findings, heading, story }
+import ./tests/helpers/steps { move, new_game }
 
 with test_tabs
 

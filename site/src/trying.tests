@@ -1,10 +1,11 @@
 // Playing a try. The numbered cases are those of the ticket that added tries.
 import test_tabs { BrowserTab, becomes_true, css, wait }
 import ./rules/samples { game_f, game_g, game_t, written_moves }
-import ./steps {
-  caption, fleet, heading, listed_games, move, on_deck, open_saved, park_as_before, picked, scores,
-  try_another_place, try_mark, try_trailer_at,
+import ./tests/helpers/opening { open_saved }
+import ./tests/helpers/readings {
+  caption, fleet, heading, listed_games, on_deck, picked, scores, try_mark,
 }
+import ./tests/helpers/steps { move, park_as_before, try_another_place, try_trailer_of_g_at }
 
 with test_tabs
 
@@ -62,7 +63,7 @@ test "an old parking says what it will shut out and pay, and then does" {
 
 test "case 4: a player with no old parking is told so, and their try waits for them" {
   tab = open_saved(written_moves(game_g))
-  try_trailer_at(tab, "C6")
+  try_trailer_of_g_at(tab, "C6")
   for parking in ["B3 at D5–F5", "R3 at D1–D3", "B1 at C2–C5"] { park_as_before(tab, parking) }
   wait(5s)
   expect heading(tab) == "Red to load"
@@ -80,7 +81,7 @@ test "case 4: a player with no old parking is told so, and their try waits for t
 
 test "case 5: a parking that would shut out another vehicle can only be made by hand" {
   tab = open_saved(written_moves(game_g))
-  try_trailer_at(tab, "B4")
+  try_trailer_of_g_at(tab, "B4")
   for parking in ["B4 at E6–F6", "R3 at D1–D3"] { park_as_before(tab, parking) }
   expect as_before(tab) == "Blue has no old parking that's still open."
   move(tab, "Blue van 3", "E5")
@@ -98,7 +99,7 @@ test "case 6: the computer makes its old parkings" {
   expect becomes_true(5s, () => heading(tab) == "Red to move")
 
   tab.click("Go to the real game")
-  try_trailer_at(tab, "B6")
+  try_trailer_of_g_at(tab, "B6")
   wait(3s)
   expect fleet(tab, "red").starts_with("A6–D6")
   expect fleet(tab, "blue") == "quay, G2–G4, quay, E6–F6, E3–F3"
@@ -106,7 +107,7 @@ test "case 6: the computer makes its old parkings" {
 
 test "the computer chooses as usual if it has no old parking" {
   tab = open_saved(written_moves(game_g), rival: :bosun)
-  try_trailer_at(tab, "B4")
+  try_trailer_of_g_at(tab, "B4")
   wait(3s)
   park_as_before(tab, "R3 at D1–D3")
   wait(3s)

@@ -1,16 +1,14 @@
 // How the review shows waits. The numbered cases are those of the ticket that added them.
 import test_tabs { BrowserTab, css }
 import ./rules/samples { game_s, game_v, game_w, written_moves }
-import ./steps {
-  findings, heading, is_on_screen, lane, listed_games, move, open_saved, parking_rows, picked_bar,
-  play_from, story, try_mark,
+import ./tests/helpers/opening { open_finished_try_of_s, open_saved }
+import ./tests/helpers/readings {
+  findings, heading, is_on_screen, lane, listed_games, parking_rows, picked_bar, story, try_mark,
 }
 
 with test_tabs
 
 const long_bar = "Red van 2, held up in rounds 1–8"
-
-fn open_w() -> BrowserTab { open_saved(written_moves(game_w)) }
 
 // What a screen reader hears for each bar in a vehicle's row.
 fn bars(tab: BrowserTab, vehicle: Str) -> List<Text> {
@@ -21,7 +19,7 @@ fn bars(tab: BrowserTab, vehicle: Str) -> List<Text> {
 }
 
 test "case 1: the chart has one bar for each wait" {
-  tab = open_w()
+  tab = open_saved(written_moves(game_w))
   expect heading(tab) == "Blue wins, 183 to 107" and tab.count(css(".timeline button")) == 25
   expect bars(tab, "Red van 2") == [
     long_bar,
@@ -36,7 +34,7 @@ test "case 1: the chart has one bar for each wait" {
 }
 
 test "case 2: a wait shows its first round, tells its story once, and is one stop for the keys" {
-  tab = open_w()
+  tab = open_saved(written_moves(game_w))
   tab.click(long_bar)
   expect picked_bar(tab) == long_bar and tab.is_visible("7 / 39") and tab.is_visible("Round 1")
   expect tab.count(css(".needed")) == 5 and is_shaded(tab, ["D2", "E1", "E2", "F1", "F2"])
@@ -56,7 +54,7 @@ test "case 2: a wait shows its first round, tells its story once, and is one sto
 }
 
 test "case 3: a parking's story links to each wait, and its figures still count rounds" {
-  tab = open_w()
+  tab = open_saved(written_moves(game_w))
   expect tab.texts(css(".banner p"))
     == ["The most awkward parking was Red car 5 at F2–G2. It held Blue up 9 times."]
   expect parking_rows(tab)[0] == "R5 F2–G2 9 14"
@@ -136,15 +134,8 @@ test "case 4: a wait behind a vehicle that had moved counts against no parking" 
   ]
 }
 
-fn finish_a_try_of_s() -> BrowserTab {
-  tab = open_saved(written_moves(game_s))
-  play_from(tab, 12)
-  move(tab, "Blue car 5", "Ramp F")
-  tab
-}
-
 test "case 5: a finished try has waits too, and leads back to the real game" {
-  tab = finish_a_try_of_s()
+  tab = open_finished_try_of_s()
   expect_waits_of_s(tab)
   expect try_mark(tab) == "Try 1" and not tab.is_visible("Play again")
   tab.click("Back to the real game")
@@ -158,7 +149,7 @@ test "case 5: a finished try has waits too, and leads back to the real game" {
 
 test "case 6: the way back to the real game fits a small phone" {
   set_time_limit(2m)
-  tab = finish_a_try_of_s()
+  tab = open_finished_try_of_s()
   tab.resize(320, 640)
   back = tab.bounding_box("Back to the real game")
   expect is_on_screen(back, 320, 640) and not back.overlaps(tab.bounding_box(css(".result h2")))
@@ -169,7 +160,7 @@ fn is_near(a: F64, b: F64) -> Bool { (a - b).abs() < 0.5 }
 
 test "cases 2 and 6: on a small phone, a bar lies under its rounds, and is picked at either end" {
   set_time_limit(2m)
-  tab = open_w()
+  tab = open_saved(written_moves(game_w))
   tab.resize(320, 640)
   rounds = tab.bounding_boxes(css(".rounds span"))
   cells = tab.bounding_boxes(css(`[data-lane="Red van 2"] .cell`))
