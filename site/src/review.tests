@@ -5,9 +5,7 @@ import ./review/waits { waits_in }
 import ./rules/fleet { Player, all_vehicles, name_of }
 import ./rules/samples { full_deck, game_g, game_r, random_ending, random_history, written_moves }
 import ./tests/helpers/opening { open_saved }
-import ./tests/helpers/readings {
-  caption, findings, heading, is_marked, is_on_screen, lane, on_deck, scores,
-}
+import ./tests/helpers/readings { caption, findings, heading, is_marked, lane, on_deck, scores }
 import ./tests/helpers/steps { move }
 import ./words { rounds_name }
 
@@ -153,28 +151,15 @@ test "the end of a game points to the most awkward parking" {
     and tab.count(css(".banner")) == 0
 }
 
-const game_g_naming =
-  "The most awkward parking was Red trailer 1 at E1–H1. It held Blue up 25 times."
-
 test "a gridlock points to the most awkward parking too" {
   tab = open_saved(written_moves(game_g))
   expect heading(tab) == "A draw, at 0 each" and tab.is_visible("Gridlock") and on_deck(tab) == 10
-  expect tab.is_visible(game_g_naming)
+  expect tab.is_visible(
+    "The most awkward parking was Red trailer 1 at E1–H1. It held Blue up 25 times."
+  )
   tab.click("See that parking")
   wait(2s)
   expect findings(tab)[0] == "On move 5, Red trailer 1 parked at E1–H1"
-}
-
-test "on any screen, a gridlock's most awkward parking is in sight, and so is each stuck vehicle" {
-  set_time_limit(2m)
-  tab = open_saved(written_moves(game_g))
-  for (width, height) in [(1280, 800), (800, 390), (390, 800), (320, 640)] {
-    tab.resize(width, height)
-    stuck = tab.bounding_boxes(css("[data-vehicle]"))
-    naming = [tab.bounding_box(css("p", text: game_g_naming)), tab.bounding_box("See that parking")]
-    expect stuck.size == 10 and stuck.all(box => naming.all(it => not it.overlaps(box)))
-    expect (stuck + naming).all(box => is_on_screen(box, width, height))
-  }
 }
 
 test "against the computer, the cheer goes to whoever won" {

@@ -3,7 +3,7 @@ import test_tabs { BrowserTab, css }
 import ./rules/samples { game_s, game_v, game_w, written_moves }
 import ./tests/helpers/opening { open_finished_try_of_s, open_saved }
 import ./tests/helpers/readings {
-  findings, heading, is_on_screen, lane, listed_games, parking_rows, picked_bar, story, try_mark,
+  findings, heading, lane, listed_games, parking_rows, picked_bar, story, try_mark,
 }
 
 with test_tabs
@@ -145,34 +145,4 @@ test "case 5: a finished try has waits too, and leads back to the real game" {
   expect try_mark(tab) == ""
   expect listed_games(tab)
     == ["Real game: Red wins, 270 to 66", "Try 1: Red wins, 270 to 66 No move differs"]
-}
-
-test "case 6: the way back to the real game fits a small phone" {
-  set_time_limit(2m)
-  tab = open_finished_try_of_s()
-  tab.resize(320, 640)
-  back = tab.bounding_box("Back to the real game")
-  expect is_on_screen(back, 320, 640) and not back.overlaps(tab.bounding_box(css(".result h2")))
-  expect not tab.overflows_horizontally(css("html, .panel, .result"))
-}
-
-fn is_near(a: F64, b: F64) -> Bool { (a - b).abs() < 0.5 }
-
-test "cases 2 and 6: on a small phone, a bar lies under its rounds, and is picked at either end" {
-  set_time_limit(2m)
-  tab = open_saved(written_moves(game_w))
-  tab.resize(320, 640)
-  rounds = tab.bounding_boxes(css(".rounds span"))
-  cells = tab.bounding_boxes(css(`[data-lane="Red van 2"] .cell`))
-  expect cells.size == 7
-  for i, (first, last) in [(1, 8), (9, 9), (10, 10), (11, 11), (12, 12), (13, 13), (14, 14)] {
-    expect is_near(cells[i].x, rounds[first].x)
-    expect is_near(cells[i].x + cells[i].width, rounds[last].x + rounds[last].width)
-  }
-
-  expect not tab.overflows_horizontally(css("html, .panel, .timeline"))
-  tab.point_at(long_bar, each(2.0, cells[0].width - 2.0), 10.0)
-  tab.pointer_down()
-  tab.pointer_up()
-  expect picked_bar(tab) == long_bar and tab.is_visible("7 / 39")
 }

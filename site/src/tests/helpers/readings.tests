@@ -1,5 +1,5 @@
 // What the page shows.
-import test_tabs { BoundingBox, BrowserTab, css, wait }
+import test_tabs { BrowserTab, css, wait }
 
 pub const empty_fleet = "quay, quay, quay, quay, quay"
 
@@ -54,7 +54,3 @@ pub fn try_mark(tab: BrowserTab) -> Text { tab.texts(css(".try-mark")).join("") 
 pub fn listed_games(tab: BrowserTab) -> List<Text> { tab.texts(css(".game-list li")) }
 
 pub fn comparison(tab: BrowserTab) -> List<Text> { tab.texts(css(".comparison > *")) }
-
-pub fn is_on_screen(box: BoundingBox, width: Int, height: Int) -> Bool {
-  0.0 <= box.x <= F64(width) - box.width and 0.0 <= box.y <= F64(height) - box.height
-}

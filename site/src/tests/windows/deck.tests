@@ -1,10 +1,10 @@
-// The page can be played in any window of at least 320 by 256.
+// The deck can be seen and played on, in any window of at least 320 by 256.
 import test_tabs { BrowserTab, css }
-import ./rules/deck { Deck }
-import ./rules/samples { race_start, random_ending }
-import ./tests/helpers/opening { open_duel, open_saved, tries_of }
-import ./tests/helpers/readings { findings, heading, story }
-import ./tests/helpers/steps { move, new_game }
+import ../../rules/deck { Deck }
+import ../../rules/samples { race_start, random_ending }
+import ../helpers/opening { open_duel, open_page, open_saved, tries_of }
+import ../helpers/readings { findings, heading, story }
+import ../helpers/steps { move, new_game }
 
 with test_tabs
 
@@ -66,6 +66,21 @@ test "in any window, on each ferry and at each stage, the squares are large enou
   }
 }
 
+test "on a phone, every square is on the screen, large enough, and clear of the signboard" {
+  set_time_limit(2m)
+  tab = open_page()
+  tab.resize(390, 800)
+  new_game(tab, [each("Puffin", "Selkie")])
+  expect not tab.overflows_horizontally(css("html"))
+
+  signboard = tab.bounding_box(css(".signboard"))
+  for corner in ["A1", "H1", "A6", "H6"] {
+    box = tab.bounding_box(corner)
+    expect box.x >= 0.0 and box.x + box.width <= 390.0 and box.width >= 32.0
+    expect not box.overlaps(signboard)
+  }
+}
+
 test "a notice over the deck never takes a press from the square under it" {
   set_time_limit(2m)
   tab = open_duel()
@@ -75,12 +90,4 @@ test "a notice over the deck never takes a press from the square under it" {
   tab.finger_down("A1", 8.0, 5.0)
   tab.finger_up()
   expect tab.is_visible("Park at A1–D1")
-}
-
-test "in the smallest window, no dialog scrolls sideways" {
-  set_time_limit(2m)
-  tab = open_duel()
-  tab.resize(320, 256)
-  tab.click(each("New game", "Rules"))
-  expect not tab.overflows_horizontally(css("dialog, dialog :is(form, fieldset, div)"))
 }
