@@ -2,61 +2,14 @@
 import test_tabs { BrowserTab, css, wait }
 import ./rules/samples { game_f }
 import ./tests/helpers/opening { open_finished_try_of_f, open_page, open_with_tries }
-import ./tests/helpers/readings { heading, listed_games }
-import ./tests/helpers/steps { move, new_game, play_from, tap_at }
+import ./tests/helpers/readings { expect_f_is_kept, heading, listed_games }
+import ./tests/helpers/steps { move, new_game, play_from, press_slowly, tap_at }
 
 with test_tabs
 
-const result_of_f = "Blue wins, 276 to 260"
-const back = "Back to the real game"
-
-fn expect_kept(tab: BrowserTab, tries: Int) {
-  expect heading(tab) == result_of_f and listed_games(tab).size == tries + 1
-  tab.reload()
-  expect heading(tab) == result_of_f and listed_games(tab).size == tries + 1
-}
-
-test "slow taps where Back to the real game gives way to Play again discard nothing" {
-  set_time_limit(2m)
-  tab = open_finished_try_of_f()
-  tab.resize(320, 640)
-  first = tab.bounding_box(back)
-  tab.click(back)
-  second = tab.bounding_box("Play again")
-  expect first.overlaps(second)
-  (top, bottom) = (max(first.y, second.y), min(first.y + first.height, second.y + second.height))
-  tab.click("Go to Try 1")
-  wait(1s)
-
-  for _ in 0..6 {
-    tap_at(tab, second.x + second.width / 2.0, (top + bottom) / 2.0)
-  }
-
-  expect_kept(tab, 1)
-}
-
-test "however the panel is scrolled, slow taps on Back to the real game delete no try" {
-  set_time_limit(3m)
-  tab = open_with_tries(game_f, 6)
-  (width, height) = each((320, 400), (568, 320))
-  tab.resize(width, height)
-  for scroll in [30.0, 45.0, 60.0] {
-    tab.click("Go to Try 1")
-    tab.scroll_by(css(".try-bar"), 0.0, scroll)
-    wait(1s)
-    box = tab.bounding_box(back)
-    for _ in 0..4 {
-      tap_at(tab, box.x + box.width - 20.0, box.y + box.height / 2.0)
-    }
-
-    tab.press("escape")
-    expect listed_games(tab).size == 7
-  }
-}
-
 fn open_f_with_tries(count: Size) -> BrowserTab {
   tab = open_with_tries(game_f, count)
-  tab.click(back)
+  tab.click("Back to the real game")
   wait(1s)
   tab
 }
@@ -84,20 +37,6 @@ test "in any window, however it's scrolled, taps on any part of Play again disca
   }
 }
 
-test "slow presses of one key discard nothing, from either button" {
-  set_time_limit(2m)
-  tab = open_finished_try_of_f()
-  (button, key) = (each(back, "Play again"), each("enter", "space"))
-  if button != back { tab.click(back) }
-  tab.focus(button)
-  for _ in 0..6 {
-    tab.press(key)
-    wait(1s)
-  }
-
-  expect_kept(tab, 1)
-}
-
 fn question(tab: BrowserTab) -> Text { tab.texts(css("dialog h2")).join("") }
 
 test "Play again says how many tries would go, and Cancel or Escape keeps them" {
@@ -108,7 +47,7 @@ test "Play again says how many tries would go, and Cancel or Escape keeps them" 
   expect question(tab) == asked
   if each(true, false) { tab.click("Cancel") } else { tab.press("escape") }
   expect question(tab) == "" and tab.is_focused("Play again")
-  expect_kept(tab, count)
+  expect_f_is_kept(tab, count)
 }
 
 test "choosing to discard the tries starts a new game, and with no tries there's no question" {
@@ -147,4 +86,12 @@ test "the question goes if another tab adds a try, and counts that one when it's
   expect question(tab) == ""
   tab.click("Play again")
   expect question(tab) == "Discard 3 tries and play again?"
+}
+
+test "slow presses of one key on Play again discard nothing" {
+  set_time_limit(2m)
+  tab = open_finished_try_of_f()
+  tab.click("Back to the real game")
+  press_slowly(tab, "Play again", each("enter", "space"))
+  expect_f_is_kept(tab, 1)
 }

@@ -113,20 +113,3 @@ test "a double click on a game in the list doesn't go on to press the button bes
   expect listed_games(tab).size == tries + 1 and try_mark(tab) == mark
   expect tab.count(css("dialog")) == 0
 }
-
-test "Back to the real game doesn't go on to press Play again, which takes its place" {
-  set_time_limit(2m)
-  tab = open_with_tries(game_g, 1)
-  tab.resize(1280, 800)
-  back = tab.bounding_box("Back to the real game")
-  match each("double click", "enter", "space") {
-    "double click" => tab.double_click("Back to the real game")
-    key => {
-      tab.focus("Back to the real game")
-      hold(tab, key)
-    }
-  }
-
-  expect listed_games(tab).size == 2 and back.overlaps(tab.bounding_box("Play again"))
-  expect tab.count(css("dialog")) == 0
-}

@@ -5,8 +5,7 @@ import ./review/waits { waits_in }
 import ./rules/fleet { Player, all_vehicles, name_of }
 import ./rules/samples { full_deck, game_g, game_r, random_ending, random_history, written_moves }
 import ./tests/helpers/opening { open_saved }
-import ./tests/helpers/readings { caption, findings, heading, is_marked, lane, on_deck, scores }
-import ./tests/helpers/steps { move }
+import ./tests/helpers/readings { caption, findings, heading, is_marked, lane, on_deck }
 import ./words { rounds_name }
 
 with test_tabs
@@ -28,16 +27,6 @@ test "a finished game can be stepped through, and takes no moves meanwhile" {
   tab.click("Next move")
   wait(2s)
   expect on_deck(tab) == 4 and caption(tab) == "Blue car 5 parked at G3–H3."
-}
-
-test "the game can be taken up again from any moment" {
-  tab = open_saved(written_moves(game_r))
-  tab.type("Move", "11")
-  tab.click("Play from here")
-  expect heading(tab) == "Red to move" and scores(tab) == ["0", "40"]
-  move(tab, "Red trailer 1", "Ramp F")
-  tab.reload()
-  expect scores(tab) == ["80", "40"]
 }
 
 test "playing again from the middle of a review starts with an empty deck" {

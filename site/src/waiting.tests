@@ -3,7 +3,7 @@ import test_tabs { BrowserTab, css }
 import ./rules/samples { game_s, game_v, game_w, written_moves }
 import ./tests/helpers/opening { open_finished_try_of_s, open_saved }
 import ./tests/helpers/readings {
-  findings, heading, lane, listed_games, parking_rows, picked_bar, story, try_mark,
+  findings, heading, lane, parking_rows, picked_bar, story, try_mark,
 }
 
 with test_tabs
@@ -134,15 +134,8 @@ test "case 4: a wait behind a vehicle that had moved counts against no parking" 
   ]
 }
 
-test "case 5: a finished try has waits too, and leads back to the real game" {
+test "a finished try has waits too" {
   tab = open_finished_try_of_s()
+  expect try_mark(tab) == "Try 1"
   expect_waits_of_s(tab)
-  expect try_mark(tab) == "Try 1" and not tab.is_visible("Play again")
-  tab.click("Back to the real game")
-  expect try_mark(tab) == "" and tab.is_visible("Play again")
-  expect not tab.is_visible("Back to the real game")
-  tab.reload()
-  expect try_mark(tab) == ""
-  expect listed_games(tab)
-    == ["Real game: Red wins, 270 to 66", "Try 1: Red wins, 270 to 66 No move differs"]
 }

@@ -54,3 +54,10 @@ pub fn try_mark(tab: BrowserTab) -> Text { tab.texts(css(".try-mark")).join("") 
 pub fn listed_games(tab: BrowserTab) -> List<Text> { tab.texts(css(".game-list li")) }
 
 pub fn comparison(tab: BrowserTab) -> List<Text> { tab.texts(css(".comparison > *")) }
+
+// Game F is shown with this many tries, and is again after a reload.
+pub fn expect_f_is_kept(tab: BrowserTab, tries: Int) {
+  expect heading(tab) == "Blue wins, 276 to 260" and listed_games(tab).size == tries + 1
+  tab.reload()
+  expect heading(tab) == "Blue wins, 276 to 260" and listed_games(tab).size == tries + 1
+}

@@ -121,3 +121,12 @@ pub fn tap_at(tab: BrowserTab, x: F64, y: F64) {
 
   wait(1s)
 }
+
+// Presses the key on this control, and five more times wherever the focus goes, a second apart.
+pub fn press_slowly(tab: BrowserTab, control: Str, key: Str) {
+  tab.focus(control)
+  for _ in 0..6 {
+    tab.press(key)
+    wait(1s)
+  }
+}

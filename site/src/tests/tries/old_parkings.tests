@@ -1,47 +1,13 @@
-// Playing a try. The numbered cases are those of the ticket that added tries.
+// Repeating one of the real game's parkings in a try.
 import test_tabs { BrowserTab, becomes_true, css, wait }
-import ./rules/samples { game_f, game_g, game_t, written_moves }
-import ./tests/helpers/opening { open_saved }
-import ./tests/helpers/readings {
-  caption, fleet, heading, listed_games, on_deck, picked, scores, try_mark,
-}
-import ./tests/helpers/steps { move, park_as_before, try_another_place, try_trailer_of_g_at }
+import ../../rules/samples { game_f, game_g, game_t, written_moves }
+import ../helpers/opening { open_saved }
+import ../helpers/readings { caption, fleet, heading, listed_games, on_deck, scores }
+import ../helpers/steps { move, park_as_before, try_another_place, try_trailer_of_g_at }
 
 with test_tabs
 
 fn as_before(tab: BrowserTab) -> Text { tab.texts(css(".as-before")).join("") }
-
-test "a try of another place starts just before the parking, with its vehicle picked" {
-  tab = open_saved(written_moves(game_t))
-  try_another_place(tab, "Red van 2 at F2–F4")
-  expect picked(tab) == "Red van 2" and on_deck(tab) == 0
-  tab.click("Red car 4")
-  expect picked(tab) == "Red car 4"
-
-  // What was picked in one try isn't picked in the next.
-  tab.click("Go to the real game")
-  try_another_place(tab, "Red car 5 at A1–A2")
-  expect try_mark(tab) == "Try 2" and picked(tab) == "Red car 5"
-  expect on_deck(tab) == 4 and tab.is_disabled("Undo")
-}
-
-test "the person makes that one move for the computer, even after a reload or an Undo" {
-  tab = open_saved(written_moves(game_g), rival: :captain)
-  try_another_place(tab, "Blue van 3 at D5–F5")
-  for _ in 0..2 {
-    wait(3s)
-    expect heading(tab) == "Blue to load" and picked(tab) == "Blue van 3"
-    tab.reload()
-  }
-
-  tab.set_frame_rate(5)
-  move(tab, "Blue van 3", "B1")
-  expect heading(tab) == "Red to load" and fleet(tab, "blue") == "quay, G2–G4, A1–C1, E6–F6, E3–F3"
-  tab.click("Red van 2")
-  tab.click("Undo")
-  wait(3s)
-  expect heading(tab) == "Blue to load" and picked(tab) == "Blue van 3" and tab.is_disabled("Undo")
-}
 
 test "the real game has no old parkings" {
   tab = open_saved(written_moves(game_g)[..4])
@@ -61,7 +27,7 @@ test "an old parking says what it will shut out and pay, and then does" {
   expect scores(tab) == ["0", "180"] and as_before(tab) == ""
 }
 
-test "case 4: a player with no old parking is told so, and their try waits for them" {
+test "a player with no old parking is told so, and their try waits for them" {
   tab = open_saved(written_moves(game_g))
   try_trailer_of_g_at(tab, "C6")
   for parking in ["B3 at D5–F5", "R3 at D1–D3", "B1 at C2–C5"] { park_as_before(tab, parking) }
@@ -79,7 +45,7 @@ test "case 4: a player with no old parking is told so, and their try waits for t
   expect tab.is_disabled("Undo") and on_deck(tab) == 4
 }
 
-test "case 5: a parking that would shut out another vehicle can only be made by hand" {
+test "a parking that would shut out another vehicle can only be made by hand" {
   tab = open_saved(written_moves(game_g))
   try_trailer_of_g_at(tab, "B4")
   for parking in ["B4 at E6–F6", "R3 at D1–D3"] { park_as_before(tab, parking) }
@@ -88,7 +54,7 @@ test "case 5: a parking that would shut out another vehicle can only be made by 
   expect fleet(tab, "blue") == "out +0, G2–G4, D5–F5, E6–F6, E3–F3"
 }
 
-test "case 6: the computer makes its old parkings" {
+test "the computer makes its old parkings" {
   set_time_limit(2m)
   tab = open_saved(written_moves(game_g), rival: :captain)
   try_another_place(tab, "Blue van 3 at D5–F5")

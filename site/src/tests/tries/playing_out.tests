@@ -1,12 +1,10 @@
-// Playing a try out. The numbered cases are those of the ticket that added tries.
+// Play it out finishes a try.
 import test_tabs { BrowserTab, css, wait }
-import ./engine/opponent { Skill }
-import ./rules/samples { game_g, written_moves }
-import ./tests/helpers/opening { open_page, open_saved }
-import ./tests/helpers/readings { comparison, heading, listed_games, try_mark }
-import ./tests/helpers/steps {
-  new_game, play_from, play_it_out, try_another_place, try_trailer_of_g_at,
-}
+import ../../engine/opponent { Skill }
+import ../../rules/samples { game_g, written_moves }
+import ../helpers/opening { open_page, open_saved }
+import ../helpers/readings { comparison, heading, listed_games, try_mark }
+import ../helpers/steps { new_game, play_from, play_it_out, try_another_place, try_trailer_of_g_at }
 
 with test_tabs
 
@@ -16,7 +14,7 @@ fn parkings_in_order(tab: BrowserTab) -> List<Text> {
   tab.texts(css(".parkings tbody td:nth-child(2)"))
 }
 
-test "case 3: both sides make their old parkings, and then race as the bosun would" {
+test "both sides make their old parkings, and then race as the bosun would" {
   set_time_limit(2m)
   tab = open_saved(written_moves(game_g), rival: each(none, some(Skill.deckhand)))
   expect not tab.is_visible("Play it out")
