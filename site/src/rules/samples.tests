@@ -69,6 +69,23 @@ pub const game_s =
   "R4 A2–B2, B4 A3–B3, R5 H5–H6, B5 A4–A5, B5 C5–D5, R5 F2–G2, B5 D5–E5, R4 C2–D2, B5 E5–F5, "
     + "R5 ashore, B4 ashore, R4 ashore, B5 ashore"
 
+// In games B, C and D, as in S, the fourth parking shuts out the vans and trailers.
+
+// R5 is in the way both before and after it moves.
+pub const game_b =
+  "R4 A2–B2, B4 A3–B3, R5 F2–G2, B5 A4–A5, B4 C2–C3, R5 F2–F3, B4 C2–D2, R5 ashore, B4 ashore, "
+    + "R4 ashore, B5 F1–G1, B5 ashore"
+
+// R5 drives off, and comes back to where it parked.
+pub const game_c =
+  "R4 A2–B2, B4 A3–B3, R5 F2–G2, B5 A4–A5, B5 F5–G5, R5 D2–E2, B4 E4–E5, R5 F2–F3, B4 F1–G1, "
+    + "R5 F2–G2, B4 ashore, R5 ashore, B5 ashore, R4 ashore"
+
+// R4 stays where it parked while the others move.
+pub const game_d =
+  "R4 A2–B2, B4 A3–B3, R5 F2–G2, B5 A4–A5, B4 H1–H2, R5 D1–D2, B4 F3–G3, R5 F2–G2, B4 F3–F4, "
+    + "R5 ashore, B4 ashore, R4 ashore, B5 G2–H2, B5 ashore"
+
 // Red's van 2 waits behind Red's car 5 for the first eight rounds.
 pub const game_w =
   "R5 F2–G2, B4 G5–G6, R2 C2–E2, B3 B1–D1, R1 A3–A6, B5 B5–C5, R4 F3–G3, R4 F5–F6, B4 G4–G5, "

@@ -61,3 +61,6 @@ pub fn expect_f_is_kept(tab: BrowserTab, tries: Int) {
   tab.reload()
   expect heading(tab) == "Blue wins, 276 to 260" and listed_games(tab).size == tries + 1
 }
+
+// What the banner says of the most awkward parking.
+pub fn banner_naming(tab: BrowserTab) -> List<Text> { tab.texts(css(".banner p, .banner button")) }

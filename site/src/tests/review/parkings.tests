@@ -1,45 +1,85 @@
-// Which delays the review counts against a parking.
-import test_tabs { BrowserTab, css, wait }
-import ./engine/chart { Chart }
-import ./review/delays { Delay, find_delays }
-import ./review/tally { most_awkward }
-import ./rules/deck { Deck }
-import ./rules/fleet { Vehicle, all_vehicles, name_of, owner_of }
-import ./rules/history { History }
-import ./rules/samples { game_s, game_t, random_ending, random_history, written_moves }
-import ./tests/helpers/opening { open_saved }
-import ./tests/helpers/readings {
-  caption, findings, heading, is_marked, parking_rows, picked_bar, story,
+// Which delays count against a parking, in its row of the table and in its story.
+import test_tabs { css, wait }
+import ../../engine/chart { Chart }
+import ../../review/delays { Delay, find_delays }
+import ../../rules/deck { Deck }
+import ../../rules/fleet { Vehicle, all_vehicles, name_of, owner_of }
+import ../../rules/history { History }
+import ../../rules/samples {
+  game_b, game_c, game_r, game_s, game_t, game_v, game_w, random_history, written_moves,
 }
-import ./words { place_name, short_name }
+import ../../words { place_name, short_name }
+import ../helpers/opening { open_saved }
+import ../helpers/readings {
+  banner_naming, caption, findings, heading, is_marked, on_deck, parking_rows, picked_bar, story,
+}
 
 with test_tabs
 
-// In each game, the fourth parking shuts out the vans and trailers.
+test "the parkings are ranked by how often they held the rival up, and each can be replayed" {
+  tab = open_saved(written_moves(game_r))
+  tab.click("Parkings")
 
-// R5 is in the way both before and after it moves.
-const game_b =
-  "R4 A2–B2, B4 A3–B3, R5 F2–G2, B5 A4–A5, B4 C2–C3, R5 F2–F3, B4 C2–D2, R5 ashore, B4 ashore, "
-    + "R4 ashore, B5 F1–G1, B5 ashore"
+  // Red's van 2 blocked Blue's van 2 for four rounds and van 3 for three, and Red's own van 3 for
+  // four. Red's trailer was in the way of Blue's trailer and both vans in rounds 1 and 2. It was in
+  // the way of Red's own van 2 in those rounds too, and of van 3 in the first.
+  expect tab.texts(css("tbody tr:first-child td")) == ["5", "R2 F5–H5", "7", "4"]
+  expect tab.texts(css("tbody tr:nth-child(2) td")) == ["9", "R1 C3–F3", "6", "3"]
+  expect tab.count(css("tbody tr")) == 10
 
-// R5 drives off, and comes back to where it parked.
-const game_c =
-  "R4 A2–B2, B4 A3–B3, R5 F2–G2, B5 A4–A5, B5 F5–G5, R5 D2–E2, B4 E4–E5, R5 F2–F3, B4 F1–G1, "
-    + "R5 F2–G2, B4 ashore, R5 ashore, B5 ashore, R4 ashore"
+  // Blue's car 4 was in Blue's way too in round 1, so their next round is another wait.
+  tab.click("Red trailer 1 at C3–F3")
+  wait(2s)
+  expect findings(tab) == [
+    "On move 9, Red trailer 1 parked at C3–F3",
+    "R2 waited for it in rounds 1–2",
+    "R3 waited for it in round 1",
+    "B1 waited for it in rounds 1, 2",
+    "B2 waited for it in rounds 1, 2",
+    "B3 waited for it in rounds 1, 2",
+  ]
+}
 
-// R4 stays where it parked while the others move.
-const game_d =
-  "R4 A2–B2, B4 A3–B3, R5 F2–G2, B5 A4–A5, B4 H1–H2, R5 D1–D2, B4 F3–G3, R5 F2–G2, B4 F3–F4, "
-    + "R5 ashore, B4 ashore, R4 ashore, B5 G2–H2, B5 ashore"
+test "a delay leads to a parking, and that to the delays that it caused" {
+  tab = open_saved(written_moves(game_r))
+  tab.click("Red car 5, held up in round 1")
+  tab.click("parking on move 4")
+  wait(2s)
+  expect on_deck(tab) == 4
+  expect findings(tab) == ["On move 4, Blue car 5 parked at G3–H3", "R5 waited for it in round 1"]
+  expect tab.attribute(css(".route"), "d").map(path => path.ends_with("L650 250L750 250")) == true
 
-fn banner_naming(tab: BrowserTab) -> List<Text> { tab.texts(css(".banner p, .banner button")) }
+  tab.click("Red car 5 in round 1")
+  expect findings(tab)[0] == "In round 1, Red car 5 was held up by"
+}
 
-test "no parking is the most awkward if every delay came after its blocker had moved" {
-  tab = open_saved(written_moves(game_s))
-  expect heading(tab) == "Red wins, 270 to 66"
-  expect tab.texts(css(".banner strong")) == ["Well dispatched, Red!"]
-  expect banner_naming(tab) == []
-  expect parking_rows(tab) == ["R4 A2–B2 0 0", "B4 A3–B3 0 0", "R5 H5–H6 0 0", "B5 A4–A5 0 0"]
+test "a parking's story links to each wait, and its figures still count rounds" {
+  tab = open_saved(written_moves(game_w))
+  expect tab.texts(css(".banner p"))
+    == ["The most awkward parking was Red car 5 at F2–G2. It held Blue up 9 times."]
+  expect parking_rows(tab)[0] == "R5 F2–G2 9 14"
+  expect story(tab, "Red car 5 at F2–G2") == [
+    "R1 waited for it in rounds 5, 8",
+    "R2 waited for it in rounds 1–8",
+    "R4 waited for it in rounds 4, 6–8",
+    "B4 waited for it in rounds 3, 4–5, 7",
+    "B5 waited for it in rounds 1, 2, 4, 6–7",
+  ]
+  expect tab.texts(css(".findings li:nth-child(4) button")) == ["3", "4–5", "7"]
+
+  tab.click("Blue car 4 in rounds 4–5")
+  expect tab.is_visible("14 / 39")
+  expect findings(tab) == [
+    "In rounds 4–5, Blue car 4 was held up by",
+    "R5 was still there from its parking on move 1",
+    "B5 drove there in round 3, after its parking on move 6",
+  ]
+}
+
+test "a parking's story splits a wait at a new route, and at its vehicle's first move" {
+  tab = open_saved(written_moves(game_v))
+  expect story(tab, "Red car 4 at B2–B3").filter(it => it.starts_with("B2") or it.contains("After"))
+    == ["B2 waited for it in rounds 1, 2, 3", "After it moved", "B2 waited for it in rounds 4, 5"]
 }
 
 test "a parking with no delay against it says so, and still leads to its vehicle's later delays" {
@@ -85,17 +125,6 @@ test "a parking's story has its own waits first, and the later ones apart" {
   ]
 }
 
-test "a wait goes on if its blockers move and are still in the way, and its story says so" {
-  tab = open_saved(written_moves(game_b))
-  tab.click("Red car 4, held up in rounds 1–2")
-  expect tab.texts(css(".findings :is(h3, li, p)")) == [
-    "In rounds 1–2, Red car 4 was held up by",
-    "R5 was still there from its parking on move 3",
-    "B4 drove there in round 1, after its parking on move 2",
-    "The deck shows round 1. R5 and B4 then moved, but stayed in the way.",
-  ]
-}
-
 test "each part of a wait that the blocker's first move divides leads to its own rounds" {
   tab = open_saved(written_moves(game_c))
   (round, moves, line) = each(
@@ -122,16 +151,6 @@ test "a vehicle that comes back to where it parked has still moved" {
     "R4 waited for it in rounds 2, 3, 4",
     "B5 waited for it in round 4",
   ]
-}
-
-test "a parking counts for as long as its vehicle stays put, and a tie goes to the earlier one" {
-  tab = open_saved(written_moves(game_d))
-  expect banner_naming(tab) == [
-    "The most awkward parking was Red car 4 at A2–B2. It held Blue up 1 time.",
-    "See that parking",
-  ]
-  expect parking_rows(tab) == ["R4 A2–B2 1 0", "R5 F2–G2 1 1", "B4 A3–B3 0 0", "B5 A4–A5 0 0"]
-  expect story(tab, "Red car 4 at A2–B2") == ["B5 waited for it in round 3"]
 }
 
 // B3 stands on one of R5's equally blocked ways ashore, but not on the one that's shown.
@@ -195,20 +214,4 @@ test "in any game, a parking's row and story blame it for just the delays before
     if not later.is_empty() { lines += ["After it moved"] + wait_lines(later) }
     expect story(tab, "{name_of(vehicle)} at {place_name(pose)}") == lines
   }
-}
-
-test "however a game ends, the page names its most awkward parking once, and leads to its story" {
-  set_time_limit(2m)
-  ferry = each(Deck.puffin, Deck.selkie, Deck.fulmar)
-  history = random_ending(ferry, each(false, true))
-  worst = most_awkward(history, find_delays(Chart(ferry), history)) else panic("no delays")
-  (name, rival) = (name_of(worst.vehicle), owner_of(worst.vehicle).rival().title)
-  times = worst.rival_delays.with_noun("time", "times")
-
-  tab = open_saved(history.moves, ferry)
-  expect tab.texts(css("p")).filter(text => text.contains("awkward"))
-    == ["The most awkward parking was {name} at {worst.place}. It held {rival} up {times}."]
-  tab.click("See that parking")
-  wait(2s)
-  expect tab.texts(css(".findings h3")) == ["On move {worst.move}, {name} parked at {worst.place}"]
 }
