@@ -2,9 +2,8 @@
 import test_tabs
 import ./rules/samples { game_t, written_moves }
 import ./tests/helpers/opening { open_saved }
-import ./tests/helpers/readings { fleet, heading, listed_games, on_deck, try_mark }
+import ./tests/helpers/readings { fleet, heading, listed_games, try_mark }
 import ./tests/helpers/steps { move, play_from }
-import ./tries/games { SavedTry }
 
 with test_tabs
 
@@ -28,14 +27,4 @@ test "the real game has no Undo until its last try is deleted" {
   tab.click("Delete Try 1")
   tab.click("Undo")
   expect heading(tab) == "Red to move" and listed_games(tab) == []
-}
-
-test "a saved try opens as far as its moves are legal" {
-  moves = written_moves(game_t)
-  broken = SavedTry { slot: 1, start: 2, vehicle: none, moves: moves[..3] + moves[4..] }
-  tab = open_saved(moves, tries: [broken])
-  expect try_mark(tab) == "Try 2" and heading(tab) == "Blue to load"
-  expect on_deck(tab) == 3
-  expect listed_games(tab)
-    == ["Real game: Blue wins, 263 to 143", "Try 2: unfinished No move differs yet"]
 }

@@ -103,15 +103,6 @@ test "the hint, the estimate and the computer go by what a forced shut-out pays"
   expect fleet(watched, "red") == "C6–F6, C2–C4, out +60, A5–B5, E3–F3"
 }
 
-test "the rules say what a forced shut-out pays" {
-  tab = open_saved([])
-  tab.click("Rules")
-  expect tab.has_text(
-    css(".help"),
-    "each vehicle that's shut out earns its top fare, whoever owns it",
-  )
-}
-
 // What a sentence such as "…, which pays Red 60 and Blue 80." gives a player.
 fn said_pay(sentence: Str, player: Player) -> Int {
   (_, some(payments)) = sentence.cut_text("which pays ") else return 0

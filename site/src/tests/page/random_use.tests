@@ -1,6 +1,7 @@
+// Clicks and keys at random.
 import test_tabs { css, wait }
-import ./rules/samples { full_load, random_history }
-import ./tests/helpers/opening { open_saved, tries_of }
+import ../../rules/samples { full_load, random_history }
+import ../helpers/opening { open_saved, tries_of }
 
 with test_tabs
 

@@ -1,9 +1,9 @@
 // One press of a key or a button makes one move, or takes back one.
 import test_tabs { BrowserTab, css, wait }
-import ./rules/samples { full_load, game_g, random_history, written_moves }
-import ./tests/helpers/opening { open_saved, open_with_tries, tries_of }
-import ./tests/helpers/readings { heading, listed_games, on_deck, scores, try_mark }
-import ./tests/helpers/steps { hold, play_from }
+import ../../rules/samples { full_load, game_g, random_history, written_moves }
+import ../helpers/opening { open_saved, open_with_tries, tries_of }
+import ../helpers/readings { heading, listed_games, on_deck, scores, try_mark }
+import ../helpers/steps { hold, play_from }
 
 with test_tabs
 

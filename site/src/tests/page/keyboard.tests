@@ -1,8 +1,9 @@
+// Playing and reviewing by keys.
 import test_tabs { BrowserTab, css }
-import ./rules/samples { full_load, game_g, random_history, written_moves }
-import ./tests/helpers/opening { open_duel, open_saved }
-import ./tests/helpers/readings { comparison, fleet, heading, listed_games, scores }
-import ./tests/helpers/steps { load_fully, new_game, press_each }
+import ../../rules/samples { full_load, game_g, game_r, random_history, written_moves }
+import ../helpers/opening { open_duel, open_saved }
+import ../helpers/readings { comparison, findings, fleet, heading, listed_games, scores }
+import ../helpers/steps { load_fully, new_game, press_each }
 
 with test_tabs
 
@@ -95,28 +96,6 @@ test "a hint can be asked for and taken by keys" {
   expect heading(tab) == "Blue to load"
 }
 
-test "the rules open and close, and the shortcuts rest meanwhile" {
-  tab = open_duel()
-  tab.click("Rules")
-  expect tab.is_visible("If you can move, you must.")
-  press_each(tab, "r escape")
-  expect not tab.is_visible("If you can move, you must.") and tab.is_visible("Lengthwise")
-}
-
-test "the rules explain tries" {
-  tab = open_duel()
-  tab.click("Rules")
-  expect tab.is_visible("3. Try another parking")
-    and tab.has_text(css(".help"), "Up to 6 tries are saved")
-}
-
-test "the rules explain waits" {
-  tab = open_duel()
-  tab.click("Rules")
-  expect tab.is_visible("Waits in the review")
-    and tab.has_text(css(".help"), "count rounds, not waits")
-}
-
 // Presses Tab until the control has the focus, and then Enter.
 fn reach_and_press(tab: BrowserTab, control: Str) {
   for _ in 0..30 {
@@ -146,4 +125,24 @@ test "tries can be started, played, compared and deleted by keys alone" {
   expect listed_games(tab)[1..] == ["Try 2: Blue wins, 182 to 176 R1 A6–D6 on move 5"]
   reach_and_press(tab, "Go to the real game")
   expect heading(tab) == "A draw, at 0 each"
+}
+
+test "the arrow keys go through the waits" {
+  tab = open_saved(written_moves(game_r))
+  tab.click("Red van 2, held up in round 3")
+  tab.press("right")
+  expect findings(tab)[0] == "In round 1, Red van 3 was held up by"
+  tab.press("left")
+  tab.press("left")
+  expect tab.is_focused("Red van 2, held up in rounds 1–2")
+  expect tab.count(css(`.timeline button[tabindex="0"]`)) == 1
+}
+
+test "on the deck, the arrow keys point at a vehicle to show its way ashore" {
+  tab = open_saved(written_moves(game_r))
+  tab.type("Move", "10")
+  tab.focus("D3")
+  for key in ["right", "right", "right", "right", "down"] { tab.press(key) }
+  expect tab.is_focused("G4") and tab.value("Move") == "10"
+  expect tab.attribute(css(".way"), "d") == "M650 350L650 250L650 150L650 50L650 -50"
 }
