@@ -1,11 +1,20 @@
-// Play again asks before it discards a try.
+// Play again starts a new game, and asks before it discards a try.
 import test_tabs { BrowserTab, css, wait }
-import ./rules/samples { game_f }
-import ./tests/helpers/opening { open_finished_try_of_f, open_page, open_with_tries }
-import ./tests/helpers/readings { expect_f_is_kept, heading, listed_games }
-import ./tests/helpers/steps { move, new_game, play_from, press_slowly, tap_at }
+import ../../rules/samples { game_f, game_r, written_moves }
+import ../helpers/opening { open_finished_try_of_f, open_page, open_saved, open_with_tries }
+import ../helpers/readings { expect_f_is_kept, heading, listed_games, on_deck }
+import ../helpers/steps { move, new_game, play_from, press_slowly, tap_at }
 
 with test_tabs
+
+test "playing again from the middle of a review starts with an empty deck" {
+  tab = open_saved(written_moves(game_r))
+  tab.type("Move", "11")
+  tab.click("Next move")
+  tab.click("Play again")
+  wait(2s)
+  expect heading(tab) == "Red to load" and on_deck(tab) == 0
+}
 
 fn open_f_with_tries(count: Size) -> BrowserTab {
   tab = open_with_tries(game_f, count)

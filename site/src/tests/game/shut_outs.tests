@@ -1,14 +1,15 @@
 // What a shut-out pays, and what the page says of it.
 import test_tabs { BrowserTab, css, wait }
-import ./engine/opponent { Skill }
-import ./rules/deck { Deck }
-import ./rules/fleet as fleets { Player, name_of }
-import ./rules/samples {
+import ../../engine/opponent { Skill }
+import ../../rules/deck { Deck }
+import ../../rules/fleet as fleets { Player, name_of }
+import ../../rules/samples {
   careless_loading, newly_shut_out, room_for_a_van, tight_deck, wall, written_moves,
 }
-import ./tests/helpers/opening { open_saved }
-import ./tests/helpers/readings { advice, fleet, heading, lane, scores }
-import ./words { place_name, square_name }
+import ../../words { place_name, square_name }
+import ../helpers/opening { open_duel, open_saved }
+import ../helpers/readings { advice, fleet, heading, lane, scores }
+import ../helpers/steps { move }
 
 with test_tabs
 
@@ -25,6 +26,21 @@ fn park(tab: BrowserTab, vehicle: Str, square: Str) {
   point(tab, vehicle, square)
   tab.click(square)
   wait(2s)
+}
+
+test "a parking that shuts vehicles out is warned of, and then paid for" {
+  tab = open_duel()
+  move(tab, "Red car 4", "A2")
+  move(tab, "Blue car 4", "A3")
+  tab.click("Lengthwise")
+  tab.click("Red car 5")
+  tab.hover("A4")
+  expect advice(tab) == "Parking here shuts out 7 vehicles, which pays Blue 240."
+  tab.click("A4")
+  wait(2s)
+  expect tab.is_visible("Red shut out 7 vehicles, which pays Blue 240.")
+  expect scores(tab) == ["0", "240"]
+  expect fleet(tab, "blue") == "out +80, out +60, out +60, A3–B3, out +40"
 }
 
 test "after a wall, each vehicle that's shut out earns its top fare" {

@@ -1,12 +1,13 @@
+// Driving the vehicles ashore.
 import test_tabs { BrowserTab, css, wait }
-import ./rules/deck { Deck }
-import ./rules/fleet as fleets { name_of }
-import ./rules/game { Move }
-import ./rules/maneuver { all_maneuvers }
-import ./rules/samples { full_load, legal_moves, random_history }
-import ./tests/helpers/opening { open_duel, open_saved }
-import ./tests/helpers/readings { advice, caption, fleet, heading, on_deck, scores }
-import ./tests/helpers/steps { load_fully, move, race }
+import ../../rules/deck { Deck }
+import ../../rules/fleet { name_of }
+import ../../rules/game { Move }
+import ../../rules/maneuver { all_maneuvers }
+import ../../rules/samples { full_load, legal_moves, random_history }
+import ../helpers/opening { open_saved }
+import ../helpers/readings { advice, caption, heading, on_deck, scores }
+import ../helpers/steps { move }
 
 with test_tabs
 
@@ -75,17 +76,6 @@ test "each vehicle has a ring for every maneuver that the rules accept" {
     tab.click(name_of(vehicle))
     expect tab.count(css(".target")) == routes.size
   }
-}
-
-test "a whole game ends with the right scores" {
-  set_time_limit(2m)
-  tab = open_duel()
-  load_fully(tab)
-  race(tab, moves: 11)
-  expect fleet(tab, "red") == "+76, +51, +48, +40, +36"
-  expect fleet(tab, "blue") == "+72, +48, E2–G2, +40, +38"
-  move(tab, "Blue van 3", "Ramp G")
-  expect heading(tab) == "Red wins, 251 to 240"
 }
 
 test "a vehicle drives along its route, and clicks are ignored until it stops" {

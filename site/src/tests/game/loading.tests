@@ -1,7 +1,8 @@
+// Parking the vehicles.
 import test_tabs { css, wait }
-import ./tests/helpers/opening { open_duel, open_touch_screen }
-import ./tests/helpers/readings { advice, fleet, heading, scores }
-import ./tests/helpers/steps { load_fully, move, new_game }
+import ../helpers/opening { open_duel, open_touch_screen }
+import ../helpers/readings { fleet, heading }
+import ../helpers/steps { load_fully, move, new_game }
 
 with test_tabs
 
@@ -44,21 +45,6 @@ test "clicking a square that's taken or out of reach does nothing" {
   tab.click(each("G2", "H1"))
   wait(2s)
   expect heading(tab) == "Red to load" and fleet(tab, "red") == "G1–G4, quay, quay, quay, quay"
-}
-
-test "a parking that shuts vehicles out is warned of, and then paid for" {
-  tab = open_duel()
-  move(tab, "Red car 4", "A2")
-  move(tab, "Blue car 4", "A3")
-  tab.click("Lengthwise")
-  tab.click("Red car 5")
-  tab.hover("A4")
-  expect advice(tab) == "Parking here shuts out 7 vehicles, which pays Blue 240."
-  tab.click("A4")
-  wait(2s)
-  expect tab.is_visible("Red shut out 7 vehicles, which pays Blue 240.")
-  expect scores(tab) == ["0", "240"]
-  expect fleet(tab, "blue") == "out +80, out +60, out +60, A3–B3, out +40"
 }
 
 test "a finger's first tap shows the place, and its second parks there" {

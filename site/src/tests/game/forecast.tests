@@ -1,7 +1,8 @@
+// Who blocks whom, the estimate, the search and hints.
 import test_tabs { BrowserTab, css, wait }
-import ./tests/helpers/opening { open_duel, open_touch_screen }
-import ./tests/helpers/readings { advice, fleet, on_deck }
-import ./tests/helpers/steps { load_fully, move, race }
+import ../helpers/opening { open_duel, open_touch_screen }
+import ../helpers/readings { advice, fleet, on_deck }
+import ../helpers/steps { load_fully, move, race }
 
 with test_tabs
 
