@@ -1,7 +1,7 @@
 // Parking the vehicles.
 import test_tabs { css, wait }
 import ../helpers/opening { open_duel, open_touch_screen }
-import ../helpers/readings { fleet, heading }
+import ../helpers/readings { empty_fleet, fleet, heading, on_deck, signboard }
 import ../helpers/steps { load_fully, move, new_game }
 
 with test_tabs
@@ -68,4 +68,26 @@ test "each ferry's exit is drawn against the squares that lead to it" {
   (left, right) = (tab.bounding_box(first), tab.bounding_box(last))
   expect (sill.x - left.x).abs() < 2.0 and (sill.x + sill.width - right.x - right.width).abs() < 2.0
   expect (sill.y - left.y).abs() < 1.1 * left.height
+}
+
+test "the opening banner gives way to the pointer, and the signboard counts the queue" {
+  tab = open_duel()
+  expect tab.is_visible("Pack the deck, then race off it")
+  expect signboard(tab) == ["Loading", "10 to go"]
+  tab.hover("D3")
+  expect not tab.is_visible("Pack the deck, then race off it") and tab.is_visible("Park at C3–F3")
+  tab.click("D3")
+  wait(2s)
+  expect signboard(tab) == ["Loading", "9 to go"]
+}
+
+test "a right-click rotates the vehicle, and parks nothing" {
+  tab = open_duel()
+  tab.hover("D3")
+  for (offer, button) in [("Park at D2–D5", "Crosswise"), ("Park at C3–F3", "Lengthwise")] {
+    tab.right_click("D3")
+    wait(2s)
+    expect tab.is_visible(offer) and tab.is_visible(button)
+    expect on_deck(tab) == 0 and fleet(tab, "red") == empty_fleet
+  }
 }

@@ -1,11 +1,22 @@
 // Play again starts a new game, and asks before it discards a try.
 import test_tabs { BrowserTab, css, wait }
-import ../../rules/samples { game_f, game_r, written_moves }
+import ../../rules/samples { game_f, game_r, random_history, written_moves }
 import ../helpers/opening { open_finished_try_of_f, open_page, open_saved, open_with_tries }
-import ../helpers/readings { expect_f_is_kept, heading, listed_games, on_deck }
+import ../helpers/readings { empty_fleet, expect_f_is_kept, fleet, heading, listed_games, on_deck }
 import ../helpers/steps { move, new_game, play_from, press_slowly, tap_at }
 
 with test_tabs
+
+test "Play again keeps the ferry, the rival and the person's side" {
+  tab = open_saved(random_history(:selkie, 0).moves, :selkie, rival: :bosun, side: :blue)
+  tab.click("Play again")
+  expect heading(tab) == "The bosun is thinking…" and on_deck(tab) == 0
+  wait(3s)
+  expect tab.texts(css(".ship-name")) == ["SELKIE"]
+  expect tab.texts(css(".dispatcher .badge")) == ["Bosun", "You"]
+  expect heading(tab) == "Blue to load" and on_deck(tab) == 1
+  expect fleet(tab, "red") != empty_fleet and fleet(tab, "blue") == empty_fleet
+}
 
 test "playing again from the middle of a review starts with an empty deck" {
   tab = open_saved(written_moves(game_r))

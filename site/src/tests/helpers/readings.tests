@@ -64,3 +64,5 @@ pub fn expect_f_is_kept(tab: BrowserTab, tries: Int) {
 
 // What the banner says of the most awkward parking.
 pub fn banner_naming(tab: BrowserTab) -> List<Text> { tab.texts(css(".banner p, .banner button")) }
+
+pub fn signboard(tab: BrowserTab) -> List<Text> { tab.texts(css(".signboard > *")) }

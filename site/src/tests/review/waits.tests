@@ -4,7 +4,10 @@ import ../../engine/chart { Chart }
 import ../../review/delays { find_delays }
 import ../../review/waits { waits_in }
 import ../../rules/fleet { all_vehicles, name_of }
-import ../../rules/samples { full_deck, game_b, game_r, game_s, game_v, game_w, random_ending, random_history, written_moves }
+import ../../rules/samples {
+  full_deck, game_b, game_f, game_r, game_s, game_v, game_w, random_ending, random_history,
+  written_moves,
+}
 import ../../words { rounds_name }
 import ../helpers/opening { open_finished_try_of_s, open_saved }
 import ../helpers/readings { findings, heading, is_marked, lane, on_deck, picked_bar, try_mark }
@@ -53,6 +56,12 @@ test "a gridlock is explained, down to who each stuck vehicle was waiting for" {
     [_, fare, .., blockers] = lane(tab, name_of(vehicle)) else panic("an empty lane")
     expect fare == "stuck" and blockers.to_int() is some(1..=9)
   }
+}
+
+test "the chart numbers each round of a short race, and the odd ones of a long race" {
+  (game, numbers) = each((game_f, "1,2,3,4,5,6"), (game_w, "1,,3,,5,,7,,9,,11,,13,,15,,17,"))
+  tab = open_saved(written_moves(game))
+  expect tab.texts(css(".rounds span")).join(",") == "Round,{numbers}"
 }
 
 test "the chart has one bar for each wait" {

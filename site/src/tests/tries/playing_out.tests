@@ -1,9 +1,9 @@
 // Play it out finishes a try.
 import test_tabs { BrowserTab, css, wait }
 import ../../engine/opponent { Skill }
-import ../../rules/samples { game_g, written_moves }
+import ../../rules/samples { game_g, game_w, written_moves }
 import ../helpers/opening { open_page, open_saved }
-import ../helpers/readings { comparison, heading, listed_games, try_mark }
+import ../helpers/readings { comparison, heading, listed_games, signboard, try_mark }
 import ../helpers/steps { new_game, play_from, play_it_out, try_another_place, try_trailer_of_g_at }
 
 with test_tabs
@@ -85,4 +85,32 @@ test "another tab's computer doesn't call off playing out, wherever its move fal
   play_it_out(tab)
   expect tab.is_visible("Back to the real game") and heading(other) == heading(tab)
   expect other.value("Move") == tab.value("Move")
+}
+
+fn open_w_being_played_out() -> BrowserTab {
+  tab = open_saved(written_moves(game_w))
+  play_from(tab, 7)
+  tab.click("Play it out")
+  wait(5ms)
+  expect heading(tab) == "Playing it out…"
+  tab
+}
+
+test "with no move of yours to take back, Undo doesn't call off playing out" {
+  set_time_limit(2m)
+  tab = open_w_being_played_out()
+  expect tab.is_disabled("Undo")
+  tab.press("u")
+  expect heading(tab) == "Playing it out…"
+  wait(1s)
+  expect heading(tab) == "Blue wins, 228 to 149" and tab.is_visible("26 / 26")
+}
+
+test "a reload calls off playing out, and keeps none of its moves" {
+  set_time_limit(2m)
+  tab = open_w_being_played_out()
+  tab.reload()
+  wait(1s)
+  expect heading(tab) == "Red to move" and signboard(tab)[0] == "Round 1"
+  expect listed_games(tab)[1..] == ["Try 1: unfinished No move differs yet"]
 }

@@ -1,7 +1,7 @@
 // The deck can be seen and played on, in any window of at least 320 by 256.
 import test_tabs { BrowserTab, css }
 import ../../rules/deck { Deck }
-import ../../rules/samples { race_start, random_ending }
+import ../../rules/samples { game_f, race_start, random_ending, written_moves }
 import ../helpers/opening { open_duel, open_page, open_saved, tries_of }
 import ../helpers/readings { findings, heading, story }
 import ../helpers/steps { move, new_game }
@@ -44,6 +44,24 @@ test "in a small window that's wider than it's tall, game F can be played and re
   expect heading(tab) == "Red to load"
 }
 
+// A window's width and height, a square's width in it, and whether the panel is below the deck.
+const measurements = [
+  (320, 256, 20.9, true), (320, 320, 16.0, true), (320, 640, 28.5, true), (538, 399, 26.0, true),
+  (539, 256, 16.0, false), (896, 414, 44.3, false), (897, 600, 38.0, false),
+]
+
+test "each layout gives the squares their size, and puts the panel below or beside the deck" {
+  set_time_limit(2m)
+  tab = open_saved(written_moves(game_f)[..3])
+  for (width, height, square, is_below) in measurements {
+    tab.resize(width, height)
+    expect (tab.bounding_box("D3").width - square).abs() <= 0.1
+    (stage, panel) = (tab.bounding_box(css(".stage")), tab.bounding_box(css(".panel")))
+    expect (panel.y >= stage.y + stage.height) == is_below
+    expect (panel.x >= stage.x + stage.width) == not is_below
+  }
+}
+
 // Each side of every width and height at which the layout changes, and some between.
 const widths = [320, 400, 538, 539, 690, 896, 897]
 const heights = [256, 320, 399, 400, 538, 897]
@@ -73,11 +91,11 @@ test "on a phone, every square is on the screen, large enough, and clear of the 
   new_game(tab, [each("Puffin", "Selkie")])
   expect not tab.overflows_horizontally(css("html"))
 
-  signboard = tab.bounding_box(css(".signboard"))
+  sign = tab.bounding_box(css(".signboard"))
   for corner in ["A1", "H1", "A6", "H6"] {
     box = tab.bounding_box(corner)
     expect box.x >= 0.0 and box.x + box.width <= 390.0 and box.width >= 32.0
-    expect not box.overlaps(signboard)
+    expect not box.overlaps(sign)
   }
 }
 
