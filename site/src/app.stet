@@ -10,6 +10,7 @@ import ./play/prompt { Prompt }
 import ./play/scoreboard { Scoreboard }
 import ./review/review_panel { ReviewPanel }
 import ./session
+import ./session/playback
 import ./stage { Stage }
 import ./tries/game_list { GameList }
 import ./tries/games { Games }
@@ -42,7 +43,7 @@ view Page() {
     <Stage/>
     <div class="panel">
       if session.games.has_tries() { <TryBar/> }
-      if session.is_reviewing {
+      if playback.is_reviewing {
         <ReviewPanel/>
       } else {
         <Prompt/>

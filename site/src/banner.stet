@@ -3,16 +3,17 @@ import ./play/controls
 import ./review/awkward_parking { AwkwardParking }
 import ./review/inquiry
 import ./session
+import ./session/playback
 
 pub view Banner() {
-  if session.moment == 0 and session.takes_moves and controls.aim is none {
+  if playback.moment == 0 and session.takes_moves and controls.aim is none {
     <div class="banner">
       <strong>"Pack the deck, then race off it"</strong>
       <p>
         "The sooner a vehicle is ashore, the more it earns. Pick a square to park your first one."
       </p>
     </div>
-  } else if session.game.phase == :over and not session.game.is_gridlocked() {
+  } else if playback.game.phase == :over and not playback.game.is_gridlocked() {
     <Finale/>
   }
 }
@@ -25,7 +26,7 @@ view Finale() {
 }
 
 fn cheer() -> Text {
-  winner = session.game.winner() else return "Honors even"
+  winner = playback.game.winner() else return "Honors even"
   if session.setup.skill is none { return "Well dispatched, {winner.title}!" }
   if session.setup.computer_for(winner) is some(skill) {
     "The {skill.name} wins"

@@ -13,17 +13,18 @@ import ./scene/motion { stance_during }
 import ./scene/ship { Ship, view_box }
 import ./scene/track { Stance, standing_at }
 import ./scene/vehicles { Figure }
-import ./session
+import ./session/animation
+import ./session/playback
 
 pub view Board() {
-  live ferry = session.game.position.layout.deck
+  live ferry = playback.game.position.layout.deck
   live escape = inquiry.delay?.escape else advisor.shown
 
   <svg class="board" viewBox={view_box(@ferry)} role="group" aria-label="The deck">
     <g aria-hidden="true">
       <Ship
         ferry={@ferry}
-        has_crossed={session.game.phase != :loading and inquiry.parking is none}
+        has_crossed={playback.game.phase != :loading and inquiry.parking is none}
       />
       if @escape is some(escape) { <EscapeFloor escape={escape}/> }
       <Traffic/>
@@ -35,8 +36,8 @@ pub view Board() {
         </g>
       }
       if controls.vehicle is some(vehicle) {
-        <g class={session.game.turn.name}>
-          if session.game.phase == :loading {
+        <g class={playback.game.turn.name}>
+          if playback.game.phase == :loading {
             <ParkingMarks vehicle={vehicle}/>
           } else {
             <RaceMarks vehicle={vehicle}/>
@@ -53,8 +54,8 @@ pub view Board() {
 view Traffic() {
   <g class="traffic">
     for vehicle in all_vehicles {
-      if session.driving?.vehicle == vehicle { continue }
-      pose = session.game.position.layout.pose_of(vehicle) else continue
+      if playback.drive?.vehicle == vehicle { continue }
+      pose = playback.game.position.layout.pose_of(vehicle) else continue
       <Figure
         class.leaving={controls.aim?.drive.vehicle == vehicle}
         vehicle={vehicle}
@@ -63,12 +64,12 @@ view Traffic() {
       />
     }
   </g>
-  if session.driving is some(drive) {
+  if playback.drive is some(drive) {
     <Figure
       class="moving"
-      class.fading={goes_ashore(drive.route) and session.progress > 0.7}
+      class.fading={goes_ashore(drive.route) and animation.progress > 0.7}
       vehicle={drive.vehicle}
-      stance={stance_during(drive, session.progress)}
+      stance={stance_during(drive, animation.progress)}
     />
   }
 }
@@ -87,10 +88,10 @@ view ParkingMarks(vehicle: Vehicle) {
 }
 
 view RaceMarks(vehicle: Vehicle) {
-  fare = session.game.fare() * length_of(vehicle)
+  fare = playback.game.fare() * length_of(vehicle)
 
   for movable in controls.movable {
-    pose = session.game.position.layout.pose_of(movable) else continue
+    pose = playback.game.position.layout.pose_of(movable) else continue
     <Outline class.ready={movable != vehicle} pose={pose}/>
   }
   if controls.aim is some(aim) {

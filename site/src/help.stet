@@ -4,7 +4,7 @@ import widgets/shortcuts
 import ./keys
 import ./rules/fares { top_fare }
 import ./rules/position { detours_each }
-import ./session
+import ./session/playback
 import ./tries/games { max_tries }
 
 pub view HelpDialog(on.close) {
@@ -98,7 +98,7 @@ pub view HelpDialog(on.close) {
     </ul>
     <details>
       <summary>"Keyboard"</summary>
-      if session.is_reviewing {
+      if playback.is_reviewing {
         <p>"Tab to the deck, and the arrow keys point at a vehicle to show its way ashore."</p>
       } else {
         <p>"Enter presses the square that you're pointing at."</p>

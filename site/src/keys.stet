@@ -4,10 +4,11 @@ import ./advice/advisor
 import ./play/controls
 import ./rules/geometry { Heading }
 import ./session
+import ./session/playback
 
 pub type Order = aim(Heading) | next_vehicle | rotate | hint | undo | previous_move | next_move
 
-pub live commands: List<Command<Order>> = if session.is_reviewing {
+pub live commands: List<Command<Order>> = if playback.is_reviewing {
   review_commands
 } else {
   pointing_commands + play_commands
@@ -43,7 +44,7 @@ pub fn press(event: KeyEvent) {
 
 // The review's slider, tabs and chart need the arrow keys, so there they only point from a square.
 pub fn press_on_square(event: KeyEvent) {
-  if not session.is_reviewing { return }
+  if not playback.is_reviewing { return }
   if @listener.press(event, pointing_commands) is some(order) { carry_out(order) }
 }
 
@@ -57,7 +58,7 @@ fn carry_out(order: Order) {
       controls.focus_cursor()
     }
     :undo => session.undo()
-    :previous_move => session.show(session.destination - 1)
-    :next_move => session.replay(session.destination)
+    :previous_move => playback.step_to(playback.destination - 1)
+    :next_move => playback.replay(playback.destination)
   }
 }

@@ -5,11 +5,10 @@ import widgets/dialog
 import widgets/toasts
 import ./engine/chart { Chart }
 import ./engine/opponent { Skill, choose_move }
-import ./news { notices }
 import ./rules/fleet { Vehicle }
-import ./rules/game { Drive, Game, Move }
+import ./rules/game { Move }
 import ./rules/history { History }
-import ./scene/motion { duration_ms }
+import ./session/playback
 import ./setup { Setup }
 import ./tries/games { Games, SavedTry, Slot, max_tries }
 import ./tries/old_parking { old_parking }
@@ -38,29 +37,8 @@ pub live history: History = @games.history()
 live ferry = @setup.deck
 pub live chart = Frozen.of(Chart(@ferry))
 
-// How much of the latest move has been played out, from 0 to 1.
-pub var progress = 0.0
-
-// The drive that's under way. Its move has already been made, but the page goes on showing the game
-// as it was until the vehicle has stopped.
-pub var driving: Drive? = none
-
-// Once a game is over, the review can show it as it was after any number of moves.
-var viewed: Size? = none
-pub live destination: Size = @viewed else @history.moves.size
-
-// The number of moves that the page shows as made.
-pub live moment: Size = @destination - if @driving is none { 0 } else { 1 }
-pub live game: Game = @history.moments[@moment]
-
-pub live is_reviewing = @viewed is not none or @game.phase == :over
-
-// While a try is being played out, the page goes on showing it as it was.
-pub var is_playing_out = false
-
-live awaits_move = @driving is none and not @is_reviewing and not @is_playing_out
-pub live computer = if @awaits_move { computer_after(@moment) } else { none }
-pub live takes_moves = @awaits_move and @computer is none
+pub live computer = if playback.awaits_move { computer_after(playback.moment) } else { none }
+pub live takes_moves = playback.awaits_move and @computer is none
 
 live latest_own_move: Size? = find_latest_own_move()
 pub live can_undo = @latest_own_move is not none
@@ -82,7 +60,7 @@ fn find_latest_own_move() -> Size? {
 fn new_seed() -> u16 { u16(Random.below(65_536)) }
 
 pub fn start(chosen: Setup) {
-  settle()
+  playback.settle()
   @setup = Setup { ..chosen, seed: new_seed() }
   @games = Games(History(chosen.deck))
   save()
@@ -130,8 +108,8 @@ fn restore() {
   play_again.stop()
 
   (known_game, known_moves) = (@games.shown, copy @history.moves)
-  was_playing_out = @is_playing_out
-  settle()
+  was_playing_out = playback.activity is :playing_out
+  playback.settle()
   @setup = @saved.value.setup
   @games = games_in(@saved.value)
   if @games.shown != known_game { return }
@@ -142,14 +120,14 @@ fn restore() {
   if @games.shown is not none and not @can_play_out and added.size > 1 { return }
 
   // The other tab's computer doesn't know that this one is playing the try out, and may move.
-  @is_playing_out = was_playing_out and @can_play_out
-  if not added.is_empty() and not @is_playing_out { show_drive() }
+  if was_playing_out and @can_play_out { return playback.begin_playing_out() }
+  if not added.is_empty() { playback.show_drive() }
 }
 
 // Takes back a person's latest move, and any that the computer has made since.
 pub fn undo() {
   count = @latest_own_move else return
-  settle()
+  playback.settle()
   @games.rewind(count)
   save()
 }
@@ -162,14 +140,14 @@ pub fn play(move: Move) {
 fn make(move: Move) {
   if not @games.play(move) { return }
   save()
-  show_drive()
+  playback.show_drive()
 }
 
 task play_for_computer {
   run while @computer is not none
   restart on @setup, @games.shown, @history.moves
 
-  is_race_start = @game.phase == :racing and @history.moves.last() is some(:park(_, _))
+  is_race_start = playback.game.phase == :racing and @history.moves.last() is some(:park(_, _))
   await sleep(if is_race_start { crossing_time } else { thinking_time })
   move = computer_move(@history, @computer else return) else return
 
@@ -182,13 +160,11 @@ task play_for_computer {
 pub live can_play_out = @games.shown is not none and @history.latest().phase != :over
 
 pub fn play_it_out() {
-  if not @can_play_out { return }
-  settle()
-  @is_playing_out = true
+  if @can_play_out { playback.begin_playing_out() }
 }
 
 task play_both_sides {
-  run while @is_playing_out
+  run while playback.activity is :playing_out
   restart on @history.moves
 
   var line = copy @history
@@ -204,7 +180,7 @@ task play_both_sides {
     if not @games.play(move) { panic("a try changed while it was played out") }
   }
 
-  @is_playing_out = false
+  playback.settle()
   save()
 }
 
@@ -217,35 +193,14 @@ fn computer_move(line: History, skill: Skill) -> Move? {
   choose_move(@chart.value, line.latest(), skill, Size(@setup.seed) + line.moves.size)
 }
 
-// Drops any drive or playing out that's under way, and shows the game as it stands.
-fn settle() {
-  show_drive.stop()
-  @driving = none
-  @viewed = none
-  @is_playing_out = false
-}
-
-pub fn show(count: Int) {
-  if not @is_reviewing { return }
-  settle()
-  @viewed = Size(count.clamp(0, @history.moves.size))
-}
-
-// Plays out the move that's at this position in the history.
-pub fn replay(index: Size) {
-  if not @is_reviewing or index >= @history.moves.size { return }
-  show(index + 1)
-  show_drive()
-}
-
 // Starts a try from the moment that's being viewed.
-pub fn play_on() { start_try(@destination, none) }
+pub fn play_on() { start_try(playback.destination, none) }
 
 // Starts a try just before the parking that's at this position in the history.
 pub fn try_another_place(index: Size) { start_try(index, @history.moves[index].vehicle()) }
 
 fn start_try(count: Size, vehicle: Vehicle?) {
-  if not @is_reviewing { return }
+  if not playback.is_reviewing { return }
   if not @games.start_try(count, vehicle) {
     return toasts.show(
       "At most {max_tries} tries are kept. Delete one to start another.",
@@ -269,36 +224,14 @@ pub fn leave_try() {
 }
 
 pub fn delete_try(slot: Slot) {
-  if @games.shown == slot { settle() }
+  if @games.shown == slot { playback.settle() }
   @games.delete(slot)
   save()
 }
 
 // The control that was pressed may be far down the panel, or gone.
 fn turn_to_shown(focus: Str = "try-bar") {
-  settle()
+  playback.settle()
   save()
   Window.focus(focus)
-}
-
-action show_drive() {
-  restart if running
-
-  await animate(@history.moments[@destination].last_drive else return)
-  if @viewed is not none { return }
-  for notice in notices(@history.moments[@moment - 1], @game) { toasts.show(notice) }
-}
-
-fn animate(drive: Drive) {
-  if Window.matches_media("(prefers-reduced-motion: reduce)") { return }
-  @driving = drive
-  @progress = 0.0
-
-  start = await Window.next_frame()
-  while @progress < 1.0 {
-    now = await Window.next_frame()
-    @progress = min((now - start) / duration_ms(drive), 1.0)
-  }
-
-  @driving = none
 }

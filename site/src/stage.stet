@@ -5,6 +5,7 @@ import ./news { describe_move }
 import ./review/inquiry
 import ./rules/fares { fare_after, round_after }
 import ./session
+import ./session/playback
 import ./words { game_name }
 
 pub view Stage() {
@@ -20,19 +21,19 @@ pub view Stage() {
 // Shows how far the game has got, and what an exit pays now.
 view Signboard() {
   <p class="signboard">
-    match session.game.phase {
+    match playback.game.phase {
       :loading => {
         <span>"Loading"</span>
-        <strong>"{session.game.position.layout.places.count(it => it == :waiting)} to go"</strong>
+        <strong>"{playback.game.position.layout.places.count(it => it == :waiting)} to go"</strong>
       }
       :racing => {
         // A delay may be on a turn that was missed, just before the one that the game is at.
-        turns = inquiry.delay?.turn.number else session.game.race_turns
+        turns = inquiry.delay?.turn.number else playback.game.race_turns
         <span>"Round {round_after(turns)}"</span>
         <strong>"{fare_after(turns)} a square"</strong>
       }
       :over => <strong>
-        if session.game.is_gridlocked() { "Gridlock" } else { "Deck clear" }
+        if playback.game.is_gridlocked() { "Gridlock" } else { "Deck clear" }
       </strong>
     }
   </p>
@@ -40,8 +41,8 @@ view Signboard() {
 
 view Caption() {
   <p class="caption" role="status">
-    if session.moment > 0 {
-      {describe_move(session.history.moments[session.moment - 1], session.game)}
+    if playback.moment > 0 {
+      {describe_move(session.history.moments[playback.moment - 1], playback.game)}
     }
   </p>
 }

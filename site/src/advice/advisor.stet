@@ -7,6 +7,7 @@ import ../rules/escape { Escape }
 import ../rules/fleet { Vehicle }
 import ../rules/game { Game }
 import ../session
+import ../session/playback
 
 // This is few enough positions to search between two moves without a stutter.
 const search_effort = 3000
@@ -15,21 +16,21 @@ const search_effort = 3000
 var inspected: Vehicle? = none
 
 // While loading, the forecast takes in the parking that's being pointed at.
-live is_loading = session.game.phase == :loading
-live subject: Game = if @is_loading { controls.preview else session.game } else { session.game }
+live is_loading = playback.game.phase == :loading
+live subject: Game = if @is_loading { controls.preview else playback.game } else { playback.game }
 
 pub live escapes: List<Escape> = forecast(session.chart.value, @subject.position.layout)
 pub live estimated_red_lead: Int = estimate(session.chart.value, @subject)
 
-pub live outlook: Outlook? = search(session.chart.value, session.game, search_effort)
+pub live outlook: Outlook? = search(session.chart.value, playback.game, search_effort)
 
 // The vehicle that would be parked by a click.
 pub live newcomer: Vehicle? = if @is_loading { controls.aim?.drive.vehicle } else { none }
 
-live pointed_at: Vehicle? = session.game.position.layout.vehicle_on(try controls.cursor)
+live pointed_at: Vehicle? = playback.game.position.layout.vehicle_on(try controls.cursor)
 
 // The escape that's drawn on the deck.
-pub live shown: Escape? = if session.driving is none {
+pub live shown: Escape? = if playback.drive is none {
   escape_of(try (@inspected else @newcomer else @pointed_at))
 } else {
   none
@@ -37,7 +38,7 @@ pub live shown: Escape? = if session.driving is none {
 
 // A finger never leaves a row, and nor does a pointer if the row goes from under it.
 task stop_inspecting {
-  restart on controls.tab_stop, session.moment
+  restart on controls.tab_stop, playback.moment
 
   @inspected = none
 }
@@ -46,7 +47,7 @@ task stop_inspecting {
 pub fn hint() {
   if not session.takes_moves { return }
   controls.propose(
-    @outlook?.best else shortlist(session.chart.value, session.game, 10, false)[0].move()
+    @outlook?.best else shortlist(session.chart.value, playback.game, 10, false)[0].move()
   )
 }
 

@@ -2,14 +2,14 @@
 import ../engine/search { Outlook }
 import ../rules/escape { Escape }
 import ../rules/fleet { Player, owner_of }
-import ../session
+import ../session/playback
 import ../token { Token }
 import ../words { lead_text }
 import ./advisor
 
 pub view ForecastPanel() {
   <section class="forecast" aria-label="Forecast">
-    if session.game.phase == :loading {
+    if playback.game.phase == :loading {
       <Balance red_lead={advisor.estimated_red_lead} source="Rough estimate"/>
     } else if advisor.outlook is some(outlook) {
       <Balance red_lead={outlook.red_lead} source={how_far(outlook)}/>

@@ -3,6 +3,7 @@ import ../rules/fleet { Vehicle }
 import ../rules/game { Game, Move }
 import ../rules/geometry { Heading, Square }
 import ../session
+import ../session/playback
 import ./choices {
   Choice, choices_for, maneuver_at, movable_vehicles, parking_at, pointable_squares,
 }
@@ -14,10 +15,10 @@ var pointed_at: Square? = none
 var resting_square = middle_square
 pub var is_lengthwise = true
 
-live is_loading = session.game.phase == :loading
+live is_loading = playback.game.phase == :loading
 
 // The squares that can be pointed at. The Tab key stops at just one, where the cursor last was.
-pub live squares: List<Square> = pointable_squares(session.game)
+pub live squares: List<Square> = pointable_squares(playback.game)
 
 pub live tab_stop = if @squares.has(@resting_square) { @resting_square } else { middle_square }
 
@@ -26,31 +27,31 @@ pub live cursor: Square? = if @squares.has(try @pointed_at) { @pointed_at } else
 
 // The vehicles that the player could move this turn.
 pub live movable: List<Vehicle> = if session.takes_moves {
-  movable_vehicles(session.game)
+  movable_vehicles(playback.game)
 } else {
   []
 }
 
 // The longest of those is in hand until another is picked, unless a try starts with its own.
-pub live vehicle: Vehicle? = match (@picked, session.games.vehicle_to_try(session.moment)) {
+pub live vehicle: Vehicle? = match (@picked, session.games.vehicle_to_try(playback.moment)) {
   (some(chosen), _) if @movable.has(chosen) => chosen
   (_, some(tried)) if @movable.has(tried) => tried
   else => @movable.first()
 }
 
 pub live choices: List<Choice> = if @vehicle is some(vehicle) {
-  choices_for(session.game, vehicle)
+  choices_for(playback.game, vehicle)
 } else {
   []
 }
 
 pub live must_detour =
-  @movable.all(it => choices_for(session.game, it).all(choice => choice.is_detour))
+  @movable.all(it => choices_for(playback.game, it).all(choice => choice.is_detour))
 
 // The move that a click would make, and the game that it would lead to.
 pub live aim: Choice? = choice_at(try @cursor)
 live aimed_move = @aim?.move
-pub live preview: Game? = session.game.after(try @aimed_move)
+pub live preview: Game? = playback.game.after(try @aimed_move)
 
 task forget_between_games {
   restart on session.games.shown
@@ -101,7 +102,7 @@ pub fn propose(move: Move) {
 // Picks the vehicle that's on the square, or makes the move that leads there.
 pub fn press(square: Square) {
   point_at(square)
-  if session.game.position.layout.vehicle_on(square) is some(occupant) { return pick(occupant) }
+  if playback.game.position.layout.vehicle_on(square) is some(occupant) { return pick(occupant) }
   if @aim is some(choice) { make(choice.move) }
 }
 

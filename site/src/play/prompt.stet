@@ -5,22 +5,23 @@ import ../news { shut_out_by }
 import ../rules/escape { Escape }
 import ../rules/fleet { Vehicle, length_of, name_of }
 import ../session
+import ../session/playback
 import ../tries/as_before { AsBefore }
 import ../words { place_name }
 import ./choices { Choice }
 import ./controls
 
 pub view Prompt() {
-  <section class="prompt {session.game.turn.name}">
+  <section class="prompt {playback.game.turn.name}">
     if controls.vehicle is some(vehicle) {
-      if session.game.phase == :loading {
+      if playback.game.phase == :loading {
         <ParkingPrompt vehicle={vehicle}/>
       } else {
         <RacePrompt vehicle={vehicle}/>
       }
-    } else if session.driving is some(drive) {
+    } else if playback.drive is some(drive) {
       <h2>"{name_of(drive.vehicle)} is on its way"</h2>
-    } else if session.is_playing_out {
+    } else if playback.activity is :playing_out {
       <h2>"Playing it out…"</h2>
     } else if session.computer is some(skill) {
       <h2>"The {skill.name} is thinking…"</h2>
@@ -29,7 +30,7 @@ pub view Prompt() {
 }
 
 view RacePrompt(vehicle: Vehicle) {
-  <h2>"{session.game.turn.title} to move"</h2>
+  <h2>"{playback.game.turn.title} to move"</h2>
   <p class="advice">
     if controls.aim is some(aim) and aim.is_detour {
       "That's a detour, since it gets no nearer to the ramp. It uses up one of yours."
@@ -46,21 +47,21 @@ view RacePrompt(vehicle: Vehicle) {
     } else if (controls.aim else controls.choices.first_where(it => it.is_exit())) is some(exit) {
       <MoveButton
         choice={exit}
-        label="Drive ashore for {session.game.fare() * length_of(vehicle)}"
+        label="Drive ashore for {playback.game.fare() * length_of(vehicle)}"
       />
     }
   </div>
 }
 
 view ParkingPrompt(vehicle: Vehicle) {
-  live is_forced = session.game.position.must_shut_out(session.game.turn)
+  live is_forced = playback.game.position.must_shut_out(playback.game.turn)
 
-  <h2>"{session.game.turn.title} to load"</h2>
+  <h2>"{playback.game.turn.title} to load"</h2>
   if session.games.shown is not none { <AsBefore/> }
   if @is_forced {
     <p class="forced">"Every place shuts something out, so you lose no fare by it."</p>
   }
-  if controls.preview is some(next) and shut_out_by(session.game, next) is some(outcome) {
+  if controls.preview is some(next) and shut_out_by(playback.game, next) is some(outcome) {
     <p class="advice danger">"Parking here shuts out {outcome}"</p>
   } else if advisor.escape_of(vehicle) is some(escape) {
     <p class="advice">{prospects(escape, advisor.blocked_by(vehicle))}</p>

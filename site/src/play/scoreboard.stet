@@ -5,6 +5,7 @@ import ../rules/geometry { Pose, Square }
 import ../scene/track { standing_at }
 import ../scene/vehicles { Figure }
 import ../session
+import ../session/playback
 import ../words { place_name }
 import ./controls
 
@@ -17,18 +18,18 @@ pub view Scoreboard() {
 view Dispatcher(player: Player) {
   <section
     class="dispatcher {player.name}"
-    class.to-move={session.game.turn == player}
+    class.to-move={playback.game.turn == player}
     aria-label={player.title}
   >
     <header>
       <h2>{player.title}</h2>
       if session.setup.role_of(player) is some(role) { <span class="badge">{role}</span> }
-      if session.game.phase == :racing {
+      if playback.game.phase == :racing {
         <small class="detours">
-          "{session.game.position.detours_left(player).with_noun("detour", "detours")} left"
+          "{playback.game.position.detours_left(player).with_noun("detour", "detours")} left"
         </small>
       }
-      <strong class="score">"{session.game.score(player)}"</strong>
+      <strong class="score">"{playback.game.score(player)}"</strong>
     </header>
     <div class="fleet">
       for vehicle in player.fleet() { <FleetButton vehicle={vehicle}/> }
@@ -42,7 +43,7 @@ view FleetButton(vehicle: Vehicle) {
 
   <button
     class="plain"
-    class.gone={session.game.position.layout.places[vehicle] is :ashore | :shut_out}
+    class.gone={playback.game.position.layout.places[vehicle] is :ashore | :shut_out}
     style.flex-grow={length}
     aria-label={name_of(vehicle)}
     aria-pressed={controls.vehicle == vehicle}
@@ -52,7 +53,7 @@ view FleetButton(vehicle: Vehicle) {
     <svg viewBox="0 0 {length * 100} 100" aria-hidden="true">
       <Figure vehicle={vehicle} stance={standing_at(pose)}/>
     </svg>
-    <small>{standing(session.game, vehicle)}</small>
+    <small>{standing(playback.game, vehicle)}</small>
   </button>
 }
 

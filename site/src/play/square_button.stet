@@ -3,12 +3,12 @@ import ../keys
 import ../rules/deck { is_aboard }
 import ../rules/fleet { name_of }
 import ../rules/geometry { Square }
-import ../session
+import ../session/playback
 import ../words { column_name, square_name }
 import ./controls
 
 pub view SquareButton(square: Square) {
-  live occupant = session.game.position.layout.vehicle_on(square)
+  live occupant = playback.game.position.layout.vehicle_on(square)
   live is_pickable = @occupant is some(vehicle) and controls.movable.has(vehicle)
 
   // A finger can't hover, so its first tap shows a parking place and its second takes it.
@@ -30,12 +30,12 @@ pub view SquareButton(square: Square) {
     aria-description={@occupant.map(name_of)}
     on.pointermove={if not event.touch { controls.point_at(square) }}
     on.pointerdown={
-      @is_first_tap = event.touch and session.game.phase == :loading and controls.cursor != square
+      @is_first_tap = event.touch and playback.game.phase == :loading and controls.cursor != square
     }
     on.click={
       // The second half of a double click would make the next move too. While loading it can't,
       // since the square is taken by then, and it may be a finger's second tap.
-      if event.click_count > 1 and session.game.phase != :loading { return }
+      if event.click_count > 1 and playback.game.phase != :loading { return }
       if @is_first_tap { controls.point_at(square) } else { controls.press(square) }
     }
     on.contextmenu.prevent={controls.rotate()}

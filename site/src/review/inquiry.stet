@@ -2,6 +2,7 @@
 import ../rules/fleet { Vehicle }
 import ../rules/game { Drive }
 import ../session
+import ../session/playback
 import ./delays { Delay, find_delays, parking_of }
 import ./tally { Tally, most_awkward }
 import ./turns { Turn, race_turns }
@@ -11,9 +12,9 @@ type Subject = wait(vehicle: Vehicle, first_round: Int, last_round: Int) | parki
 
 var subject: Subject? = none
 
-pub live turns: List<Turn> = if session.is_reviewing { race_turns(session.history) } else { [] }
+pub live turns: List<Turn> = if playback.is_reviewing { race_turns(session.history) } else { [] }
 
-pub live delays: List<Delay> = if session.is_reviewing {
+pub live delays: List<Delay> = if playback.is_reviewing {
   find_delays(session.chart.value, session.history)
 } else {
   []
@@ -25,12 +26,12 @@ pub live worst_parking: Tally? = most_awkward(session.history, @delays)
 
 // A wait is only shown over the deck of its first round, so stepping away from that drops it.
 pub live wait: Wait? = match @subject {
-  some(:wait(vehicle, first_round, last_round)) if session.driving is none => {
+  some(:wait(vehicle, first_round, last_round)) if playback.drive is none => {
     chosen = @delays.filter(it => {
       it.escape.vehicle == vehicle and first_round <= it.turn.round() <= last_round
     })
 
-    waits_in(chosen).first_where(it => it.first().turn.moment == session.moment)
+    waits_in(chosen).first_where(it => it.first().turn.moment == playback.moment)
   }
   else => none
 }
@@ -48,24 +49,24 @@ pub live picked_bar: Wait? = match @wait {
 pub live tab_stop = if @picked_bar is some(bar) { some(bar.id()) } else { @waits.first()?.id() }
 
 pub live parking: Drive? = match @subject {
-  some(:parking(vehicle)) if parking_of(session.history, vehicle) == session.destination - 1 =>
-    session.history.moments[session.destination].last_drive
+  some(:parking(vehicle)) if parking_of(session.history, vehicle) == playback.destination - 1 =>
+    session.history.moments[playback.destination].last_drive
   else => none
 }
 
 task forget_between_games {
-  restart on session.is_reviewing, session.games.shown
+  restart on playback.is_reviewing, session.games.shown
 
   @subject = none
 }
 
 pub fn show_wait(chosen: Wait) {
   @subject = :wait(chosen.vehicle(), chosen.first_round(), chosen.last_round())
-  session.show(chosen.first().turn.moment)
+  playback.step_to(chosen.first().turn.moment)
 }
 
 pub fn show_parking(vehicle: Vehicle) {
   index = parking_of(session.history, vehicle) else return
   @subject = :parking(vehicle)
-  session.replay(index)
+  playback.replay(index)
 }

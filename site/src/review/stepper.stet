@@ -1,6 +1,7 @@
 // Steps through a finished game.
 import icons { Icon }
 import ../session
+import ../session/playback
 
 pub view Stepper() {
   live last = session.history.moves.size
@@ -9,16 +10,16 @@ pub view Stepper() {
     <button
       class="icon"
       aria-label="Previous move"
-      disabled={session.destination == 0}
-      on.click={session.show(session.destination - 1)}
+      disabled={playback.destination == 0}
+      on.click={playback.step_to(playback.destination - 1)}
     >
       <Icon name={icons.chevron_left}/>
     </button>
     <button
       class="icon"
       aria-label="Next move"
-      disabled={session.destination == @last}
-      on.click={session.replay(session.destination)}
+      disabled={playback.destination == @last}
+      on.click={playback.replay(playback.destination)}
     >
       <Icon name={icons.chevron_right}/>
     </button>
@@ -27,11 +28,11 @@ pub view Stepper() {
       aria-label="Move"
       min="0"
       max={@last}
-      value={session.destination}
-      on.input={session.show(value)}
+      value={playback.destination}
+      on.input={playback.step_to(value)}
     />
-    <span class="count">"{session.destination} / {@last}"</span>
-    <button class="small" disabled={session.destination == @last} on.click={session.play_on()}>
+    <span class="count">"{playback.destination} / {@last}"</span>
+    <button class="small" disabled={playback.destination == @last} on.click={session.play_on()}>
       "Play from here"
     </button>
   </div>

@@ -2,12 +2,13 @@
 import ../news { shut_out_by }
 import ../play/controls
 import ../session
+import ../session/playback
 import ../words { place_name, short_name }
 import ./old_parking { old_parking }
 
 pub view AsBefore() {
-  live found = old_parking(session.games.real, session.game)
-  live outcome = shut_out_by(session.game, try session.game.after(try @found))
+  live found = old_parking(session.games.real, playback.game)
+  live outcome = shut_out_by(playback.game, try playback.game.after(try @found))
 
   <div class="as-before">
     if @found is some(:park(vehicle, pose)) {
@@ -17,7 +18,7 @@ pub view AsBefore() {
       </button>
       if @outcome is some(outcome) { <p class="danger">"It shuts out {outcome}"</p> }
     } else {
-      <p class="muted">"{session.game.turn.title} has no old parking that's still open."</p>
+      <p class="muted">"{playback.game.turn.title} has no old parking that's still open."</p>
     }
   </div>
 }

@@ -1,5 +1,6 @@
 // Says which game is shown, at the top of the panel.
 import ../session
+import ../session/playback
 import ../words { game_name }
 
 pub view TryBar() {
@@ -16,7 +17,7 @@ pub view TryBar() {
         <small class="muted">" Undo is off while it has tries."</small>
       }
     </p>
-    if session.can_play_out and not session.is_playing_out {
+    if session.can_play_out and playback.activity is not :playing_out {
       <button class="small" on.click={session.play_it_out()}>"Play it out"</button>
     }
     <button class="small" on.click={Window.focus("game-list")}>"All games"</button>

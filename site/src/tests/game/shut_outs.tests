@@ -3,7 +3,9 @@ import test_tabs { BrowserTab, css, wait }
 import ../../engine/opponent { Skill }
 import ../../rules/deck { Deck }
 import ../../rules/fleet as fleets { Player, name_of }
-import ../../rules/samples { careless_loading, newly_shut_out, room_for_a_van, tight_deck, wall, written_moves }
+import ../../rules/samples {
+  careless_loading, newly_shut_out, room_for_a_van, tight_deck, wall, written_moves,
+}
 import ../../words { place_name, square_name }
 import ../helpers/opening { open_duel, open_saved }
 import ../helpers/readings { advice, fleet, heading, lane, scores }

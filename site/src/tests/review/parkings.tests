@@ -5,10 +5,14 @@ import ../../review/delays { Delay, find_delays }
 import ../../rules/deck { Deck }
 import ../../rules/fleet { Vehicle, all_vehicles, name_of, owner_of }
 import ../../rules/history { History }
-import ../../rules/samples { game_b, game_c, game_r, game_s, game_t, game_v, game_w, random_history, written_moves }
+import ../../rules/samples {
+  game_b, game_c, game_r, game_s, game_t, game_v, game_w, random_history, written_moves,
+}
 import ../../words { place_name, short_name }
 import ../helpers/opening { open_saved }
-import ../helpers/readings { banner_naming, caption, findings, heading, is_marked, on_deck, parking_rows, picked_bar, story }
+import ../helpers/readings {
+  banner_naming, caption, findings, heading, is_marked, on_deck, parking_rows, picked_bar, story,
+}
 
 with test_tabs
 
