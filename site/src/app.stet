@@ -10,7 +10,9 @@ import ./play/prompt { Prompt }
 import ./play/scoreboard { Scoreboard }
 import ./review/review_panel { ReviewPanel }
 import ./session
+import ./session/person
 import ./session/playback
+import ./session/starting
 import ./stage { Stage }
 import ./tries/game_list { GameList }
 import ./tries/games { Games }
@@ -18,8 +20,8 @@ import ./tries/try_bar { TryBar }
 
 // Play again never discards a try without asking, and only New game has another way to start a
 // game.
-claim before session.start_over() { Games.try_count returned 0 or dialog.confirm returned true }
-claim never uses session.start except [session.start_over, NewGameDialog]
+claim before starting.rematch() { Games.try_count returned 0 or dialog.confirm returned true }
+claim never uses session.start except [starting.rematch, NewGameDialog]
 
 view Page() {
   var is_setting_up = false
@@ -32,8 +34,8 @@ view Page() {
         class="ghost icon"
         aria-label="Undo"
         data-tip="Undo"
-        disabled={not session.can_undo}
-        on.click={session.undo()}
+        disabled={not person.can_undo}
+        on.click={person.undo()}
       >
         <Icon name={icons.undo_2}/>
       </button>

@@ -3,10 +3,11 @@ import ./play/controls
 import ./review/awkward_parking { AwkwardParking }
 import ./review/inquiry
 import ./session
+import ./session/person
 import ./session/playback
 
 pub view Banner() {
-  if playback.moment == 0 and session.takes_moves and controls.aim is none {
+  if playback.moment == 0 and person.may_move and controls.aim is none {
     <div class="banner">
       <strong>"Pack the deck, then race off it"</strong>
       <p>

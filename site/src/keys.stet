@@ -3,7 +3,7 @@ import widgets/shortcuts { Command }
 import ./advice/advisor
 import ./play/controls
 import ./rules/geometry { Heading }
-import ./session
+import ./session/person
 import ./session/playback
 
 pub type Order = aim(Heading) | next_vehicle | rotate | hint | undo | previous_move | next_move
@@ -57,7 +57,7 @@ fn carry_out(order: Order) {
       advisor.hint()
       controls.focus_cursor()
     }
-    :undo => session.undo()
+    :undo => person.undo()
     :previous_move => playback.step_to(playback.destination - 1)
     :next_move => playback.replay(playback.destination)
   }

@@ -5,6 +5,7 @@ import ./rules/deck { Deck }
 import ./rules/fleet { Player }
 import ./scene/ship { Plan }
 import ./session
+import ./session/starting
 
 table describe(ferry: Deck) -> Str {
   :puffin => "An open deck"
@@ -18,7 +19,7 @@ pub view NewGameDialog(on.close) {
   <dialog.Dialog aria-label="New game" on.close={on.close()}>
     <form
       on.submit={
-        session.start(@chosen)
+        starting.new_game(@chosen)
         on.close()
       }
     >

@@ -7,6 +7,7 @@ import ../rules/escape { Escape }
 import ../rules/fleet { Vehicle }
 import ../rules/game { Game }
 import ../session
+import ../session/person
 import ../session/playback
 
 // This is few enough positions to search between two moves without a stutter.
@@ -45,7 +46,7 @@ task stop_inspecting {
 
 // Points at a good move, and leaves the player to make it.
 pub fn hint() {
-  if not session.takes_moves { return }
+  if not person.may_move { return }
   controls.propose(
     @outlook?.best else shortlist(session.chart.value, playback.game, 10, false)[0].move()
   )

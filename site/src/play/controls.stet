@@ -3,6 +3,7 @@ import ../rules/fleet { Vehicle }
 import ../rules/game { Game, Move }
 import ../rules/geometry { Heading, Square }
 import ../session
+import ../session/person
 import ../session/playback
 import ./choices {
   Choice, choices_for, maneuver_at, movable_vehicles, parking_at, pointable_squares,
@@ -26,11 +27,7 @@ pub live tab_stop = if @squares.has(@resting_square) { @resting_square } else { 
 pub live cursor: Square? = if @squares.has(try @pointed_at) { @pointed_at } else { none }
 
 // The vehicles that the player could move this turn.
-pub live movable: List<Vehicle> = if session.takes_moves {
-  movable_vehicles(playback.game)
-} else {
-  []
-}
+pub live movable: List<Vehicle> = if person.may_move { movable_vehicles(playback.game) } else { [] }
 
 // The longest of those is in hand until another is picked, unless a try starts with its own.
 pub live vehicle: Vehicle? = match (@picked, session.games.vehicle_to_try(playback.moment)) {
@@ -109,5 +106,5 @@ pub fn press(square: Square) {
 pub fn make(move: Move) {
   @picked = none
   @pointed_at = none
-  session.play(move)
+  person.play(move)
 }

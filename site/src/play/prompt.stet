@@ -5,6 +5,7 @@ import ../news { shut_out_by }
 import ../rules/escape { Escape }
 import ../rules/fleet { Vehicle, length_of, name_of }
 import ../session
+import ../session/computer
 import ../session/playback
 import ../tries/as_before { AsBefore }
 import ../words { place_name }
@@ -23,7 +24,7 @@ pub view Prompt() {
       <h2>"{name_of(drive.vehicle)} is on its way"</h2>
     } else if playback.activity is :playing_out {
       <h2>"Playing it out…"</h2>
-    } else if session.computer is some(skill) {
+    } else if computer.thinker is some(skill) {
       <h2>"The {skill.name} is thinking…"</h2>
     }
   </section>
@@ -57,7 +58,7 @@ view ParkingPrompt(vehicle: Vehicle) {
   live is_forced = playback.game.position.must_shut_out(playback.game.turn)
 
   <h2>"{playback.game.turn.title} to load"</h2>
-  if session.games.shown is not none { <AsBefore/> }
+  if session.is_try_shown { <AsBefore/> }
   if @is_forced {
     <p class="forced">"Every place shuts something out, so you lose no fare by it."</p>
   }

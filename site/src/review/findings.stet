@@ -4,6 +4,7 @@ import ../rules/game { Drive }
 import ../rules/road { end_of }
 import ../session
 import ../session/playback
+import ../session/switching
 import ../token { Token }
 import ../words { listed, place_name, round_noun, round_numbers, rounds_name, short_name }
 import ./delays { Delay, holdups_by, parking_of, round_of_arrival }
@@ -76,7 +77,7 @@ view ParkingStory(drive: Drive) {
   <h3>
     "On move {playback.destination}, {name_of(drive.vehicle)} parked at {place_name(end_of(drive.route))}"
   </h3>
-  <button class="small retry" on.click={session.try_another_place(playback.destination - 1)}>
+  <button class="small retry" on.click={switching.try_another_place(playback.destination - 1)}>
     "Try another place"
   </button>
   if @holdups.before_moving.is_empty() {

@@ -1,6 +1,8 @@
 // The result, and the review of how it came about.
 import widgets/tabs
 import ../session
+import ../session/starting
+import ../session/switching
 import ../tries/comparison_panel { Comparison, EarningsTable }
 import ../words { verdict }
 import ./awkward_parking { AwkwardParking }
@@ -18,8 +20,7 @@ table Sheet | title: Str {
 
 pub view ReviewPanel() {
   var chosen = Sheet.delays
-  live is_try = session.games.shown is not none
-  live sheets = Sheet.all.filter(it => it != :earnings or @is_try)
+  live sheets = Sheet.all.filter(it => it != :earnings or session.is_try_shown)
   live sheet: Sheet = if @sheets.has(@chosen) { @chosen } else { :delays }
   live end = session.history.latest()
 
@@ -37,13 +38,15 @@ pub view ReviewPanel() {
         <p class="muted">"It ended in gridlock, and what's still aboard earns nothing."</p>
       }
     </div>
-    if @is_try {
-      <button class="primary" on.click={session.leave_try()}>"Back to the real game"</button>
+    if session.is_try_shown {
+      <button class="primary" on.click={switching.back_to_real_game()}>
+        "Back to the real game"
+      </button>
     } else {
-      <button class="primary" on.click={session.play_again()}>"Play again"</button>
+      <button class="primary" on.click={starting.play_again()}>"Play again"</button>
     }
   </section>
-  if @is_try { <Comparison/> }
+  if session.is_try_shown { <Comparison/> }
 
   // After any other game this is in the banner, which here would cover the stuck vehicles.
   if @end.is_gridlocked() and inquiry.worst_parking is some(worst) {

@@ -2,6 +2,7 @@
 import icons { Icon }
 import ../session
 import ../session/playback
+import ../session/switching
 
 pub view Stepper() {
   live last = session.history.moves.size
@@ -32,7 +33,11 @@ pub view Stepper() {
       on.input={playback.step_to(value)}
     />
     <span class="count">"{playback.destination} / {@last}"</span>
-    <button class="small" disabled={playback.destination == @last} on.click={session.play_on()}>
+    <button
+      class="small"
+      disabled={playback.destination == @last}
+      on.click={switching.play_from_here()}
+    >
       "Play from here"
     </button>
   </div>

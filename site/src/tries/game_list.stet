@@ -2,6 +2,7 @@
 import icons { Icon }
 import ../rules/history { History }
 import ../session
+import ../session/switching
 import ../words { game_name, stop_name, verdict }
 import ./comparison { first_difference, stop_of }
 import ./games { Slot }
@@ -27,7 +28,7 @@ view Entry(slot: Slot?, history: History) {
       aria-label="Go to {if slot is none { "the real game" } else { game_name(slot) }}"
       aria-description="{outcome(history)}. {@details}"
       aria-current={session.games.shown == slot}
-      on.click={session.go_to(slot)}
+      on.click={switching.go_to(slot)}
     >
       <strong>"{game_name(slot)}: "</strong>
       {outcome(history)}
@@ -38,7 +39,7 @@ view Entry(slot: Slot?, history: History) {
         class="ghost icon"
         aria-label="Delete {game_name(doomed)}"
         data-tip="Delete"
-        on.click={session.delete_try(doomed)}
+        on.click={switching.delete_try(doomed)}
       >
         <Icon name={icons.trash_2}/>
       </button>

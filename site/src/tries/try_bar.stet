@@ -1,24 +1,24 @@
 // Says which game is shown, at the top of the panel.
 import ../session
-import ../session/playback
+import ../session/playing_out
 import ../words { game_name }
 
 pub view TryBar() {
   <section
     id="try-bar"
     class="try-bar"
-    class.is-try={session.games.shown is not none}
+    class.is-try={session.is_try_shown}
     aria-label={game_name(session.games.shown)}
     tabindex="-1"
   >
     <p>
       <strong>{game_name(session.games.shown)}</strong>
-      if session.games.shown is none {
+      if not session.is_try_shown {
         <small class="muted">" Undo is off while it has tries."</small>
       }
     </p>
-    if session.can_play_out and playback.activity is not :playing_out {
-      <button class="small" on.click={session.play_it_out()}>"Play it out"</button>
+    if playing_out.can_start {
+      <button class="small" on.click={playing_out.start()}>"Play it out"</button>
     }
     <button class="small" on.click={Window.focus("game-list")}>"All games"</button>
   </section>
