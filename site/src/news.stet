@@ -1,6 +1,6 @@
 // Puts a move into words, given the game before and after it.
-import ./rules/fleet { Player, all_vehicles, name_of }
-import ./rules/game { Game }
+import ./rules/fleet { Player, name_of }
+import ./rules/game { Game, shut_out_between }
 import ./rules/road { end_of }
 import ./words { listed, place_name }
 
@@ -20,7 +20,7 @@ pub fn describe_move(before: Game, after: Game) -> Text {
 // What else came of the move, if it's something that a player could miss.
 pub fn notices(before: Game, after: Game) -> List<Text> {
   var found = List<Text>()
-  if shut_out_by(before, after) is some(outcome) {
+  if describe_shut_out(before, after) is some(outcome) {
     found.push("{before.turn.title} shut out {outcome}")
   }
 
@@ -40,11 +40,8 @@ pub fn notices(before: Game, after: Game) -> List<Text> {
 }
 
 // The end of a sentence that says who a parking shuts out, and what that pays each side.
-pub fn shut_out_by(before: Game, after: Game) -> Text? {
-  losers = all_vehicles.filter(vehicle => {
-    before.position.is_waiting(vehicle) and after.position.layout.places[vehicle] == :shut_out
-  })
-
+pub fn describe_shut_out(before: Game, after: Game) -> Text? {
+  losers = shut_out_between(before, after)
   if losers.is_empty() { return none }
   payments = Player.all.filter_map(player => {
     refunds = after.score(player) - before.score(player)

@@ -1,6 +1,6 @@
 // Loading has too many moves to search, so a deck is judged by a rough rehearsal of the race.
 import ../rules/fleet { Player, Vehicle, all_vehicles, kind_of, length_of, owner_of }
-import ../rules/game { Game, Move }
+import ../rules/game { Game, Move, shut_out_between }
 import ../rules/geometry { Pose }
 import ../rules/road { end_of }
 import ./chart { Chart }
@@ -62,7 +62,7 @@ pub fn shortlist(chart: Chart, game: Game, size: Size, heeds_reply: Bool) -> Lis
   for parking in parkings(chart, game) {
     if judged.size >= size and has_harmless { break }
     next = game.after(parking.move()) else panic("a parking that was found is illegal")
-    has_harmless = has_harmless or shut_out_count(next) == shut_out_count(game)
+    has_harmless = has_harmless or shut_out_between(game, next).is_empty()
     judged.push(Parking { ..parking, lead: lead_in(chart, next, game.turn, heeds_reply) })
   }
 
@@ -76,7 +76,5 @@ fn lead_in(chart: Chart, game: Game, player: Player, heeds_reply: Bool) -> Int {
 
   estimate(chart, game) * sign(player)
 }
-
-fn shut_out_count(game: Game) -> Size { game.position.layout.places.count(it => it == :shut_out) }
 
 pub fn Parking.move(self) -> Move { :park(@vehicle, @pose) }

@@ -1,7 +1,7 @@
 // Says whose turn it is, what they can do, and what the move that they're pointing at would do.
 import icons { Icon }
 import ../advice/advisor
-import ../news { shut_out_by }
+import ../news { describe_shut_out }
 import ../rules/escape { Escape }
 import ../rules/fleet { Vehicle, length_of, name_of }
 import ../session
@@ -62,7 +62,7 @@ view ParkingPrompt(vehicle: Vehicle) {
   if @is_forced {
     <p class="forced">"Every place shuts something out, so you lose no fare by it."</p>
   }
-  if controls.preview is some(next) and shut_out_by(playback.game, next) is some(outcome) {
+  if controls.preview is some(next) and describe_shut_out(playback.game, next) is some(outcome) {
     <p class="advice danger">"Parking here shuts out {outcome}"</p>
   } else if advisor.escape_of(vehicle) is some(escape) {
     <p class="advice">{prospects(escape, advisor.blocked_by(vehicle))}</p>

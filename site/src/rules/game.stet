@@ -3,7 +3,7 @@ import json { Json }
 import ./deck { Deck }
 import ./ending { work_left }
 import ./fares { fare_after, refund, round_after, top_fare }
-import ./fleet { Player, Vehicle, length_of, owner_of, vehicle_count }
+import ./fleet { Player, Vehicle, all_vehicles, length_of, owner_of, vehicle_count }
 import ./geometry { Pose }
 import ./layout { is_moved, place_after }
 import ./maneuver { Maneuver, goes_ashore }
@@ -251,6 +251,17 @@ fn Game.refunded(self, losers: [Vehicle]) -> [Int; vehicle_count] {
 
 pub spec fn is_shut_out_between(before: Game, after: Game, vehicle: Vehicle) -> Bool {
   before.position.is_waiting(vehicle) and after.position.layout.places[vehicle] == :shut_out
+}
+
+// The vehicles that were waiting before a move, and are shut out after it.
+pub fn shut_out_between(before: Game, after: Game) -> List<Vehicle> {
+  claim every vehicle: Vehicle {
+    result.has(vehicle) == is_shut_out_between(before, after, vehicle)
+  }
+
+  all_vehicles.filter(vehicle => {
+    before.position.is_waiting(vehicle) and after.position.layout.places[vehicle] == :shut_out
+  })
 }
 
 spec fn leaves_no_own_unpaid(game: Game, next: Game) -> Bool {

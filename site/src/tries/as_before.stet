@@ -1,5 +1,5 @@
 // Offers the player their old parking, or says that they have none.
-import ../news { shut_out_by }
+import ../news { describe_shut_out }
 import ../play/controls
 import ../session
 import ../session/playback
@@ -8,7 +8,7 @@ import ./old_parking { old_parking }
 
 pub view AsBefore() {
   live found = old_parking(session.games.real, playback.game)
-  live outcome = shut_out_by(playback.game, try playback.game.after(try @found))
+  live outcome = describe_shut_out(playback.game, try playback.game.after(try @found))
 
   <div class="as-before">
     if @found is some(:park(vehicle, pose)) {

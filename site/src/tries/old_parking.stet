@@ -1,6 +1,6 @@
 // Finds the parking of the real game that a player can make again in a try.
-import ../rules/fleet { Vehicle, all_vehicles }
-import ../rules/game { Game, Move, is_shut_out_between }
+import ../rules/fleet { Vehicle }
+import ../rules/game { Game, Move, is_shut_out_between, shut_out_between }
 import ../rules/geometry { Pose, stands_either_way }
 import ../rules/history { History, shut_out_is_final }
 
@@ -65,7 +65,7 @@ fn repeated(real: History, index: Size, game: Game) -> Move? {
 
   :park(vehicle, place) = real.moves[index] else return none
   then = real.moments[index + 1]
-  lost_then = newly_shut_out(real.moments[index], then)
+  lost_then = shut_out_between(real.moments[index], then)
 
   prove every pose: Pose {
     if pose.stands_as(place) { pose == place or pose == place.flipped() }
@@ -76,7 +76,7 @@ fn repeated(real: History, index: Size, game: Game) -> Move? {
   // The way in may now be from the other end.
   for pose in [place, place.flipped()] {
     next = game.after(:park(vehicle, pose)) else continue
-    is_no_worse = newly_shut_out(game, next).all(lost => {
+    is_no_worse = shut_out_between(game, next).all(lost => {
       lost_then.has(lost) and (next.earnings[lost] > 0 or then.earnings[lost] == 0)
     })
 
@@ -84,14 +84,4 @@ fn repeated(real: History, index: Size, game: Game) -> Move? {
   }
 
   none
-}
-
-fn newly_shut_out(before: Game, after: Game) -> List<Vehicle> {
-  claim every vehicle: Vehicle {
-    result.has(vehicle) == is_shut_out_between(before, after, vehicle)
-  }
-
-  all_vehicles.filter(vehicle => {
-    before.position.is_waiting(vehicle) and after.position.layout.places[vehicle] == :shut_out
-  })
 }
