@@ -9,8 +9,8 @@ import ../session/computer
 import ../session/playback
 import ../tries/as_before { AsBefore }
 import ../words { place_name }
-import ./choices { Choice }
 import ./controls
+import ./move_button { MoveButton }
 
 pub view Prompt() {
   <section class="prompt {playback.game.turn.name}">
@@ -44,10 +44,10 @@ view RacePrompt(vehicle: Vehicle) {
   <div class="row">
     <HintButton/>
     if controls.aim is some(aim) and not aim.is_exit() {
-      <MoveButton choice={aim} label="Drive to {place_name(aim.end())}"/>
+      <MoveButton class="primary" move={aim.move} label="Drive to {place_name(aim.end())}"/>
     } else if (controls.aim else controls.choices.first_where(it => it.is_exit())) is some(exit) {
       <MoveButton
-        choice={exit}
+        class="primary" move={exit.move}
         label="Drive ashore for {playback.game.fare() * length_of(vehicle)}"
       />
     }
@@ -82,16 +82,9 @@ view ParkingPrompt(vehicle: Vehicle) {
       if controls.is_lengthwise { "Lengthwise" } else { "Crosswise" }
     </button>
     if controls.aim is some(aim) {
-      <MoveButton choice={aim} label="Park at {place_name(aim.end())}"/>
+      <MoveButton class="primary" move={aim.move} label="Park at {place_name(aim.end())}"/>
     }
   </div>
-}
-
-// The second half of a double click would land on the button for the next move.
-view MoveButton(choice: Choice, label: Str) {
-  <button class="primary" on.click={if event.click_count <= 1 { controls.make(choice.move) }}>
-    {label}
-  </button>
 }
 
 view HintButton() {

@@ -1,6 +1,6 @@
 // Offers the player their old parking, or says that they have none.
 import ../news { describe_shut_out }
-import ../play/controls
+import ../play/move_button { MoveButton }
 import ../session
 import ../session/playback
 import ../words { place_name, short_name }
@@ -12,10 +12,7 @@ pub view AsBefore() {
 
   <div class="as-before">
     if @found is some(:park(vehicle, pose)) {
-      // The second half of a double click would make the next player's too.
-      <button on.click={if event.click_count <= 1 { controls.make(:park(vehicle, pose)) }}>
-        "Park {short_name(vehicle)} at {place_name(pose)} as before"
-      </button>
+      <MoveButton move={:park(vehicle, pose)} label="Park {short_name(vehicle)} at {place_name(pose)} as before"/>
       if @outcome is some(outcome) { <p class="danger">"It shuts out {outcome}"</p> }
     } else {
       <p class="muted">"{playback.game.turn.title} has no old parking that's still open."</p>
