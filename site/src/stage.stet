@@ -6,7 +6,7 @@ import ./review/inquiry
 import ./rules/fares { fare_after, round_after }
 import ./session
 import ./session/playback
-import ./words { game_name }
+import ./tries/try_words { game_name }
 
 pub view Stage() {
   <div class="stage" class.pier-below={session.setup.deck.exit_ramp().side == :south}>

@@ -47,7 +47,8 @@ view RacePrompt(vehicle: Vehicle) {
       <MoveButton class="primary" move={aim.move} label="Drive to {place_name(aim.end())}"/>
     } else if (controls.aim else controls.choices.first_where(it => it.is_exit())) is some(exit) {
       <MoveButton
-        class="primary" move={exit.move}
+        class="primary"
+        move={exit.move}
         label="Drive ashore for {playback.game.fare() * length_of(vehicle)}"
       />
     }

@@ -6,9 +6,10 @@ import ../session
 import ../session/playback
 import ../session/switching
 import ../token { Token }
-import ../words { listed, place_name, round_noun, round_numbers, rounds_name, short_name }
+import ../words { listed, place_name, short_name }
 import ./delays { Delay, holdups_by, parking_of, round_of_arrival }
 import ./inquiry
+import ./wait_words { round_noun, round_numbers, rounds_name }
 import ./waits { Wait, waits_in }
 
 pub view Findings() {

@@ -6,9 +6,9 @@ import ../session/playback
 import ./delays { Delay, find_delays, parking_of }
 import ./tally { Tally, most_awkward }
 import ./turns { Turn, race_turns }
-import ./waits { Wait, waits_in }
+import ./waits { Wait, WaitId, waits_in }
 
-type Subject = wait(vehicle: Vehicle, first_round: Int, last_round: Int) | parking(Vehicle)
+type Subject = wait(WaitId) | parking(Vehicle)
 
 var subject: Subject? = none
 
@@ -26,11 +26,8 @@ pub live worst_parking: Tally? = most_awkward(session.history, @delays)
 
 // A wait is only shown over the deck of its first round, so stepping away from that drops it.
 pub live wait: Wait? = match @subject {
-  some(:wait(vehicle, first_round, last_round)) if playback.drive is none => {
-    chosen = @delays.filter(it => {
-      it.escape.vehicle == vehicle and first_round <= it.turn.round() <= last_round
-    })
-
+  some(:wait(id)) if playback.drive is none => {
+    chosen = @delays.filter(it => id.covers(it.escape.vehicle, it.turn.round()))
     waits_in(chosen).first_where(it => it.first().turn.moment == playback.moment)
   }
   else => none
@@ -41,7 +38,7 @@ pub live delay: Delay? = @wait?.first()
 
 // The chart's bar that's picked. A link in a parking's story may show only some of its rounds.
 pub live picked_bar: Wait? = match @wait {
-  some(shown) => @waits.first_where(it => it.covers(shown.vehicle(), shown.first_round()))
+  some(shown) => @waits.first_where(it => it.id().covers(shown.vehicle(), shown.first_round()))
   none => none
 }
 
@@ -61,7 +58,7 @@ task forget_between_games {
 }
 
 pub fn show_wait(chosen: Wait) {
-  @subject = :wait(chosen.vehicle(), chosen.first_round(), chosen.last_round())
+  @subject = :wait(chosen.id())
   playback.step_to(chosen.first().turn.moment)
 }
 

@@ -3,10 +3,10 @@ import ../rules/fleet { Vehicle, all_vehicles, name_of, owner_of }
 import ../rules/game { Game }
 import ../session
 import ../token { Token }
-import ../words { rounds_name }
 import ./inquiry
 import ./turns { Turn }
-import ./waits { Wait }
+import ./wait_words { rounds_name }
+import ./waits { Wait, WaitId }
 
 pub view Timeline() {
   live rounds = inquiry.turns.last()?.round() else 1
@@ -45,7 +45,7 @@ view Lane(vehicle: Vehicle) {
 }
 
 view Cell(vehicle: Vehicle, turn: Turn) {
-  live found = inquiry.waits.first_where(it => it.covers(vehicle, turn.round()))
+  live found = inquiry.waits.first_where(it => it.id().covers(vehicle, turn.round()))
 
   if @found is some(wait) {
     if wait.first_round() == turn.round() { <Bar wait={wait}/> }
@@ -65,7 +65,7 @@ view Bar(wait: Wait) {
     style.grid-column="span {wait.delays.size}"
     aria-label="{name_of(wait.vehicle())}, held up in {rounds_name(wait)}"
     aria-pressed={inquiry.picked_bar?.id() == wait.id()}
-    id="wait-{wait.vehicle()}-{wait.first_round()}"
+    id={element_id(wait.id())}
     tabindex={if inquiry.tab_stop == wait.id() { 0 } else { -1 }}
     on.keydown.left.prevent={step_from(wait, -1)}
     on.keydown.right.prevent={step_from(wait, 1)}
@@ -75,12 +75,14 @@ view Bar(wait: Wait) {
   </button>
 }
 
+fn element_id(bar: WaitId) -> HtmlName { "wait-{bar.vehicle}-{bar.first_round}" }
+
 // The Tab key stops at one wait, and the arrow keys go through the rest, row by row.
 fn step_from(wait: Wait, offset: Int) {
   index = inquiry.waits.find_where(it => it.id() == wait.id()) else return
   next = inquiry.waits[(index + offset).floor_mod(inquiry.waits.size)]
   inquiry.show_wait(next)
-  Window.focus("wait-{next.vehicle()}-{next.first_round()}")
+  Window.focus(element_id(next.id()))
 }
 
 fn outcome(end: Game, vehicle: Vehicle) -> Text {

@@ -24,6 +24,13 @@ pub type Wait { pub readonly delays: List<Delay> }
     }
   }
 
+// Tells a wait from the others in its game, by whose it is and the rounds that it covers.
+pub data WaitId { vehicle: Vehicle, first_round: Int, last_round: Int }
+
+pub fn WaitId.covers(self, vehicle: Vehicle, round: Int) -> Bool {
+  vehicle == @vehicle and @first_round <= round <= @last_round
+}
+
 pub fn Wait.new(delay: Delay) -> Wait { Wait { delays: [delay] } }
 
 pub fn Wait.first(self) -> read Delay { @delays[0] }
@@ -36,10 +43,8 @@ pub fn Wait.first_round(self) -> Int { @first().turn.round() }
 
 pub fn Wait.last_round(self) -> Int { @last().turn.round() }
 
-pub fn Wait.id(self) -> (Vehicle, Int, Int) { (@vehicle(), @first_round(), @last_round()) }
-
-pub fn Wait.covers(self, vehicle: Vehicle, round: Int) -> Bool {
-  vehicle == @vehicle() and @first_round() <= round <= @last_round()
+pub fn Wait.id(self) -> WaitId {
+  WaitId { vehicle: @vehicle(), first_round: @first_round(), last_round: @last_round() }
 }
 
 // The blockers that didn't stay where the first round has them.

@@ -17,7 +17,8 @@ pub action play_again() {
 }
 
 // A new game with the same setup. Keep it as a function of its own, since that's how the claims in
-// app.stet tell Play again, which has to ask before it discards a try, from New game, which needn't.
+// app.stet tell Play again, which has to ask before it discards a try, from New game, which
+// needn't.
 fn rematch() { new_game(session.setup) }
 
 fn agrees_to_discard(tries: Size) -> Bool {

@@ -12,7 +12,10 @@ pub view AsBefore() {
 
   <div class="as-before">
     if @found is some(:park(vehicle, pose)) {
-      <MoveButton move={:park(vehicle, pose)} label="Park {short_name(vehicle)} at {place_name(pose)} as before"/>
+      <MoveButton
+        move={:park(vehicle, pose)}
+        label="Park {short_name(vehicle)} at {place_name(pose)} as before"
+      />
       if @outcome is some(outcome) { <p class="danger">"It shuts out {outcome}"</p> }
     } else {
       <p class="muted">"{playback.game.turn.title} has no old parking that's still open."</p>

@@ -2,8 +2,9 @@
 import extra/data_table
 import ../session
 import ../token { Token }
-import ../words { stop_name, verdict }
+import ../words { verdict }
 import ./comparison { earnings_in, first_difference, gain, stop_of }
+import ./try_words { stop_name }
 
 pub view Comparison() {
   live gained = gain(session.games.real.latest(), session.history.latest())

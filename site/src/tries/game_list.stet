@@ -3,9 +3,10 @@ import icons { Icon }
 import ../rules/history { History }
 import ../session
 import ../session/switching
-import ../words { game_name, stop_name, verdict }
+import ../words { verdict }
 import ./comparison { first_difference, stop_of }
 import ./games { Slot }
+import ./try_words { game_name, stop_name }
 
 pub view GameList() {
   <section id="game-list" class="game-list" aria-label="Games" tabindex="-1">

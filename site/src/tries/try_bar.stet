@@ -1,7 +1,7 @@
 // Says which game is shown, at the top of the panel.
 import ../session
 import ../session/playing_out
-import ../words { game_name }
+import ./try_words { game_name }
 
 pub view TryBar() {
   <section

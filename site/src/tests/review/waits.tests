@@ -2,13 +2,13 @@
 import test_tabs { BrowserTab, css }
 import ../../engine/chart { Chart }
 import ../../review/delays { find_delays }
+import ../../review/wait_words { rounds_name }
 import ../../review/waits { waits_in }
 import ../../rules/fleet { all_vehicles, name_of }
 import ../../rules/samples {
   full_deck, game_b, game_f, game_r, game_s, game_v, game_w, random_ending, random_history,
   written_moves,
 }
-import ../../words { rounds_name }
 import ../helpers/opening { open_finished_try_of_s, open_saved }
 import ../helpers/readings { findings, heading, is_marked, lane, on_deck, picked_bar, try_mark }
 
