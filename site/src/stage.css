@@ -1,3 +1,4 @@
+/* The stage's size, and where its notices go in a narrow window, are with the layouts in app.css. */
 .stage { grid-area: stage; position: relative; overflow: hidden; background: var(--sea); }
 
 .signboard, .try-mark {
@@ -34,22 +35,3 @@
 }
 
 .caption:empty { padding: 0; }
-
-@media (max-width: 56rem) and (orientation: portrait), (width < calc(21rem + 203px)) {
-  /* The bow and most of the quay are cropped, to leave the squares large enough for a finger. At
-     the least height, they're 16 pixels wide. */
-  .stage { height: min(46dvh, 82vw); min-height: 147.25px; }
-  .stage > :global(svg) { width: 122%; max-width: none; margin-left: -9%; }
-
-  /* There's only room for one notice, on the pier's side. Screen readers still get the caption. */
-  .signboard { inset: 0.4rem auto auto 0.4rem; }
-  .pier-below .signboard { inset: auto auto 0.4rem 0.4rem; }
-  .try-mark { inset: 0.4rem 0.4rem auto auto; }
-  .pier-below .try-mark { inset: auto 0.4rem 0.4rem auto; }
-  .caption { clip-path: inset(50%); }
-}
-
-/* Here the whole page scrolls, so the deck needn't leave room for the panel. */
-@media (width < calc(21rem + 203px)) and (orientation: landscape) and (height < 25rem) {
-  .stage { height: max(12rem, 60dvh); }
-}

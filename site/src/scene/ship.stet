@@ -4,7 +4,8 @@ import ../rules/deck { Deck, Ramp, columns, rows, stern_ramp }
 import ../rules/geometry { Square }
 import ../words { column_name }
 
-// There's more room on the side where the exit is.
+// There's more room on the side where the exit is. The layouts in app.css are worked out from this
+// box's size and middle, so change them with it.
 pub fn view_box(ferry: Deck) -> Text {
   "-215 {if ferry.exit_ramp().side == :north { -225 } else { -95 }} 1265 920"
 }

@@ -1,7 +1,7 @@
 // What the tests of window sizes share.
 import test_tabs { BoundingBox }
 
-// The narrowest and the widest of each of the page's four layouts.
+// A small window and a large one for each of the four layouts that app.css names.
 pub const screens = [
   (320, 256), (538, 399), (320, 640), (896, 1200), (568, 320), (896, 414), (897, 600), (1920, 1080),
 ]
