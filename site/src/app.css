@@ -75,7 +75,8 @@ h1 { margin: 0 auto 0 0; font-size: 1.2rem; font-weight: 800; }
   .game :global(.stage) { height: min(46dvh, 82vw); min-height: 147.25px; }
   .game :global(.stage > svg) { width: 122%; max-width: none; margin-left: -9%; }
 
-  /* There's only room for one notice, on the pier's side. Screen readers still get the caption. */
+  /* The signboard and the try's mark only fit on the pier's side. Screen readers still get the
+     caption, which doesn't fit at all. */
   .game :global(.signboard) { inset: 0.4rem auto auto 0.4rem; }
   .game :global(.pier-below .signboard) { inset: auto auto 0.4rem 0.4rem; }
   .game :global(.try-mark) { inset: 0.4rem 0.4rem auto auto; }

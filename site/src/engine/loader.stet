@@ -29,7 +29,7 @@ fn rehearsal(chart: Chart, game: Game) -> Jam {
 
 fn late_lead(vehicle: Vehicle) -> Int { sign(owner_of(vehicle)) * late_fare * length_of(vehicle) }
 
-// The player's different parkings, best first. This overlooks any that shut a vehicle out.
+// The player's different parkings, best first. Their leads ignore any shut-outs.
 fn parkings(chart: Chart, game: Game) -> List<Parking> {
   start = rehearsal(chart, game)
   var found = List<Parking>(), seen = Set<Pose>()

@@ -25,7 +25,7 @@ pub table Deck.exit_ramp(self) -> Ramp {
   :fulmar => Ramp { side: :north, first_lane: 6, last_lane: 7 }
 }
 
-// Whether a funnel or a stairwell stands on this square.
+// Whether a funnel stands on this square.
 pub fn Deck.is_fixture(self, square: Square) -> Bool {
   match self {
     :puffin => false

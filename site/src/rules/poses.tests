@@ -1,4 +1,4 @@
-// Helpers that the rules' tests share.
+// A short way for tests to write a pose.
 import ./geometry { Heading, Length, Pose, Square }
 
 pub fn pose(x: Int, y: Int, heading: Heading, length: Length) -> Pose {

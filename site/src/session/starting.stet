@@ -16,9 +16,8 @@ pub action play_again() {
   if tries == 0 or await agrees_to_discard(tries) { rematch() }
 }
 
-// A new game with the same setup. Keep it as a function of its own, since that's how the claims in
-// app.stet tell Play again, which has to ask before it discards a try, from New game, which
-// needn't.
+// A new game with the same setup. The claims in app.stet name this function, to tell Play again,
+// which has to ask before it discards a try, from New game, which needn't.
 fn rematch() { new_game(session.setup) }
 
 fn agrees_to_discard(tries: Size) -> Bool {
